@@ -1,0 +1,133 @@
+// A numbered document, and how its clauses are cited and printed.
+
+import unicode
+import ./wording
+
+// The number is the clause's own, with no punctuation around it: "b" for section 3(b). If a clause
+// has children, its text is the opening words that come before them.
+pub data Clause { number: Text, text: Text, children: List<Clause> = [] }
+
+pub fn Clause.new(number: Str, text: Str, take children: List<Clause> = []) -> Clause {
+  Clause { number, text, children }
+}
+
+// What the document calls its clauses.
+pub type Noun = section | clause | article | rule | paragraph
+
+// How many of the top levels are joined by dots: 1 gives 3(2)(a), and 2 gives 3.2(a).
+pub type DottedLevels = Int where it >= 1
+
+pub data Style { noun: Noun = :section, dotted_levels: DottedLevels = 1 }
+
+// The depth of a top-level clause is 1.
+internal fn Style.citation(self, parent: Str, depth: Size, number: Str) -> Text {
+  if depth <= 1 { return number }
+  if depth <= @dotted_levels { "{parent}.{number}" } else { "{parent}({number})" }
+}
+
+// What's printed in front of a clause's text.
+internal fn Style.label(self, parent: Str, depth: Size, number: Str) -> Text {
+  if depth <= @dotted_levels { @citation(parent, depth, number) } else { "({number})" }
+}
+
+// Each case holds the citation of the clause that's at fault.
+pub type OutlineError = bad_number(Text) | untidy_text(Text) | duplicate_number(Text)
+
+pub OutlineError is Shown {
+  fn text(self) -> Text {
+    match self {
+      :bad_number(at) => "the number of “{at}” isn't letters and digits, joined by dots or hyphens"
+      :untidy_text(at) => "the text of {at} isn't one line with single spaces between its words"
+      :duplicate_number(at) => "two clauses are numbered {at}"
+    }
+  }
+}
+
+// A position in an outline's entries.
+internal type Id = Size
+
+// The first entry stands for the whole document, and has no number or text.
+internal const root: Id = 0
+
+// A clause and everything under it are the entries from its own id up to `end`.
+internal data Entry {
+  number: Text = "",
+  citation: Text = "",
+  label: Text = "",
+  text: Text = "",
+  depth: Size = 0,
+  parent: Id = root,
+  children: List<Id> = [],
+  end: Id = 0,
+}
+
+// A document in which every clause has a citation of its own, and tidy text.
+pub type Outline {
+  pub readonly style: Style,
+  internal readonly entries: List<Entry>,  // These are in reading order.
+  ids: Map<Text, Id>,
+}
+
+pub Outline is Equal
+
+pub fn Outline.new(clauses: [Clause], style: Style = Style {}) -> Outline fails OutlineError {
+  var outline = Outline { style, entries: [Entry {}], ids: Map() }
+  outline.add_children(root, clauses)
+  outline
+}
+
+fn Outline.add_children(edit self, parent: Id, clauses: [Clause]) {
+  depth = @entries[parent].depth + 1
+  for clause in clauses {
+    citation = @style.citation(@entries[parent].citation, depth, clause.number)
+    if not is_number(clause.number) { fail OutlineError.bad_number(citation) }
+    if not wording.is_tidy(clause.text) { fail OutlineError.untidy_text(citation) }
+    if @ids.has(citation) { fail OutlineError.duplicate_number(citation) }
+
+    id = @entries.size
+    label = @style.label(@entries[parent].citation, depth, clause.number)
+    @ids[citation] = id
+    @entries[parent].children.push(id)
+    @entries.push(Entry {
+      number: clause.number,
+      citation,
+      label,
+      text: clause.text,
+      depth,
+      parent,
+    })
+
+    @add_children(id, clause.children)
+  }
+
+  @entries[parent].end = @entries.size
+}
+
+// A space, a comma or a parenthesis in a number would make a citation read as some other one.
+internal fn is_number(number: Str) -> Bool {
+  number.split_in(ascii_set(".-")).all(run => {
+    not run.is_empty() and run.char_list().all(c => unicode.is_letter(c) or unicode.is_digit(c))
+  })
+}
+
+internal fn Outline.find(self, citation: Str) -> Id? { try @ids.get(citation) }
+
+pub fn Outline.clauses(self) -> List<Clause> { @clauses_under(root) }
+
+fn Outline.clauses_under(self, parent: Id) -> List<Clause> {
+  @entries[parent].children.map(id => {
+    Clause(@entries[id].number, @entries[id].text, @clauses_under(id))
+  })
+}
+
+// An outline prints with a line for each clause, indented by its depth.
+pub Outline is Shown {
+  fn text(self) -> Text {
+    @entries[1..].map(entry => clause_line(entry.depth - 1, entry.label, entry.text)).join("\n")
+  }
+}
+
+internal fn clause_line(indent: Size, label: Str, text: Str) -> Text {
+  margin = "  ".repeat(indent)
+  if text.is_empty() { "{margin}{label}" } else { "{margin}{label}  {text}" }
+}
