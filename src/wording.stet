@@ -14,3 +14,129 @@ pub fn is_tidy(text: Str) -> Bool {
 }
 
 pub fn tidy(text: Str) -> Text { unicode.words(text).join(" ") }
+
+// A stretch of a text, in bytes.
+pub data Span { start: Size, end: Size } where start <= end
+
+pub fn Span.of(self, text: Str) -> Str { text[@start..@end] }
+
+fn char_before(text: Str, at: Size) -> Char? {
+  var head = text[..at]
+  head.next_back()
+}
+
+fn char_after(text: Str, at: Size) -> Char? {
+  var tail = text[at..]
+  tail.next_char()
+}
+
+fn is_mark(char: Char) -> Bool {
+  unicode.category(char) is :nonspacing_mark | :spacing_mark | :enclosing_mark
+}
+
+fn is_word_char(char: Char) -> Bool {
+  unicode.is_letter(char) or unicode.is_digit(char) or is_mark(char)
+}
+
+pub fn starts_with_word(text: Str) -> Bool { char_after(text, 0) is some(c) and is_word_char(c) }
+
+pub fn ends_with_word(text: Str) -> Bool {
+  char_before(text, text.size) is some(c) and is_word_char(c)
+}
+
+// Whether a character holds one word together, as in "twenty-five", "can't" and "1,000.50". The
+// possessive in "member's" is a word of its own, so that replacing "member" reaches it.
+fn is_joiner(before: Str, char: Char, after: Str) -> Bool {
+  if not (ends_with_word(before) and starts_with_word(after)) { return false }
+  match char {
+    '-' => true
+    '\'' | '’' => not (after.starts_with("s") and not starts_with_word(after[1..]))
+    '.' | ',' => before[before.size - 1].is_digit() and after[0].is_digit()
+    else => false
+  }
+}
+
+// Whether the text can be cut here without splitting a word.
+pub fn is_word_boundary(text: Str, at: Size) -> Bool {
+  left = char_before(text, at) else return true
+  right = char_after(text, at) else return true
+  if is_mark(right) or (is_word_char(left) and is_word_char(right)) { return false }
+
+  before_left = text[..at - left.utf8_size()]
+  is_after_apostrophe = left is '\'' | '’' and ends_with_word(before_left) and is_word_char(right)
+  not (is_after_apostrophe
+    or is_joiner(before_left, left, text[at..])
+    or is_joiner(text[..at], right, text[at + right.utf8_size()..]))
+}
+
+pub fn is_whole_words(text: Str, span: Span) -> Bool {
+  is_word_boundary(text, span.start) and is_word_boundary(text, span.end)
+}
+
+// Every offset at which the phrase appears, even inside a word or overlapping itself.
+pub fn find_all(text: [u8], phrase: [u8]) -> List<Size> {
+  var starts = List<Size>(), from = 0
+  while from <= text.size {
+    at = from + (text[from..].find_bytes(phrase) else break)
+    starts.push(at)
+    from = at + 1
+  }
+
+  starts
+}
+
+// Where a phrase appears as whole words, with the same capitals. This is what an edit matches.
+pub fn find_words(text: Str, phrase: Str) -> List<Span> {
+  require not phrase.is_empty()
+
+  find_all(text, phrase)
+    .map(start => Span { start, end: start + phrase.size })
+    .filter(span => is_whole_words(text, span))
+}
+
+// Drops what a reader might overlook: capitals, accents, the shapes of quotation marks and dashes,
+// and invisible characters. It works a character at a time, so if one text contains another, it
+// still does after both are blurred.
+pub fn blur(text: Str) -> Text {
+  if text.bytes.is_ascii() { return text.lower_ascii() }
+
+  var blurred = "", codes = List<Int>()
+  for char in text.chars {
+    codes.clear()
+    unicode.push_nfd_codes(edit codes, char)
+    for code in codes {
+      part = Char.of(u32(code)) else panic("a character decomposes into characters")
+      if is_mark(part) or unicode.is_default_ignorable(part) { continue }
+      blurred.push_char(match part {
+        '‘' | '’' => '\''
+        '“' | '”' => '"'
+        '\u{2010}'..='\u{2015}' => '-'
+        else => unicode.fold_char(part)
+      })
+    }
+  }
+
+  blurred
+}
+
+// The places where a phrase appears, or none if two careful readers could count them differently.
+// They could if it also appears inside a word, overlaps itself, or has a near match such as "Fee"
+// for "fee". `blurred` is `blur(text)`.
+pub fn clear_places(text: Str, blurred: Str, phrase: Str) -> List<Span>? {
+  if phrase.is_empty() { return none }
+
+  spans = find_all(text, phrase).map(start => Span { start, end: start + phrase.size })
+  is_clear = find_all(blurred, blur(phrase)).size == spans.size
+    and spans.all(span => is_whole_words(text, span))
+    and is_apart(spans)
+
+  if is_clear { spans } else { none }
+}
+
+fn is_apart(spans: [Span]) -> Bool {
+  for i in 1..spans.size {
+    if spans[i - 1].end > spans[i].start { return false }
+  }
+
+  true
+}

@@ -10,3 +10,41 @@ test is_tidy {
 }
 
 expect tidy("  Dues\n are\u{a0}€10.\t") == "Dues are €10."
+
+fn starts_of_words(text: Str, phrase: Str) -> List<Size> {
+  find_words(text, phrase).map(span => span.start)
+}
+
+test starts_of_words {
+  "the fee, the fees, the Fee", "fee"     => [4]
+  "a written notice of ten days", "ten"   => [20]
+  "five or twenty-five", "five"           => [0]
+  "$10, $10.50 or $10,000.", "10"         => [1]
+  "can or can't", "can"                   => [0]
+  "a member's or member’s vote", "member" => [2, 14]
+  "a member's vote", "s"                  => []
+  "a member's vote", "'s"                 => [8]
+  "cafe\u{301} or cafe", "cafe"           => [10]
+  "élan", "lan"                           => []
+  "so so so", "so so"                     => [0, 3]
+  "", "fee"                               => []
+}
+
+expect blur("The “Café’s” co\u{ad}op—") == "the \"cafe's\" coop-"
+
+test "blurring keeps a match" (before: Text, phrase: Text, after: Text) {
+  expect blur("{before}{phrase}{after}") == blur(before) + blur(phrase) + blur(after)
+}
+
+fn clear_count(text: Str, phrase: Str) -> Int? { (try clear_places(text, blur(text), phrase)).size }
+
+test clear_count {
+  "the fee and the levy", "fee"     => 1
+  "the fee and the levy", "the"     => 2
+  "the fee and the levy", "dues"    => 0
+  "the fee and the fees", "fee"     => none
+  "The fee and the levy", "the"     => none
+  "a café or a cafe\u{301}", "café" => none
+  "so so so", "so so"               => none
+  "the fee", ""                     => none
+}
