@@ -1,0 +1,151 @@
+// The edits that a caller supplies, and what they mean.
+
+import ./outline { Clause, Id, Outline, OutlineError, root }
+import ./revision { Operation, Revision, Step }
+import ./splices { Splice }
+import ./wording { Span }
+
+// A place for new clauses. `end_of` is after a clause's last subclause, and one level down.
+pub type Position = before(Text) | after(Text) | end_of(Text) | end_of_document
+
+// Every citation and phrase refers to the original outline. A replacement looks for whole words
+// with the same capitals, in the cited clause and its subclauses, and an empty `insert` strikes
+// them.
+pub type Edit =
+  | replace(at: Text, words: Text, insert: Text)  // The words have to appear just once.
+  | replace_nth(at: Text, nth: Int, words: Text, insert: Text)  // The first is 1.
+  | replace_all(at: Text, words: Text, insert: Text)
+  | replace_throughout(words: Text, insert: Text)
+  | add(Position, Clause)
+  | remove(at: Text)
+  | renumber(at: Text, number: Text)
+
+// An edit is named by its index in the caller's list.
+pub type EditError =
+  | no_such_clause(index: Size, citation: Text)
+  | untidy_words(index: Size)
+  | not_found(index: Size)
+  | ambiguous(index: Size, matches: Size)
+  | clash(first: Size, second: Size)
+  | bad_result(OutlineError)
+
+pub EditError is Shown {
+  fn text(self) -> Text {
+    match self {
+      :no_such_clause(index, citation) => "edits[{index}] cites “{citation}”, which doesn't exist"
+      :untidy_words(index) => "edits[{index}] doesn't have just single spaces between its words"
+      :not_found(index) => "edits[{index}] replaces words that aren't there"
+      :ambiguous(index, matches) => "edits[{index}] could mean any of {matches} places"
+      :clash(first, second) => "edits[{first}] and edits[{second}] can't both be made"
+      :bad_result(error) => "after the edits, {error}"
+    }
+  }
+}
+
+// Returns the changes that the edits ask for, and the outline that they make.
+pub fn resolve(original: Outline, edits: [Edit]) -> (Revision, Outline) fails EditError {
+  var steps = List<Step>()
+  for index, each_edit in edits { steps.append(steps_of(original, index, each_edit)) }
+
+  changes = Revision(original, needed_steps(original, edits, steps)) catch e {
+    fail EditError.clash(e.first, e.second)
+  }
+
+  amended = changes.apply(original) catch e { fail EditError.bad_result(e) }
+  (changes, amended)
+}
+
+fn steps_of(original: Outline, index: Size, asked: Edit) -> List<Step> {
+  match asked {
+    :replace(at, words, insert) => {
+      found = replacements(original, index, cited(original, index, at), words, insert)
+      if found.size > 1 { fail EditError.ambiguous(index, found.size) }
+      found
+    }
+    :replace_nth(at, nth, words, insert) => {
+      found = replacements(original, index, cited(original, index, at), words, insert)
+      if not 1 <= nth <= found.size { fail EditError.not_found(index) }
+      [found[nth - 1]]
+    }
+    :replace_all(at, words, insert) => {
+      apart(index, replacements(original, index, cited(original, index, at), words, insert))
+    }
+    :replace_throughout(words, insert) => {
+      apart(index, replacements(original, index, root, words, insert))
+    }
+    :add(:before(at), clause) => one_step(original, index, at, :add(:before, clause))
+    :add(:after(at), clause) => one_step(original, index, at, :add(:after, clause))
+    :add(:end_of(at), clause) => one_step(original, index, at, :add(:inside, clause))
+    :add(:end_of_document, clause) => {
+      [Step { source: index, at: root, operation: :add(:inside, clause) }]
+    }
+    :remove(at) => one_step(original, index, at, :remove)
+    :renumber(at, number) => one_step(original, index, at, :renumber(number))
+  }
+}
+
+fn cited(original: Outline, index: Size, citation: Str) -> Id {
+  original.find(citation) else fail EditError.no_such_clause(index, citation)
+}
+
+fn one_step(
+  original: Outline,
+  index: Size,
+  citation: Str,
+  take operation: Operation,
+) -> List<Step> {
+  [Step { source: index, at: cited(original, index, citation), operation }]
+}
+
+// A step for each place where the words appear in a clause and its subclauses. There's at least
+// one.
+fn replacements(original: Outline, index: Size, within: Id, words: Str, insert: Str) -> List<Step> {
+  if not (wording.is_tidy(words) and wording.is_tidy(insert)) { fail EditError.untidy_words(index) }
+  if words.is_empty() { fail EditError.not_found(index) }
+
+  var steps = List<Step>()
+  for at in within..original.entries[within].end {
+    for span in wording.find_words(original.entries[at].text, words) {
+      steps.push(Step { source: index, at, operation: :splice(Splice { span, insert }) })
+    }
+  }
+
+  if steps.is_empty() { fail EditError.not_found(index) }
+  steps
+}
+
+// Matches that overlap, like those of "so so" in "so so so", can't all be replaced.
+fn apart(index: Size, take found: List<Step>) -> List<Step> {
+  for i in 1..found.size {
+    if found[i - 1].at == found[i].at
+        and found[i - 1].operation is :splice(previous)
+        and found[i].operation is :splice(next)
+        and previous.span.end > next.span.start {
+      fail EditError.ambiguous(index, found.size)
+    }
+  }
+
+  found
+}
+
+// Drops the steps that only seem to clash: a replacement that another edit also makes, and one of
+// every occurrence where it reaches a clause that's going.
+fn needed_steps(original: Outline, edits: [Edit], steps: [Step]) -> List<Step> {
+  var is_going = List.filled(original.entries.size, false)
+  for step in steps {
+    if step.operation is :remove { is_going[step.at..original.entries[step.at].end].fill(true) }
+  }
+
+  var needed = List<Step>(), seen = Set<(Id, Span, Text)>()
+  for step in steps {
+    if step.operation is :splice(splice) {
+      is_sweeping = edits[step.source] is :replace_all(_, _, _) | :replace_throughout(_, _)
+      if is_sweeping and is_going[step.at] { continue }
+      if not seen.add((step.at, splice.span, splice.insert)) { continue }
+    }
+
+    needed.push(step)
+  }
+
+  needed
+}
