@@ -1,12 +1,9 @@
 // The edits that a caller supplies, and what they mean.
 
-import ./outline { Clause, Id, Outline, OutlineError, root }
+import ./outline { Clause, Id, Outline, OutlineError, Position, root }
 import ./revision { Operation, Revision, Step }
 import ./splices { Splice }
 import ./wording { Span }
-
-// A place for new clauses. `end_of` is after a clause's last subclause, and one level down.
-pub type Position = before(Text) | after(Text) | end_of(Text) | end_of_document
 
 // Every citation and phrase refers to the original outline. A replacement looks for whole words
 // with the same capitals, in the cited clause and its subclauses, and an empty `insert` strikes

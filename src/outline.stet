@@ -11,6 +11,9 @@ pub fn Clause.new(number: Str, text: Str, take children: List<Clause> = []) -> C
   Clause { number, text, children }
 }
 
+// A place for new clauses. `end_of` is after a clause's last subclause, and one level down.
+pub type Position = before(Text) | after(Text) | end_of(Text) | end_of_document
+
 // What the document calls its clauses.
 pub type Noun = section | clause | article | rule | paragraph
 

@@ -1,0 +1,19 @@
+// What an instruction tells a person to do. Every citation and quotation is of the original.
+
+import ./outline { Clause, Position }
+
+// A clause includes its subclauses, and its opening words are its own text without them.
+pub type Part = whole_document | clause(Text) | opening_words(Text)
+
+// Which appearances of a quotation are meant. The first is 1.
+pub type Places = only(Part) | nth(Part, Int) | each_place(List<Part>)
+
+// Striking closes up the space that's left, and inserting adds the space that's needed.
+pub type Effect = strike | replace(Text) | insert_after(Text) | insert_before(Text)
+
+pub type Action =
+  | reword(places: Places, quote: Text, effect: Effect)
+  | restate(at: Text, text: Text)  // This leaves the clause's subclauses as they are.
+  | insert(Position, List<Clause>)
+  | strike(at: Text)
+  | renumber(at: Text, number: Text)

@@ -1,0 +1,138 @@
+// Carries out instructions as a careful person would, and refuses any that leave room for doubt.
+// It knows nothing of the edits, or of how the instructions were chosen.
+
+import ./actions { Action, Effect, Part, Places }
+import ./outline { Id, Outline, OutlineError, Position, root }
+import ./revision { Revision, Side, Step }
+import ./splices { Splice }
+import ./wording { Span }
+
+// An action is named by its index in the caller's list.
+pub type FollowError =
+  | unclear(index: Size)
+  | clash(first: Size, second: Size)
+  | bad_result(OutlineError)
+
+pub FollowError is Shown {
+  fn text(self) -> Text {
+    match self {
+      :unclear(index) => "actions[{index}] doesn't clearly identify a place in this outline"
+      :clash(first, second) => "actions[{first}] and actions[{second}] can't both be followed"
+      :bad_result(error) => "after the actions, {error}"
+    }
+  }
+}
+
+pub fn follow(original: Outline, actions: [Action]) -> Outline fails FollowError {
+  reader = Reader { original, blurred: original.entries.map(entry => wording.blur(entry.text)) }
+  var steps = List<Step>()
+  for index, action in actions {
+    steps.append(reader.steps_of(index, action) else fail FollowError.unclear(index))
+  }
+
+  changes = Revision(original, steps) catch e { fail FollowError.clash(e.first, e.second) }
+  changes.apply(original) catch e { fail FollowError.bad_result(e) }
+}
+
+// There's a blurred text for each of the outline's entries.
+type Reader { original: read Outline, blurred: List<Text> }
+
+data Place { at: Id, span: Span }
+
+fn Reader.steps_of(self, source: Size, action: Action) -> List<Step>? {
+  match action {
+    :reword(places, quote, effect) => {
+      insert = new_words(quote, effect)
+      (try @locate(places, quote)).map(place => {
+        Step { source, at: place.at, operation: :splice(Splice { span: place.span, insert }) }
+      })
+    }
+    :restate(at, text) => [Step { source, at: try @original.find(at), operation: :restate(text) }]
+    :insert(position, clauses) => {
+      (at, side) = try @side_of(position)
+      clauses.map(clause => Step { source, at, operation: :add(side, clause) })
+    }
+    :strike(at) => [Step { source, at: try @original.find(at), operation: :remove }]
+    :renumber(at, number) => {
+      [Step { source, at: try @original.find(at), operation: :renumber(number) }]
+    }
+  }
+}
+
+fn Reader.side_of(self, position: Position) -> (Id, Side)? {
+  match position {
+    :before(at) => (try @original.find(at), :before)
+    :after(at) => (try @original.find(at), :after)
+    :end_of(at) => (try @original.find(at), :inside)
+    :end_of_document => (root, :inside)
+  }
+}
+
+// What stands in the quotation's place afterward. An insertion counts as a change to the words that
+// it's placed by, so that no other instruction can touch them.
+fn new_words(quote: Str, effect: Effect) -> Text {
+  match effect {
+    :strike => ""
+    :replace(words) => words
+    :insert_after(words) if splices.starts_with_closer(words) => "{quote}{words}"
+    :insert_after(words) => "{quote} {words}"
+    :insert_before(words) => "{words} {quote}"
+  }
+}
+
+fn Reader.locate(self, places: Places, quote: Str) -> List<Place>? {
+  if not wording.is_tidy(quote) { return none }
+  match places {
+    :only(part) => {
+      found = try @places_in(part, quote)
+      if found.size == 1 { found } else { none }
+    }
+    :nth(part, nth) => {
+      found = try @places_in(part, quote)
+      if 1 <= nth <= found.size { [found[nth - 1]] } else { none }
+    }
+    :each_place(parts) => {
+      var all = List<Place>()
+      for part in parts {
+        found = try @places_in(part, quote)
+        if found.is_empty() { return none }
+        all.append(found)
+      }
+
+      all
+    }
+  }
+}
+
+// Every place where the quotation appears in a part, or none if readers could disagree about that.
+fn Reader.places_in(self, part: Part, quote: Str) -> List<Place>? {
+  (first, end) = try entries_of(@original, part)
+  blurred_quote = wording.blur(quote)
+  var places = List<Place>()
+  for at in first..end {
+    entry = @original.entries[at]
+
+    // A reader could take a subclause's number for an appearance of "(b)" or "2".
+    if at > first and wording.blur(entry.label).contains(blurred_quote) { return none }
+    for span in try wording.clear_places(entry.text, @blurred[at], quote) {
+      places.push(Place { at, span })
+    }
+  }
+
+  places
+}
+
+// The first of a part's entries, and the one after its last.
+fn entries_of(original: Outline, part: Part) -> (Id, Id)? {
+  match part {
+    :whole_document => (root, original.entries.size)
+    :clause(citation) => {
+      at = try original.find(citation)
+      (at, original.entries[at].end)
+    }
+    :opening_words(citation) => {
+      at = try original.find(citation)
+      (at, at + 1)
+    }
+  }
+}

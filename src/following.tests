@@ -1,0 +1,68 @@
+import ./outline { Clause }
+
+fn original() -> Outline {
+  Outline([
+    Clause("1", "The fee is due:", [Clause("a", "a fee in May"), Clause("b", "as in (a) or May")]),
+    Clause("2", "Late fees add to the fee"),
+  ])
+}
+
+fn texts(actions: [Action]) -> Text {
+  follow(original(), actions).entries[1..].map(entry => entry.text).join(" | ")
+}
+
+test "words are struck and inserted where they're quoted" {
+  actions: List<Action> = [
+    :reword(:only(:opening_words("1")), "fee", :insert_before("annual")),
+    :reword(:nth(:clause("1"), 2), "fee", :replace("levy")),
+    :reword(:each_place([:whole_document]), "May", :insert_after(", if asked")),
+    :reword(:only(:clause("2")), "Late", :strike),
+    :reword(:only(:clause("2")), "add", :insert_after("up")),
+  ]
+
+  expect texts(actions)
+    == [
+      "The annual fee is due:",
+      "a levy in May, if asked",
+      "as in (a) or May, if asked",
+      "fees add up to the fee",
+    ].join(" | ")
+}
+
+test "whole clauses are restated, inserted, struck and renumbered" {
+  outline = follow(original(), [
+    :restate("1", "Pay:"),
+    :strike("1(a)"),
+    :renumber("1(b)", "a"),
+    :insert(:after("1"), [Clause("2", "New")]),
+    :renumber("2", "3"),
+  ])
+
+  expect "{outline}" == "1  Pay:\n  (a)  as in (a) or May\n2  New\n3  Late fees add to the fee"
+}
+
+test "an instruction that leaves room for doubt is refused" {
+  doubtful: List<Action> = [
+    :reword(:only(:clause("1")), "fee", :strike),  // It's in a subclause too.
+    :reword(:only(:clause("2")), "fee", :strike),  // It's in "fees" too.
+    :reword(:each_place([:whole_document]), "fee", :strike),
+    :reword(:each_place([:whole_document]), "The", :strike),  // There's also a "the".
+    :reword(:each_place([:clause("1")]), "(a)", :strike),     // That's also a subclause's number.
+    :reword(:each_place([:clause("1"), :clause("2")]), "May", :strike),
+    :reword(:nth(:clause("1"), 0), "fee", :strike),
+    :reword(:nth(:clause("1"), 3), "fee", :strike),
+    :reword(:only(:clause("2")), "add ", :strike),
+    :reword(:only(:clause("2")), "", :strike),
+    :reword(:only(:clause("3")), "fee", :strike),
+    :strike("1(c)"),
+  ]
+
+  for action in doubtful { expect texts([action]) fails FollowError.unclear(0) }
+}
+
+test "two instructions can't touch the same words" {
+  expect texts([
+    :reword(:only(:clause("2")), "Late", :insert_before("Any")),
+    :reword(:only(:clause("2")), "Late fees", :replace("fines")),
+  ]) fails FollowError.clash(0, 1)
+}
