@@ -117,3 +117,15 @@ fn Revision.clauses_under(self, original: Outline, parent: Id) -> List<Clause> {
   clauses.extend(@fates[parent].inside)
   clauses
 }
+
+// How each of the original's entries is cited once the numbers have changed.
+pub fn Revision.new_citations(self, original: Outline) -> List<Text> {
+  var citations: List<Text> = [""]
+  for id in 1..original.entries.size {
+    entry = original.entries[id]
+    number = @fates[id].number else entry.number
+    citations.push(original.style.citation(citations[entry.parent], entry.depth, number))
+  }
+
+  citations
+}

@@ -1,0 +1,170 @@
+// Puts actions into English.
+
+import ./actions { Action, Effect, Part, Places }
+import ./outline { Clause, Id, Outline, Position, root }
+import ./revision { Revision }
+
+// A new number is shown as it will be printed, and one like 4.2 depends on its parent's new number.
+pub type Writer { original: read Outline, new_citations: List<Text> }
+
+pub fn Writer.new(original: Outline, changes: Revision) -> Writer {
+  Writer { original, new_citations: changes.new_citations(original) }
+}
+
+// Says how to read the instructions.
+pub fn preamble(original: Outline) -> Text {
+  "The numbers of existing {original.style.noun.name}s, and the words quoted from them, "
+    + "are as they stood before any of these changes."
+}
+
+// Whole clauses and restated texts follow the sentence, on indented lines of their own.
+pub fn Writer.sentence(self, action: Action) -> Text {
+  match action {
+    :reword(places, quote, effect) => {
+      "{@where_to_look(places)}, {what_to_do(effect, quoted(quote) + which_place(places))}."
+    }
+    :restate(at, text) => @restatement(at, text)
+    :insert(position, clauses) => @insertion(position, clauses)
+    :strike(at) => "Strike {@noun()} {at}."
+    :renumber(at, number) => {
+      entry = @original.entries[@id(at)]
+      label = @original.style.label(@new_citations[entry.parent], entry.depth, number)
+      "Renumber {@noun()} {at} as {label}."
+    }
+  }
+}
+
+fn Writer.noun(self) -> Str { @original.style.noun.name }
+
+fn Writer.id(self, citation: Str) -> Id {
+  @original.find(citation) else panic("a drafted action cites a clause of the original")
+}
+
+fn Writer.where_to_look(self, places: Places) -> Text {
+  match places {
+    :only(part) | :nth(part, _) => @in_part(part)
+    :each_place(parts) if parts.size == 1 => @in_part(parts[0])
+    :each_place(parts) => {
+      var names = parts.map(name_in_list)
+      last = names.pop() else panic("a drafted action names a part")
+      "In {@noun()}s {names.join(", ")} and {last}"
+    }
+  }
+}
+
+fn Writer.in_part(self, part: Part) -> Text {
+  match part {
+    :whole_document => "Throughout the document"
+    :clause(at) => "In {@noun()} {at}"
+    :opening_words(at) => "In the opening words of {@noun()} {at}"
+  }
+}
+
+fn name_in_list(part: Part) -> Text {
+  match part {
+    :whole_document => panic("the whole document isn't listed beside its own parts")
+    :clause(at) => at
+    :opening_words(at) => "{at} (opening words only)"
+  }
+}
+
+fn which_place(places: Places) -> Text {
+  match places {
+    :only(_) => ""
+    :nth(_, nth) => " the {ordinal(nth)} place it appears"
+    :each_place(_) => " each place it appears"
+  }
+}
+
+fn what_to_do(effect: Effect, target: Str) -> Text {
+  match effect {
+    :strike => "strike {target}"
+    :replace(words) => "strike {target} and insert {quoted(words)}"
+    :insert_after(words) => "insert {quoted(words)} after {target}"
+    :insert_before(words) => "insert {quoted(words)} before {target}"
+  }
+}
+
+// The marks around a quotation never appear inside it, so it's always plain where it ends.
+fn quoted(words: Str) -> Text {
+  if not words.contains("“") and not words.contains("”") { return "“{words}”" }
+
+  var count = 1
+  while words.contains("«".repeat(count)) or words.contains("»".repeat(count)) { count += 1 }
+  "{"«".repeat(count)} {words} {"»".repeat(count)}"
+}
+
+const ordinal_words: List<Text> = [
+  "first", "second", "third", "fourth", "fifth", "sixth", "seventh", "eighth", "ninth", "tenth",
+]
+
+fn ordinal(nth: Int) -> Text {
+  if 1 <= nth <= ordinal_words.size { return ordinal_words[nth - 1] }
+  "{nth}{ordinal_suffix(nth / 10 % 10, nth % 10)}"
+}
+
+table ordinal_suffix(tens: Int, units: Int) -> Str {
+  1 | _ => "th"
+  _ | 1 => "st"
+  _ | 2 => "nd"
+  _ | 3 => "rd"
+  _ | _ => "th"
+}
+
+fn Writer.restatement(self, at: Str, text: Str) -> Text {
+  entry = @original.entries[@id(at)]
+  name = "{@noun()} {at}"
+  if entry.children.is_empty() {
+    if text.is_empty() {
+      return "Strike all the words of {name}, and keep its number."
+    }
+
+    return "Restate {name} to read:\n  {text}"
+  }
+
+  if text.is_empty() { return "Strike the opening words of {name}." }
+  if entry.text.is_empty() { return "Give {name} these opening words:\n  {text}" }
+  "Restate the opening words of {name} to read:\n  {text}"
+}
+
+fn Writer.insertion(self, position: Position, clauses: [Clause]) -> Text {
+  (lead, parent) = match position {
+    :before(at) => @beside("Before", @id(at))
+    :after(at) => @beside("After", @id(at))
+    :end_of(at) => {
+      what = if clauses.size == 1 { "a sub{@noun()}" } else { "sub{@noun()}s" }
+      ("At the end of {@noun()} {at}, insert as {what}:", @id(at))
+    }
+    :end_of_document => ("At the end of the document, insert:", root)
+  }
+
+  var text = lead
+  @add_lines(edit text, clauses, @new_citations[parent], @original.entries[parent].depth + 1, 1)
+  text
+}
+
+// Naming the parent shows the level at which the new clauses go. Returns the parent too.
+fn Writer.beside(self, side: Str, at: Id) -> (Text, Id) {
+  entry = @original.entries[at]
+  if entry.parent == root { return ("{side} {@noun()} {entry.label}, insert:", root) }
+
+  parent = "{@noun()} {@original.entries[entry.parent].citation}"
+  ("In {parent}, {side.lower_ascii()} sub{@noun()} {entry.label}, insert:", entry.parent)
+}
+
+fn Writer.add_lines(
+  self,
+  edit text: Text,
+  clauses: [Clause],
+  parent: Str,
+  depth: Size,
+  indent: Size,
+) {
+  style = @original.style
+  for clause in clauses {
+    label = style.label(parent, depth, clause.number)
+    text.add("\n{outline.clause_line(indent, label, clause.text)}")
+    citation = style.citation(parent, depth, clause.number)
+    @add_lines(edit text, clause.children, citation, depth + 1, indent + 1)
+  }
+}
