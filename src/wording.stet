@@ -58,6 +58,8 @@ fn is_joiner(before: Str, char: Char, after: Str) -> Bool {
 
 // Whether the text can be cut here without splitting a word.
 pub fn is_word_boundary(text: Str, at: Size) -> Bool {
+  if not text.is_boundary(at) { return false }
+
   left = char_before(text, at) else return true
   right = char_after(text, at) else return true
   if is_mark(right) or (is_word_char(left) and is_word_char(right)) { return false }

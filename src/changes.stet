@@ -1,0 +1,54 @@
+// Boils a clause's splices down to the words that really change.
+
+import ./splices { Splice }
+import ./wording { Span }
+
+// `span` gives way to `insert`, and either may be empty. `asked` is the wider stretch that the edit
+// named. In a clause's list of changes, those stretches are in order with more than a space
+// between.
+pub data Change { asked: Span, span: Span, insert: Text }
+
+// The splices have to be in order, and apart.
+pub fn of_splices(text: Str, asked: [Splice]) -> List<Change> {
+  if splices.apply(text, asked) == text { return [] }
+
+  effective = asked.filter(splice => splice.span.of(text) != splice.insert)
+  join_neighbors(text, effective).filter_map(splice => narrowed(text, splice))
+}
+
+// Changes to words that stand side by side read better as one, and leave each other no room anyway.
+fn join_neighbors(text: Str, asked: [Splice]) -> List<Splice> {
+  var joined = List<Splice>()
+  for splice in asked {
+    if edit joined.last() is some(last) and text[last.span.end..splice.span.start].is_blank() {
+      last.insert.add(text[last.span.end..splice.span.start])
+      last.insert.add(splice.insert)
+      last.span = Span { start: last.span.start, end: splice.span.end }
+    } else {
+      joined.push(splice)
+    }
+  }
+
+  joined
+}
+
+// Leaves out the whole words at either end that stay the same. Returns none if they all do.
+fn narrowed(text: Str, splice: Splice) -> Change? {
+  (asked, insert) = (splice.span, splice.insert[..])
+  if asked.of(text) == insert { return none }
+
+  var head = asked.of(text).common_prefix(insert).size
+  while head > 0 and not can_cut_both(text, asked.start + head, insert, head) { head -= 1 }
+
+  var tail = asked.of(text)[head..].common_suffix(insert[head..]).size
+  while tail > 0 and not can_cut_both(text, asked.end - tail, insert, insert.size - tail) {
+    tail -= 1
+  }
+
+  span = Span { start: asked.start + head, end: asked.end - tail }
+  Change { asked, span, insert: insert[head..insert.size - tail] }
+}
+
+fn can_cut_both(text: Str, at: Size, insert: Str, insert_at: Size) -> Bool {
+  wording.is_word_boundary(text, at) and wording.is_word_boundary(insert, insert_at)
+}
