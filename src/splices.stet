@@ -22,7 +22,7 @@ pub fn starts_with_closer(text: Str) -> Bool {
   [",", ".", ";", ":", "!", "?", ")", "]", "”", "’"].any(closer => text.starts_with(closer))
 }
 
-fn ends_with_opener(text: Str) -> Bool {
+pub fn ends_with_opener(text: Str) -> Bool {
   ["(", "[", "“", "‘"].any(opener => text.ends_with(opener))
 }
 

@@ -38,6 +38,14 @@ fn is_word_char(char: Char) -> Bool {
   unicode.is_letter(char) or unicode.is_digit(char) or is_mark(char)
 }
 
+pub fn has_word(text: Str) -> Bool {
+  for char in text.chars {
+    if is_word_char(char) { return true }
+  }
+
+  false
+}
+
 pub fn starts_with_word(text: Str) -> Bool { char_after(text, 0) is some(c) and is_word_char(c) }
 
 pub fn ends_with_word(text: Str) -> Bool {
