@@ -3,15 +3,84 @@
 
 pub module
 
+import ./src/actions
+import ./src/drafting
+import ./src/edits
+import ./src/following
 import ./src/outline
+import ./src/sentences
 import ./src/wording
 
+// The document.
 pub type Clause = outline.Clause
 pub type DottedLevels = outline.DottedLevels
 pub type Noun = outline.Noun
 pub type Outline = outline.Outline
 pub type OutlineError = outline.OutlineError
 pub type Style = outline.Style
+
+// What the caller wants changed.
+pub type Edit = edits.Edit
+pub type EditError = edits.EditError
+pub type Position = outline.Position
+
+// What an instruction says, for callers who lay it out or carry it out themselves.
+pub type Action = actions.Action
+pub type Effect = actions.Effect
+pub type FollowError = following.FollowError
+pub type Part = actions.Part
+pub type Places = actions.Places
+
+// `text` is the action in English, without its number. Any clauses in it have indented lines.
+pub data Instruction { number: Size, action: Action, text: Text }
+
+pub data Amendment { instructions: List<Instruction>, amended: Outline }
+
+pub fn Amendment.actions(self) -> List<Action> { @instructions.map(each => each.action) }
+
+// An amendment prints as a sentence on how to read it, and then its numbered instructions.
+pub Amendment is Shown {
+  fn text(self) -> Text {
+    if @instructions.is_empty() { return "No changes." }
+
+    var text = "{sentences.preamble(@amended.style)}\n"
+    width = "{@instructions.size}.".size
+    for instruction in @instructions {
+      body = instruction.text.replace("\n", "\n{" ".repeat(width + 1)}")
+      text.add("\n{"{instruction.number}.".pad_start(width)} {body}")
+    }
+
+    text
+  }
+}
+
+// Writes the instructions that make these edits, all of which refer to the original.
+pub fn amend(original: Outline, wanted: [Edit]) -> Amendment fails EditError {
+  (revision, amended) = edits.resolve(original, wanted)
+  drafted = drafting.actions_for(original, revision)
+
+  // People will adopt these instructions, so a bug in the drafting has to stop here.
+  if not leads_to(original, drafted, amended) {
+    panic("the drafted instructions don't make the edits")
+  }
+
+  writer = sentences.Writer(original, revision)
+  instructions = List.filled_by(drafted.size, i => {
+    Instruction { number: i + 1, action: drafted[i], text: writer.sentence(drafted[i]) }
+  })
+
+  Amendment { instructions, amended }
+}
+
+fn leads_to(original: Outline, drafted: [Action], amended: Outline) -> Bool {
+  followed = follow(original, drafted) catch _ { return false }
+  followed == amended
+}
+
+// Carries out instructions as a careful person would. It fails if one leaves room for doubt.
+pub fn follow(original: Outline, instructed: [Action]) -> Outline fails FollowError {
+  following.follow(original, instructed)
+}
 
 // Turns each run of whitespace into one space, and trims the ends, as an outline's text has to be.
 pub fn tidy(text: Str) -> Text { wording.tidy(text) }

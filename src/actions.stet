@@ -1,9 +1,14 @@
 // What an instruction tells a person to do. Every citation and quotation is of the original.
 
-import ./outline { Clause, Position }
+import ./outline { Clause, Entry, Position }
 
 // A clause includes its subclauses, and its opening words are its own text without them.
 pub type Part = whole_document | clause(Text) | opening_words(Text)
+
+// The part that has a clause's own text and nothing more.
+internal fn own_text_of(entry: Entry) -> Part {
+  if entry.children.is_empty() { :clause(entry.citation) } else { :opening_words(entry.citation) }
+}
 
 // Which appearances of a quotation are meant. The first is 1.
 pub type Places = only(Part) | nth(Part, Int) | each_place(List<Part>)

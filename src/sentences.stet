@@ -1,7 +1,7 @@
 // Puts actions into English.
 
 import ./actions { Action, Effect, Part, Places }
-import ./outline { Clause, Id, Outline, Position, root }
+import ./outline { Clause, Id, Outline, Position, Style, root }
 import ./revision { Revision }
 
 // A new number is shown as it will be printed, and one like 4.2 depends on its parent's new number.
@@ -12,8 +12,8 @@ pub fn Writer.new(original: Outline, changes: Revision) -> Writer {
 }
 
 // Says how to read the instructions.
-pub fn preamble(original: Outline) -> Text {
-  "The numbers of existing {original.style.noun.name}s, and the words quoted from them, "
+pub fn preamble(style: Style) -> Text {
+  "The numbers of existing {style.noun.name}s, and the words quoted from them, "
     + "are as they stood before any of these changes."
 }
 

@@ -1,4 +1,3 @@
-import ./outline { Style }
 import ./revision { Step }
 
 // Section 2 is being renumbered as 3.

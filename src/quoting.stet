@@ -1,0 +1,44 @@
+// Chooses a quotation for each change in a clause, so that it points to just one place.
+
+import ./changes { Change }
+import ./phrasings { Phrasing }
+import ./wording { Span }
+
+// `nth` says which appearance is meant, if the clause's text has more than one.
+pub data Quotation { phrasing: Phrasing, nth: Size? }
+
+// Returns a quotation for each change, with no two overlapping, or none if some change has none.
+pub fn quote_each(text: Str, changes: [Change]) -> List<Quotation>? {
+  blurred = wording.blur(text)
+  var quotations = List<Quotation>(), free_from = 0
+  for i, change in changes {
+    free_until = changes.get(i + 1)?.span.start else text.size
+    quotation = try easiest(text, blurred, change, Span { start: free_from, end: free_until })
+    free_from = max(quotation.phrasing.span.end, change.span.end)
+    quotations.push(quotation)
+  }
+
+  quotations
+}
+
+// The words in "the second place it appears". Each place that has to be counted adds one more.
+const ordinal_effort = 5
+
+fn easiest(text: Str, blurred: Str, change: Change, room: Span) -> Quotation? {
+  var best: Quotation? = none, least_effort = Int.max_value()
+  for phrasing in phrasings.within(text, change, room) {
+    if phrasing.effort(text) >= least_effort { break }
+
+    places = wording.clear_places(text, blurred, phrasing.span.of(text)) else continue
+    if places.size == 1 { return Quotation { phrasing, nth: none } }
+
+    nth = 1 + places.count(place => place.start < phrasing.span.start)
+    effort = phrasing.effort(text) + ordinal_effort + nth
+    if effort < least_effort {
+      best = Quotation { phrasing, nth }
+      least_effort = effort
+    }
+  }
+
+  best
+}
