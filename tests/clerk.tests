@@ -1,0 +1,250 @@
+// A clerk who has only the printed outline and the English of the instructions, and who uses none
+// of the package's code. The clerk finds a phrase wherever its letters appear, whatever the
+// capitals, and objects to anything doubtful. Only outlines in the default style are understood.
+
+import scan
+
+pub data Objection { reason: Text }
+
+fn insist(holds: Bool, reason: Str) {
+  if not holds { fail Objection { reason } }
+}
+
+data Mark { start: Size, end: Size, insert: Text }
+
+// A line of the original, and what has been penciled in. `above` holds new clauses that go in front
+// of it, along with their depth.
+data Row {
+  citation: Text,
+  depth: Size,
+  label: Text,
+  text: Text,
+  marks: List<Mark> = [],
+  is_struck: Bool = false,
+  restated: Text? = none,
+  above: List<(Size, List<Text>)> = [],
+}
+
+// The last row is a blank one, below the document. `reached` is how far down the clerk has worked,
+// as a row and an offset. New clauses come at offset -2, and a clause's own number at -1.
+type Paper { rows: List<Row>, reached: (Int, Int) = (0, -2) }
+
+// Returns the amended outline, as it would be printed.
+pub fn follow(printed: Str, instructions: [Text]) -> Text {
+  var paper = Paper { rows: [] }, path = List<Text>()
+  for line in printed.lines() {
+    depth = (line.size - line.trim_start().size) / 2
+    (label, text) = line.trim_start().cut_text("  ")
+    path.truncate(depth)
+    path.push(label)
+    paper.rows.push(Row { citation: path.join(""), depth, label, text: text else "" })
+  }
+
+  paper.rows.push(Row { citation: "", depth: 0, label: "", text: "", is_struck: true })
+  for instruction in instructions { paper.obey(instruction) }
+  paper.rows.flat_map(row => fair_copy(row)).join("\n")
+}
+
+fn Paper.row(self, citation: Str) -> Size {
+  @rows.find_where(row => row.citation == citation) else fail Objection { reason: "no {citation}" }
+}
+
+fn Paper.end_of(self, at: Size) -> Size {
+  var end = at + 1
+  while @rows[end].depth > @rows[at].depth { end += 1 }
+  end
+}
+
+fn Paper.reach(edit self, at: Int, offset: Int) {
+  insist((at, offset) >= @reached, "out of order")
+  @reached = (at, offset)
+}
+
+fn Paper.obey(edit self, instruction: Str) {
+  lines = instruction.lines()
+  block = lines[1..].map(line => "{line[2..]}")
+  words = lines[0].words().map(word => word.trim_chars(ascii_set(".,:")))
+  match words {
+    ["Strike", "section", citation] => {
+      at = @row(citation)
+      @reach(at, -1)
+      for edit row in @rows[at..@end_of(at)] {
+        insist(row.marks.is_empty(), "struck after being marked")
+        row.is_struck = true
+      }
+    }
+    ["Renumber", "section", citation, "as", label] => {
+      at = @row(citation)
+      @reach(at, -1)
+      @rows[at].label = label
+    }
+    ["Restate", "section", citation, "to", "read"] => @restate(citation, false, block[0])
+    ["Strike", "all", "the", "words", "of", "section", citation, ..] =>
+      @restate(citation, false, "")
+    ["Strike", "the", "opening", "words", "of", "section", citation] => @restate(citation, true, "")
+    ["Restate", "the", "opening", "words", "of", "section", citation, "to", "read"]
+      | ["Give", "section", citation, "these", "opening", "words"] =>
+        @restate(citation, true, block[0])
+    ["Before" | "After", "section", citation, "insert"] => @insert_beside(words[0], citation, block)
+    ["In", "section", parent, side, "subsection", label, "insert"] => {
+      @insert_beside(side, "{parent}{label}", block)
+    }
+    ["At", "the", "end", "of", "section", citation, "insert", "as", ..] => {
+      at = @row(citation)
+      @insert(@end_of(at), @rows[at].depth + 1, block)
+    }
+    ["At", "the", "end", "of", "the", "document", "insert"] => @insert(@rows.size - 1, 0, block)
+    else => @reword(instruction)
+  }
+}
+
+fn Paper.restate(edit self, citation: Str, has_subsections: Bool, text: Str) {
+  at = @row(citation)
+  @reach(at, 0)
+  insist(has_subsections == (@end_of(at) > at + 1), "unclear whether the subsections stay")
+  insist(@rows[at].marks.is_empty() and not @rows[at].is_struck, "restated and also changed")
+  @rows[at].restated = text
+}
+
+fn Paper.insert_beside(edit self, side: Str, citation: Str, block: [Text]) {
+  at = @row(citation)
+  @insert(if side.lower_ascii() == "before" { at } else { @end_of(at) }, @rows[at].depth, block)
+}
+
+fn Paper.insert(edit self, above: Size, depth: Size, block: [Text]) {
+  @reach(above, -2)
+  insist(@rows[above].above.all(((other, _)) => other > depth), "two insertions in one gap")
+  @rows[above].above.push((depth, copy block))
+}
+
+// Reads the parts that an instruction names, and returns their rows.
+fn Paper.read_parts(self, edit input: scan.Scanner) -> List<Size> {
+  if input.eat("Throughout the document, ") { return List.filled_by(@rows.size - 1, at => at) }
+
+  is_opening = input.eat("In the opening words of section ")
+  insist(is_opening or input.eat("In sections ") or input.eat("In section "), "unknown opening")
+  var rows = List<Size>()
+  loop {
+    at = @row(input.eat_until_one_of(ascii_set(", ")))
+    end = if is_opening or input.eat(" (opening words only)") { at + 1 } else { @end_of(at) }
+    for row in at..end { rows.push(row) }
+    insist(input.eat(", ") or input.eat(" and "), "unknown list")
+    if input.peek_byte() is some('s' | 'i') { return rows }
+  }
+}
+
+fn read_quote(edit input: scan.Scanner) -> Text {
+  close = if input.eat("“") { "”" } else if input.eat("« ") { " »" } else { "no quotation" }
+  quote = input.eat_until_text(close)
+  insist(input.eat(close) and quote == quote.trim() and not quote.is_empty(), "bad quotation")
+  quote
+}
+
+// Returns the row and offset of each appearance that's meant.
+fn Paper.read_places(
+  self,
+  edit input: scan.Scanner,
+  rows: [Size],
+  quote: Str,
+) -> List<(Size, Size)> {
+  var places = List<(Size, Size)>()
+  for at in rows {
+    row = @rows[at]
+    is_gone = row.is_struck or row.restated is not none
+    for start in 0..row.text.size {
+      here = row.text.bytes[start..].first_items(quote.size)
+      if here.equals_no_case_ascii(quote) {
+        insist(here == quote.bytes and not is_gone, "an appearance that isn't changed")
+        places.push((at, start))
+      }
+    }
+  }
+
+  insist(not places.is_empty(), "“{quote}” isn't there")
+  if input.eat(" each place it appears") { return places }
+  if not input.eat(" the ") {
+    insist(places.size == 1, "“{quote}” is there more than once")
+    return places
+  }
+
+  word = input.eat_until(' ')
+  names = "first second third fourth fifth sixth seventh eighth ninth tenth".words().list()
+  index = names.find(word) else (word[..word.size - 2].to_int() else 0) - 1
+  insist(input.eat(" place it appears") and 0 <= index < places.size, "no {word} place")
+  [places[index]]
+}
+
+fn Paper.reword(edit self, instruction: Str) {
+  var input = scan.new(instruction)
+  rows = @read_parts(edit input)
+  var quote = "", insert = "", places = List<(Size, Size)>()
+  if input.eat("strike ") {
+    quote = read_quote(edit input)
+    places = @read_places(edit input, rows, quote)
+    if input.eat(" and insert ") { insert = read_quote(edit input) }
+  } else {
+    insist(input.eat("insert "), "unknown verb")
+    added = read_quote(edit input)
+    is_before = input.eat(" before ")
+    insist(is_before or input.eat(" after "), "unknown side")
+    quote = read_quote(edit input)
+    places = @read_places(edit input, rows, quote)
+    insert = if is_before { joined(added, quote) } else { joined(quote, added) }
+  }
+
+  insist(input.eat(".") and input.is_at_end(), "unknown ending")
+  @reach(places[0].0, places[0].1)
+  for (at, start) in places {
+    end = start + quote.size
+    insist(@rows[at].marks.all(mark => mark.end <= start or end <= mark.start), "marked twice")
+    @rows[at].marks.push(Mark { start, end, insert })
+  }
+}
+
+// Puts two pieces together with the spacing of ordinary writing.
+fn joined(left: Str, right: Str) -> Text {
+  is_tight = left.is_empty()
+    or right.is_empty()
+    or ["(", "“"].any(mark => left.ends_with(mark))
+    or [",", ";", ".", ")", "”"].any(mark => right.starts_with(mark))
+
+  if is_tight { "{left}{right}" } else { "{left} {right}" }
+}
+
+fn fair_copy(row: Row) -> List<Text> {
+  var lines = row.above.flat_map(((depth, block)) => block.map(line => "  ".repeat(depth) + line))
+  if row.is_struck { return lines }
+
+  var text = row.restated else row.text
+  for mark in reverse row.marks.sorted_by(mark => mark.start) {
+    (left, right) = (text[..mark.start], text[mark.end..])
+    text = if mark.insert.is_empty() {
+      joined(left.trim_end(), right.trim_start())
+    } else {
+      "{left}{mark.insert}{right}"
+    }
+  }
+
+  lines.push("{"  ".repeat(row.depth)}{row.label}  {text}".trim_end())
+  lines
+}
+
+const sample = "1  Pay the fee:\n  (a)  a late fee, or\n  (b)  fees."
+
+expect follow(sample, [
+  "In the opening words of section 1, insert “annual” before “fee”.",
+  "In section 1(a), strike “late”.",
+  "In section 1, after subsection (b), insert:\n  (c)  dues.",
+]) == "1  Pay the annual fee:\n  (a)  a fee, or\n  (b)  fees.\n  (c)  dues."
+
+test "the clerk objects to doubtful instructions" {
+  doubtful: List<List<Text>> = [
+    ["In section 1, strike “fee”."],
+    ["In section 1(a), strike “late”.", "In section 1(a), strike “a late”."],
+    ["Strike section 1(b).", "Strike section 1(a)."],
+    ["Throughout the document, strike “fee” each place it appears.", "Strike section 1(a)."],
+    ["Restate section 1 to read:\n  Pay."],
+  ]
+
+  for instructions in doubtful { expect follow(sample, instructions) fails Objection { .. } }
+}
