@@ -1,0 +1,211 @@
+// Makes up documents and edits, and has the clerk follow the instructions for them. The intended
+// document is worked out here, a word at a time, with none of the package's code.
+
+import amendments { Clause, Edit, Outline }
+import random { Rng }
+import ./clerk
+
+// There are few words, and some are near matches, so that phrases repeat and mislead.
+const vocabulary: List<Text> = [
+  "fee", "fee", "the", "the", "so", "a", "ten", "dues", "Fee", "fees", "written", "café",
+]
+
+// One space-separated word, with the punctuation around it.
+data Word { prefix: Text = "", bare: Text, suffix: Text = "" }
+
+fn Word.text(self) -> Text { "{@prefix}{@bare}{@suffix}" }
+
+fn written(words: [Word]) -> Text { words.map(word => word.text()).join(" ") }
+
+// `swept` is a word that one edit replaces throughout the document, by `swept_to`.
+type Author {
+  rng: Rng,
+  variety: Size,
+  swept: Text = "",
+  swept_to: Text = "",
+  has_swept: Bool = false,
+  edits: List<Edit> = [],
+}
+
+fn Author.one_in(edit self, n: Int) -> Bool { @rng.below(n) == 0 }
+
+fn Author.word(edit self) -> Word {
+  bare = vocabulary[@rng.below(@variety)]
+  match @rng.below(24) {
+    0 | 1 => Word { bare, suffix: "," }
+    2 => Word { bare, suffix: "." }
+    3 => Word { bare, suffix: "'s" }
+    4 => Word { prefix: "(", bare, suffix: ")" }
+    5 => Word { prefix: "“", bare, suffix: "”" }
+    6 => Word { prefix: "$", bare: "10" }
+    else => Word { bare }
+  }
+}
+
+fn Author.words(edit self, most: Size) -> List<Word> {
+  List.filled_by(@rng.below(most + 1), _ => @word())
+}
+
+// Which appearance of a phrase, as whole words, begins at an offset.
+fn nth_at(text: Str, phrase: Str, offset: Size) -> Int {
+  is_inside = List.filled_by(text.size, at => text[at].is_letter() or text[at].is_digit())
+  List.filled_by(offset + 1, at => at).count(at => {
+    text.bytes[at..].starts_with(phrase)
+      and not (is_inside.get(at - 1) else false)
+      and not (is_inside.get(at + phrase.size) else false)
+  })
+}
+
+fn Author.sweeps(edit self, word: Word) -> Bool {
+  if word.bare == @swept { @has_swept = true }
+  word.bare == @swept
+}
+
+// Makes up some replacements in a clause's own text, and returns the words that they leave.
+fn Author.replace_words(edit self, at: Str, words: [Word]) -> List<Word> {
+  rarity = 2 + @rng.below(20)
+  var kept = List<Word>(), done = 0
+  while done < words.size {
+    word = words[done]
+    offset = words[..done].sum(earlier => earlier.text().size + 1)
+    run = words[done..].first_items(1 + @rng.below(3))
+    if @sweeps(word) {
+      kept.push(Word { ..word, bare: @swept_to })
+      done += 1
+    } else if word.bare == "dues" and not @one_in(6) {
+      // This is nearly always replaced, so it's nearly right to say "each place it appears".
+      nth = nth_at(written(words), "dues", offset + word.prefix.size)
+      @edits.push(:replace_nth(at, nth, "dues", "levies"))
+      kept.push(Word { ..word, bare: "levies" })
+      done += 1
+    } else if @one_in(rarity) and run.all(each => each.bare != @swept) {
+      new = match @rng.below(4) {
+        0 => run.list() + @words(2)
+        1 => @words(2) + run.list()
+        else => @words(3)
+      }
+
+      nth = nth_at(written(words), written(run), offset)
+      @edits.push(:replace_nth(at, nth, written(run), written(new)))
+      kept.extend(new)
+      done += run.size
+    } else {
+      kept.push(word)
+      done += 1
+    }
+  }
+
+  kept
+}
+
+fn Author.new_clause(edit self, number: Str) -> Clause {
+  children: List<Clause> = if @one_in(4) { [Clause("1", written(@words(4)))] } else { [] }
+  Clause(number, written(@words(4)), children)
+}
+
+// Makes up the clauses under a parent, and returns them as they are and as they're meant to become.
+// A clause that's being removed is left alone, along with everything in it.
+fn Author.clauses(
+  edit self,
+  parent: Str,
+  depth: Size,
+  is_removed: Bool,
+) -> (List<Clause>, List<Clause>) {
+  var original = List<Clause>(), intended = List<Clause>()
+  count = if depth == 0 {
+    @rng.below(6)
+  } else if depth < 3 and @one_in(2) {
+    @rng.below(4)
+  } else {
+    0
+  }
+
+  for n in 1..=count {
+    at = if depth == 0 { "{n}" } else { "{parent}({n})" }
+    if not is_removed and @one_in(12) {
+      intended.push(@new_clause("{n}A"))
+      @edits.push(:add(:before(at), intended[intended.size - 1]))
+    }
+
+    words = @words(30)
+    goes = is_removed or @one_in(15)
+    (children, new_children) = @clauses(at, depth + 1, goes)
+    original.push(Clause("{n}", written(words), children))
+    if goes {
+      if not is_removed { @edits.push(:remove(at)) }
+    } else {
+      number = if @one_in(8) { "{n + 10}" } else { "{n}" }
+      if number != "{n}" { @edits.push(:renumber(at, number)) }
+      intended.push(Clause(number, written(@replace_words(at, words)), new_children))
+    }
+
+    if not is_removed and @one_in(12) {
+      intended.push(@new_clause("{n}B"))
+      @edits.push(:add(:after(at), intended[intended.size - 1]))
+    }
+  }
+
+  if not is_removed and @one_in(12) {
+    intended.push(@new_clause("99"))
+    position: amendments.Position = if depth == 0 { :end_of_document } else { :end_of(parent) }
+    @edits.push(:add(position, intended[intended.size - 1]))
+  }
+
+  (original, intended)
+}
+
+data Job { original: Outline, edits: List<Edit>, intended: Outline }
+
+fn made_up_job(seed: i128) -> Job {
+  var rng = random.new(seed)
+  variety = 2 + rng.below(vocabulary.size - 1)
+  var author = Author { rng, variety }
+  if author.one_in(2) {
+    author.swept = author.word().bare
+    author.swept_to = ["charge", "late {author.swept}", "{author.swept} due"][author.rng.below(3)]
+  }
+
+  (original, intended) = author.clauses("", 0, false)
+  if author.has_swept {
+    author.edits.push(:replace_throughout(author.swept, author.swept_to))
+  }
+
+  author.rng.shuffle(edit author.edits)
+  Job { original: Outline(original), edits: author.edits, intended: Outline(intended) }
+}
+
+// Returns the instructions, once the clerk has followed them to the intended document.
+fn checked_instructions(seed: i128) -> List<Text> {
+  job = made_up_job(seed)
+  amendment = amendments.amend(job.original, job.edits)
+  instructions = amendment.instructions.map(instruction => instruction.text)
+  expect amendment.amended == job.intended
+  expect clerk.follow("{job.original}", instructions) == "{job.intended}"
+  instructions
+}
+
+test "the clerk follows the instructions to the intended document" (seed: u64) {
+  _ = checked_instructions(seed)
+}
+
+test "the made-up jobs call for every kind of instruction" {
+  var said = ""
+  for seed in 0..150 { said.add(checked_instructions(seed).join("\n")) }
+
+  kinds = [
+    "” and insert “",
+    "” after “",
+    "” before “",
+    "strike « ",
+    "the second place it appears",
+    "In the opening words",
+    "Restate section",
+    "Strike section",
+    "Renumber",
+    "Before section",
+    "after subsection",
+    "At the end of section",
+  ]
+
+  expect kinds.filter(kind => not said.contains(kind)) == []
+}
