@@ -16,10 +16,15 @@ pub fn actions_for(original: Outline, revision: Revision) -> List<Action> {
   out
 }
 
-// The actions on one clause's own text. It's restated if some change can't be quoted clearly.
+// The actions on one clause's own text. It's restated if that's easier to read, or if some change
+// can't be quoted clearly.
 fn reword(entry: Entry, fate: Fate) -> List<Action> {
-  quotations = quoting.quote_each(entry.text, changes.of_splices(entry.text, fate.splices))
-    else return [:restate(entry.citation, fate.new_text(entry.text))]
+  new_text = fate.new_text(entry.text)
+  quoted = quoting.quote_each(entry.text, changes.of_splices(entry.text, fate.splices))
+  quotations = quoted else return [:restate(entry.citation, new_text)]
+  if quoting.is_easier_restated(entry.text, quotations, new_text) {
+    return [:restate(entry.citation, new_text)]
+  }
 
   part = actions.own_text_of(entry)
   quotations.map(quotation => {

@@ -110,26 +110,22 @@ pub fn within(text: Str, change: Change, room: Span) -> List<Phrasing> {
   ranked.map(((_, phrasing)) => phrasing)
 }
 
-// The words that a person has to read between the quotation marks.
-pub fn Phrasing.word_count(self, text: Str) -> Int {
+// A stray bracket or a quotation mark inside a quotation is as much trouble as this many words.
+const awkward_effort = 5
+
+// How hard the phrasing is to read, counted in words.
+pub fn Phrasing.effort(self, text: Str) -> Int {
+  quote = @span.of(text)
   inserted = match @effect {
     :strike => 0
     :replace(words) | :insert_after(words) | :insert_before(words) => words.words().count()
   }
 
-  @span.of(text).words().count() + inserted
-}
-
-// A stray bracket or a quotation mark inside a quotation is as much trouble as this many words.
-const awkward_effort = 5
-
-pub fn Phrasing.effort(self, text: Str) -> Int {
-  quote = @span.of(text)
   is_awkward = quote.count("(") != quote.count(")")
     or quote.count("[") != quote.count("]")
     or ["“", "”", "\""].any(mark => quote.contains(mark))
 
-  @word_count(text) + if is_awkward { awkward_effort } else { 0 }
+  quote.words().count() + inserted + if is_awkward { awkward_effort } else { 0 }
 }
 
 // Counts the ends that cut into something a person reads as a unit, such as "$10" or "3(b)".

@@ -24,6 +24,10 @@ pub fn quote_each(text: Str, changes: [Change]) -> List<Quotation>? {
 // The words in "the second place it appears". Each place that has to be counted adds one more.
 const ordinal_effort = 5
 
+fn Quotation.effort(self, text: Str) -> Int {
+  @phrasing.effort(text) + if @nth is some(nth) { ordinal_effort + nth } else { 0 }
+}
+
 fn easiest(text: Str, blurred: Str, change: Change, room: Span) -> Quotation? {
   var best: Quotation? = none, least_effort = Int.max_value()
   for phrasing in phrasings.within(text, change, room) {
@@ -33,12 +37,21 @@ fn easiest(text: Str, blurred: Str, change: Change, room: Span) -> Quotation? {
     if places.size == 1 { return Quotation { phrasing, nth: none } }
 
     nth = 1 + places.count(place => place.start < phrasing.span.start)
-    effort = phrasing.effort(text) + ordinal_effort + nth
-    if effort < least_effort {
-      best = Quotation { phrasing, nth }
-      least_effort = effort
+    counted = Quotation { phrasing, nth }
+    if counted.effort(text) < least_effort {
+      least_effort = counted.effort(text)
+      best = counted
     }
   }
 
   best
+}
+
+// The words in "In section 3, strike … and insert …", which a restatement only needs once.
+const instruction_effort = 6
+
+// Whether reading these instructions would take more effort than reading the whole new text.
+pub fn is_easier_restated(text: Str, quotations: [Quotation], new_text: Str) -> Bool {
+  piecemeal = quotations.sum(quotation => instruction_effort + quotation.effort(text))
+  piecemeal > instruction_effort + new_text.words().count()
 }

@@ -52,6 +52,13 @@ test "instructions are numbered in the document's order, and refer to the origin
   expect amendments.follow(bylaws(), amendment.actions()) == amendment.amended
 }
 
+test "an occurrence is named where the wording around it repeats" {
+  notice = "Members who are present at the meeting in person may vote on the motion as it stands. "
+  expect said(Outline([Clause("1", notice.repeat(2).trim())]), [
+    :replace_nth("1", 2, "person", "body"),
+  ]) == ["In section 1, strike “person” the second place it appears and insert “body”."]
+}
+
 test "clauses for one gap are inserted together" {
   edits: List<Edit> = [
     :add(:end_of("2"), Clause("d", "resign.")),
@@ -70,6 +77,28 @@ test "an empty document can be added to" {
 test "a clause is restated if a change can't be quoted" {
   expect said(Outline([Clause("1", "* * *")]), [:replace_nth("1", 2, "*", "†")])
     == ["Restate section 1 to read:\n  * † *"]
+}
+
+test "a clause is restated once its changes are more to read than the clause" {
+  edits: List<Edit> = [
+    :replace("3", "$10", "$15"),
+    :replace("3", "$2", "$3"),
+    :replace("3", "annual", "yearly"),
+  ]
+
+  expect said(bylaws(), edits[..2]) == [
+    "In section 3, strike “$10” and insert “$15”.",
+    "In section 3, strike “$2” and insert “$3”.",
+  ]
+
+  expect said(bylaws(), edits) == [
+    "Restate section 3 to read:\n  The yearly fee is $15, and the fee for a guest is $3 for each visit.",
+  ]
+}
+
+test "restating a clause's opening words leaves its subclauses" {
+  expect said(bylaws(), [:replace("2", "in good standing, and no other person,", "")])
+    == ["Restate the opening words of section 2 to read:\n  A member may:"]
 }
 
 test "edits that change nothing need no instructions" {

@@ -17,10 +17,12 @@ fn Word.text(self) -> Text { "{@prefix}{@bare}{@suffix}" }
 
 fn written(words: [Word]) -> Text { words.map(word => word.text()).join(" ") }
 
+// An author uses the first `variety` words, and less punctuation the greater `plainness` is.
 // `swept` is a word that one edit replaces throughout the document, by `swept_to`.
 type Author {
   rng: Rng,
   variety: Size,
+  plainness: Size,
   swept: Text = "",
   swept_to: Text = "",
   has_swept: Bool = false,
@@ -31,7 +33,7 @@ fn Author.one_in(edit self, n: Int) -> Bool { @rng.below(n) == 0 }
 
 fn Author.word(edit self) -> Word {
   bare = vocabulary[@rng.below(@variety)]
-  match @rng.below(24) {
+  match @rng.below(@plainness) {
     0 | 1 => Word { bare, suffix: "," }
     2 => Word { bare, suffix: "." }
     3 => Word { bare, suffix: "'s" }
@@ -63,7 +65,7 @@ fn Author.sweeps(edit self, word: Word) -> Bool {
 
 // Makes up some replacements in a clause's own text, and returns the words that they leave.
 fn Author.replace_words(edit self, at: Str, words: [Word]) -> List<Word> {
-  rarity = 2 + @rng.below(20)
+  rarity = 2 + @rng.below(60)
   var kept = List<Word>(), done = 0
   while done < words.size {
     word = words[done]
@@ -127,7 +129,7 @@ fn Author.clauses(
       @edits.push(:add(:before(at), intended[intended.size - 1]))
     }
 
-    words = @words(30)
+    words = @words(if @one_in(4) { 120 } else { 30 })
     goes = is_removed or @one_in(15)
     (children, new_children) = @clauses(at, depth + 1, goes)
     original.push(Clause("{n}", written(words), children))
@@ -159,7 +161,8 @@ data Job { original: Outline, edits: List<Edit>, intended: Outline }
 fn made_up_job(seed: i128) -> Job {
   var rng = random.new(seed)
   variety = 2 + rng.below(vocabulary.size - 1)
-  var author = Author { rng, variety }
+  plainness = 16 + rng.below(80)
+  var author = Author { rng, variety, plainness }
   if author.one_in(2) {
     author.swept = author.word().bare
     author.swept_to = ["charge", "late {author.swept}", "{author.swept} due"][author.rng.below(3)]
