@@ -1,5 +1,6 @@
 // Boils a clause's splices down to the words that really change.
 
+import diff
 import ./splices { Splice }
 import ./wording { Span }
 
@@ -14,6 +15,28 @@ pub fn of_splices(text: Str, asked: [Splice]) -> List<Change> {
 
   effective = asked.filter(splice => splice.span.of(text) != splice.insert)
   join_neighbors(text, effective).filter_map(splice => narrowed(text, splice))
+}
+
+// Finds the changes by comparing a text with its new version, a word at a time.
+pub fn between(text: Str, new_text: Str) -> List<Change> {
+  old_words = text.split_inclusive(' ')
+  new_words = new_text.split_inclusive(' ')
+  var differences = List<Splice>(), at = 0
+  for item in diff.items(old_words, new_words) {
+    match item {
+      :same(before, _) => at += old_words[before].size
+      :removed(before) => {
+        end = at + old_words[before].size
+        differences.push(Splice { span: Span { start: at, end }, insert: "" })
+        at = end
+      }
+      :added(after) => {
+        differences.push(Splice { span: Span { start: at, end: at }, insert: new_words[after] })
+      }
+    }
+  }
+
+  of_splices(text, differences)
 }
 
 // Changes to words that stand side by side read better as one, and leave each other no room anyway.

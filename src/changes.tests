@@ -1,5 +1,5 @@
 // The changes that come of replacing the first appearance of each phrase.
-pub fn changes_of(text: Str, replacements: [(Str, Str)]) -> List<Change> {
+fn changes_of(text: Str, replacements: [(Str, Str)]) -> List<Change> {
   asked = replacements.map(((words, insert)) => {
     Splice { span: wording.find_words(text, words)[0], insert }
   })
@@ -8,7 +8,11 @@ pub fn changes_of(text: Str, replacements: [(Str, Str)]) -> List<Change> {
 }
 
 fn shown(text: Str, replacements: [(Str, Str)]) -> Text {
-  changes_of(text, replacements).map(change => "[{change.span.of(text)}|{change.insert}]").join("")
+  bracketed(text, changes_of(text, replacements))
+}
+
+fn bracketed(text: Str, changes: [Change]) -> Text {
+  changes.map(change => "[{change.span.of(text)}|{change.insert}]").join("")
 }
 
 test shown {
@@ -23,4 +27,15 @@ test shown {
   "café crème", [("café crème", "cafè crême")]                => "[café crème|cafè crême]"
   "the fee", [("fee", "fee")]                                 => ""
   "the fee", [("the", "the fee"), ("fee", "")]                => ""
+}
+
+fn differences(text: Str, new_text: Str) -> Text { bracketed(text, between(text, new_text)) }
+
+test differences {
+  "pay within ten days.", "pay within six days." => "[ten|six]"
+  "pay the fee.", "pay the levy now."            => "[fee|levy now]"
+  "pay the fee", "we pay the fee now"            => "[|we ][| now]"
+  "pay the annual fee", "the fee"                => "[pay |][annual |]"
+  "", "pay"                                      => "[|pay]"
+  "pay", "pay"                                   => ""
 }

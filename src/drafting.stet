@@ -1,7 +1,7 @@
 // Turns a revision into actions, in the document's order.
 
 import ./actions { Action, Part, Places }
-import ./changes
+import ./changes { Change }
 import ./outline { Entry, Id, Outline, root }
 import ./quoting
 import ./revision { Fate, Revision }
@@ -16,11 +16,17 @@ pub fn actions_for(original: Outline, revision: Revision) -> List<Action> {
   out
 }
 
+// A text that the caller rewrote may still be best amended piecemeal.
+fn changes_in(text: Str, fate: Fate) -> List<Change> {
+  if fate.restated is some(new_text) { return changes.between(text, new_text) }
+  changes.of_splices(text, fate.splices)
+}
+
 // The actions on one clause's own text. It's restated if that's easier to read, or if some change
 // can't be quoted clearly.
 fn reword(entry: Entry, fate: Fate) -> List<Action> {
   new_text = fate.new_text(entry.text)
-  quoted = quoting.quote_each(entry.text, changes.of_splices(entry.text, fate.splices))
+  quoted = quoting.quote_each(entry.text, changes_in(entry.text, fate))
   quotations = quoted else return [:restate(entry.citation, new_text)]
   if quoting.is_easier_restated(entry.text, quotations, new_text) {
     return [:restate(entry.citation, new_text)]

@@ -13,6 +13,7 @@ pub type Edit =
   | replace_nth(at: Text, nth: Int, words: Text, insert: Text)  // The first is 1.
   | replace_all(at: Text, words: Text, insert: Text)
   | replace_throughout(words: Text, insert: Text)
+  | rewrite(at: Text, text: Text)  // This is the clause's own text, without its subclauses.
   | add(Position, Clause)
   | remove(at: Text)
   | renumber(at: Text, number: Text)
@@ -70,6 +71,10 @@ fn steps_of(original: Outline, index: Size, asked: Edit) -> List<Step> {
     :replace_throughout(words, insert) => {
       apart(index, replacements(original, index, root, words, insert))
     }
+    :rewrite(at, text) => {
+      if not wording.is_tidy(text) { fail EditError.untidy_words(index) }
+      one_step(original, index, at, :restate(text))
+    }
     :add(:before(at), clause) => one_step(original, index, at, :add(:before, clause))
     :add(:after(at), clause) => one_step(original, index, at, :add(:after, clause))
     :add(:end_of(at), clause) => one_step(original, index, at, :add(:inside, clause))
@@ -126,11 +131,12 @@ fn apart(index: Size, take found: List<Step>) -> List<Step> {
 }
 
 // Drops the steps that only seem to clash: a replacement that another edit also makes, and one of
-// every occurrence where it reaches a clause that's going.
+// every occurrence where it reaches text that's being removed or rewritten.
 fn needed_steps(original: Outline, edits: [Edit], steps: [Step]) -> List<Step> {
   var is_going = List.filled(original.entries.size, false)
   for step in steps {
     if step.operation is :remove { is_going[step.at..original.entries[step.at].end].fill(true) }
+    if step.operation is :restate(_) { is_going[step.at] = true }
   }
 
   var needed = List<Step>(), seen = Set<(Id, Span, Text)>()

@@ -53,6 +53,14 @@ test "replacing every occurrence passes over removed clauses, and agrees with th
     == "A late levy is so so so small."
 }
 
+test "a rewritten text is final" {
+  expect texts([:replace_throughout("fee", "levy"), :rewrite("1", "Each fee is due:")])
+    == "Each fee is due: | a levy in May; and | fees in June. | A late levy is so so so small."
+
+  expect amended([:rewrite("2", "None."), :replace("2", "fee", "levy")]) fails EditError.clash(0, 1)
+  expect amended([:rewrite("2", "None.\n")]) fails EditError.untidy_words(0)
+}
+
 test "an unclear edit is refused" {
   expect amended([:remove("2"), :remove("3")]) fails EditError.no_such_clause(1, "3")
   expect amended([:replace("1", "fee", "levy")]) fails EditError.ambiguous(0, 2)

@@ -101,6 +101,12 @@ test "restating a clause's opening words leaves its subclauses" {
     == ["Restate the opening words of section 2 to read:\n  A member may:"]
 }
 
+test "a rewritten clause is amended piecemeal if little has changed" {
+  text = "The Chairman calls each general meeting of the club on ten days' notice."
+  expect said(bylaws(), [:rewrite("1", text)])
+    == ["In section 1, insert “general” before “meeting”.", "In section 1, strike “written”."]
+}
+
 test "edits that change nothing need no instructions" {
   amendment = amendments.amend(bylaws(), [:renumber("1", "1"), :replace("3", "guest", "guest")])
   expect "{amendment}" == "No changes."

@@ -100,6 +100,18 @@ fn Author.replace_words(edit self, at: Str, words: [Word]) -> List<Word> {
   kept
 }
 
+// Sometimes the replacements are dropped, and just the text that they'd make is supplied.
+fn Author.new_text(edit self, at: Str, words: [Word]) -> Text {
+  edit_count = @edits.size
+  text = written(@replace_words(at, words))
+  if @one_in(6) {
+    @edits.truncate(edit_count)
+    @edits.push(:rewrite(at, text))
+  }
+
+  text
+}
+
 fn Author.new_clause(edit self, number: Str) -> Clause {
   children: List<Clause> = if @one_in(4) { [Clause("1", written(@words(4)))] } else { [] }
   Clause(number, written(@words(4)), children)
@@ -138,7 +150,7 @@ fn Author.clauses(
     } else {
       number = if @one_in(8) { "{n + 10}" } else { "{n}" }
       if number != "{n}" { @edits.push(:renumber(at, number)) }
-      intended.push(Clause(number, written(@replace_words(at, words)), new_children))
+      intended.push(Clause(number, @new_text(at, words), new_children))
     }
 
     if not is_removed and @one_in(12) {
