@@ -1,42 +1,15 @@
 // Turns a revision into actions, in the document's order.
 
-import ./actions { Action, Part, Places }
-import ./changes { Change }
-import ./outline { Entry, Id, Outline, root }
-import ./quoting
+import ./actions { Action }
+import ./outline { Id, Outline, root }
 import ./revision { Fate, Revision }
+import ./rewording
 
 pub fn actions_for(original: Outline, revision: Revision) -> List<Action> {
-  wording_actions = List.filled_by(original.entries.size, id => {
-    reword(original.entries[id], revision.fates[id])
-  })
-
+  wording_actions = rewording.actions_by_entry(original, revision.fates)
   var out = List<Action>()
   add_actions_under(edit out, original, revision.fates, wording_actions, root)
   out
-}
-
-// A text that the caller rewrote may still be best amended piecemeal.
-fn changes_in(text: Str, fate: Fate) -> List<Change> {
-  if fate.restated is some(new_text) { return changes.between(text, new_text) }
-  changes.of_splices(text, fate.splices)
-}
-
-// The actions on one clause's own text. It's restated if that's easier to read, or if some change
-// can't be quoted clearly.
-fn reword(entry: Entry, fate: Fate) -> List<Action> {
-  new_text = fate.new_text(entry.text)
-  quoted = quoting.quote_each(entry.text, changes_in(entry.text, fate))
-  quotations = quoted else return [:restate(entry.citation, new_text)]
-  if quoting.is_easier_restated(entry.text, quotations, new_text) {
-    return [:restate(entry.citation, new_text)]
-  }
-
-  part = actions.own_text_of(entry)
-  quotations.map(quotation => {
-    places: Places = if quotation.nth is some(nth) { :nth(part, nth) } else { :only(part) }
-    Action.reword(places, quotation.phrasing.span.of(entry.text), quotation.phrasing.effect)
-  })
 }
 
 // All the clauses that go into one gap are inserted by one action, so their order is never in

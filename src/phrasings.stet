@@ -15,7 +15,7 @@ pub fn quoting(text: Str, change: Change, stretch: Span) -> Phrasing? {
   quote = span.of(text)
 
   // Punctuation by itself is too easy to miss.
-  if not wording.has_word(quote) { return none }
+  if not wording.has_word(quote) or not wording.is_whole_words(text, span) { return none }
   if is_plain_strike(text, change, span) { return Phrasing { span, effect: :strike } }
   if span.start > change.span.start or span.end < change.span.end { return none }
 

@@ -8,12 +8,21 @@ import ./wording { Span }
 pub data Quotation { phrasing: Phrasing, nth: Size? }
 
 // Returns a quotation for each change, with no two overlapping, or none if some change has none.
-pub fn quote_each(text: Str, changes: [Change]) -> List<Quotation>? {
+// They stay out of `reserved`, the stretches that other instructions quote, which are in order.
+pub fn quote_each(text: Str, changes: [Change], reserved: [Span] = []) -> List<Quotation>? {
   blurred = wording.blur(text)
   var quotations = List<Quotation>(), free_from = 0
   for i, change in changes {
-    free_until = changes.get(i + 1)?.span.start else text.size
-    quotation = try easiest(text, blurred, change, Span { start: free_from, end: free_until })
+    next = reserved.partition_point(span => span.end <= change.span.start)
+    room = Span {
+      start: max(free_from, reserved.get(next - 1)?.end else 0),
+      end: min(
+        changes.get(i + 1)?.span.start else text.size,
+        reserved.get(next)?.start else text.size,
+      ),
+    }
+
+    quotation = try easiest(text, blurred, change, room)
     free_from = max(quotation.phrasing.span.end, change.span.end)
     quotations.push(quotation)
   }

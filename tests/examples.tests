@@ -114,3 +114,55 @@ test "edits that change nothing need no instructions" {
 }
 
 expect said(bylaws(), [:replace("3", "fee", "charge")]) fails EditError.ambiguous(0, 2)
+
+test "a repeated replacement is one instruction, however the caller put it" {
+  throughout =
+    "Throughout the document, strike “Chairman” each place it appears and insert “Chair”."
+  expect said(bylaws(), [:replace_throughout("Chairman", "Chair")]) == [throughout]
+  expect said(bylaws(), [
+    :replace("2(b)", "ask the Chairman", "ask the Chair"),
+    :replace("1", "Chairman calls", "Chair calls"),
+    :rewrite("2(a)", "vote at any meeting that the Chair has called; and"),
+  ]) == [throughout]
+}
+
+test "“each place it appears” leaves out the parts where some appearance stays" {
+  expect said(bylaws(), [:replace_all("2", "Chairman", "Chair")])
+    == ["In section 2, strike “Chairman” each place it appears and insert “Chair”."]
+
+  expect said(bylaws(), [:replace_throughout("Chairman", "Chair"), :remove("2(a)")]) == [
+    "In sections 1 and 2(b), strike “Chairman” each place it appears and insert “Chair”.",
+    "Strike section 2(a).",
+  ]
+}
+
+test "the same words with different replacements aren't combined" {
+  expect said(bylaws(), [:replace("1", "club", "society"), :replace("2", "club", "board")]) == [
+    "In section 1, strike “club” and insert “society”.",
+    "In section 2(b), strike “club” and insert “board”.",
+  ]
+}
+
+test "a combined quotation grows past near matches too" {
+  original = Outline([
+    Clause("1", "Give written word within ten days."),
+    Clause("2", "Fines are often paid after ten days."),
+  ])
+
+  expected =
+    "Throughout the document, strike “ten days” each place it appears and insert “six days”."
+  expect said(original, [:replace_throughout("ten days", "six days")]) == [expected]
+  expect said(original, [:replace_throughout("ten", "six")]) == [expected]
+}
+
+test "a restated clause is left out of a combined instruction" {
+  edits: List<Edit> = [
+    :replace_throughout("Chairman", "Chair"),
+    :replace("2(b)", "call a special meeting of the club", "resign"),
+  ]
+
+  expect said(bylaws(), edits) == [
+    "In sections 1 and 2(a), strike “Chairman” each place it appears and insert “Chair”.",
+    "Restate section 2(b) to read:\n  ask the Chair to resign.",
+  ]
+}

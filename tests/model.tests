@@ -220,6 +220,8 @@ test "the made-up jobs call for every kind of instruction" {
     "Before section",
     "after subsection",
     "At the end of section",
+    "Throughout the document",
+    "(opening words only)",
   ]
 
   expect kinds.filter(kind => not said.contains(kind)) == []
