@@ -82,5 +82,6 @@ pub fn follow(original: Outline, instructed: [Action]) -> Outline fails FollowEr
   following.follow(original, instructed)
 }
 
-// Turns each run of whitespace into one space, and trims the ends, as an outline's text has to be.
+// Makes a text fit for an outline or an edit. Each run of whitespace or control characters becomes
+// one space, and the ends are trimmed.
 pub fn tidy(text: Str) -> Text { wording.tidy(text) }

@@ -9,8 +9,9 @@ import ./wording { Span }
 // between.
 pub data Change { asked: Span, span: Span, insert: Text }
 
-// The splices have to be in order, and apart.
 pub fn of_splices(text: Str, asked: [Splice]) -> List<Change> {
+  require splices.all_fit(text, asked)
+
   if splices.apply(text, asked) == text { return [] }
 
   effective = asked.filter(splice => splice.span.of(text) != splice.insert)

@@ -86,6 +86,8 @@ const max_context = 6
 
 // The phrasings that quote only from within `room`, with the easiest to read first.
 pub fn within(text: Str, change: Change, room: Span) -> List<Phrasing> {
+  require change.span.is_in(text), room.is_in(text)
+
   var starts: List<Size> = [change.span.start], ends: List<Size> = [change.span.end]
   for at in reverse room.start..change.span.start {
     if starts.size > max_context { break }

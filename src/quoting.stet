@@ -10,6 +10,8 @@ pub data Quotation { phrasing: Phrasing, nth: Size? }
 // Returns a quotation for each change, with no two overlapping, or none if some change has none.
 // They stay out of `reserved`, the stretches that other instructions quote, which are in order.
 pub fn quote_each(text: Str, changes: [Change], reserved: [Span] = []) -> List<Quotation>? {
+  require changes.all(change => change.span.is_in(text))
+
   blurred = wording.blur(text)
   var quotations = List<Quotation>(), free_from = 0
   for i, change in changes {

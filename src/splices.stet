@@ -4,8 +4,15 @@ import ./wording { Span }
 
 pub data Splice { span: Span, insert: Text }
 
-// The splices have to be in order, and apart.
+// Whether the splices are all in the text, in order and apart.
+pub fn all_fit(text: Str, splices: [Splice]) -> Bool {
+  splices.all(splice => splice.span.is_in(text))
+    and wording.are_apart(splices.map(splice => splice.span))
+}
+
 pub fn apply(text: Str, splices: [Splice]) -> Text {
+  require all_fit(text, splices)
+
   var out = "", done = 0
   for splice in splices {
     out.add(text[done..splice.span.start])
@@ -44,6 +51,8 @@ pub fn with_spare_space(text: Str, struck: Span) -> Span {
 // Takes splices of whole words, in order, and removes the spare space around those that only
 // strike.
 pub fn close_up(text: Str, splices: [Splice]) -> List<Splice> {
+  require all_fit(text, splices)
+
   // Neighbors are struck as one, or both might take the space between them.
   var joined = List<Splice>()
   for splice in splices {

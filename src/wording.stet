@@ -7,18 +7,28 @@ import unicode
 pub fn is_tidy(text: Str) -> Bool {
   if text.starts_with(" ") or text.ends_with(" ") or text.contains("  ") { return false }
   for char in text.chars {
-    if char != ' ' and (char.is_space() or unicode.category(char) is :control) { return false }
+    if char != ' ' and is_spacing(char) { return false }
   }
 
   true
 }
 
-pub fn tidy(text: Str) -> Text { unicode.words(text).join(" ") }
+fn is_spacing(char: Char) -> Bool { char.is_space() or unicode.category(char) is :control }
+
+pub fn tidy(text: Str) -> Text {
+  unicode.split_where(text, is_spacing).filter(word => not word.is_empty()).join(" ")
+}
 
 // A stretch of a text, in bytes.
 pub data Span { start: Size, end: Size } where start <= end
 
-pub fn Span.of(self, text: Str) -> Str { text[@start..@end] }
+pub fn Span.is_in(self, text: Str) -> Bool { text.is_boundary(@start) and text.is_boundary(@end) }
+
+pub fn Span.of(self, text: Str) -> Str {
+  require @is_in(text)
+
+  text[@start..@end]
+}
 
 fn char_before(text: Str, at: Size) -> Char? {
   var head = text[..at]
@@ -138,12 +148,13 @@ pub fn clear_places(text: Str, blurred: Str, phrase: Str) -> List<Span>? {
   spans = find_all(text, phrase).map(start => Span { start, end: start + phrase.size })
   is_clear = find_all(blurred, blur(phrase)).size == spans.size
     and spans.all(span => is_whole_words(text, span))
-    and is_apart(spans)
+    and are_apart(spans)
 
   if is_clear { spans } else { none }
 }
 
-fn is_apart(spans: [Span]) -> Bool {
+// Whether each span ends before the next one starts, or just as it does.
+pub fn are_apart(spans: [Span]) -> Bool {
   for i in 1..spans.size {
     if spans[i - 1].end > spans[i].start { return false }
   }

@@ -9,6 +9,7 @@ test is_tidy {
   "Dues\u{7}"     => false
 }
 
+expect tidy("\x00Dues\x00are") == "Dues are"
 expect tidy("  Dues\n are\u{a0}€10.\t") == "Dues are €10."
 
 fn starts_of_words(text: Str, phrase: Str) -> List<Size> {
