@@ -36,6 +36,7 @@ pub fn Searcher.cover(self, phrase: Str, places: [Id]) -> Cover {
 }
 
 // Here `places` has just those under one entry, and `offset` is the index of the first.
+// allow(may-not-terminate): each call goes one level down the outline.
 fn Searcher.cover_under(self, edit cover: Cover, phrase: Str, at: Id, places: [Id], offset: Size) {
   entry = @original.entries[at]
   own = places.count(place => place == at)

@@ -1,7 +1,7 @@
 // Turns a revision into actions, in the document's order.
 
 import ./actions { Action }
-import ./outline { Id, Outline, root }
+import ./outline { Id, Outline, Position, root }
 import ./revision { Fate, Revision }
 import ./rewording
 
@@ -14,6 +14,7 @@ pub fn actions_for(original: Outline, revision: Revision) -> List<Action> {
 
 // All the clauses that go into one gap are inserted by one action, so their order is never in
 // doubt.
+// allow(may-not-terminate): each call goes one level down the outline.
 fn add_actions_under(
   edit out: List<Action>,
   original: Outline,
@@ -24,12 +25,8 @@ fn add_actions_under(
   children = original.entries[parent].children
   if children.is_empty() and not fates[parent].inside.is_empty() {
     citation = original.entries[parent].citation
-    out.push(
-      :insert(
-        if parent == root { :end_of_document } else { :end_of(citation) },
-        fates[parent].inside,
-      )
-    )
+    position: Position = if parent == root { :end_of_document } else { :end_of(citation) }
+    out.push(:insert(position, fates[parent].inside))
   }
 
   for i, id in children {

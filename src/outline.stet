@@ -117,6 +117,7 @@ internal fn Outline.find(self, citation: Str) -> Id? { try @ids.get(citation) }
 
 pub fn Outline.clauses(self) -> List<Clause> { @clauses_under(root) }
 
+// allow(may-not-terminate): each call goes one level down the outline.
 fn Outline.clauses_under(self, parent: Id) -> List<Clause> {
   @entries[parent].children.map(id => {
     Clause(@entries[id].number, @entries[id].text, @clauses_under(id))

@@ -100,6 +100,7 @@ pub fn Revision.apply(self, original: Outline) -> Outline {
   Outline(@clauses_under(original, root), original.style)
 }
 
+// allow(may-not-terminate): each call goes one level down the outline.
 fn Revision.clauses_under(self, original: Outline, parent: Id) -> List<Clause> {
   var clauses = List<Clause>()
   for id in original.entries[parent].children {
