@@ -56,6 +56,17 @@ pub Amendment is Shown {
 
 // Writes the instructions that make these edits, all of which refer to the original.
 pub fn amend(original: Outline, wanted: [Edit]) -> Amendment fails EditError {
+  claim if succeeds { leads_to(original, result.actions(), result.amended) }
+  claim if succeeds {
+    every i, instruction in result.instructions { instruction.number == i + 1 }
+  }
+
+  claim if succeeds {
+    every instruction in result.instructions {
+      following.is_unambiguous(original, instruction.action)
+    }
+  }
+
   (revision, amended) = edits.resolve(original, wanted)
   drafted = drafting.actions_for(original, revision)
 

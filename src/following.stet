@@ -24,9 +24,15 @@ pub FollowError is Shown {
 }
 
 pub fn follow(original: Outline, actions: [Action]) -> Outline fails FollowError {
+  claim if succeeds {
+    every action in actions { is_unambiguous(original, action) }
+  }
+
   reader = Reader { original, blurred: original.entries.map(entry => wording.blur(entry.text)) }
   var steps = List<Step>()
   for index, action in actions {
+    invariant every done in actions[..index] { is_unambiguous(original, done) }
+
     steps.append(reader.steps_of(index, action) else fail FollowError.unclear(index))
   }
 
@@ -40,6 +46,19 @@ type Reader { original: read Outline, blurred: List<Text> }
 data Place { at: Id, span: Span }
 
 fn Reader.steps_of(self, source: Size, action: Action) -> List<Step>? {
+  claim if result is not none { is_unambiguous(@original, action) }
+
+  // "Each place it appears" changes every appearance in the named parts, and all in the same way.
+  claim if result is some(steps) and action is :reword(:each_place(parts), quote, effect) {
+    every part in parts {
+      every at: Id, start: Size {
+        if is_appearance(@original, part, quote, at, start) {
+          any step in steps { replaces(step, at, start, quote, new_words(quote, effect)) }
+        }
+      }
+    }
+  }
+
   match action {
     :reword(places, quote, effect) => {
       insert = new_words(quote, effect)
@@ -81,6 +100,11 @@ fn new_words(quote: Str, effect: Effect) -> Text {
 }
 
 fn Reader.locate(self, places: Places, quote: Str) -> List<Place>? {
+  claim if result is not none and places is :only(part) { appears_once(@original, part, quote) }
+  claim if result is some(found) and places is :each_place(parts) {
+    every part in parts { has_every_appearance(found, @original, part, quote) }
+  }
+
   if not wording.is_tidy(quote) { return none }
   match places {
     :only(part) => {
@@ -93,7 +117,9 @@ fn Reader.locate(self, places: Places, quote: Str) -> List<Place>? {
     }
     :each_place(parts) => {
       var all = List<Place>()
-      for part in parts {
+      for i, part in parts {
+        invariant every done in parts[..i] { has_every_appearance(all, @original, done, quote) }
+
         found = try @places_in(part, quote)
         if found.is_empty() { return none }
         all.append(found)
@@ -106,17 +132,33 @@ fn Reader.locate(self, places: Places, quote: Str) -> List<Place>? {
 
 // Every place where the quotation appears in a part, or none if readers could disagree about that.
 fn Reader.places_in(self, part: Part, quote: Str) -> List<Place>? {
+  claim if result is some(found) { has_every_appearance(found, @original, part, quote) }
+  claim if result is some(found) {
+    every place in found {
+      is_appearance(@original, part, quote, place.at, place.span.start)
+    }
+  }
+
   (first, end) = try entries_of(@original, part)
   blurred_quote = wording.blur(quote)
   var places = List<Place>()
   for at in first..end {
+    invariant every place in places {
+      is_appearance(@original, part, quote, place.at, place.span.start)
+    }
+
+    invariant every done: Id, start: Size {
+      if done < at and is_appearance(@original, part, quote, done, start) {
+        has_place(places, done, start, quote)
+      }
+    }
+
     entry = @original.entries[at]
 
     // A reader could take a subclause's number for an appearance of "(b)" or "2".
     if at > first and wording.blur(entry.label).contains(blurred_quote) { return none }
-    for span in try wording.clear_places(entry.text, @blurred[at], quote) {
-      places.push(Place { at, span })
-    }
+    spans = try wording.clear_places(entry.text, @blurred[at], quote)
+    places.append(spans.map(span => Place { at, span }))
   }
 
   places
@@ -135,4 +177,49 @@ fn entries_of(original: Outline, part: Part) -> (Id, Id)? {
       (at, at + 1)
     }
   }
+}
+
+// The claims above are written in these terms.
+
+// Whether the quotation's exact letters stand at an offset of an entry that's in the part.
+spec fn is_appearance(original: Outline, part: Part, quote: Str, at: Int, start: Int) -> Bool {
+  entries_of(original, part) is some((first, end))
+    and first <= at < end
+    and at < original.entries.size
+    and appears_at(original.entries[at].text, quote, start)
+}
+
+spec fn appears_once(original: Outline, part: Part, quote: Str) -> Bool {
+  any at: Id, start: Size {
+    is_appearance(original, part, quote, at, start) and every other_at: Id, other_start: Size {
+      if is_appearance(original, part, quote, other_at, other_start) {
+        other_at == at and other_start == start
+      }
+    }
+  }
+}
+
+// A quotation that doesn't say which appearances are meant has exactly one.
+pub spec fn is_unambiguous(original: Outline, action: Action) -> Bool {
+  if action is :reword(:only(part), quote, _) { appears_once(original, part, quote) } else { true }
+}
+
+spec fn has_place(places: [Place], at: Int, start: Int, quote: Str) -> Bool {
+  any place in places {
+    place.at == at and place.span.start == start and place.span.end == start + quote.size
+  }
+}
+
+spec fn has_every_appearance(places: [Place], original: Outline, part: Part, quote: Str) -> Bool {
+  every at: Id, start: Size {
+    if is_appearance(original, part, quote, at, start) { has_place(places, at, start, quote) }
+  }
+}
+
+spec fn replaces(step: Step, at: Int, start: Int, quote: Str, insert: Str) -> Bool {
+  step.at == at
+    and step.operation is :splice(splice)
+    and splice.span.start == start
+    and splice.span.end == start + quote.size
+    and splice.insert == insert
 }

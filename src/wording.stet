@@ -96,13 +96,19 @@ pub fn is_whole_words(text: Str, span: Span) -> Bool {
 // Every offset at which the phrase appears, even inside a word or overlapping itself.
 pub fn find_all(text: [u8], phrase: [u8]) -> List<Size> {
   claim every start in result { appears_at(text, phrase, start) }
-  claim every start in 0..=text.size { if appears_at(text, phrase, start) { result.has(start) } }
+  claim every start in 0..=text.size {
+    if appears_at(text, phrase, start) { result.has(start) }
+  }
+
   claim every i in 1..result.size { result[i - 1] < result[i] }
 
   var starts = List<Size>(), from = 0
   while from <= text.size {
     invariant every start in starts { start < from and appears_at(text, phrase, start) }
-    invariant every start in 0..from { if appears_at(text, phrase, start) { starts.has(start) } }
+    invariant every start in 0..from {
+      if appears_at(text, phrase, start) { starts.has(start) }
+    }
+
     invariant every i in 1..starts.size { starts[i - 1] < starts[i] }
 
     at = from + (text[from..].find_bytes(phrase) else break)
@@ -152,16 +158,22 @@ pub fn blur(text: Str) -> Text {
 // for "fee". `blurred` is `blur(text)`.
 pub fn clear_places(text: Str, blurred: Str, phrase: Str) -> List<Span>? {
   claim if result is some(spans) {
-    every span in spans { appears_at(text, phrase, span.start) and span.end == span.start + phrase.size }
+    every span in spans {
+      appears_at(text, phrase, span.start) and span.end == span.start + phrase.size
+    }
   }
 
   claim if result is some(spans) {
     every start in 0..=text.size {
-      if appears_at(text, phrase, start) { any span in spans { span.start == start } }
+      if appears_at(text, phrase, start) {
+        any span in spans { span.start == start }
+      }
     }
   }
 
-  claim if result is some(spans) { every i in 1..spans.size { spans[i - 1].start < spans[i].start } }
+  claim if result is some(spans) {
+    every i in 1..spans.size { spans[i - 1].start < spans[i].start }
+  }
 
   if phrase.is_empty() { return none }
 
