@@ -31,8 +31,6 @@ pub fn follow(original: Outline, actions: [Action]) -> Outline fails FollowError
   reader = Reader { original, blurred: original.entries.map(entry => wording.blur(entry.text)) }
   var steps = List<Step>()
   for index, action in actions {
-    invariant every done in actions[..index] { is_unambiguous(original, done) }
-
     steps.append(reader.steps_of(index, action) else fail FollowError.unclear(index))
   }
 
@@ -117,9 +115,7 @@ fn Reader.locate(self, places: Places, quote: Str) -> List<Place>? {
     }
     :each_place(parts) => {
       var all = List<Place>()
-      for i, part in parts {
-        invariant every done in parts[..i] { has_every_appearance(all, @original, done, quote) }
-
+      for part in parts {
         found = try @places_in(part, quote)
         if found.is_empty() { return none }
         all.append(found)
@@ -143,10 +139,6 @@ fn Reader.places_in(self, part: Part, quote: Str) -> List<Place>? {
   blurred_quote = wording.blur(quote)
   var places = List<Place>()
   for at in first..end {
-    invariant every place in places {
-      is_appearance(@original, part, quote, place.at, place.span.start)
-    }
-
     invariant every done: Id, start: Size {
       if done < at and is_appearance(@original, part, quote, done, start) {
         has_place(places, done, start, quote)

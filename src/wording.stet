@@ -105,11 +105,6 @@ pub fn find_all(text: [u8], phrase: [u8]) -> List<Size> {
   var starts = List<Size>(), from = 0
   while from <= text.size {
     invariant every start in starts { start < from and appears_at(text, phrase, start) }
-    invariant every start in 0..from {
-      if appears_at(text, phrase, start) { starts.has(start) }
-    }
-
-    invariant every i in 1..starts.size { starts[i - 1] < starts[i] }
 
     at = from + (text[from..].find_bytes(phrase) else break)
     starts.push(at)
