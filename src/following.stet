@@ -114,6 +114,8 @@ fn Reader.locate(self, places: Places, quote: Str) -> List<Place>? {
       if 1 <= nth <= found.size { [found[nth - 1]] } else { none }
     }
     :each_place(parts) => {
+      if parts.is_empty() { return none }
+
       var all = List<Place>()
       for part in parts {
         found = try @places_in(part, quote)

@@ -49,6 +49,7 @@ test "an instruction that leaves room for doubt is refused" {
     :reword(:each_place([:whole_document]), "The", :strike),  // There's also a "the".
     :reword(:each_place([:clause("1")]), "(a)", :strike),     // That's also a subclause's number.
     :reword(:each_place([:clause("1"), :clause("2")]), "May", :strike),
+    :reword(:each_place([]), "May", :strike),
     :reword(:nth(:clause("1"), 0), "fee", :strike),
     :reword(:nth(:clause("1"), 3), "fee", :strike),
     :reword(:only(:clause("2")), "add ", :strike),
