@@ -29,7 +29,11 @@ pub fn Writer.sentence(self, action: Action) -> Text {
     :renumber(at, number) => {
       entry = @original.entries[@id(at)]
       label = @original.style.label(@new_citations[entry.parent], entry.depth, number)
-      "Renumber {@noun()} {at} as {label}."
+
+      // A subclause that's printed as 3.2 has its parent's number in its own.
+      is_repeated = not entry.children.is_empty() and entry.depth < @original.style.dotted_levels
+      rest = if is_repeated { ", and its sub{@noun()}s to match" } else { "" }
+      "Renumber {@noun()} {at} as {label}{rest}."
     }
   }
 }

@@ -44,11 +44,13 @@ test "whole clauses" {
     == "At the end of the document, insert:\n  4"
 
   expect said(:strike("1(a)")) == "Strike section 1(a)."
+  expect said(:renumber("2", "3")) == "Renumber section 2 as 3."
   expect said(:renumber("1(a)", "b")) == "Renumber section 1(a) as (b)."
 }
 
 test "a dotted number is shown as it will be printed" {
   style = Style { noun: :clause, dotted_levels: 2 }
+  expect said(:renumber("2", "3"), style) == "Renumber clause 2 as 3, and its subclauses to match."
   expect said(:renumber("2.1", "2"), style) == "Renumber clause 2.1 as 3.2."
   expect said(:insert(:before("2.1"), [Clause("1", "New.")]), style)
     == "In clause 2, before subclause 2.1, insert:\n  3.1  New."
