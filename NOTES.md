@@ -16,3 +16,22 @@
 4. The instructions are numbered from 1, in the document's order.
 5. Every instruction refers to the original text, and no two of them touch the same words.
 6. An edit that's unclear, or clashes with another, is refused. Nothing is guessed.
+
+## Other rules
+- “twenty-five”, “can't” and “1,000.50” are each one word. The possessive in “member's” is a word of
+  its own, so replacing “member” reaches it. A script with no spaces is best edited by `rewrite`.
+- A near match is the phrase inside a longer word, or with other capitals, accents, quotation marks
+  or dashes. For “each place it appears”, so is a subclause's own number, such as “(b)”.
+- Replacing every appearance passes over clauses that are removed or rewritten, and never touches
+  words that an edit inserts. It fails if the words aren't in the original at all.
+- Two edits may make the very same replacement, or remove the same clause. Any other overlap is a
+  clash, and so is an edit inside a removed clause.
+- Clauses that go into one gap are in the order of their edits, except that those added after a
+  clause come ahead of those added before the next one or at the parent's end.
+- A combined instruction stands where its first change is, and may list several parts. It never
+  takes in an appearance in a clause that's struck or restated.
+- Restating replaces a clause's own text. Its subclauses get instructions of their own.
+- A clause is also restated if a change in it has no clear quotation within about six words.
+- Changes to neighboring words are told as one, and an edit that changes nothing isn't told.
+- A quotation that contains curly quotation marks is set between « and ».
+- A clause's number is letters and digits, which dots or hyphens may join. Numbers needn't be in order.
