@@ -23,6 +23,9 @@ test starts_of_words {
   "$10, $10.50 or $10,000.", "10"         => [1]
   "can or can't", "can"                   => [0]
   "a member's or member’s vote", "member" => [2, 14]
+  "A MEMBER'S OR MEMBER’S", "MEMBER"      => [2, 14]
+  "O'SHEA OR O’Shea", "O"                 => []
+  "CAN OR CAN'T", "CAN"                   => [0]
   "a member's vote", "s"                  => []
   "a member's vote", "'s"                 => [8]
   "cafe\u{301} or cafe", "cafe"           => [10]

@@ -166,3 +166,19 @@ test "a restated clause is left out of a combined instruction" {
     "Restate section 2(b) to read:\n  ask the Chair to resign.",
   ]
 }
+
+test "a replacement reaches a possessive in capitals" {
+  original = Outline([
+    Clause("1", "THE SELLER'S DUTY, AND THAT OF THE SELLER’S AGENT O'SHEA, BINDS THE SELLER."),
+  ])
+
+  amendment = amendments.amend(original, [:replace_throughout("SELLER", "VENDOR")])
+  expect "{amendment.amended}"
+    == "1  THE VENDOR'S DUTY, AND THAT OF THE VENDOR’S AGENT O'SHEA, BINDS THE VENDOR."
+
+  expect amendment.instructions.map(instruction => instruction.text)
+    == ["In section 1, strike “SELLER” each place it appears and insert “VENDOR”."]
+
+  expect amendments.follow(original, amendment.actions()) == amendment.amended
+  expect said(original, [:replace("1", "O", "MC")]) fails EditError.not_found(0)
+}
