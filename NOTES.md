@@ -18,8 +18,9 @@
 6. An edit that's unclear, or clashes with another, is refused. Nothing is guessed.
 
 ## Other rules
-- “twenty-five”, “can't” and “1,000.50” are each one word. The possessive in “member's” is a word of
-  its own, so replacing “member” reaches it. A script with no spaces is best edited by `rewrite`.
+- “twenty-five”, “can't”, “O'SHEA” and “1,000.50” are each one word. The possessive in “member's” or
+  “MEMBER’S” is a word of its own, so replacing “member” or “MEMBER” reaches it. A script with no
+  spaces is best edited by `rewrite`.
 - A near match is the phrase inside a longer word, or with other capitals, accents, quotation marks
   or dashes. For “each place it appears”, so is a subclause's own number, such as “(b)”.
 - Replacing every appearance passes over clauses that are removed or rewritten, and never touches

@@ -63,12 +63,13 @@ pub fn ends_with_word(text: Str) -> Bool {
 }
 
 // Whether a character holds one word together, as in "twenty-five", "can't" and "1,000.50". The
-// possessive in "member's" is a word of its own, so that replacing "member" reaches it.
+// possessive in "member's" or "MEMBER'S" is a word of its own, so that a replacement reaches what
+// comes before it.
 fn is_joiner(before: Str, char: Char, after: Str) -> Bool {
   if not (ends_with_word(before) and starts_with_word(after)) { return false }
   match char {
     '-' => true
-    '\'' | '’' => not (after.starts_with("s") and not starts_with_word(after[1..]))
+    '\'' | '’' => not (after[0] is 's' | 'S' and not starts_with_word(after[1..]))
     '.' | ',' => before[before.size - 1].is_digit() and after[0].is_digit()
     else => false
   }
