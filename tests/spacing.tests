@@ -1,7 +1,10 @@
 // How the new words of a replacement are spaced.
 
 import amendments { Clause, Edit, Outline }
+import random { Rng }
+import unicode
 import ./clerk
+import ./typist { Piece }
 
 // Returns what the edits make of section 1, once the clerk has got the same from the instructions.
 fn amended(text: Str, edits: [Edit]) -> Text {
@@ -60,4 +63,83 @@ test "every kind of replacement is spaced, but a rewritten text is as it was sup
   )
 
   expect amended(text, [:rewrite("1", supplied)]) == supplied
+}
+
+// Each word is one character, and the old and new ones differ, so it's plain when they run
+// together.
+const old_words: List<Text> = ["a", "b", "c", "d", "e", "f", "g", "h", "é", "1", "2"]
+const new_words: List<Text> = ["X", "Y", "É", "9"]
+
+const marks: List<Text> = [
+  ",", ",", ".", ";", ":", "!", "?", ")", "]", "”", "(", "[", "“", "$", "%", "/",
+]
+
+// Makes up words and marks, spaced in any way that keeps the words apart.
+fn jumble(edit rng: Rng, words: [Text], count: Size) -> List<Piece> {
+  var pieces = List<Piece>()
+  for _ in 0..count {
+    is_word = rng.below(2) == 0
+    choices = if is_word { words } else { marks[..] }
+    chosen = choices[rng.below(choices.size)]
+    is_after_word = pieces.last() is some(last) and words.has(last.words)
+    could_join_number = chosen[0].is_digit() and pieces.last()?.words is some("," | ".")
+    is_spaced = (is_word and is_after_word) or could_join_number or rng.below(2) == 0
+    pieces.push(Piece { is_spaced, words: chosen })
+  }
+
+  pieces
+}
+
+data Job { text: Text, edits: List<Edit>, intended: Text }
+
+fn Job.result(self) -> Text {
+  amendments.amend(Outline([Clause("1", @text)]), @edits).amended.clauses()[0].text
+}
+
+// The edits come in a cluster, so that they often touch. The rest of the text is long enough that
+// they're mostly told piecemeal.
+fn made_up_job(seed: i128) -> Job {
+  var rng = random.new(seed), edits = List<Edit>(), pieces = List<Piece>(), done = 0
+  original = jumble(edit rng, old_words, 80)
+  cluster = [0, 35, 72][rng.below(3)]
+  while done < original.size {
+    run = original[done..].first_items(1 + rng.below(3))
+    var piece = Piece { is_spaced: run[0].is_spaced, words: typist.typed(run) }
+    if cluster <= done < cluster + 8 and rng.below(2) == 0 {
+      new = typist.typed(match rng.below(6) {
+        0 => run.list() + apart(jumble(edit rng, new_words, 2))
+        1 => jumble(edit rng, new_words, 2) + apart(run.list())
+        else => jumble(edit rng, new_words, rng.below(4))
+      })
+
+      nth = List
+        .filled_by(done + 1, at => at)
+        .count(at => typist.typed(original[at..at + run.size]) == piece.words)
+
+      edits.push(:replace_nth("1", nth, piece.words, new))
+      piece.new = new
+    }
+
+    pieces.push(piece)
+    done += run.size
+  }
+
+  Job { text: typist.typed(original), edits, intended: typist.typed(pieces) }
+}
+
+fn apart(take pieces: List<Piece>) -> List<Piece> {
+  pieces[0].is_spaced = true
+  pieces
+}
+
+test "new words never run into their neighbors" (seed: u64) {
+  text = made_up_job(seed).result()
+  for word in unicode.split_where(text, char => not typist.is_letter_or_digit(char)) {
+    if new_words.any(new => word.contains(new)) { expect word.char_count() == 1 }
+  }
+}
+
+test "replacements anywhere are spaced as the typist spaces them" (seed: u64) {
+  job = made_up_job(seed)
+  expect job.result() == job.intended
 }
