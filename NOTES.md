@@ -8,6 +8,8 @@
   have more words to read than its new wording has.
 - **Should renumbering update cross-references?** It doesn't, since “section 4” may mean another
   document's. The caller replaces those words with an edit of their own.
+- **Should `follow` mend the spacing of an action that a caller wrote?** It doesn't. README.md's
+  spacing rules are for edits, and `follow` puts an action's new words in just as they're given.
 
 ## Rules that must always hold
 1. If I follow the instructions, I get exactly the document that the edits describe.
@@ -16,11 +18,13 @@
 4. The instructions are numbered from 1, in the document's order.
 5. Every instruction refers to the original text, and no two of them touch the same words.
 6. An edit that's unclear, or clashes with another, is refused. Nothing is guessed.
+7. A replacement never runs my new words into a neighboring word.
 
 ## Other rules
 - “twenty-five”, “can't”, “O'SHEA” and “1,000.50” are each one word. The possessive in “member's” or
   “MEMBER’S” is a word of its own, so replacing “member” or “MEMBER” reaches it. A script with no
   spaces is best edited by `rewrite`.
+- For spacing, letters and digits are those of any script, and an accent counts with its letter.
 - A near match is the phrase inside a longer word, or with other capitals, accents, quotation marks
   or dashes. For “each place it appears”, so is a subclause's own number, such as “(b)”.
 - Replacing every appearance passes over clauses that are removed or rewritten, and never touches

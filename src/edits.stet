@@ -7,7 +7,7 @@ import ./wording { Span }
 
 // Every citation and phrase refers to the original outline. A replacement looks for whole words
 // with the same capitals, in the cited clause and its subclauses, and an empty `insert` strikes
-// them.
+// them. Its new words are spaced to suit their neighbors, as README.md says.
 pub type Edit =
   | replace(at: Text, words: Text, insert: Text)  // The words have to appear just once.
   | replace_nth(at: Text, nth: Int, words: Text, insert: Text)  // The first is 1.
@@ -45,10 +45,12 @@ pub fn resolve(original: Outline, edits: [Edit]) -> (Revision, Outline) fails Ed
   var steps = List<Step>()
   for index, each_edit in edits { steps.append(steps_of(original, index, each_edit)) }
 
-  changes = Revision(original, needed_steps(original, edits, steps)) catch e {
+  var changes = Revision(original, needed_steps(original, edits, steps)) catch e {
     fail EditError.clash(e.first, e.second)
   }
 
+  // Only edits are respaced. An instruction shows its spacing, and is followed to the letter.
+  changes.space_out(original)
   amended = changes.apply(original) catch e { fail EditError.bad_result(e) }
   (changes, amended)
 }

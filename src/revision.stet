@@ -91,6 +91,15 @@ fn fate_of(text: Str, steps: [Step]) -> Fate {
   fate
 }
 
+// Mends the spacing around each splice's new words.
+pub fn Revision.space_out(edit self, original: Outline) {
+  for id, edit fate in @fates {
+    if not fate.splices.is_empty() {
+      fate.splices = splices.space_out(original.entries[id].text, fate.splices)
+    }
+  }
+}
+
 pub fn Fate.new_text(self, old_text: Str) -> Text {
   @restated else splices.apply(old_text, @splices)
 }

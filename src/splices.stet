@@ -29,6 +29,12 @@ pub fn starts_with_closer(text: Str) -> Bool {
   [",", ".", ";", ":", "!", "?", ")", "]", "”", "’"].any(closer => text.starts_with(closer))
 }
 
+// This leaves out the closers that may begin a word, as they do in ".5" and "’tis".
+pub fn starts_with_closing_mark(text: Str) -> Bool {
+  var rest = text
+  starts_with_closer(text) and rest.next_char() != '’' and not wording.starts_with_word(rest)
+}
+
 pub fn ends_with_opener(text: Str) -> Bool {
   ["(", "[", "“", "‘"].any(opener => text.ends_with(opener))
 }
@@ -72,3 +78,59 @@ pub fn close_up(text: Str, splices: [Splice]) -> List<Splice> {
 
   joined
 }
+
+// Takes splices that are closed up and have tidy words, and mends the spacing on each side of those
+// words, as it will read once all the splices are made.
+pub fn space_out(text: Str, splices: [Splice]) -> List<Splice> {
+  require all_fit(text, splices)
+
+  reading = apply(text, splices)
+  var spaced = copy splices, growth = 0, space_added_at: Size? = none
+  for i, splice in splices {
+    (words, new) = (splice.span.of(text), splice.insert[..])
+    start = splice.span.start + growth
+    end = start + new.size
+    growth += new.size - words.size
+    if new.is_empty() { continue }
+
+    if loses_space_before(reading[..start], words, new) {
+      // If words are struck just ahead of these, the space is in front of them.
+      first = if splices.get(i - 1)?.span.end == splice.span.start { i - 1 } else { i }
+      edit span = spaced[first].span
+      span = Span { start: span.start - 1, end: span.end }
+    } else if needs_space_before(reading[..start], words, new) and space_added_at != start {
+      spaced[i].insert.insert(0, " ")
+    }
+
+    if needs_space_after(words, new, reading[end..]) {
+      spaced[i].insert.add(" ")
+      space_added_at = end
+    }
+  }
+
+  spaced
+}
+
+// In these three, `new` replaces `words`.
+fn loses_space_before(before: Str, words: Str, new: Str) -> Bool {
+  before.ends_with(" ") and starts_with_closing_mark(new) and not starts_with_closing_mark(words)
+}
+
+fn needs_space_before(before: Str, words: Str, new: Str) -> Bool {
+  if before.is_empty() or before.ends_with(" ") { return false }
+  if starts_with_closing_mark(words) {
+    return wording.starts_with_word(new) or ["(", "[", "“"].any(opener => new.starts_with(opener))
+  }
+
+  wording.ends_with_word(before) and wording.starts_with_word(new)
+}
+
+fn needs_space_after(words: Str, new: Str, after: Str) -> Bool {
+  if ends_with_pause(new) {
+    return not ends_with_pause(words) and wording.starts_with_letter(after)
+  }
+
+  wording.ends_with_word(new) and wording.starts_with_word(after)
+}
+
+fn ends_with_pause(text: Str) -> Bool { [",", ";", ":"].any(mark => text.ends_with(mark)) }

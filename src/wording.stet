@@ -58,6 +58,10 @@ pub fn has_word(text: Str) -> Bool {
 
 pub fn starts_with_word(text: Str) -> Bool { char_after(text, 0) is some(c) and is_word_char(c) }
 
+pub fn starts_with_letter(text: Str) -> Bool {
+  char_after(text, 0) is some(c) and unicode.is_letter(c)
+}
+
 pub fn ends_with_word(text: Str) -> Bool {
   char_before(text, text.size) is some(c) and is_word_char(c)
 }
