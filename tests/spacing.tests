@@ -65,6 +65,28 @@ test "every kind of replacement is spaced, but a rewritten text is as it was sup
   expect amended(text, [:rewrite("1", supplied)]) == supplied
 }
 
+// Returns the instruction for one replacement, in a clause that's too long to be restated.
+fn said(text: Str, words: Str, insert: Str) -> Text {
+  original = Outline([Clause("1", "{text} So it was agreed by us all on the day shown below.")])
+  amendments.amend(original, [:replace("1", words, insert)]).instructions[0].text
+}
+
+test "spacing that a person wouldn't guess is shown in the instruction" {
+  expect said("See rule 3(b).", "3", "") == "In section 1, strike “rule 3(b)” and insert “rule(b)”."
+  expect said("Pay $5 each.", "5", "") == "In section 1, strike “$5 each” and insert “$each”."
+  expect said("Use form A now.", "A", "A.5") == "In section 1, strike “A now” and insert “A.5 now”."
+  expect said("Tax is .5 now.", "5", "(5)") == "In section 1, strike “is .5” and insert “is .(5)”."
+  expect said("Titre : Nom.", ":", "bis :")
+    == "In section 1, strike “: Nom” and insert “bis : Nom”."
+  expect said("Pay ( , or", "(", "( now") == "In section 1, strike “Pay (” and insert “Pay ( now”."
+}
+
+test "a strike is told plainly where anyone would close it up in the same way" {
+  expect said("Pay the \"annual fee\".", "annual", "") == "In section 1, strike “annual”."
+  expect said("Pay the \"annual fee\".", "fee", "") == "In section 1, strike “fee”."
+  expect said("Pay ten dollars—in cash.", "dollars", "") == "In section 1, strike “dollars”."
+}
+
 // Each word is one character, and the old and new ones differ, so it's plain when they run
 // together.
 const old_words: List<Text> = ["a", "b", "c", "d", "e", "f", "g", "h", "é", "1", "2"]
