@@ -3,6 +3,7 @@
 // capitals, and objects to anything doubtful. Only outlines in the default style are understood.
 
 import scan
+import ./typist { Piece }
 
 pub data Objection { reason: Text }
 
@@ -195,20 +196,56 @@ fn Paper.reword(edit self, instruction: Str) {
   insist(input.eat(".") and input.is_at_end(), "unknown ending")
   @reach(places[0].0, places[0].1)
   for (at, start) in places {
-    end = start + quote.size
-    insist(@rows[at].marks.all(mark => mark.end <= start or end <= mark.start), "marked twice")
-    @rows[at].marks.push(Mark { start, end, insert })
+    (text, end) = (@rows[at].text[..], start + quote.size)
+    new = if insert.is_empty() {
+      strike_mark(text, start, end)
+    } else {
+      replacement_mark(text, start, end, insert)
+    }
+
+    insist(
+      @rows[at].marks.all(mark => mark.end <= new.start or new.end <= mark.start),
+      "marked twice",
+    )
+    @rows[at].marks.push(new)
   }
 }
+
+fn ends_with_opener(text: Str) -> Bool { ["(", "[", "“"].any(mark => text.ends_with(mark)) }
 
 // Puts two pieces together with the spacing of ordinary writing.
 fn joined(left: Str, right: Str) -> Text {
   is_tight = left.is_empty()
     or right.is_empty()
-    or ["(", "“"].any(mark => left.ends_with(mark))
-    or [",", ";", ".", ")", "”"].any(mark => right.starts_with(mark))
+    or ends_with_opener(left)
+    or typist.begins_with_closing_mark(right)
 
   if is_tight { "{left}{right}" } else { "{left} {right}" }
+}
+
+// A strike takes a space with it only if that space would be out of place.
+fn strike_mark(text: Str, start: Size, end: Size) -> Mark {
+  (left, right) = (text[..start], text[end..])
+  if left.ends_with(" ") and (right.is_empty() or typist.begins_with_closing_mark(right)) {
+    return Mark { start: start - 1, end, insert: "" }
+  }
+
+  is_spare =
+    right.starts_with(" ") and (left.is_empty() or left.ends_with(" ") or ends_with_opener(left))
+  Mark { start, end: if is_spare { end + 1 } else { end }, insert: "" }
+}
+
+// One reader copies new words in just as they are, and another mends the spacing around them.
+fn replacement_mark(text: Str, start: Size, end: Size, insert: Str) -> Mark {
+  (left, right) = (text[..start], text[end..])
+  mended = typist.typed([
+    Piece { is_spaced: false, words: left.trim_end() },
+    Piece { is_spaced: left.ends_with(" "), words: text[start..end], new: insert },
+    Piece { is_spaced: right.starts_with(" "), words: right.trim_start() },
+  ])
+
+  insist(mended == "{left}{insert}{right}", "unclear how to space “{insert}”")
+  Mark { start, end, insert }
 }
 
 fn fair_copy(row: Row) -> List<Text> {
@@ -217,12 +254,7 @@ fn fair_copy(row: Row) -> List<Text> {
 
   var text = row.restated else row.text
   for mark in reverse row.marks.sorted_by(mark => mark.start) {
-    (left, right) = (text[..mark.start], text[mark.end..])
-    text = if mark.insert.is_empty() {
-      joined(left.trim_end(), right.trim_start())
-    } else {
-      "{left}{mark.insert}{right}"
-    }
+    text = "{text[..mark.start]}{mark.insert}{text[mark.end..]}"
   }
 
   lines.push("{"  ".repeat(row.depth)}{row.label}  {text}".trim_end())
@@ -244,6 +276,7 @@ test "the clerk objects to doubtful instructions" {
     ["Strike section 1(b).", "Strike section 1(a)."],
     ["Throughout the document, strike “fee” each place it appears.", "Strike section 1(a)."],
     ["Restate section 1 to read:\n  Pay."],
+    ["In section 1(a), strike “, or” and insert “and”."],
   ]
 
   for instructions in doubtful { expect follow(sample, instructions) fails Objection { .. } }

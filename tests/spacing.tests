@@ -165,3 +165,9 @@ test "replacements anywhere are spaced as the typist spaces them" (seed: u64) {
   job = made_up_job(seed)
   expect job.result() == job.intended
 }
+
+test "the clerk gets the same spaces from the instructions" (seed: u64) {
+  job = made_up_job(seed)
+  expect amended(job.text, job.edits) == job.intended
+  expect amended(job.text, [:rewrite("1", job.intended)]) == job.intended
+}
