@@ -12,7 +12,7 @@
   spacing rules are for edits, and `follow` puts an action's new words in just as they're given.
 
 ## Rules that must always hold
-1. If I follow the instructions, I get exactly the document that the edits describe.
+1. If I follow the instructions, I get exactly the document that the edits describe, spaces included.
 2. A quoted phrase sends me to one place, or tells me which occurrence is meant.
 3. “Each place it appears” is only said when every occurrence in the named part gets that change.
 4. The instructions are numbered from 1, in the document's order.
@@ -38,5 +38,7 @@
 - Restating replaces a clause's own text. Its subclauses get instructions of their own.
 - A clause is also restated if a change in it has no clear quotation within about six words.
 - Changes to neighboring words are told as one, and an edit that changes nothing isn't told.
+- Where a person could space a bare strike or insertion another way, the instruction quotes the words
+  around it and gives them again. Striking “3” from “rule 3(b)” is told as inserting “rule(b)”.
 - A quotation that contains curly quotation marks is set between « and ».
 - A clause's number is letters and digits, which dots or hyphens may join. Numbers needn't be in order.

@@ -21,12 +21,13 @@ pub fn quoting(text: Str, change: Change, stretch: Span) -> Phrasing? {
 
   new = "{text[span.start..change.span.start]}{change.insert}{text[change.span.end..span.end]}"
   if new.is_empty() or not wording.is_tidy(new) { return none }
+  if splices.loses_space_before(text[..span.start], quote, new) { return none }
   if span.start == change.span.start and not joins_on(text[..span.start], quote, new) {
     return none
   }
 
   if span.end == change.span.end and not leads_on(quote, new, text[span.end..]) { return none }
-  Phrasing { span, effect: insertion(change, span) else :replace(new) }
+  Phrasing { span, effect: insertion(change, span, quote) else :replace(new) }
 }
 
 fn without_end_spaces(text: Str, span: Span) -> Span {
@@ -41,7 +42,30 @@ fn is_plain_strike(text: Str, change: Change, span: Span) -> Bool {
 
   closed = splices.with_spare_space(text, span)
   would_run_together = closed == span and wording.starts_with_word(text[span.end..])
-  closed.of(text).size == change.span.of(text).size and not would_run_together
+  is_space_in_doubt = (closed.start < span.start and not closes_up_before(text[span.end..]))
+    or (closed.end > span.end and not closes_up_after(text[..span.start]))
+
+  closed.of(text).size == change.span.of(text).size
+    and not would_run_together
+    and not is_space_in_doubt
+}
+
+// A person keeps these marks tight against whatever comes to stand where the struck words did.
+const clinging_marks: List<Text> = ["\"", "'", "’", "—", "–"]
+
+// Whether a person would take out a space that a strike leaves in front of this text.
+fn closes_up_before(after: Str) -> Bool {
+  after.is_empty()
+    or after.starts_with(" ")
+    or splices.starts_with_closing_mark(after)
+    or clinging_marks.any(mark => after.starts_with(mark))
+}
+
+// The same, for a space that's left behind it.
+fn closes_up_after(before: Str) -> Bool {
+  before.is_empty()
+    or splices.ends_with_opener(before)
+    or clinging_marks.any(mark => before.ends_with(mark))
 }
 
 // Whether a person would space the new words after `before` just as the quoted ones were.
@@ -58,16 +82,21 @@ fn leads_on(quote: Str, new: Str, after: Str) -> Bool {
 }
 
 // A change that only adds words, at one end of the quotation, needs nothing struck.
-fn insertion(change: Change, span: Span) -> Effect? {
+fn insertion(change: Change, span: Span, quote: Str) -> Effect? {
   if change.span.start != change.span.end { return none }
 
   if span.end == change.span.start {
-    if splices.starts_with_closer(change.insert) { return :insert_after(change.insert) }
+    if splices.starts_with_closing_mark(change.insert) or change.insert.starts_with("’") {
+      return :insert_after(change.insert)
+    }
+
     words = try change.insert.strip_prefix(" ")
-    if stands_alone(words) { return :insert_after(words) }
+    if stands_alone(words) and not splices.ends_with_opener(quote) { return :insert_after(words) }
   } else if span.start == change.span.start {
     words = try change.insert.strip_suffix(" ")
-    if stands_alone(words) { return :insert_before(words) }
+    if stands_alone(words) and not splices.starts_with_closer(quote) {
+      return :insert_before(words)
+    }
   }
 
   none

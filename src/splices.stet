@@ -112,7 +112,7 @@ pub fn space_out(text: Str, splices: [Splice]) -> List<Splice> {
 }
 
 // In these three, `new` replaces `words`.
-fn loses_space_before(before: Str, words: Str, new: Str) -> Bool {
+pub fn loses_space_before(before: Str, words: Str, new: Str) -> Bool {
   before.ends_with(" ") and starts_with_closing_mark(new) and not starts_with_closing_mark(words)
 }
 
