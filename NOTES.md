@@ -10,6 +10,8 @@
   document's. The caller replaces those words with an edit of their own.
 - **Should `follow` mend the spacing of an action that a caller wrote?** It doesn't. README.md's
   spacing rules are for edits, and `follow` puts an action's new words in just as they're given.
+- **Do new words run into a neighbor if a mark stands between?** We take it that they don't, since
+  “10:30” has to be able to become “10.30”. So replacing “$” by “USD” in “$.50” gives “USD.50”.
 
 ## Rules that must always hold
 1. If I follow the instructions, I get exactly the document that the edits describe, spaces included.
