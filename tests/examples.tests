@@ -69,6 +69,21 @@ test "clauses for one gap are inserted together" {
     == ["In section 2, after subsection (b), insert:\n  (c)  speak.\n  (d)  resign."]
 }
 
+test "clauses added at one position keep the order of their edits" {
+  position: amendments.Position =
+    each(:before("1"), :before("3"), :after("2(a)"), :end_of("2"), :end_of("3"), :end_of_document)
+
+  edits = ["y", "z", "x"].map(number => Edit.add(position, Clause(number, "New {number}.")))
+  amendment = amendments.amend(bylaws(), edits)
+  printed = each("{amendment}", "{amendment.amended}")
+  expect printed.lines().filter_map(line => line.cut_text("New ").1) == ["y.", "z.", "x."]
+}
+
+test "clauses added after one come ahead of those added before the next" {
+  edits: List<Edit> = [:add(:before("2"), Clause("1B", "")), :add(:after("1"), Clause("1A", ""))]
+  expect said(bylaws(), edits) == ["After section 1, insert:\n  1A\n  1B"]
+}
+
 test "an empty document can be added to" {
   expect said(Outline([]), [:add(:end_of_document, Clause("1", "Name."))])
     == ["At the end of the document, insert:\n  1  Name."]

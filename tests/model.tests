@@ -1,7 +1,7 @@
 // Makes up documents and edits, and has the clerk follow the instructions for them. The intended
 // document is worked out here, a word at a time, with none of the package's code.
 
-import amendments { Clause, Edit, Outline }
+import amendments { Clause, Edit, Outline, Position }
 import random { Rng }
 import ./clerk
 
@@ -117,6 +117,15 @@ fn Author.new_clause(edit self, number: Str) -> Clause {
   Clause(number, written(@words(4)), children)
 }
 
+// Now and then adds some clauses at a position, and returns them in order.
+fn Author.additions(edit self, position: Position, stem: Str) -> List<Clause> {
+  if not @one_in(12) { return [] }
+
+  added = List.filled_by(1 + @rng.below(3), n => @new_clause("{stem}{n}"))
+  for clause in added { @edits.push(:add(position, clause)) }
+  added
+}
+
 // Makes up the clauses under a parent, and returns them as they are and as they're meant to become.
 // A clause that's being removed is left alone, along with everything in it.
 fn Author.clauses(
@@ -136,10 +145,7 @@ fn Author.clauses(
 
   for n in 1..=count {
     at = if depth == 0 { "{n}" } else { "{parent}({n})" }
-    if not is_removed and @one_in(12) {
-      intended.push(@new_clause("{n}A"))
-      @edits.push(:add(:before(at), intended[intended.size - 1]))
-    }
+    if not is_removed { intended.append(@additions(:before(at), "{n}A")) }
 
     words = @words(if @one_in(4) { 120 } else { 30 })
     goes = is_removed or @one_in(15)
@@ -153,19 +159,24 @@ fn Author.clauses(
       intended.push(Clause(number, @new_text(at, words), new_children))
     }
 
-    if not is_removed and @one_in(12) {
-      intended.push(@new_clause("{n}B"))
-      @edits.push(:add(:after(at), intended[intended.size - 1]))
-    }
+    if not is_removed { intended.append(@additions(:after(at), "{n}B")) }
   }
 
-  if not is_removed and @one_in(12) {
-    intended.push(@new_clause("99"))
-    position: amendments.Position = if depth == 0 { :end_of_document } else { :end_of(parent) }
-    @edits.push(:add(position, intended[intended.size - 1]))
-  }
+  end: Position = if depth == 0 { :end_of_document } else { :end_of(parent) }
+  if not is_removed { intended.append(@additions(end, "9C")) }
 
   (original, intended)
+}
+
+// Puts the edits in any order, except that those which add at one position keep theirs.
+fn Author.shuffled_edits(edit self) -> List<Edit> {
+  var shuffled = copy @edits, waiting = @edits.filter(each => each is :add(_, _))
+  @rng.shuffle(edit shuffled)
+  shuffled.map(each => {
+    :add(position, _) = each else return each
+    next = waiting.find_where(other => other is :add(there, _) and there == position)
+    waiting.remove(next else panic("each addition is put back once"))
+  })
 }
 
 data Job { original: Outline, edits: List<Edit>, intended: Outline }
@@ -185,8 +196,7 @@ fn made_up_job(seed: i128) -> Job {
     author.edits.push(:replace_throughout(author.swept, author.swept_to))
   }
 
-  author.rng.shuffle(edit author.edits)
-  Job { original: Outline(original), edits: author.edits, intended: Outline(intended) }
+  Job { original: Outline(original), edits: author.shuffled_edits(), intended: Outline(intended) }
 }
 
 // Returns the instructions, once the clerk has followed them to the intended document.
@@ -219,7 +229,8 @@ test "the made-up jobs call for every kind of instruction" {
     "Renumber",
     "Before section",
     "after subsection",
-    "At the end of section",
+    "insert as a subsection",
+    "insert as subsections",
     "Throughout the document",
     "(opening words only)",
   ]
