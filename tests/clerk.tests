@@ -1,6 +1,6 @@
 // A clerk who has only the printed outline and the English of the instructions, and who uses none
 // of the package's code. The clerk finds a phrase wherever its letters appear, whatever the
-// capitals, and objects to anything doubtful. Only outlines in the default style are understood.
+// capitals, and objects to anything doubtful.
 
 import scan
 import ./typist { Piece }
@@ -28,17 +28,24 @@ data Row {
 
 // The last row is a blank one, below the document. `reached` is how far down the clerk has worked,
 // as a row and an offset. New clauses come at offset -2, and a clause's own number at -1.
-type Paper { rows: List<Row>, reached: (Int, Int) = (0, -2) }
+type Paper { noun: Text, rows: List<Row>, reached: (Int, Int) = (0, -2) }
 
-// Returns the amended outline, as it would be printed.
-pub fn follow(printed: Str, instructions: [Text]) -> Text {
-  var paper = Paper { rows: [] }, path = List<Text>()
+// A label such as "3.2" is a whole citation, and one such as "(a)" goes after its parent's.
+fn is_whole_citation(label: Str) -> Bool { not label.starts_with("(") }
+
+fn cite(parent: Str, label: Str) -> Text {
+  if is_whole_citation(label) { label } else { "{parent}{label}" }
+}
+
+// Returns the amended outline, as it would be printed. `noun` is what it calls its clauses.
+pub fn follow(printed: Str, instructions: [Text], noun: Str = "section") -> Text {
+  var paper = Paper { noun, rows: [] }, path = List<Text>()
   for line in printed.lines() {
     depth = (line.size - line.trim_start().size) / 2
     (label, text) = line.trim_start().cut_text("  ")
     path.truncate(depth)
-    path.push(label)
-    paper.rows.push(Row { citation: path.join(""), depth, label, text: text else "" })
+    path.push(cite(path.last() else "", label))
+    paper.rows.push(Row { citation: path[depth], depth, label, text: text else "" })
   }
 
   paper.rows.push(Row { citation: "", depth: 0, label: "", text: "", is_struck: true })
@@ -64,9 +71,11 @@ fn Paper.reach(edit self, at: Int, offset: Int) {
 fn Paper.obey(edit self, instruction: Str) {
   lines = instruction.lines()
   block = lines[1..].map(line => "{line[2..]}")
-  words = lines[0].words().map(word => word.trim_chars(ascii_set(".,:")))
-  match words {
-    ["Strike", "section", citation] => {
+
+  // The document's own noun is read as §, and no other is understood.
+  words = lines[0].words().map(word => word.trim_chars(ascii_set(".,:")).replace(@noun, "§"))
+  match words.map(word => word[..]) {
+    ["Strike", "§", citation] => {
       at = @row(citation)
       @reach(at, -1)
       for edit row in @rows[at..@end_of(at)] {
@@ -74,28 +83,43 @@ fn Paper.obey(edit self, instruction: Str) {
         row.is_struck = true
       }
     }
-    ["Renumber", "section", citation, "as", label] => {
-      at = @row(citation)
-      @reach(at, -1)
-      @rows[at].label = label
+    ["Renumber", "§", citation, "as", label] => @renumber(citation, label, false)
+    ["Renumber", "§", citation, "as", label, "and", "its", "sub§s", "to", "match"] => {
+      @renumber(citation, label, true)
     }
-    ["Restate", "section", citation, "to", "read"] => @restate(citation, false, block[0])
-    ["Strike", "all", "the", "words", "of", "section", citation, ..] =>
-      @restate(citation, false, "")
-    ["Strike", "the", "opening", "words", "of", "section", citation] => @restate(citation, true, "")
-    ["Restate", "the", "opening", "words", "of", "section", citation, "to", "read"]
-      | ["Give", "section", citation, "these", "opening", "words"] =>
-        @restate(citation, true, block[0])
-    ["Before" | "After", "section", citation, "insert"] => @insert_beside(words[0], citation, block)
-    ["In", "section", parent, side, "subsection", label, "insert"] => {
-      @insert_beside(side, "{parent}{label}", block)
+    ["Restate", "§", citation, "to", "read"] => @restate(citation, false, block[0])
+    ["Strike", "all", "the", "words", "of", "§", citation, ..] => @restate(citation, false, "")
+    ["Strike", "the", "opening", "words", "of", "§", citation] => @restate(citation, true, "")
+    ["Restate", "the", "opening", "words", "of", "§", citation, "to", "read"]
+      | ["Give", "§", citation, "these", "opening", "words"] => @restate(citation, true, block[0])
+    ["Before" | "After", "§", citation, "insert"] => @insert_beside(words[0], citation, block)
+    ["In", "§", parent, side, "sub§", label, "insert"] => {
+      (outer, inner) = (@row(parent), @row(cite(parent, label)))
+      is_child = outer < inner < @end_of(outer) and @rows[inner].depth == @rows[outer].depth + 1
+      insist(is_child, "{label} isn't directly under {parent}")
+      @insert_beside(side, cite(parent, label), block)
     }
-    ["At", "the", "end", "of", "section", citation, "insert", "as", ..] => {
+    ["At", "the", "end", "of", "§", citation, "insert", "as", "a", "sub§"]
+        | ["At", "the", "end", "of", "§", citation, "insert", "as", "sub§s"] => {
       at = @row(citation)
       @insert(@end_of(at), @rows[at].depth + 1, block)
     }
     ["At", "the", "end", "of", "the", "document", "insert"] => @insert(@rows.size - 1, 0, block)
     else => @reword(instruction)
+  }
+}
+
+// The clerk only changes the 3 in a subclause's "3.2" when told to.
+fn Paper.renumber(edit self, citation: Str, label: Str, with_subclauses: Bool) {
+  at = @row(citation)
+  @reach(at, -1)
+  @rows[at].label = label
+  if not with_subclauses { return }
+
+  edit below = @rows[at + 1..@end_of(at)]
+  insist(below.any(row => is_whole_citation(row.label)), "no subclause repeats that number")
+  for edit row in below {
+    if is_whole_citation(row.label) { row.label = "{label}{row.citation[citation.size..]}" }
   }
 }
 
@@ -122,8 +146,8 @@ fn Paper.insert(edit self, above: Size, depth: Size, block: [Text]) {
 fn Paper.read_parts(self, edit input: scan.Scanner) -> List<Size> {
   if input.eat("Throughout the document, ") { return List.filled_by(@rows.size - 1, at => at) }
 
-  is_opening = input.eat("In the opening words of section ")
-  insist(is_opening or input.eat("In sections ") or input.eat("In section "), "unknown opening")
+  is_opening = input.eat("In the opening words of {@noun} ")
+  insist(is_opening or input.eat("In {@noun}s ") or input.eat("In {@noun} "), "unknown opening")
   var rows = List<Size>()
   loop {
     at = @row(input.eat_until_one_of(ascii_set(", ")))
@@ -269,6 +293,15 @@ expect follow(sample, [
   "In section 1, after subsection (b), insert:\n  (c)  dues.",
 ]) == "1  Pay the annual fee:\n  (a)  a fee, or\n  (b)  fees.\n  (c)  dues."
 
+test "the clerk renumbers dotted subclauses only when told to" {
+  contract = "3\n  3.2\n    3.2.1\n      (a)"
+  expect follow(contract, ["Renumber clause 3.2 as 3.4."], "clause")
+    == "3\n  3.4\n    3.2.1\n      (a)"
+
+  expect follow(contract, ["Renumber clause 3.2 as 3.4, and its subclauses to match."], "clause")
+    == "3\n  3.4\n    3.4.1\n      (a)"
+}
+
 test "the clerk objects to doubtful instructions" {
   doubtful: List<List<Text>> = [
     ["In section 1, strike “fee”."],
@@ -277,6 +310,9 @@ test "the clerk objects to doubtful instructions" {
     ["Throughout the document, strike “fee” each place it appears.", "Strike section 1(a)."],
     ["Restate section 1 to read:\n  Pay."],
     ["In section 1(a), strike “, or” and insert “and”."],
+    ["Strike clause 1(a)."],
+    ["In clauses 1(a) and 1(b), strike “fee” each place it appears."],
+    ["Renumber section 1 as 2, and its subsections to match."],
   ]
 
   for instructions in doubtful { expect follow(sample, instructions) fails Objection { .. } }

@@ -1,4 +1,4 @@
-import amendments { Clause, Edit, EditError, Outline }
+import amendments { Clause, Edit, EditError, Outline, Style }
 
 fn bylaws() -> Outline {
   Outline([
@@ -196,4 +196,26 @@ test "a replacement reaches a possessive in capitals" {
 
   expect amendments.follow(original, amendment.actions()) == amendment.amended
   expect said(original, [:replace("1", "O", "MC")]) fails EditError.not_found(0)
+}
+
+fn contract() -> Outline {
+  delivery = Clause("2", "Delivery:", [Clause("1", "The Seller ships:", [Clause("a", "by sea.")])])
+  Outline(
+    [Clause("3", "Terms:", [Clause("1", "The Seller sells."), delivery]), Clause("4", "Seller:")],
+    Style { noun: :clause, dotted_levels: 3 },
+  )
+}
+
+test "a renumbering speaks of subclauses wherever they repeat the number" {
+  expect said(contract(), [:renumber("3", "5"), :renumber("3.2", "4"), :renumber("3.2.1", "2")])
+    == [
+      "Renumber clause 3 as 5, and its subclauses to match.",
+      "Renumber clause 3.2 as 5.4, and its subclauses to match.",
+      "Renumber clause 3.2.1 as 5.4.2.",
+    ]
+}
+
+test "a list of parts uses the document's own noun" {
+  expect said(contract(), [:replace("3.1", "Seller", "Vendor"), :replace("4", "Seller", "Vendor")])
+    == ["In clauses 3.1 and 4, strike “Seller” each place it appears and insert “Vendor”."]
 }

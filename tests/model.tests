@@ -1,7 +1,7 @@
 // Makes up documents and edits, and has the clerk follow the instructions for them. The intended
 // document is worked out here, a word at a time, with none of the package's code.
 
-import amendments { Clause, Edit, Outline, Position }
+import amendments { Clause, Edit, Noun, Outline, Position, Style }
 import random { Rng }
 import ./clerk
 
@@ -21,6 +21,7 @@ fn written(words: [Word]) -> Text { words.map(word => word.text()).join(" ") }
 // `swept` is a word that one edit replaces throughout the document, by `swept_to`.
 type Author {
   rng: Rng,
+  style: Style,
   variety: Size,
   plainness: Size,
   swept: Text = "",
@@ -117,6 +118,11 @@ fn Author.new_clause(edit self, number: Str) -> Clause {
   Clause(number, written(@words(4)), children)
 }
 
+fn Author.citation(self, parent: Str, depth: Size, number: Int) -> Text {
+  if depth == 0 { return "{number}" }
+  if depth < @style.dotted_levels { "{parent}.{number}" } else { "{parent}({number})" }
+}
+
 // Now and then adds some clauses at a position, and returns them in order.
 fn Author.additions(edit self, position: Position, stem: Str) -> List<Clause> {
   if not @one_in(12) { return [] }
@@ -144,7 +150,7 @@ fn Author.clauses(
   }
 
   for n in 1..=count {
-    at = if depth == 0 { "{n}" } else { "{parent}({n})" }
+    at = @citation(parent, depth, n)
     if not is_removed { intended.append(@additions(:before(at), "{n}A")) }
 
     words = @words(if @one_in(4) { 120 } else { 30 })
@@ -185,7 +191,13 @@ fn made_up_job(seed: i128) -> Job {
   var rng = random.new(seed)
   variety = 2 + rng.below(vocabulary.size - 1)
   plainness = 16 + rng.below(80)
-  var author = Author { rng, variety, plainness }
+  style = if rng.below(2) == 0 {
+    Style {}
+  } else {
+    Style { noun: Noun.all[rng.below(Noun.all.size)], dotted_levels: 1 + rng.below(4) }
+  }
+
+  var author = Author { rng, style, variety, plainness }
   if author.one_in(2) {
     author.swept = author.word().bare
     author.swept_to = ["charge", "late {author.swept}", "{author.swept} due"][author.rng.below(3)]
@@ -196,7 +208,11 @@ fn made_up_job(seed: i128) -> Job {
     author.edits.push(:replace_throughout(author.swept, author.swept_to))
   }
 
-  Job { original: Outline(original), edits: author.shuffled_edits(), intended: Outline(intended) }
+  Job {
+    original: Outline(original, style),
+    edits: author.shuffled_edits(),
+    intended: Outline(intended, style),
+  }
 }
 
 // Returns the instructions, once the clerk has followed them to the intended document.
@@ -205,7 +221,8 @@ fn checked_instructions(seed: i128) -> List<Text> {
   amendment = amendments.amend(job.original, job.edits)
   instructions = amendment.instructions.map(instruction => instruction.text)
   expect amendment.amended == job.intended
-  expect clerk.follow("{job.original}", instructions) == "{job.intended}"
+  expect clerk.follow("{job.original}", instructions, job.original.style.noun.name)
+    == "{job.intended}"
   instructions
 }
 
@@ -233,6 +250,10 @@ test "the made-up jobs call for every kind of instruction" {
     "insert as subsections",
     "Throughout the document",
     "(opening words only)",
+    "In clauses ",
+    "In articles ",
+    "after subparagraph",
+    "subrules to match",
   ]
 
   expect kinds.filter(kind => not said.contains(kind)) == []
