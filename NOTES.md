@@ -12,6 +12,10 @@
   spacing rules are for edits, and `follow` puts an action's new words in just as they're given.
 - **Do new words run into a neighbor if a mark stands between?** We take it that they don't, since
   “10:30” has to be able to become “10.30”. So replacing “$” by “USD” in “$.50” gives “USD.50”.
+- **Should every strike close up at a dash or a straight quotation mark?** It only does if the struck
+  words have a letter or digit at that end, since the owner asked for plain strikes to stay as they
+  were. So striking “(net)” from “Pay (net)—in cash” leaves “Pay —in cash”, and the instruction
+  shows that space.
 
 ## Rules that must always hold
 1. If I follow the instructions, I get exactly the document that the edits describe, spaces included.

@@ -40,43 +40,65 @@ fn without_end_spaces(text: Str, span: Span) -> Span {
 fn is_plain_strike(text: Str, change: Change, span: Span) -> Bool {
   if not change.insert.is_empty() or span != without_end_spaces(text, change.span) { return false }
 
+  (before, after) = (text[..span.start], text[span.end..])
   closed = splices.with_spare_space(text, span)
-  would_run_together = closed == span and wording.starts_with_word(text[span.end..])
-  is_space_in_doubt = (closed.start < span.start and not closes_up_before(text[span.end..]))
-    or (closed.end > span.end and not closes_up_after(text[..span.start]))
+  would_run_together = closed == span and wording.starts_with_word(after)
+  by_hand = Span {
+    start: span.start - if before.ends_with(" ") and closes_up_before(after) { 1 } else { 0 },
+    end: span.end + if after.starts_with(" ") and closes_up_after(before) { 1 } else { 0 },
+  }
 
-  closed.of(text).size == change.span.of(text).size
-    and not would_run_together
-    and not is_space_in_doubt
+  closed.of(text).size == change.span.of(text).size and closed == by_hand and not would_run_together
 }
 
-// A person keeps these marks tight against whatever comes to stand where the struck words did.
-const clinging_marks: List<Text> = ["\"", "'", "’", "—", "–"]
+const dashes: List<Text> = ["—", "–"]
+const straight_quotes: List<Text> = ["\"", "'"]
 
-// Whether a person would take out a space that a strike leaves in front of this text.
+// Whether a person would take out a space that a strike leaves in front of this text. A dash stays
+// tight against whatever comes to stand where the struck words did.
 fn closes_up_before(after: Str) -> Bool {
-  after.is_empty()
-    or after.starts_with(" ")
-    or splices.starts_with_closing_mark(after)
-    or clinging_marks.any(mark => after.starts_with(mark))
+  if straight_quotes.any(mark => after.starts_with(mark)) {
+    is_possessive = after.first_bytes(2) is "'s" | "'S" and not wording.starts_with_word(after[2..])
+    return is_possessive or ends_phrase(after[1..])
+  }
+
+  ends_phrase(after) or after.starts_with("’")
 }
 
 // The same, for a space that's left behind it.
 fn closes_up_after(before: Str) -> Bool {
+  if straight_quotes.any(mark => before.ends_with(mark)) {
+    far_side = before[..before.size - 1]
+    return far_side.ends_with(" ") or begins_phrase(far_side)
+  }
+
+  begins_phrase(before)
+}
+
+// A straight quotation mark is a closing one if this comes after it.
+fn ends_phrase(after: Str) -> Bool {
+  after.is_empty()
+    or after.starts_with(" ")
+    or splices.starts_with_closing_mark(after)
+    or dashes.any(dash => after.starts_with(dash))
+}
+
+// It's an opening one if a space or this comes before it.
+fn begins_phrase(before: Str) -> Bool {
   before.is_empty()
     or splices.ends_with_opener(before)
-    or clinging_marks.any(mark => before.ends_with(mark))
+    or dashes.any(dash => before.ends_with(dash))
 }
 
 // Whether a person would space the new words after `before` just as the quoted ones were.
 fn joins_on(before: Str, quote: Str, new: Str) -> Bool {
-  if before.is_empty() or before.ends_with(" ") { return not splices.starts_with_closer(new) }
+  if before.is_empty() or before.ends_with(" ") { return takes_space_before(new) }
   wording.starts_with_word(quote) and wording.starts_with_word(new)
 }
 
 // The same, for the other end.
 fn leads_on(quote: Str, new: Str, after: Str) -> Bool {
-  if after.is_empty() or after.starts_with(" ") { return not splices.ends_with_opener(new) }
+  if after.is_empty() or after.starts_with(" ") { return takes_space_after(new) }
   splices.starts_with_closer(after)
     or (wording.ends_with_word(quote) and wording.ends_with_word(new))
 }
@@ -91,12 +113,10 @@ fn insertion(change: Change, span: Span, quote: Str) -> Effect? {
     }
 
     words = try change.insert.strip_prefix(" ")
-    if stands_alone(words) and not splices.ends_with_opener(quote) { return :insert_after(words) }
+    if stands_alone(words) and takes_space_after(quote) { return :insert_after(words) }
   } else if span.start == change.span.start {
     words = try change.insert.strip_suffix(" ")
-    if stands_alone(words) and not splices.starts_with_closer(quote) {
-      return :insert_before(words)
-    }
+    if stands_alone(words) and takes_space_before(quote) { return :insert_before(words) }
   }
 
   none
@@ -104,9 +124,17 @@ fn insertion(change: Change, span: Span, quote: Str) -> Effect? {
 
 // Whether a person would put a space on each side of these words.
 fn stands_alone(words: Str) -> Bool {
-  wording.has_word(words)
-    and not splices.starts_with_closer(words)
-    and not splices.ends_with_opener(words)
+  wording.has_word(words) and takes_space_before(words) and takes_space_after(words)
+}
+
+// A dash with a space on one side takes one on the other.
+fn takes_space_before(words: Str) -> Bool {
+  dashes.any(dash => words.starts_with("{dash} "))
+    or not (splices.starts_with_closer(words) or closes_up_before(words))
+}
+
+fn takes_space_after(words: Str) -> Bool {
+  dashes.any(dash => words.ends_with(" {dash}")) or not closes_up_after(words)
 }
 
 // A quotation reaches up to this many words or punctuation marks to each side of its change. Past

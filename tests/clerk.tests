@@ -235,27 +235,54 @@ fn Paper.reword(edit self, instruction: Str) {
   }
 }
 
-fn ends_with_opener(text: Str) -> Bool { ["(", "[", "“"].any(mark => text.ends_with(mark)) }
-
-// Puts two pieces together with the spacing of ordinary writing.
-fn joined(left: Str, right: Str) -> Text {
-  is_tight = left.is_empty()
-    or right.is_empty()
-    or ends_with_opener(left)
-    or typist.begins_with_closing_mark(right)
-
-  if is_tight { "{left}{right}" } else { "{left} {right}" }
+// A straight quotation mark opens or closes according to what's on its far side.
+fn ends_with_opener(text: Str) -> Bool {
+  match text.char_list().reversed() {
+    ['(' | '[' | '“' | '‘', ..] | ['"' | '\''] => true
+    ['"' | '\'', far, ..] => far is ' ' | '(' | '[' | '“' | '‘' | '—' | '–'
+    else => false
+  }
 }
 
-// A strike takes a space with it only if that space would be out of place.
+fn begins_with_closer(text: Str) -> Bool {
+  match text.char_list() {
+    ['’', ..] | ['"' | '\''] | ['\'', 's'] => true
+    ['\'', 's', next, ..] => not typist.is_letter_or_digit(next)
+    ['"' | '\'', far, ..] => far is ' ' | '—' | '–' or typist.begins_with_closing_mark(text[1..])
+    else => typist.begins_with_closing_mark(text)
+  }
+}
+
+fn is_dash(char: Char?) -> Bool { char is some('—' | '–') }
+
+// Whether ordinary writing has no space between two pieces. A dash that's tight on one side is
+// tight on both.
+fn is_tight(left: Str, right: Str) -> Bool {
+  (back, ahead) = (left.char_list().reversed(), right.char_list())
+  ends_with_opener(left)
+    or begins_with_closer(right)
+    or (is_dash(back.get(0)) and back.get(1) != ' ')
+    or (is_dash(ahead.get(0)) and ahead.get(1) != ' ')
+}
+
+fn joined(left: Str, right: Str) -> Text {
+  if is_tight(left, right) { "{left}{right}" } else { "{left} {right}" }
+}
+
+// A strike takes a space with it only if that space would be out of place. It would be beside a
+// dash that touched the struck words.
 fn strike_mark(text: Str, start: Size, end: Size) -> Mark {
   (left, right) = (text[..start], text[end..])
-  if left.ends_with(" ") and (right.is_empty() or typist.begins_with_closing_mark(right)) {
+  if left.ends_with(" ")
+      and (right.is_empty() or begins_with_closer(right) or is_dash(right.char_list().first())) {
     return Mark { start: start - 1, end, insert: "" }
   }
 
-  is_spare =
-    right.starts_with(" ") and (left.is_empty() or left.ends_with(" ") or ends_with_opener(left))
+  is_spare = right.starts_with(" ")
+    and (left.is_empty()
+      or left.ends_with(" ")
+      or ends_with_opener(left)
+      or is_dash(left.char_list().last()))
   Mark { start, end: if is_spare { end + 1 } else { end }, insert: "" }
 }
 
@@ -268,7 +295,17 @@ fn replacement_mark(text: Str, start: Size, end: Size, insert: Str) -> Mark {
     Piece { is_spaced: right.starts_with(" "), words: right.trim_start() },
   ])
 
-  insist(mended == "{left}{insert}{right}", "unclear how to space “{insert}”")
+  // The second might also take out a space beside a mark that has come to stand at either end.
+  (was, now) = (text[start..end].char_list(), insert.char_list())
+  has_stray_space = (left.ends_with(" ")
+      and now.first() != was.first()
+      and is_tight("word", insert))
+    or (right.starts_with(" ") and now.last() != was.last() and is_tight(insert, "word"))
+
+  insist(
+    mended == "{left}{insert}{right}" and not has_stray_space,
+    "unclear how to space “{insert}”",
+  )
   Mark { start, end, insert }
 }
 

@@ -41,6 +41,9 @@ fn Author.word(edit self) -> Word {
     4 => Word { prefix: "(", bare, suffix: ")" }
     5 => Word { prefix: "“", bare, suffix: "”" }
     6 => Word { prefix: "$", bare: "10" }
+    7 => Word { prefix: ["‘", "'", "\""][@rng.below(3)], bare }
+    8 => Word { bare, suffix: ["’", "'", "\""][@rng.below(3)] }
+    9 => Word { bare, suffix: ["—or", "–or", " —"][@rng.below(3)] }
     else => Word { bare }
   }
 }
@@ -232,7 +235,7 @@ test "the clerk follows the instructions to the intended document" (seed: u64) {
 
 test "the made-up jobs call for every kind of instruction" {
   var said = ""
-  for seed in 0..150 { said.add(checked_instructions(seed).join("\n")) }
+  for seed in 0..300 { said.add(checked_instructions(seed).join("\n")) }
 
   kinds = [
     "” and insert “",

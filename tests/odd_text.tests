@@ -23,6 +23,8 @@ const pieces: List<Text> = [
   ")",
   "\"",
   "“",
+  "‘",
+  "—",
   "«",
   "$",
   "é",

@@ -87,6 +87,38 @@ test "a strike is told plainly where anyone would close it up in the same way" {
   expect said("Pay ten dollars—in cash.", "dollars", "") == "In section 1, strike “dollars”."
 }
 
+test "a strike closes up inside single quotation marks" {
+  expect replaced("Pay the ‘$5 fee’ in May of each year.", [("$5", "")])
+    == "Pay the ‘fee’ in May of each year."
+
+  expect replaced("Pay the ‘fee (net)’ in May of each year.", [("(net)", "")])
+    == "Pay the ‘fee’ in May of each year."
+
+  expect said("Pay the ‘annual fee’.", "annual", "") == "In section 1, strike “annual”."
+  expect said("Pay the 'annual fee'.", "fee", "") == "In section 1, strike “fee”."
+  expect said("Count a Board member's vote.", "member", "") == "In section 1, strike “member”."
+}
+
+test "spacing at a dash or a straight quotation mark is shown if a person wouldn't guess it" {
+  expect said("Pay (net)—in cash.", "(net)", "")
+    == "In section 1, strike “Pay (net)—in” and insert “Pay —in”."
+
+  expect said("Pay the \"$5 fee\".", "$5", "")
+    == "In section 1, strike “\"$5 fee\"” and insert “\" fee\"”."
+  expect said("Ask the \"Board\"s clerk.", "s", "")
+    == "In section 1, strike “s clerk” and insert “clerk”."
+  expect said("Pay in cash.", "Pay", "Pay —now")
+    == "In section 1, strike “Pay” and insert “Pay —now”."
+  expect said("Pay in cash.", "cash", "full— cash")
+    == "In section 1, strike “cash” and insert “full— cash”."
+}
+
+test "an insertion is told plainly where its quotation marks and dashes are spaced as usual" {
+  expect said("Pay in cash.", "Pay", "Pay \"dues\"")
+    == "In section 1, insert “\"dues\"” after “Pay”."
+  expect said("Pay in cash.", "Pay", "Pay — now —") == "In section 1, insert “— now —” after “Pay”."
+}
+
 // Each word is one character, and the old and new ones differ, so it's plain when they run
 // together.
 const old_words: List<Text> = ["a", "b", "c", "d", "e", "f", "g", "h", "é", "1", "2"]
@@ -94,6 +126,7 @@ const new_words: List<Text> = ["X", "Y", "É", "9"]
 
 const marks: List<Text> = [
   ",", ",", ".", ";", ":", "!", "?", ")", "]", "”", "(", "[", "“", "$", "%", "/",
+  "‘", "’", "'", "\"", "—", "–",
 ]
 
 // Makes up words and marks, spaced in any way that keeps the words apart.
@@ -105,7 +138,10 @@ fn jumble(edit rng: Rng, words: [Text], count: Size) -> List<Piece> {
     chosen = choices[rng.below(choices.size)]
     is_after_word = pieces.last() is some(last) and words.has(last.words)
     could_join_number = chosen[0].is_digit() and pieces.last()?.words is some("," | ".")
-    is_spaced = (is_word and is_after_word) or could_join_number or rng.below(2) == 0
+    is_after_apostrophe =
+      pieces.last() is some(last) and last.words is "'" | "’" and not last.is_spaced
+    is_spaced =
+      (is_word and (is_after_word or is_after_apostrophe)) or could_join_number or rng.below(2) == 0
     pieces.push(Piece { is_spaced, words: chosen })
   }
 

@@ -41,15 +41,18 @@ fn has_space(left: Piece, right: Piece) -> Bool {
     or (is_either_new and is_letter_or_digit(before) and is_letter_or_digit(after))
 }
 
-// Whether a space is left where the pieces between these two were struck.
+// Whether a space is left where the pieces between these two were struck. Curly single quotation
+// marks count here, though they don't for new words.
 fn keeps_space(left: Piece, struck: [Piece], right: Piece) -> Bool {
+  (before, after) = (last(left.words), first(right.words))
   if struck[0].is_spaced {
     right.is_spaced
-      or not (is_closing(first(right.words))
+      or not (is_closing(after)
+        or after == '’'
         or is_letter_or_digit(last(struck[struck.size - 1].words)))
   } else {
     right.is_spaced
-      and not (is_opening(last(left.words)) or is_letter_or_digit(first(struck[0].words)))
+      and not (is_opening(before) or before == '‘' or is_letter_or_digit(first(struck[0].words)))
   }
 }
 
