@@ -45,7 +45,10 @@ pub fn resolve(original: Outline, edits: [Edit]) -> (Revision, Outline) fails Ed
   var steps = List<Step>()
   for index, each_edit in edits { steps.append(steps_of(original, index, each_edit)) }
 
-  var changes = Revision(original, needed_steps(original, edits, steps)) catch e {
+  steps = without_passed_over(original, edits, steps)
+  for found in steps.chunks_by(step => step.source) { check_apart(found) }
+
+  var changes = Revision(original, without_repeats(steps)) catch e {
     fail EditError.clash(e.first, e.second)
   }
 
@@ -68,11 +71,9 @@ fn steps_of(original: Outline, index: Size, asked: Edit) -> List<Step> {
       [found[nth - 1]]
     }
     :replace_all(at, words, insert) => {
-      apart(index, replacements(original, index, cited(original, index, at), words, insert))
+      replacements(original, index, cited(original, index, at), words, insert)
     }
-    :replace_throughout(words, insert) => {
-      apart(index, replacements(original, index, root, words, insert))
-    }
+    :replace_throughout(words, insert) => replacements(original, index, root, words, insert)
     :rewrite(at, text) => {
       if not wording.is_tidy(text) { fail EditError.untidy_words(index) }
       one_step(original, index, at, :restate(text))
@@ -118,39 +119,41 @@ fn replacements(original: Outline, index: Size, within: Id, words: Str, insert: 
   steps
 }
 
-// Matches that overlap, like those of "so so" in "so so so", can't all be replaced.
-fn apart(index: Size, take found: List<Step>) -> List<Step> {
-  for i in 1..found.size {
-    if found[i - 1].at == found[i].at
-        and found[i - 1].operation is :splice(previous)
-        and found[i].operation is :splice(next)
-        and previous.span.end > next.span.start {
-      fail EditError.ambiguous(index, found.size)
-    }
-  }
-
-  found
-}
-
-// Drops the steps that only seem to clash: a replacement that another edit also makes, and one of
-// every occurrence where it reaches text that's being removed or rewritten.
-fn needed_steps(original: Outline, edits: [Edit], steps: [Step]) -> List<Step> {
+// Replacing every appearance passes over text that's being removed or rewritten.
+fn without_passed_over(original: Outline, edits: [Edit], take steps: List<Step>) -> List<Step> {
   var is_going = List.filled(original.entries.size, false)
   for step in steps {
     if step.operation is :remove { is_going[step.at..original.entries[step.at].end].fill(true) }
     if step.operation is :restate(_) { is_going[step.at] = true }
   }
 
-  var needed = List<Step>(), seen = Set<(Id, Span, Text)>()
-  for step in steps {
-    if step.operation is :splice(splice) {
-      is_sweeping = edits[step.source] is :replace_all(_, _, _) | :replace_throughout(_, _)
-      if is_sweeping and is_going[step.at] { continue }
-      if not seen.add((step.at, splice.span, splice.insert)) { continue }
+  steps.retain(step => {
+    is_sweeping = edits[step.source] is :replace_all(_, _, _) | :replace_throughout(_, _)
+    not (is_sweeping and is_going[step.at])
+  })
+
+  steps
+}
+
+// One edit's matches can't all be replaced if they overlap, like those of "so so" in "so so so".
+fn check_apart(found: [Step]) {
+  for i in 1..found.size {
+    if found[i - 1].at == found[i].at
+        and found[i - 1].operation is :splice(previous)
+        and found[i].operation is :splice(next)
+        and previous.span.end > next.span.start {
+      fail EditError.ambiguous(found[i].source, found.size)
     }
-
-    needed.push(step)
   }
+}
 
-  needed
+// A replacement that another edit also makes only seems to clash with it.
+fn without_repeats(take steps: List<Step>) -> List<Step> {
+  var seen = Set<(Id, Span, Text)>()
+  steps.retain(step => {
+    :splice(splice) = step.operation else return true
+    seen.add((step.at, splice.span, splice.insert))
+  })
+
+  steps
 }

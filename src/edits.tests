@@ -53,6 +53,11 @@ test "replacing every occurrence passes over removed clauses, and agrees with th
     == "A late levy is so so so small."
 }
 
+test "matches that overlap don't matter in a clause that's passed over" {
+  expect texts([:replace_throughout("so so", "very"), :rewrite("2", "None.")])
+    == "The fee is due: | a fee in May; and | fees in June. | None."
+}
+
 test "a rewritten text is final" {
   expect texts([:replace_throughout("fee", "levy"), :rewrite("1", "Each fee is due:")])
     == "Each fee is due: | a levy in May; and | fees in June. | A late levy is so so so small."
