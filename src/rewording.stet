@@ -3,7 +3,7 @@
 
 import ./actions { Action, Effect, Places }
 import ./changes { Change }
-import ./combining { Searcher }
+import ./combining { Cover, Searcher }
 import ./outline { Id, Outline }
 import ./phrasings { Phrasing }
 import ./quoting
@@ -12,39 +12,22 @@ import ./revision { Fate }
 // One change, and two ways to word it that stay inside what its edit named.
 data Task { at: Id, change: Change, as_asked: Phrasing?, shortest: Phrasing? }
 
-// A combined action is kept with the first of its tasks, and the rest are `combined(none)`.
-type Telling = undecided | alone(Phrasing, nth: Size?) | combined(Action?)
+// A combined action is kept with the first of its tasks, and the rest have none.
+type Telling = undecided | restated | alone(Phrasing, nth: Size?) | combined(rank: Size, Action?)
 
 // Returns the actions that begin in each entry's own text, in order.
 pub fn actions_by_entry(original: Outline, fates: [Fate]) -> List<List<Action>> {
-  searcher = Searcher(original)
-  var tasks = all_tasks(original, fates), by_entry = List.filled(fates.size, List<Action>())
+  var plan = Plan(original, fates)
+  passes = plan.passes()
 
   // A restated clause drops out of the combined actions, which can leave other changes on their
-  // own, and so make other clauses easier to restate.
-  loop {
-    var plan = Plan {
-      original,
-      searcher,
-      tasks,
-      tellings: List.filled(tasks.size, Telling.undecided),
-    }
+  // own, and so make other clauses easier to restate. That can run the length of the document, so
+  // each round only looks again at what the last one disturbed.
+  var disturbed = plan.every_task()
+  while not disturbed.is_empty() { disturbed = plan.settle(passes, disturbed) }
 
-    plan.combine_edits()
-    restated = plan.quote_the_rest(fates)
-    if restated.is_empty() {
-      plan.combine_quotations()
-      plan.add_actions(edit by_entry)
-      return by_entry
-    }
-
-    for at in restated {
-      entry = original.entries[at]
-      by_entry[at].push(:restate(entry.citation, fates[at].new_text(entry.text)))
-    }
-
-    tasks.retain(task => not restated.has(task.at))
-  }
+  plan.combine_quotations(passes.size)
+  plan.actions()
 }
 
 fn all_tasks(original: Outline, fates: [Fate]) -> List<Task> {
@@ -66,93 +49,170 @@ fn changes_in(text: Str, fate: Fate) -> List<Change> {
   changes.of_splices(text, fate.splices)
 }
 
+// A position in a plan's tasks.
+type TaskId = Size
+
 // The tasks are in the document's order, and there's a telling for each.
 type Plan {
   original: read Outline,
-  searcher: read Searcher,
-  tasks: [Task],
+  fates: [Fate],
+  searcher: Searcher,
+  tasks: List<Task>,
   tellings: List<Telling>,
 }
 
+fn Plan.new(original: Outline, fates: [Fate]) -> Plan {
+  tasks = all_tasks(original, fates)
+  tellings = List.filled(tasks.size, Telling.undecided)
+  Plan { original, fates, searcher: Searcher(original), tasks, tellings }
+}
+
+fn Plan.every_task(self) -> Set<TaskId> { Set.of(List.filled_by(@tasks.size, i => i)) }
+
+fn Plan.tasks_in(self, at: Id) -> List<TaskId> {
+  first = @tasks.partition_point(task => task.at < at)
+  List.filled_by(@tasks.partition_point(task => task.at <= at) - first, n => first + n)
+}
+
+// Two or more tasks that can be worded in the same way.
+data Group { quote: Text, effect: Effect, members: List<TaskId> }
+
+// One try at combining, which only gets the tasks that the passes of a lower rank leave.
+data Pass { rank: Size, in_one_part: Bool, groups: List<Group>, group_of: List<Size?> }
+
 // The shortest quotation is best if it needs only one part named. Otherwise the caller's own
 // phrase, such as "ten days", may be clear in more places than "ten" is.
-fn Plan.combine_edits(edit self) {
-  @combine(@undecided(task => task.shortest), in_one_part: true)
-  @combine(@undecided(task => task.as_asked))
-  @combine(@undecided(task => task.shortest))
+fn Plan.passes(self) -> List<Pass> {
+  shortest = @pass(2, @tasks.map(task => task.shortest))
+  [
+    Pass { ..shortest, rank: 0, in_one_part: true },
+    @pass(1, @tasks.map(task => task.as_asked)),
+    shortest,
+  ]
 }
 
-// Changes that had to be quoted with the words around them may have come out the same.
-fn Plan.combine_quotations(edit self) {
-  @combine(@tellings.map(telling => if telling is :alone(phrasing, _) { phrasing } else { none }))
-}
-
-fn Plan.undecided(self, phrasing_of: fn(Task) -> Phrasing?) -> List<Phrasing?> {
-  List.filled_by(@tasks.size, i => if @tellings[i] is :undecided {
-    phrasing_of(@tasks[i])
-  } else {
-    none
-  })
-}
-
-// Combines the tasks whose offered phrasings are the same, wherever that's true to the whole part.
-fn Plan.combine(edit self, offers: [Phrasing?], in_one_part: Bool = false) {
-  var groups = Map<(Text, Effect), List<Size>>()
+// Groups the tasks whose offered phrasings are the same.
+fn Plan.pass(self, rank: Size, offers: [Phrasing?]) -> Pass {
+  var alike = Map<(Text, Effect), List<TaskId>>()
   for i, offer in offers {
     phrasing = offer else continue
     quote = phrasing.span.of(@original.entries[@tasks[i].at].text)
-    groups.get_or_insert((quote, phrasing.effect), []).push(i)
+    alike.get_or_insert((quote, phrasing.effect), []).push(i)
   }
 
-  for (quote, effect), members in groups {
+  var groups = List<Group>(), group_of = List<Size?>.filled(offers.size, none)
+  for (quote, effect), members in alike {
     if members.size < 2 { continue }
-
-    cover = @searcher.cover(quote, members.map(i => @tasks[i].at))
-    if cover.covered.size < 2 { continue }
-    if in_one_part and (cover.parts.size > 1 or cover.covered.size < members.size) { continue }
-
-    for index in cover.covered { @tellings[members[index]] = :combined(none) }
-    action = Action.reword(:each_place(cover.parts), quote, effect)
-    @tellings[members[cover.covered[0]]] = :combined(action)
+    for i in members { group_of[i] = groups.size }
+    groups.push(Group { quote, effect, members })
   }
+
+  Pass { rank, in_one_part: false, groups, group_of }
 }
 
-// Quotes each change that's still on its own. Returns the clauses that should be restated instead,
-// because that's easier to read or because some change can't be quoted clearly.
-fn Plan.quote_the_rest(edit self, fates: [Fate]) -> Set<Id> {
-  var restated = Set<Id>()
-  indexes = List.filled_by(@tasks.size, i => i)
-  for in_clause in indexes.chunks_by(i => @tasks[i].at) {
-    lone = in_clause.filter(i => @tellings[i] is :undecided)
-    if lone.is_empty() { continue }
-
-    at = @tasks[lone[0]].at
-    text = @original.entries[at].text
-    reserved = in_clause.filter(i => @tellings[i] is :combined(_)).map(i => @tasks[i].change.asked)
-    if quoting.quote_each(text, lone.map(i => @tasks[i].change), reserved) is some(quotations)
-        and not quoting.is_easier_restated(text, quotations, fates[at].new_text(text)) {
-      for n, quotation in quotations {
-        @tellings[lone[n]] = :alone(quotation.phrasing, quotation.nth)
-      }
-    } else {
-      restated.add(at)
+// Decides again how the disturbed tasks are told, and any others that this affects. Returns the
+// tasks of the clauses that it restates.
+fn Plan.settle(edit self, passes: [Pass], take disturbed: Set<TaskId>) -> Set<TaskId> {
+  for pass in passes {
+    for group in Set.of(disturbed.filter_map(i => pass.group_of[i])) {
+      disturbed.extend(@combine(pass, pass.groups[group]))
     }
   }
 
+  var restated = Set<TaskId>()
+  for at in Set.of(disturbed.map(i => @tasks[i].at)) {
+    if not @quote_the_rest(at) { restated.extend(@tasks_in(at)) }
+  }
+
+  for i in restated { @tellings[i] = :restated }
   restated
 }
 
-fn Plan.add_actions(self, edit by_entry: List<List<Action>>) {
+// Changes that had to be quoted with the words around them may have come out the same.
+fn Plan.combine_quotations(edit self, rank: Size) {
+  offers = @tellings.map(telling => if telling is :alone(phrasing, _) { phrasing } else { none })
+  pass = @pass(rank, offers)
+  for group in pass.groups { _ = @combine(pass, group) }
+}
+
+// Combines a group's tasks wherever that's true to the whole part. Returns those that have joined
+// or left its action.
+fn Plan.combine(edit self, pass: Pass, group: Group) -> List<TaskId> {
+  members = group.members.filter(i => match @tellings[i] {
+    :undecided | :alone(_, _) => true
+    :combined(rank, _) => rank >= pass.rank
+    :restated => false
+  })
+
+  were_in = members.map(i => @is_combined_by(pass, i))
+  for n, i in members {
+    if were_in[n] { @tellings[i] = :undecided }
+  }
+
+  if @cover(pass, group.quote, members) is some(cover) {
+    for n in cover.covered { @tellings[members[n]] = :combined(pass.rank, none) }
+    action = Action.reword(:each_place(cover.parts), group.quote, group.effect)
+    @tellings[members[cover.covered[0]]] = :combined(pass.rank, action)
+  }
+
+  var moved = List<TaskId>()
+  for n, i in members {
+    if were_in[n] != @is_combined_by(pass, i) { moved.push(i) }
+  }
+
+  moved
+}
+
+fn Plan.is_combined_by(self, pass: Pass, i: TaskId) -> Bool {
+  @tellings[i] is :combined(rank, _) and rank == pass.rank
+}
+
+// Returns none if the pass has nothing worth combining here.
+fn Plan.cover(self, pass: Pass, quote: Str, members: [TaskId]) -> Cover? {
+  if members.size < 2 { return none }
+
+  cover = @searcher.cover(quote, members.map(i => @tasks[i].at))
+  is_one_part = cover.parts.size == 1 and cover.covered.size == members.size
+  if cover.covered.size >= 2 and (is_one_part or not pass.in_one_part) { cover } else { none }
+}
+
+// Quotes each change in a clause that's still on its own. Returns false if the clause should be
+// restated instead, because that's easier to read or because some change can't be quoted clearly.
+fn Plan.quote_the_rest(edit self, at: Id) -> Bool {
+  in_clause = @tasks_in(at)
+  lone = in_clause.filter(i => @tellings[i] is :undecided | :alone(_, _))
+  if lone.is_empty() { return true }
+
+  text = @original.entries[at].text
+  reserved = in_clause.filter(i => @tellings[i] is :combined(_, _)).map(i => @tasks[i].change.asked)
+  quotations = quoting.quote_each(text, lone.map(i => @tasks[i].change), reserved) else return false
+  if quoting.is_easier_restated(text, quotations, @fates[at].new_text(text)) { return false }
+
+  for n, quotation in quotations {
+    @tellings[lone[n]] = :alone(quotation.phrasing, quotation.nth)
+  }
+
+  true
+}
+
+fn Plan.actions(self) -> List<List<Action>> {
+  var by_entry = List.filled(@fates.size, List<Action>())
   for i, task in @tasks {
     entry = @original.entries[task.at]
+    edit told = by_entry[task.at]
     match @tellings[i] {
       :undecided => panic("every change is quoted unless its clause is restated")
-      :combined(first) => if first is some(action) { by_entry[task.at].push(action) }
+      :restated => if told.is_empty() {
+        told.push(:restate(entry.citation, @fates[task.at].new_text(entry.text)))
+      }
+      :combined(_, first) => if first is some(action) { told.push(action) }
       :alone(phrasing, counted) => {
         part = actions.own_text_of(entry)
         places: Places = if counted is some(nth) { :nth(part, nth) } else { :only(part) }
-        by_entry[task.at].push(:reword(places, phrasing.span.of(entry.text), phrasing.effect))
+        told.push(:reword(places, phrasing.span.of(entry.text), phrasing.effect))
       }
     }
   }
+
+  by_entry
 }

@@ -4,6 +4,7 @@ import amendments { Clause, Edit, Outline }
 import random { Rng }
 
 data WrongCount { job: Text, instructions: Size }
+data TooSlow { job: Text }
 
 fn prose(edit rng: Rng, word_count: Size) -> Text {
   List
@@ -11,11 +12,13 @@ fn prose(edit rng: Rng, word_count: Size) -> Text {
     .join(" ")
 }
 
-fn timed(job: Str, original: Outline, edits: [Edit], is_right_count: fn(Size) -> Bool) {
+fn timed(job: Str, original: Outline, edits: [Edit], is_right_count: fn(Size) -> Bool) -> Duration {
   started = Clock.monotonic()
   count = amendments.amend(original, edits).instructions.size
-  Log.line("{job}: {edits.size} edits, {count} instructions, {Clock.monotonic() - started}")
+  taken = Clock.monotonic() - started
+  Log.line("{job}: {edits.size} edits, {count} instructions, {taken}")
   if not is_right_count(count) { fail WrongCount { job, instructions: count } }
+  taken
 }
 
 // About a million words, in 2,000 sections that each have 9 subsections.
@@ -26,20 +29,41 @@ fn manual(edit rng: Rng) -> Outline {
   }))
 }
 
+// Each link shares two words with the next, and is restated once they can't be combined. The first
+// has words that are nowhere else, so each restatement forces the next.
+fn time_chain(job: Str, links: Size, rest: [Clause], other_edits: [Edit]) {
+  chain = List.filled_by(links, n => Clause("L{n}", "a{n}x, b{n}x, a{n + 1}x, b{n + 1}x."))
+  edits = List.filled_by(2 * links, n => {
+    word = "{["a", "b"][n % 2]}{n / 2}x"
+    Edit.replace_throughout(word, word.upper_ascii())
+  })
+
+  original = Outline(chain + rest.list())
+  all = edits + other_edits.list()
+  chained = timed(job, original, all, count => count == links + other_edits.size)
+
+  // Without the first link's own words nothing is restated, which should save little time.
+  unchained = timed("  with no first link", original, all[2..], count => count == all.size - 2)
+  if chained > unchained * 5 { fail TooSlow { job } }
+}
+
 fn main() {
   var rng = random.new(1)
   original = manual(edit rng)
-  timed("one sweep", original, [:replace_throughout("Chairman", "Chair")], count => count == 1)
+  _ = timed("one sweep", original, [:replace_throughout("Chairman", "Chair")], count => count == 1)
 
   sweeps = List.filled_by(200, n => Edit.replace_throughout("w{n}x", "v{n}x"))
-  timed("many sweeps", original, sweeps, count => count >= 200)
+  _ = timed("many sweeps", original, sweeps, count => count >= 200)
 
   singles =
     List.filled_by(18_000, n => Edit.replace("{n / 9 + 1}({n % 9 + 1})", "Chairman", "clerk{n}"))
-  timed("every subsection", original, singles, count => count == 18_000)
+  _ = timed("every subsection", original, singles, count => count == 18_000)
+
+  time_chain("a chain of restatements", 2000, [], [])
+  time_chain("a chain among other edits", 100, original.clauses()[..500], singles[..4500])
 
   long = Outline([Clause("1", prose(edit rng, 50_000))])
   scattered = List.filled_by(500, n => Edit.replace_nth("1", 20 * n + 1, "the", "this{n}"))
-  timed("one long clause", long, scattered, count => count == 500)
-  timed("all new words", long, [:rewrite("1", prose(edit rng, 50_000))], count => count == 1)
+  _ = timed("one long clause", long, scattered, count => count == 500)
+  _ = timed("all new words", long, [:rewrite("1", prose(edit rng, 50_000))], count => count == 1)
 }
