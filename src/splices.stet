@@ -13,8 +13,13 @@ pub fn all_fit(text: Str, splices: [Splice]) -> Bool {
 pub fn apply(text: Str, splices: [Splice]) -> Text {
   require all_fit(text, splices)
 
+  claim result == spliced(text, splices)
+
   var out = "", done = 0
-  for splice in splices {
+  for i, splice in splices {
+    invariant done == if i == 0 { 0 } else { splices[i - 1].span.end }
+    invariant done <= text.size and out == spliced(text.bytes[..done], splices[..i])
+
     out.add(text[done..splice.span.start])
     out.add(splice.insert)
     done = splice.span.end
@@ -22,6 +27,15 @@ pub fn apply(text: Str, splices: [Splice]) -> Text {
 
   out.add(text[done..])
   out
+}
+
+// What a person gets by making the splices one at a time, starting from the last.
+pub spec fn spliced(text: [u8], splices: [Splice]) -> [u8] {
+  last = splices.last() else return text
+  if last.span.end > text.size { return text }
+  spliced(text[..last.span.start], splices[..splices.size - 1])
+    + last.insert
+    + text[last.span.end..]
 }
 
 // Whether a text begins with punctuation that's written with no space in front of it.
@@ -41,6 +55,8 @@ pub fn ends_with_opener(text: Str) -> Bool {
 
 // Widens struck words to take in the space that a person would close up along with them.
 pub fn with_spare_space(text: Str, struck: Span) -> Span {
+  claim is_widened_by_spaces(text, struck, result)
+
   (before, words, after) = (text[..struck.start], struck.of(text), text[struck.end..])
   nothing_follows = after.is_empty() or after.starts_with(" ")
   if before.ends_with(" ") {
@@ -58,6 +74,8 @@ pub fn with_spare_space(text: Str, struck: Span) -> Span {
 // strike.
 pub fn close_up(text: Str, splices: [Splice]) -> List<Splice> {
   require all_fit(text, splices)
+
+  claim is_closed_up(text, splices, result)
 
   // Neighbors are struck as one, or both might take the space between them.
   var joined = List<Splice>()
@@ -77,6 +95,39 @@ pub fn close_up(text: Str, splices: [Splice]) -> List<Splice> {
   }
 
   joined
+}
+
+spec fn is_widened_by_spaces(text: [u8], span: Span, wider: Span) -> Bool {
+  wider.start <= span.start
+    and span.end <= wider.end
+    and every at in wider.start..wider.end { span.start <= at < span.end or text.get(at) == ' ' }
+}
+
+// Closing up keeps all the new words where they were put, and strikes all that was to be struck.
+// Anything else that it strikes is a space, or a blank between two struck phrases.
+pub spec fn is_closed_up(text: Str, asked: [Splice], closed: [Splice]) -> Bool {
+  closed.filter(has_new_words) == asked.filter(has_new_words) and every at in 0..text.size {
+    if is_struck(asked, at) {
+      is_struck(closed, at)
+    } else {
+      not is_struck(closed, at) or text[at] == ' ' or is_in_blank(text, at)
+    }
+  }
+}
+
+spec fn has_new_words(splice: Splice) -> Bool { splice.insert.size > 0 }
+
+spec fn is_struck(splices: [Splice], at: Int) -> Bool {
+  any splice in splices {
+    not has_new_words(splice) and splice.span.start <= at < splice.span.end
+  }
+}
+
+spec fn is_in_blank(text: Str, at: Int) -> Bool {
+  any start: Size, end: Size {
+    start <= at < end <= text.size
+      and every code in utf8_chars(text.bytes[start..end]) { is_blank_char(code) }
+  }
 }
 
 // Takes splices that are closed up and have tidy words, and mends the spacing on each side of those
