@@ -29,11 +29,37 @@ pub data Fate {
 pub type Revision { pub readonly fates: List<Fate> }
 
 pub fn Revision.new(original: Outline, steps: [Step]) -> Revision {
+  claim if succeeds { are_fates_of(original, steps, result.fates) }
+  claim if succeeds {
+    are_compatible(steps) and stay_out_of_removed(original, steps)
+  }
+
   var steps_at = List.filled(original.entries.size, List<Step>())
-  for step in steps { steps_at[step.at].push(step) }
+  for i, step in steps {
+    invariant steps_at.size == original.entries.size
+    invariant every id, here in steps_at { here == steps_for(steps[..i], id) }
+    invariant every done in steps[..i] { done.at < steps_at.size }
+
+    steps_at[step.at].push(step)
+  }
 
   var fates = List<Fate>(), removers = List<Size?>()
   for id, entry in original.entries {
+    invariant fates.size == id and removers.size == id
+    invariant every done in 0..id {
+      (removers[done] is not none) == is_removed(original, steps, done)
+    }
+
+    invariant every done in 0..id { fates[done].is_removed == is_removed(original, steps, done) }
+    invariant every done in 0..id {
+      is_fate_of(original.entries[done].text, steps_at[done], fates[done])
+    }
+
+    invariant every done in 0..id { are_compatible(steps_at[done]) }
+    invariant every step in steps {
+      if step.at < id { not is_in_removed(original, steps, step) }
+    }
+
     parent_remover = if id == root { none } else { removers[entry.parent] }
     remover =
       parent_remover else steps_at[id].first_where(step => step.operation is :remove)?.source
@@ -57,9 +83,29 @@ pub fn Revision.new(original: Outline, steps: [Step]) -> Revision {
 fn clash(a: Size, b: Size) -> Clash { Clash { first: min(a, b), second: max(a, b) } }
 
 fn fate_of(text: Str, steps: [Step]) -> Fate {
+  claim if succeeds { is_fate_of(text, steps, result) }
+  claim if succeeds { are_compatible(steps) }
+
   var fate = Fate {}, spliced = List<(Size, Splice)>()
   var restater: Size? = none, renumberer: Size? = none
-  for step in steps {
+  for i, step in steps {
+    invariant fate.before == added(steps[..i], :before)
+    invariant fate.after == added(steps[..i], :after)
+    invariant fate.inside == added(steps[..i], :inside)
+    invariant (renumberer is none) == (fate.number is none)
+    invariant (restater is none) == (fate.restated is none)
+    invariant has_number_and_text(steps[..i], fate)
+    invariant every a in steps[..i] {
+      every b in steps[..i] {
+        a == b or a.operation is :splice(_) or b.operation is :splice(_) or not collide(a, b)
+      }
+    }
+
+    invariant spliced.map(((_, splice)) => splice) == splices_of(steps[..i])
+    invariant every done in steps[..i] {
+      if done.operation is :splice(splice) { spliced.has((done.source, splice)) }
+    }
+
     match step.operation {
       :splice(splice) => spliced.push((step.source, splice))
       :restate(restated) => {
@@ -79,15 +125,27 @@ fn fate_of(text: Str, steps: [Step]) -> Fate {
     }
   }
 
+  spec unsorted = spliced
   spliced.sort_by(((_, splice)) => splice.span.start)
   for i, (source, splice) in spliced {
+    invariant i == 0 or restater is none
+    invariant every a in 0..i {
+      every b in a + 1..i { spliced[a].1.span.end <= spliced[b].1.span.start }
+    }
+
     if restater is some(other) { fail clash(other, source) }
     if i > 0 and spliced[i - 1].1.span.end > splice.span.start {
       fail clash(spliced[i - 1].0, source)
     }
   }
 
-  fate.splices = splices.close_up(text, spliced.map(((_, splice)) => splice))
+  in_order = spliced.map(((_, splice)) => splice)
+  fate.splices = splices.close_up(text, in_order)
+  prove is_permutation(in_order, splices_of(steps)) by {
+    permutation_map(spliced, unsorted, ((_, splice)) => splice)
+  }
+
+  prove splices.is_closed_up(text, in_order, fate.splices)
   fate
 }
 
@@ -138,4 +196,91 @@ pub fn Revision.new_citations(self, original: Outline) -> List<Text> {
   }
 
   citations
+}
+
+// The claims above are written in these terms.
+
+// Each entry's fate has all that the steps ask of it, and nothing else.
+pub spec fn are_fates_of(original: Outline, steps: [Step], fates: [Fate]) -> Bool {
+  fates.size == original.entries.size and every id, fate in fates {
+    is_fate_of(original.entries[id].text, steps_for(steps, id), fate)
+      and fate.is_removed == is_removed(original, steps, id)
+  }
+}
+
+spec fn steps_for(steps: [Step], id: Int) -> [Step] { steps.filter(step => step.at == id) }
+
+spec fn is_fate_of(text: Str, steps: [Step], fate: Fate) -> Bool {
+  fate.before == added(steps, :before)
+    and fate.after == added(steps, :after)
+    and fate.inside == added(steps, :inside)
+    and has_number_and_text(steps, fate)
+    and any sorted: List<Splice> {
+      is_permutation(sorted, splices_of(steps)) and splices.is_closed_up(text, sorted, fate.splices)
+    }
+}
+
+spec fn has_number_and_text(steps: [Step], fate: Fate) -> Bool {
+  (every step in steps {
+    match step.operation {
+      :renumber(number) => fate.number == number
+      :restate(restated) => fate.restated == restated
+      else => true
+    }
+  })
+    and (fate.number is none or any step in steps { step.operation is :renumber(_) })
+    and (fate.restated is none or any step in steps { step.operation is :restate(_) })
+}
+
+// The clauses that go on one side of an entry, in the order of their steps.
+spec fn added(steps: [Step], side: Side) -> [Clause] {
+  steps.filter_map(step => if step.operation is :add(there, clause) and there == side {
+    clause
+  } else {
+    none
+  })
+}
+
+spec fn splices_of(steps: [Step]) -> [Splice] {
+  steps.filter_map(step => if step.operation is :splice(splice) { splice } else { none })
+}
+
+// Whether a step removes the entry, or one that it's under.
+pub spec fn is_removed(original: Outline, steps: [Step], id: Int) -> Bool {
+  decreases max(id, 0)
+
+  entry = original.entries.get(id) else return false
+  (any step in steps { step.at == id and step.operation is :remove })
+    or (entry.parent < id and is_removed(original, steps, entry.parent))
+}
+
+// Whether two steps change the same words, or the same number.
+pub spec fn collide(a: Step, b: Step) -> Bool {
+  a.at == b.at and match (a.operation, b.operation) {
+    (:splice(one), :splice(other)) =>
+      one.span.start < other.span.end and other.span.start < one.span.end
+    (:restate(_), :restate(_) | :splice(_)) | (:splice(_), :restate(_)) => true
+    (:renumber(_), :renumber(_)) => true
+    else => false
+  }
+}
+
+pub spec fn are_compatible(steps: [Step]) -> Bool {
+  every a in steps {
+    every b in steps { a == b or not collide(a, b) }
+  }
+}
+
+spec fn is_in_removed(original: Outline, steps: [Step], step: Step) -> Bool {
+  match step.operation {
+    :remove => false
+    :add(:before | :after, _) => step.at != root
+      and original.entries.get(step.at) is some(entry)
+      and is_removed(original, steps, entry.parent)
+    else => is_removed(original, steps, step.at)
+  }
+}
+
+pub spec fn stay_out_of_removed(original: Outline, steps: [Step]) -> Bool {
+  every step in steps { not is_in_removed(original, steps, step) }
 }
