@@ -70,18 +70,40 @@ pub type Outline {
   internal readonly entries: List<Entry>,  // These are in reading order.
   ids: Map<Text, Id>,
 }
+  claim @entries.size >= 1 and @entries[root].depth == 0
+  claim every id, entry in @entries {
+    every child in entry.children {
+      id < child < @entries.size and @entries[child].depth == entry.depth + 1
+    }
+  }
 
 pub Outline is Equal
 
 pub fn Outline.new(clauses: [Clause], style: Style = Style {}) -> Outline fails OutlineError {
+  claim if succeeds {
+    result.lines() == lines_of(clauses, 1) and result.style == style
+  }
+
   var outline = Outline { style, entries: [Entry {}], ids: Map() }
   outline.add_children(root, clauses)
   outline
 }
 
 fn Outline.add_children(edit self, parent: Id, clauses: [Clause]) {
+  proved require parent < @entries.size
+  claim if succeeds {
+    @lines() == (old self).lines() + lines_of(clauses, (old @entries)[parent].depth + 1)
+  }
+
+  claim @style == old @style and @entries.size >= (old @entries).size
+  claim every id, entry in old @entries { @entries[id].depth == entry.depth }
+
   depth = @entries[parent].depth + 1
-  for clause in clauses {
+  for i, clause in clauses {
+    invariant @lines() == (old self).lines() + lines_of(clauses[..i], depth)
+    invariant @style == old @style and @entries.size >= (old @entries).size
+    invariant every id, entry in old @entries { @entries[id].depth == entry.depth }
+
     citation = @style.citation(@entries[parent].citation, depth, clause.number)
     if not is_number(clause.number) { fail OutlineError.bad_number(citation) }
     if not wording.is_tidy(clause.text) { fail OutlineError.untidy_text(citation) }
@@ -134,4 +156,18 @@ pub Outline is Shown {
 internal fn clause_line(indent: Size, label: Str, text: Str) -> Text {
   margin = "  ".repeat(indent)
   if text.is_empty() { "{margin}{label}" } else { "{margin}{label}  {text}" }
+}
+
+// Claims speak of a document as its lines, in reading order.
+internal spec data Line { depth: Int, number: List<u8>, text: List<u8> }
+
+internal spec fn Outline.lines(self) -> [Line] {
+  @entries[1..].map(entry => Line { depth: entry.depth, number: entry.number, text: entry.text })
+}
+
+internal spec fn lines_of(clauses: [Clause], depth: Int) -> [Line] {
+  clauses.flat_map(clause => {
+    [Line { depth, number: clause.number, text: clause.text }]
+      + lines_of(clause.children, depth + 1)
+  })
 }

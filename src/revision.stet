@@ -1,6 +1,6 @@
 // A set of changes to an outline that don't clash, and the outline that they make.
 
-import ./outline { Clause, Id, Outline, root }
+import ./outline { Clause, Id, Line, Outline, lines_of, root }
 import ./splices { Splice }
 
 // Where a new clause goes, relative to an old one. `inside` is after its last subclause.
@@ -164,13 +164,21 @@ pub fn Fate.new_text(self, old_text: Str) -> Text {
 
 // Fails if the new numbers or texts don't make an outline.
 pub fn Revision.apply(self, original: Outline) -> Outline {
+  claim if succeeds { result.lines() == revised_lines(original, @fates, root) }
+
   Outline(@clauses_under(original, root), original.style)
 }
 
 // allow(may-not-terminate): each call goes one level down the outline.
 fn Revision.clauses_under(self, original: Outline, parent: Id) -> List<Clause> {
+  spec depth = original.entries[parent].depth + 1
+  claim lines_of(result, depth) == revised_lines(original, @fates, parent)
+
   var clauses = List<Clause>()
-  for id in original.entries[parent].children {
+  children = original.entries[parent].children
+  for i, id in children {
+    invariant lines_of(clauses, depth) == lines_of_children(original, @fates, parent, i)
+
     entry = original.entries[id]
     fate = @fates[id]
     clauses.extend(fate.before)
@@ -283,4 +291,41 @@ spec fn is_in_removed(original: Outline, steps: [Step], step: Step) -> Bool {
 
 pub spec fn stay_out_of_removed(original: Outline, steps: [Step]) -> Bool {
   every step in steps { not is_in_removed(original, steps, step) }
+}
+
+// How the document reads under an entry, once each has met its fate.
+pub spec fn revised_lines(original: Outline, fates: [Fate], parent: Int) -> [Line] {
+  decreases (max(original.entries.size - parent, 0), 1, 0)
+
+  entry = original.entries.get(parent) else return []
+  fate = fates.get(parent) else return []
+  lines_of_children(original, fates, parent, entry.children.size)
+    + lines_of(fate.inside, entry.depth + 1)
+}
+
+// The same, for just the first few of its children.
+spec fn lines_of_children(original: Outline, fates: [Fate], parent: Int, count: Int) -> [Line] {
+  decreases (max(original.entries.size - parent, 0), 0, max(count, 0))
+
+  entry = original.entries.get(parent) else return []
+  last = entry.children.get(count - 1) else return []
+  lines_of_children(original, fates, parent, count - 1) + lines_around(original, fates, last)
+}
+
+spec fn lines_around(original: Outline, fates: [Fate], id: Int) -> [Line] {
+  decreases (max(original.entries.size - id, 0), 2, 0)
+
+  entry = original.entries.get(id) else return []
+  fate = fates.get(id) else return []
+  text = if fate.restated is some(new) {
+    new.bytes
+  } else {
+    splices.spliced(entry.text, fate.splices)
+  }
+
+  own = [Line { depth: entry.depth, number: fate.number else entry.number, text }]
+    + revised_lines(original, fates, id)
+  lines_of(fate.before, entry.depth)
+    + (if fate.is_removed { [] } else { own })
+    + lines_of(fate.after, entry.depth)
 }
