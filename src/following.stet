@@ -103,6 +103,20 @@ fn Reader.locate(self, places: Places, quote: Str) -> List<Place>? {
     every part in parts { has_every_appearance(found, @original, part, quote) }
   }
 
+  // The places found are just those that the words of the instruction mean.
+  claim if result is some(found) {
+    every place in found {
+      is_meant(@original, places, quote, place.at, place.span.start)
+        and place.span.end == place.span.start + quote.size
+    }
+  }
+
+  claim if result is some(found) {
+    not found.is_empty() and every at: Id, start: Size {
+      if is_meant(@original, places, quote, at, start) { has_place(found, at, start, quote) }
+    }
+  }
+
   if not wording.is_tidy(quote) { return none }
   match places {
     :only(part) => {
@@ -134,6 +148,13 @@ fn Reader.places_in(self, part: Part, quote: Str) -> List<Place>? {
   claim if result is some(found) {
     every place in found {
       is_appearance(@original, part, quote, place.at, place.span.start)
+        and place.span.end == place.span.start + quote.size
+    }
+  }
+
+  claim if result is some(found) {
+    every i, place in found {
+      count_ahead(@original, part, quote, place.at, place.span.start) == i
     }
   }
 
@@ -145,6 +166,11 @@ fn Reader.places_in(self, part: Part, quote: Str) -> List<Place>? {
       if done < at and is_appearance(@original, part, quote, done, start) {
         has_place(places, done, start, quote)
       }
+    }
+
+    invariant places.size == count_in(@original, quote, first, at)
+    invariant every i, place in places {
+      count_ahead(@original, part, quote, place.at, place.span.start) == i
     }
 
     entry = @original.entries[at]
@@ -181,6 +207,31 @@ spec fn is_appearance(original: Outline, part: Part, quote: Str, at: Int, start:
     and first <= at < end
     and at < original.entries.size
     and appears_at(original.entries[at].text, quote, start)
+}
+
+// Whether an appearance is one that the instruction means. "The second place it appears" is the one
+// with just one other ahead of it in the part.
+spec fn is_meant(original: Outline, places: Places, quote: Str, at: Int, start: Int) -> Bool {
+  match places {
+    :only(part) => is_appearance(original, part, quote, at, start)
+    :nth(part, nth) => is_appearance(original, part, quote, at, start)
+      and count_ahead(original, part, quote, at, start) == nth - 1
+    :each_place(parts) => any part in parts { is_appearance(original, part, quote, at, start) }
+  }
+}
+
+// How many appearances a person passes in reading a part up to an offset of an entry.
+spec fn count_ahead(original: Outline, part: Part, quote: Str, at: Int, start: Int) -> Int {
+  (first, _) = entries_of(original, part) else return 0
+  entry = original.entries.get(at) else return 0
+  count_in(original, quote, first, at) + wording.count_before(entry.text, quote, start)
+}
+
+spec fn count_in(original: Outline, quote: Str, first: Int, end: Int) -> Int {
+  if end <= first { return 0 }
+  last = original.entries.get(end - 1) else return 0
+  count_in(original, quote, first, end - 1)
+    + wording.count_before(last.text, quote, last.text.size + 1)
 }
 
 spec fn appears_once(original: Outline, part: Part, quote: Str) -> Bool {

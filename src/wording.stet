@@ -106,10 +106,14 @@ pub fn find_all(text: [u8], phrase: [u8]) -> List<Size> {
   }
 
   claim every i in 1..result.size { result[i - 1] < result[i] }
+  claim every i, start in result { count_before(text, phrase, start) == i }
+  claim result.size == count_before(text, phrase, text.size + 1)
 
   var starts = List<Size>(), from = 0
   while from <= text.size {
     invariant every start in starts { start < from and appears_at(text, phrase, start) }
+    invariant every i, start in starts { count_before(text, phrase, start) == i }
+    invariant from <= text.size + 1 and starts.size == count_before(text, phrase, from)
 
     at = from + (text[from..].find_bytes(phrase) else break)
     starts.push(at)
@@ -117,6 +121,11 @@ pub fn find_all(text: [u8], phrase: [u8]) -> List<Size> {
   }
 
   starts
+}
+
+// How many appearances of the phrase begin ahead of an offset.
+pub spec fn count_before(text: [u8], phrase: [u8], offset: Int) -> Int {
+  range_list(0, offset).count(start => appears_at(text, phrase, start))
 }
 
 // Where a phrase appears as whole words, with the same capitals. This is what an edit matches.
@@ -173,6 +182,11 @@ pub fn clear_places(text: Str, blurred: Str, phrase: Str) -> List<Span>? {
 
   claim if result is some(spans) {
     every i in 1..spans.size { spans[i - 1].start < spans[i].start }
+  }
+
+  claim if result is some(spans) {
+    spans.size == count_before(text, phrase, text.size + 1)
+      and every i, span in spans { count_before(text, phrase, span.start) == i }
   }
 
   if phrase.is_empty() { return none }
