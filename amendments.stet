@@ -67,6 +67,11 @@ pub fn amend(original: Outline, wanted: [Edit]) -> Amendment fails EditError {
     }
   }
 
+  claim if succeeds { following.never_collide(original, result.actions()) }
+  claim if succeeds {
+    following.is_outcome(original, result.actions(), result.amended)
+  }
+
   (revision, amended) = edits.resolve(original, wanted)
   drafted = drafting.actions_for(original, revision)
 

@@ -2,8 +2,8 @@
 // It knows nothing of the edits, or of how the instructions were chosen.
 
 import ./actions { Action, Effect, Part, Places }
-import ./outline { Id, Outline, OutlineError, Position, root }
-import ./revision { Revision, Side, Step }
+import ./outline { Clause, Id, Outline, OutlineError, Position, root }
+import ./revision { Fate, Revision, Side, Step }
 import ./splices { Splice }
 import ./wording { Span }
 
@@ -28,14 +28,44 @@ pub fn follow(original: Outline, actions: [Action]) -> Outline fails FollowError
     every action in actions { is_unambiguous(original, action) }
   }
 
+  claim if succeeds { never_collide(original, actions) }
+  claim if succeeds { is_outcome(original, actions, result) }
+
+  steps = read_all(original, actions)
+  changes = Revision(original, steps) catch e { fail FollowError.clash(e.first, e.second) }
+  prove every a in steps {
+    every b in steps {
+      if a.operation is :remove and original.is_under(b.at, a.at) {
+        revision.is_removed(original, steps, b.at)
+      }
+    }
+  } by {
+    revision.removal_reaches(original, steps, b.at, a.at)
+  }
+
+  changes.apply(original) catch e { fail FollowError.bad_result(e) }
+}
+
+fn read_all(original: Outline, actions: [Action]) -> List<Step> fails FollowError {
+  claim if succeeds {
+    every action in actions { is_unambiguous(original, action) }
+  }
+
+  claim if succeeds { are_steps_of(original, actions, result) }
+
   reader = Reader { original, blurred: original.entries.map(entry => wording.blur(entry.text)) }
   var steps = List<Step>()
   for index, action in actions {
+    invariant every step: Step {
+      steps.has(step) == (step.source < index and asks(original, actions[step.source], step))
+    }
+
+    invariant every source in 0..index { keeps_clause_order(actions[source], source, steps) }
+
     steps.append(reader.steps_of(index, action) else fail FollowError.unclear(index))
   }
 
-  changes = Revision(original, steps) catch e { fail FollowError.clash(e.first, e.second) }
-  changes.apply(original) catch e { fail FollowError.bad_result(e) }
+  steps
 }
 
 // There's a blurred text for each of the outline's entries.
@@ -56,6 +86,14 @@ fn Reader.steps_of(self, source: Size, action: Action) -> List<Step>? {
       }
     }
   }
+
+  claim if result is some(steps) {
+    every step: Step {
+      steps.has(step) == (step.source == source and asks(@original, action, step))
+    }
+  }
+
+  claim if result is some(steps) { keeps_clause_order(action, source, steps) }
 
   match action {
     :reword(places, quote, effect) => {
@@ -200,6 +238,73 @@ fn entries_of(original: Outline, part: Part) -> (Id, Id)? {
 }
 
 // The claims above are written in these terms.
+
+// Whether the outline is the original with all that the actions ask for, and nothing else.
+pub spec fn is_outcome(original: Outline, actions: [Action], outcome: Outline) -> Bool {
+  any steps: List<Step>, fates: List<Fate> {
+    are_steps_of(original, actions, steps)
+      and revision.are_fates_of(original, steps, fates)
+      and outcome.lines() == revision.revised_lines(original, fates, root)
+  }
+}
+
+// No two actions change the same words, and none changes anything in a clause that's struck.
+pub spec fn never_collide(original: Outline, actions: [Action]) -> Bool {
+  every a: Step, b: Step {
+    if a.source != b.source
+        and is_step_of(original, actions, a)
+        and is_step_of(original, actions, b) {
+      not revision.collide(a, b)
+        and not (a.operation is :remove
+          and b.operation is :splice(_) | :restate(_) | :renumber(_)
+          and original.is_under(b.at, a.at))
+    }
+  }
+}
+
+spec fn are_steps_of(original: Outline, actions: [Action], steps: [Step]) -> Bool {
+  (every step: Step { steps.has(step) == is_step_of(original, actions, step) })
+    and every source, action in actions { keeps_clause_order(action, source, steps) }
+}
+
+spec fn keeps_clause_order(action: Action, source: Int, steps: [Step]) -> Bool {
+  :insert(_, clauses) = action else return true
+  clauses == clauses_from(steps, source)
+}
+
+spec fn clauses_from(steps: [Step], source: Int) -> [Clause] {
+  steps.filter_map(step => if step.source == source and step.operation is :add(_, clause) {
+    clause
+  } else {
+    none
+  })
+}
+
+pub spec fn is_step_of(original: Outline, actions: [Action], step: Step) -> Bool {
+  step.source < actions.size and asks(original, actions[step.source], step)
+}
+
+// Whether a step is part of what an action tells a person to do.
+spec fn asks(original: Outline, action: Action, step: Step) -> Bool {
+  match (action, step.operation) {
+    (:reword(places, quote, effect), :splice(splice)) => {
+      is_meant(original, places, quote, step.at, splice.span.start)
+        and splice.span.end == splice.span.start + quote.size
+        and splice.insert == new_words(quote, effect)
+    }
+    (:restate(at, text), :restate(same)) | (:renumber(at, text), :renumber(same)) =>
+      original.find(at) == step.at and same == text
+    (:strike(at), :remove) => original.find(at) == step.at
+    (:insert(position, clauses), :add(side, clause)) => clauses.has(clause)
+      and match (position, side) {
+        (:before(at), :before) | (:after(at), :after) | (:end_of(at), :inside) =>
+          original.find(at) == step.at
+        (:end_of_document, :inside) => step.at == root
+        else => false
+      }
+    else => false
+  }
+}
 
 // Whether the quotation's exact letters stand at an offset of an entry that's in the part.
 spec fn is_appearance(original: Outline, part: Part, quote: Str, at: Int, start: Int) -> Bool {

@@ -171,3 +171,11 @@ internal spec fn lines_of(clauses: [Clause], depth: Int) -> [Line] {
       + lines_of(clause.children, depth + 1)
   })
 }
+
+// Whether an entry is the other one, or a subclause of it at any depth.
+internal spec fn Outline.is_under(self, id: Int, outer: Int) -> Bool {
+  decreases max(id, 0)
+
+  entry = @entries.get(id) else return false
+  id == outer or (entry.parent < id and @is_under(entry.parent, outer))
+}

@@ -262,6 +262,18 @@ pub spec fn is_removed(original: Outline, steps: [Step], id: Int) -> Bool {
     or (entry.parent < id and is_removed(original, steps, entry.parent))
 }
 
+pub proof fn removal_reaches(original: Outline, steps: [Step], id: Int, outer: Int) {
+  require original.is_under(id, outer)
+  require any step in steps { step.at == outer and step.operation is :remove }
+  decreases max(id, 0)
+
+  claim is_removed(original, steps, id)
+
+  if id != outer {
+    removal_reaches(original, steps, original.entries[id].parent, outer)
+  }
+}
+
 // Whether two steps change the same words, or the same number.
 pub spec fn collide(a: Step, b: Step) -> Bool {
   a.at == b.at and match (a.operation, b.operation) {
