@@ -56,7 +56,7 @@ pub Amendment is Shown {
 
 // Writes the instructions that make these edits, all of which refer to the original.
 pub fn amend(original: Outline, wanted: [Edit]) -> Amendment fails EditError {
-  claim if succeeds { leads_to(original, result.actions(), result.amended) }
+  claim if succeeds { follow(original, result.actions()) == result.amended }
   claim if succeeds {
     every i, instruction in result.instructions { instruction.number == i + 1 }
   }
@@ -67,6 +67,7 @@ pub fn amend(original: Outline, wanted: [Edit]) -> Amendment fails EditError {
     }
   }
 
+  claim if succeeds { following.are_in_order(original, result.actions()) }
   claim if succeeds { following.never_collide(original, result.actions()) }
   claim if succeeds {
     following.is_outcome(original, result.actions(), result.amended)
@@ -76,8 +77,8 @@ pub fn amend(original: Outline, wanted: [Edit]) -> Amendment fails EditError {
   drafted = drafting.actions_for(original, revision)
 
   // People will adopt these instructions, so a bug in the drafting has to stop here.
-  if not leads_to(original, drafted, amended) {
-    panic("the drafted instructions don't make the edits")
+  if not following.confirms(original, drafted, amended) {
+    panic("the drafted instructions don't make the edits in order")
   }
 
   writer = sentences.Writer(original, revision)
@@ -85,12 +86,9 @@ pub fn amend(original: Outline, wanted: [Edit]) -> Amendment fails EditError {
     Instruction { number: i + 1, action: drafted[i], text: writer.sentence(drafted[i]) }
   })
 
-  Amendment { instructions, amended }
-}
-
-fn leads_to(original: Outline, drafted: [Action], amended: Outline) -> Bool {
-  followed = follow(original, drafted) catch _ { return false }
-  followed == amended
+  amendment = Amendment { instructions, amended }
+  prove identical(amendment.actions(), drafted)
+  amendment
 }
 
 // Carries out instructions as a careful person would. It fails if one leaves room for doubt.

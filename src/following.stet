@@ -2,6 +2,7 @@
 // It knows nothing of the edits, or of how the instructions were chosen.
 
 import ./actions { Action, Effect, Part, Places }
+import ./ordering
 import ./outline { Clause, Id, Outline, OutlineError, Position, root }
 import ./revision { Fate, Revision, Side, Step }
 import ./splices { Splice }
@@ -32,7 +33,7 @@ pub fn follow(original: Outline, actions: [Action]) -> Outline fails FollowError
   claim if succeeds { is_outcome(original, actions, result) }
 
   steps = read_all(original, actions)
-  changes = Revision(original, steps) catch e { fail FollowError.clash(e.first, e.second) }
+  outcome = carry_out(original, steps)
   prove every a in steps {
     every b in steps {
       if a.operation is :remove and original.is_under(b.at, a.at) {
@@ -43,6 +44,21 @@ pub fn follow(original: Outline, actions: [Action]) -> Outline fails FollowError
     revision.removal_reaches(original, steps, b.at, a.at)
   }
 
+  outcome
+}
+
+// Whether the actions are in the document's order, and following them gives the outline.
+pub fn confirms(original: Outline, actions: [Action], intended: Outline) -> Bool {
+  claim if result { follow(original, actions) == intended }
+  claim if result { are_in_order(original, actions) }
+
+  steps = read_all(original, actions) catch _ { return false }
+  outcome = carry_out(original, steps) catch _ { return false }
+  outcome == intended and ordering.is_in_order(original, steps, actions.size)
+}
+
+fn carry_out(original: Outline, steps: [Step]) -> Outline fails FollowError {
+  changes = Revision(original, steps) catch e { fail FollowError.clash(e.first, e.second) }
   changes.apply(original) catch e { fail FollowError.bad_result(e) }
 }
 
@@ -259,6 +275,14 @@ pub spec fn never_collide(original: Outline, actions: [Action]) -> Bool {
           and b.operation is :splice(_) | :restate(_) | :renumber(_)
           and original.is_under(b.at, a.at))
     }
+  }
+}
+
+// Each action's first change is further down the document than that of the action before it.
+pub spec fn are_in_order(original: Outline, actions: [Action]) -> Bool {
+  any steps: List<Step> {
+    are_steps_of(original, actions, steps)
+      and every source in 1..actions.size { ordering.begins_after_last(original, steps, source) }
   }
 }
 

@@ -67,3 +67,49 @@ test "two instructions can't touch the same words" {
     :reword(:only(:clause("2")), "Late fees", :replace("fines")),
   ]) fails FollowError.clash(0, 1)
 }
+
+// Each of these is further down the document than the one before.
+fn in_order() -> List<Action> {
+  [
+    :insert(:before("1"), [Clause("0", "New")]),
+    :renumber("1", "3"),
+    :restate("1", "Pay:"),
+    :insert(:before("1(a)"), [Clause("z", "New")]),
+    :reword(:only(:clause("1(a)")), "fee", :replace("levy")),
+    :reword(:each_place([:clause("1(b)"), :clause("1(a)")]), "May", :replace("June")),
+    :reword(:only(:clause("1(b)")), "or", :replace("and")),
+    :insert(:end_of("1(b)"), [Clause("i", "New")]),
+    :insert(:after("1(b)"), [Clause("c", "New")]),
+    :insert(:after("1"), [Clause("4", "New")]),
+    :strike("2"),
+    :insert(:end_of_document, [Clause("5", "New")]),
+  ]
+}
+
+test "actions are only confirmed in the document's order" {
+  var actions = in_order()
+  intended = follow(original(), actions)
+  expect confirms(original(), actions, intended)
+
+  at = each(1..actions.size)
+  actions.swap(at - 1, at)
+  expect follow(original(), actions) == intended
+  expect not confirms(original(), actions, intended)
+}
+
+test "actions aren't confirmed if they're unclear, clash or give another outline" {
+  intended = follow(original(), [:strike("2")])
+  expect not confirms(original(), [:strike("1")], intended)
+  expect not confirms(original(), [:strike("2"), :strike("3")], intended)
+  expect not confirms(original(), [:strike("2"), :restate("2", "")], intended)
+  expect not confirms(original(), [:strike("2"), :strike("2")], intended)
+}
+
+test "two insertions in one gap aren't confirmed, since either could come first" {
+  actions: List<Action> = [
+    :insert(:after("1"), [Clause("3", "New")]),
+    :insert(:before("2"), [Clause("4", "New")]),
+  ]
+
+  expect not confirms(original(), actions, follow(original(), actions))
+}
