@@ -42,6 +42,13 @@ pub EditError is Shown {
 
 // Returns the changes that the edits ask for, and the outline that they make.
 pub fn resolve(original: Outline, edits: [Edit]) -> (Revision, Outline) fails EditError {
+  // The new outline has the changes in it, and none of those runs new words into a neighbor.
+  claim if succeeds {
+    result.1.lines() == revision.revised_lines(original, result.0.fates, root)
+  }
+
+  claim if succeeds { result.0.keeps_words_apart(original) }
+
   var steps = List<Step>()
   for index, each_edit in edits { steps.append(steps_of(original, index, each_edit)) }
 

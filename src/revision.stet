@@ -151,6 +151,8 @@ fn fate_of(text: Str, steps: [Step]) -> Fate {
 
 // Mends the spacing around each splice's new words.
 pub fn Revision.space_out(edit self, original: Outline) {
+  claim @keeps_words_apart(original)
+
   for id, edit fate in @fates {
     if not fate.splices.is_empty() {
       fate.splices = splices.space_out(original.entries[id].text, fate.splices)
@@ -207,6 +209,14 @@ pub fn Revision.new_citations(self, original: Outline) -> List<Text> {
 }
 
 // The claims above are written in these terms.
+
+pub spec fn Revision.keeps_words_apart(self, original: Outline) -> Bool {
+  every id, fate in @fates {
+    fate.splices.is_empty()
+      or (original.entries.get(id) is some(entry)
+        and splices.keeps_words_apart(entry.text, fate.splices))
+  }
+}
 
 // Each entry's fate has all that the steps ask of it, and nothing else.
 pub spec fn are_fates_of(original: Outline, steps: [Step], fates: [Fate]) -> Bool {

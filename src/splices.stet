@@ -135,6 +135,8 @@ spec fn is_in_blank(text: Str, at: Int) -> Bool {
 pub fn space_out(text: Str, splices: [Splice]) -> List<Splice> {
   require all_fit(text, splices)
 
+  claim keeps_words_apart(text, result)
+
   reading = apply(text, splices)
   var spaced = copy splices, growth = 0, space_added_at: Size? = none
   for i, splice in splices {
@@ -159,15 +161,42 @@ pub fn space_out(text: Str, splices: [Splice]) -> List<Splice> {
     }
   }
 
+  // Wording that has run together could be adopted unnoticed, so a bug above has to stop here.
+  if not keeps_words_apart(text, spaced) { panic("new words run into a neighbor") }
   spaced
+}
+
+// Whether, once the splices are made, none of their new words touches another word.
+pub fn keeps_words_apart(text: Str, splices: [Splice]) -> Bool {
+  reading = apply(text, splices)
+  var growth = 0
+  for splice in splices {
+    start = splice.span.start + growth
+    growth += splice.insert.size - splice.span.of(text).size
+    if splice.insert.is_empty() { continue }
+
+    for seam in [start, start + splice.insert.size] {
+      if would_touch(reading[..seam], reading[seam..]) { return false }
+    }
+  }
+
+  true
+}
+
+fn would_touch(left: Str, right: Str) -> Bool {
+  wording.ends_with_word(left) and wording.starts_with_word(right)
 }
 
 // In these three, `new` replaces `words`.
 pub fn loses_space_before(before: Str, words: Str, new: Str) -> Bool {
+  claim if wording.starts_with_word(new) { not result }
+
   before.ends_with(" ") and starts_with_closing_mark(new) and not starts_with_closing_mark(words)
 }
 
 fn needs_space_before(before: Str, words: Str, new: Str) -> Bool {
+  claim if would_touch(before, new) { result }
+
   if before.is_empty() or before.ends_with(" ") { return false }
   if starts_with_closing_mark(words) {
     return wording.starts_with_word(new) or ["(", "[", "“"].any(opener => new.starts_with(opener))
@@ -177,6 +206,8 @@ fn needs_space_before(before: Str, words: Str, new: Str) -> Bool {
 }
 
 fn needs_space_after(words: Str, new: Str, after: Str) -> Bool {
+  claim if would_touch(new, after) { result }
+
   if ends_with_pause(new) {
     return not ends_with_pause(words) and wording.starts_with_letter(after)
   }
