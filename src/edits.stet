@@ -66,6 +66,22 @@ pub fn resolve(original: Outline, edits: [Edit]) -> (Revision, Outline) fails Ed
 }
 
 fn steps_of(original: Outline, index: Size, asked: Edit) -> List<Step> {
+  // Nothing is guessed. A replacement that doesn't say which match it means has exactly one.
+  claim if succeeds and asked is :replace(at, words, insert) {
+    original.find(at) is some(within)
+      and result.size == 1
+      and are_all_matches(original, index, within, words, insert, result)
+  }
+
+  claim if succeeds and asked is :replace_all(at, words, insert) {
+    original.find(at) is some(within)
+      and are_all_matches(original, index, within, words, insert, result)
+  }
+
+  claim if succeeds and asked is :replace_throughout(words, insert) {
+    are_all_matches(original, index, root, words, insert, result)
+  }
+
   match asked {
     :replace(at, words, insert) => {
       found = replacements(original, index, cited(original, index, at), words, insert)
@@ -112,12 +128,31 @@ fn one_step(
 // A step for each place where the words appear in a clause and its subclauses. There's at least
 // one.
 fn replacements(original: Outline, index: Size, within: Id, words: Str, insert: Str) -> List<Step> {
+  claim if succeeds {
+    are_all_matches(original, index, within, words, insert, result)
+  }
+
   if not (wording.is_tidy(words) and wording.is_tidy(insert)) { fail EditError.untidy_words(index) }
   if words.is_empty() { fail EditError.not_found(index) }
 
   var steps = List<Step>()
   for at in within..original.entries[within].end {
-    for span in wording.find_words(original.entries[at].text, words) {
+    invariant every step: Step {
+      steps.has(step)
+        == (step.at < at and replaces_match(original, index, within, words, insert, step))
+    }
+
+    spans = wording.find_words(original.entries[at].text, words)
+    for i, span in spans {
+      invariant every step: Step {
+        steps.has(step)
+          == (replaces_match(original, index, within, words, insert, step)
+            and (step.at < at
+              or (step.at == at
+                and step.operation is :splice(splice)
+                and spans[..i].has(splice.span))))
+      }
+
       steps.push(Step { source: index, at, operation: :splice(Splice { span, insert }) })
     }
   }
@@ -163,4 +198,38 @@ fn without_repeats(take steps: List<Step>) -> List<Step> {
   })
 
   steps
+}
+
+// The claims above are written in these terms.
+
+// The steps replace every whole-word match under an entry and nothing else, and there's at least
+// one.
+spec fn are_all_matches(
+  original: Outline,
+  index: Int,
+  within: Int,
+  words: Str,
+  insert: Str,
+  steps: [Step],
+) -> Bool {
+  steps.size > 0 and every step: Step {
+    steps.has(step) == replaces_match(original, index, within, words, insert, step)
+  }
+}
+
+spec fn replaces_match(
+  original: Outline,
+  index: Int,
+  within: Int,
+  words: Str,
+  insert: Str,
+  step: Step,
+) -> Bool {
+  step.source == index
+    and original.entries.get(within) is some(outer)
+    and within <= step.at < outer.end
+    and original.entries.get(step.at) is some(entry)
+    and step.operation is :splice(splice)
+    and wording.is_match(entry.text, words, splice.span)
+    and splice.insert == insert
 }

@@ -81,6 +81,9 @@ fn is_joiner(before: Str, char: Char, after: Str) -> Bool {
 
 // Whether the text can be cut here without splitting a word.
 pub fn is_word_boundary(text: Str, at: Size) -> Bool {
+  claim never panics
+  claim terminates
+
   if not text.is_boundary(at) { return false }
 
   left = char_before(text, at) else return true
@@ -95,6 +98,9 @@ pub fn is_word_boundary(text: Str, at: Size) -> Bool {
 }
 
 pub fn is_whole_words(text: Str, span: Span) -> Bool {
+  claim never panics
+  claim terminates
+
   is_word_boundary(text, span.start) and is_word_boundary(text, span.end)
 }
 
@@ -132,9 +138,28 @@ pub spec fn count_before(text: [u8], phrase: [u8], offset: Int) -> Int {
 pub fn find_words(text: Str, phrase: Str) -> List<Span> {
   require not phrase.is_empty()
 
-  find_all(text, phrase)
-    .map(start => Span { start, end: start + phrase.size })
-    .filter(span => is_whole_words(text, span))
+  claim every span: Span { result.has(span) == is_match(text, phrase, span) }
+
+  spans = find_all(text, phrase).map(start => Span { start, end: start + phrase.size })
+  prove every span: Span {
+    spans.has(span)
+      == (appears_at(text, phrase, span.start) and span.end == span.start + phrase.size)
+  }
+
+  prove every span: Span { is_whole_words(text, span) returns _ }
+  matches = spans.filter(span => is_whole_words(text, span))
+  prove every span in matches { is_whole_words(text, span) }
+  prove every span in spans {
+    if is_whole_words(text, span) { matches.has(span) }
+  }
+
+  matches
+}
+
+pub spec fn is_match(text: Str, phrase: Str, span: Span) -> Bool {
+  appears_at(text, phrase, span.start)
+    and span.end == span.start + phrase.size
+    and is_whole_words(text, span)
 }
 
 // Drops what a reader might overlook: capitals, accents, the shapes of quotation marks and dashes,
