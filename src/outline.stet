@@ -70,10 +70,22 @@ pub type Outline {
   internal readonly entries: List<Entry>,  // These are in reading order.
   ids: Map<Text, Id>,
 }
+  claim every citation, id in @ids { id < @entries.size and @entries[id].citation == citation }
   claim @entries.size >= 1 and @entries[root].depth == 0
   claim every id, entry in @entries {
     every child in entry.children {
       id < child < @entries.size and @entries[child].depth == entry.depth + 1
+    }
+  }
+  // Each clause is listed once, by its parent, in reading order.
+  claim every id in 1..@entries.size {
+    @entries[id].parent < id and @entries[@entries[id].parent].children.has(id)
+  }
+  claim every id, entry in @entries {
+    every i, child in entry.children {
+      child < @entries.size
+        and @entries[child].parent == id
+        and (i == 0 or entry.children[i - 1] < child)
     }
   }
 
@@ -82,6 +94,10 @@ pub Outline is Equal
 pub fn Outline.new(clauses: [Clause], style: Style = Style {}) -> Outline fails OutlineError {
   claim if succeeds {
     result.lines() == lines_of(clauses, 1) and result.style == style
+  }
+
+  claim if succeeds {
+    every id in 0..result.entries.size { ends_after_subclauses(result.entries, id) }
   }
 
   var outline = Outline { style, entries: [Entry {}], ids: Map() }
@@ -98,11 +114,22 @@ fn Outline.add_children(edit self, parent: Id, clauses: [Clause]) {
   claim @style == old @style and @entries.size >= (old @entries).size
   claim every id, entry in old @entries { @entries[id].depth == entry.depth }
 
+  claim every id, entry in old @entries { id == parent or @entries[id].end == entry.end }
+  claim if succeeds {
+    @entries[parent].end == @entries.size and every id in (old @entries).size..@entries.size {
+      @entries[id].depth > @entries[parent].depth and ends_after_subclauses(@entries, id)
+    }
+  }
+
   depth = @entries[parent].depth + 1
   for i, clause in clauses {
     invariant @lines() == (old self).lines() + lines_of(clauses[..i], depth)
     invariant @style == old @style and @entries.size >= (old @entries).size
     invariant every id, entry in old @entries { @entries[id].depth == entry.depth }
+    invariant every id, entry in old @entries { @entries[id].end == entry.end }
+    invariant every id in (old @entries).size..@entries.size {
+      @entries[id].depth >= depth and ends_after_subclauses(@entries, id)
+    }
 
     citation = @style.citation(@entries[parent].citation, depth, clause.number)
     if not is_number(clause.number) { fail OutlineError.bad_number(citation) }
@@ -178,4 +205,12 @@ internal spec fn Outline.is_under(self, id: Int, outer: Int) -> Bool {
 
   entry = @entries.get(id) else return false
   id == outer or (entry.parent < id and @is_under(entry.parent, outer))
+}
+
+// An entry takes in the deeper ones that follow it, up to the first that isn't deeper.
+spec fn ends_after_subclauses(entries: [Entry], id: Int) -> Bool {
+  entry = entries.get(id) else return false
+  id < entry.end <= entries.size
+    and (every inner in id + 1..entry.end { entries[inner].depth > entry.depth })
+    and (entry.end == entries.size or entries[entry.end].depth <= entry.depth)
 }
