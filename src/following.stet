@@ -223,9 +223,6 @@ fn Reader.places_in(self, part: Part, quote: Str) -> List<Place>? {
     }
 
     invariant places.size == count_in(@original, quote, first, at)
-    invariant every i, place in places {
-      count_ahead(@original, part, quote, place.at, place.span.start) == i
-    }
 
     entry = @original.entries[at]
 

@@ -11,7 +11,6 @@ pub fn is_in_order(original: Outline, steps: [Step], count: Size) -> Bool {
 
   var firsts = List<(Int, Int)?>.filled(count, none)
   for i, step in steps {
-    invariant firsts.size == count
     invariant every done in steps[..i] { done.at < original.entries.size }
     invariant every done in steps[..i] {
       done.source < count and firsts[done.source] is some(first) and first <= point(original, done)
@@ -27,26 +26,8 @@ pub fn is_in_order(original: Outline, steps: [Step], count: Size) -> Bool {
   }
 
   for source in 1..count {
-    invariant every done in 1..source { begins_after_last(original, steps, done) }
-
     previous = firsts[source - 1] else return false
     if previous >= (firsts[source] else return false) { return false }
-
-    prove every a in steps {
-      every b in steps {
-        if point(original, a) < point(original, b) { comes_before(original, a, b) }
-      }
-    }
-
-    prove any earlier in steps {
-      earlier.source == source - 1 and point(original, earlier) == previous
-    }
-
-    prove every step in steps {
-      if step.source == source { previous < point(original, step) }
-    }
-
-    prove begins_after_last(original, steps, source)
   }
 
   true

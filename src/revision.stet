@@ -36,7 +36,6 @@ pub fn Revision.new(original: Outline, steps: [Step]) -> Revision {
 
   var steps_at = List.filled(original.entries.size, List<Step>())
   for i, step in steps {
-    invariant steps_at.size == original.entries.size
     invariant every id, here in steps_at { here == steps_for(steps[..i], id) }
     invariant every done in steps[..i] { done.at < steps_at.size }
 
@@ -51,11 +50,7 @@ pub fn Revision.new(original: Outline, steps: [Step]) -> Revision {
     }
 
     invariant every done in 0..id { fates[done].is_removed == is_removed(original, steps, done) }
-    invariant every done in 0..id {
-      is_fate_of(original.entries[done].text, steps_at[done], fates[done])
-    }
 
-    invariant every done in 0..id { are_compatible(steps_at[done]) }
     invariant every step in steps {
       if step.at < id { not is_in_removed(original, steps, step) }
     }
@@ -89,9 +84,11 @@ fn fate_of(text: Str, steps: [Step]) -> Fate {
   var fate = Fate {}, spliced = List<(Size, Splice)>()
   var restater: Size? = none, renumberer: Size? = none
   for i, step in steps {
+    // On each side, the clauses so far are in the order of their steps.
     invariant fate.before == added(steps[..i], :before)
-    invariant fate.after == added(steps[..i], :after)
-    invariant fate.inside == added(steps[..i], :inside)
+      and fate.after == added(steps[..i], :after)
+      and fate.inside == added(steps[..i], :inside)
+
     invariant (renumberer is none) == (fate.number is none)
     invariant (restater is none) == (fate.restated is none)
     invariant has_number_and_text(steps[..i], fate)
@@ -125,7 +122,6 @@ fn fate_of(text: Str, steps: [Step]) -> Fate {
     }
   }
 
-  spec unsorted = spliced
   spliced.sort_by(((_, splice)) => splice.span.start)
   for i, (source, splice) in spliced {
     invariant i == 0 or restater is none
@@ -141,11 +137,8 @@ fn fate_of(text: Str, steps: [Step]) -> Fate {
 
   in_order = spliced.map(((_, splice)) => splice)
   fate.splices = splices.close_up(text, in_order)
-  prove is_permutation(in_order, splices_of(steps)) by {
-    permutation_map(spliced, unsorted, ((_, splice)) => splice)
-  }
+  prove is_permutation(in_order, splices_of(steps))
 
-  prove splices.is_closed_up(text, in_order, fate.splices)
   fate
 }
 

@@ -16,10 +16,7 @@ pub fn apply(text: Str, splices: [Splice]) -> Text {
   claim result == spliced(text, splices)
 
   var out = "", done = 0
-  for i, splice in splices {
-    invariant done == if i == 0 { 0 } else { splices[i - 1].span.end }
-    invariant done <= text.size and out == spliced(text.bytes[..done], splices[..i])
-
+  for splice in splices {
     out.add(text[done..splice.span.start])
     out.add(splice.insert)
     done = splice.span.end

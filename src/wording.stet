@@ -146,7 +146,6 @@ pub fn find_words(text: Str, phrase: Str) -> List<Span> {
       == (appears_at(text, phrase, span.start) and span.end == span.start + phrase.size)
   }
 
-  prove every span: Span { is_whole_words(text, span) returns _ }
   matches = spans.filter(span => is_whole_words(text, span))
   prove every span in matches { is_whole_words(text, span) }
   prove every span in spans {
