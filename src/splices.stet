@@ -165,6 +165,8 @@ pub fn space_out(text: Str, splices: [Splice]) -> List<Splice> {
 
 // Whether, once the splices are made, none of their new words touches another word.
 pub fn keeps_words_apart(text: Str, splices: [Splice]) -> Bool {
+  require all_fit(text, splices)
+
   reading = apply(text, splices)
   var growth = 0
   for splice in splices {
