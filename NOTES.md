@@ -34,7 +34,8 @@
 - A near match is the phrase inside a longer word, or with other capitals, accents, quotation marks
   or dashes. For “each place it appears”, so is a subclause's own number, such as “(b)”.
 - Replacing every appearance passes over clauses that are removed or rewritten, and never touches
-  words that an edit inserts. It fails if the words aren't in the original at all.
+  words that an edit inserts. It fails if the words aren't in the original at all, or if two of the
+  appearances that it reaches overlap, as those of “so so” do in “so so so”.
 - Two edits may make the very same replacement, or remove the same clause. Any other overlap is a
   clash, and so is an edit inside a removed clause.
 - Clauses that go into one gap are in the order of their edits, except that those added after a
