@@ -64,3 +64,30 @@ test "capitals never change where words begin and end" {
   text = List.filled_by(4, _ => each(characters)).join("")
   expect word_boundaries(unicode.upper(text)) == word_boundaries(text)
 }
+
+// The text, cut at each of its word boundaries.
+fn cut_up(text: Str) -> List<Text> {
+  cuts = word_boundaries(text)
+  List.filled_by(cuts.size - 1, i => text[cuts[i]..cuts[i + 1]])
+}
+
+test "no way of typing a hyphen or a digit changes where words begin and end" {
+  text = List.filled_by(4, _ => each(characters)).join("")
+  for (plain, typeset) in [("-", "\u{2010}"), ("-", "\u{2011}"), ("1", "１"), ("1", "١")] {
+    expect cut_up(text.replace(plain, typeset))
+      == cut_up(text).map(piece => piece.replace(plain, typeset))
+  }
+}
+
+test "invisible characters never change where words begin and end" {
+  chars = List.filled_by(4, _ => each(characters))
+  text = chars.join("")
+  for hidden in ["\u{ad}", "\u{200b}", "\u{200c}", "\u{200e}", "\u{2060}", "\u{feff}"] {
+    typeset = "{hidden}{chars.join(hidden)}{hidden}{hidden}"
+    seen = cut_up(typeset).map(piece => piece.replace(hidden, ""))
+    expect seen.filter(piece => not piece.is_empty()) == cut_up(text)
+    expect starts_with_word(typeset) == starts_with_word(text)
+    expect starts_with_letter(typeset) == starts_with_letter(text)
+    expect ends_with_word(typeset) == ends_with_word(text)
+  }
+}
