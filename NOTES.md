@@ -30,7 +30,9 @@
 - “twenty-five”, “can't”, “O'SHEA” and “1,000.50” are each one word. The possessive in “member's” or
   “MEMBER’S” is a word of its own, so replacing “member” or “MEMBER” reaches it. A script with no
   spaces is best edited by `rewrite`.
-- For spacing, letters and digits are those of any script, and an accent counts with its letter.
+- A non-breaking hyphen holds a word together too. An invisible character, such as a soft hyphen or
+  a zero-width space, neither splits a word nor keeps two apart.
+- Letters and digits are those of any script, and an accent counts with its letter.
 - A near match is the phrase inside a longer word, or with other capitals, accents, quotation marks
   or dashes. For “each place it appears”, so is a subclause's own number, such as “(b)”.
 - Replacing every appearance passes over clauses that are removed or rewritten, and never touches

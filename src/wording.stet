@@ -30,14 +30,23 @@ pub fn Span.of(self, text: Str) -> Str {
   text[@start..@end]
 }
 
-fn char_before(text: Str, at: Size) -> Char? {
-  var head = text[..at]
-  head.next_back()
+// Whether a character leaves nothing on paper, like a soft hyphen or a zero-width space.
+pub fn is_invisible(char: Char) -> Bool {
+  char >= '\u{ad}' and unicode.is_default_ignorable(char) and not is_mark(char)
 }
 
-fn char_after(text: Str, at: Size) -> Char? {
-  var tail = text[at..]
-  tail.next_char()
+// The last character that a person sees, and the text ahead of it.
+fn last_seen(text: Str) -> (Str, Char)? {
+  var head = unicode.split_suffix_where(text, is_invisible).0
+  char = try head.next_back()
+  (head, char)
+}
+
+// The first character that a person sees, and the text after it.
+fn first_seen(text: Str) -> (Char, Str)? {
+  var tail = unicode.split_prefix_where(text, is_invisible).1
+  char = try tail.next_char()
+  (char, tail)
 }
 
 fn is_mark(char: Char) -> Bool {
@@ -56,25 +65,25 @@ pub fn has_word(text: Str) -> Bool {
   false
 }
 
-pub fn starts_with_word(text: Str) -> Bool { char_after(text, 0) is some(c) and is_word_char(c) }
+pub fn starts_with_word(text: Str) -> Bool { first_seen(text) is some((c, _)) and is_word_char(c) }
 
 pub fn starts_with_letter(text: Str) -> Bool {
-  char_after(text, 0) is some(c) and unicode.is_letter(c)
+  first_seen(text) is some((c, _)) and unicode.is_letter(c)
 }
 
-pub fn ends_with_word(text: Str) -> Bool {
-  char_before(text, text.size) is some(c) and is_word_char(c)
-}
+pub fn ends_with_word(text: Str) -> Bool { last_seen(text) is some((_, c)) and is_word_char(c) }
 
 // Whether a character holds one word together, as in "twenty-five", "can't" and "1,000.50". The
 // possessive in "member's" or "MEMBER'S" is a word of its own, so that a replacement reaches what
 // comes before it.
 fn is_joiner(before: Str, char: Char, after: Str) -> Bool {
-  if not (ends_with_word(before) and starts_with_word(after)) { return false }
+  (_, left) = last_seen(before) else return false
+  (right, rest) = first_seen(after) else return false
+  if not (is_word_char(left) and is_word_char(right)) { return false }
   match char {
-    '-' => true
-    '\'' | '’' => not (after[0] is 's' | 'S' and not starts_with_word(after[1..]))
-    '.' | ',' => before[before.size - 1].is_digit() and after[0].is_digit()
+    '-' | '\u{2010}' | '\u{2011}' => true
+    '\'' | '’' => not (right is 's' | 'S' and not starts_with_word(rest))
+    '.' | ',' => unicode.is_digit(left) and unicode.is_digit(right)
     else => false
   }
 }
@@ -86,15 +95,14 @@ pub fn is_word_boundary(text: Str, at: Size) -> Bool {
 
   if not text.is_boundary(at) { return false }
 
-  left = char_before(text, at) else return true
-  right = char_after(text, at) else return true
+  (before_left, left) = last_seen(text[..at]) else return true
+  (right, after_right) = first_seen(text[at..]) else return true
   if is_mark(right) or (is_word_char(left) and is_word_char(right)) { return false }
 
-  before_left = text[..at - left.utf8_size()]
   is_after_apostrophe = left is '\'' | '’' and ends_with_word(before_left) and is_word_char(right)
   not (is_after_apostrophe
     or is_joiner(before_left, left, text[at..])
-    or is_joiner(text[..at], right, text[at + right.utf8_size()..]))
+    or is_joiner(text[..at], right, after_right))
 }
 
 pub fn is_whole_words(text: Str, span: Span) -> Bool {
