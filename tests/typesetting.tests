@@ -21,3 +21,22 @@ test "new words don't run into a neighbor across an invisible character" {
   expect amended("Interest is 5\u{2060}% a year.", [:replace("1", "%", "percent")])
     == "Interest is 5\u{2060} percent a year."
 }
+
+// Returns the instruction for one edit, in a clause that's too long to be restated.
+fn said(text: Str, asked: Edit) -> Text {
+  original = Outline([Clause("1", "{text} So it was agreed by us all on the day shown below.")])
+  amendments.amend(original, [asked]).instructions[0].text
+}
+
+test "a quotation isn't one that a person also finds with a ligature in it" {
+  expect said("A fine is due, and the \u{fb01}ne is $5.", :replace_nth("1", 1, "fine", "fee"))
+    == "In section 1, strike “A fine” and insert “A fee”."
+}
+
+test "nor with other capitals or another dash" {
+  expect said("Die Straße und eine STRASSE.", :replace("1", "Straße", "Gasse"))
+    == "In section 1, strike “Die Straße” and insert “Die Gasse”."
+
+  expect said("Set -5 in May or −5 in June.", :replace("1", "-5", "5"))
+    == "In section 1, strike “Set -5” and insert “Set 5”."
+}
