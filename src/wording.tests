@@ -91,3 +91,22 @@ test "invisible characters never change where words begin and end" {
     expect ends_with_word(typeset) == ends_with_word(text)
   }
 }
+
+test "no character can be told from its capital, or from what Unicode says it stands for" {
+  for code in 0..0x20000 {
+    char = Char.of(u32(code)) else continue
+    text = "{char}"
+
+    // This Greek accent has a letter for its capital, and is passed over like other accents.
+    if unicode.nfkd(text).contains("\u{345}") { continue }
+    for other in [unicode.upper(text), unicode.lower(text), unicode.nfkc(text)] {
+      expect blur(other) == blur(text)
+    }
+  }
+}
+
+test "nor can one dash from another, or one quotation mark from another of its kind" {
+  for marks in ["-‐‑‒–—―−", "'‘’‚‛ʼ′", "\"“”„\u{201f}"] {
+    expect blur(marks) == marks[..1].repeat(marks.char_count())
+  }
+}
