@@ -33,8 +33,9 @@
 - A non-breaking hyphen holds a word together too. An invisible character, such as a soft hyphen or
   a zero-width space, neither splits a word nor keeps two apart.
 - Letters and digits are those of any script, and an accent counts with its letter.
-- A near match is the phrase inside a longer word, or with other capitals, accents, quotation marks
-  or dashes. For “each place it appears”, so is a subclause's own number, such as “(b)”.
+- A near match is the phrase inside a longer word, or with other capitals, accents, ligatures,
+  quotation marks or dashes. For “each place it appears”, so is a subclause's own number, such as
+  “(b)”.
 - Replacing every appearance passes over clauses that are removed or rewritten, and never touches
   words that an edit inserts. It fails if the words aren't in the original at all, or if two of the
   appearances that it reaches overlap, as those of “so so” do in “so so so”.

@@ -169,29 +169,25 @@ pub spec fn is_match(text: Str, phrase: Str, span: Span) -> Bool {
     and is_whole_words(text, span)
 }
 
-// Drops what a reader might overlook: capitals, accents, the shapes of quotation marks and dashes,
-// and invisible characters. It works a character at a time, so if one text contains another, it
-// still does after both are blurred.
+// Drops what a reader might overlook: capitals, accents, ligatures, the shapes of quotation marks
+// and dashes, and invisible characters. It works a character at a time, so if one text contains
+// another, it still does after both are blurred.
 pub fn blur(text: Str) -> Text {
   if text.bytes.is_ascii() { return text.lower_ascii() }
 
-  var blurred = "", codes = List<Int>()
-  for char in text.chars {
-    codes.clear()
-    unicode.push_nfd_codes(edit codes, char)
-    for code in codes {
-      part = Char.of(u32(code)) else panic("a character decomposes into characters")
-      if is_mark(part) or unicode.is_default_ignorable(part) { continue }
-      blurred.push_char(match part {
-        '‘' | '’' => '\''
-        '“' | '”' => '"'
-        '\u{2010}'..='\u{2015}' => '-'
-        else => unicode.fold_char(part)
-      })
-    }
+  var blurred = ""
+  for char in unicode.nfkd(text).chars {
+    if is_mark(char) or is_invisible(char) { continue }
+    blurred.push_char(match char {
+      '‘' | '’' | '‚' | '‛' | 'ʼ' | '′' => '\''
+      '“' | '”' | '„' | '\u{201f}' => '"'
+      '\u{2010}'..='\u{2015}' | '−' => '-'
+      'ı' => 'i'  // Its capital is the same as that of i.
+      else => char
+    })
   }
 
-  blurred
+  unicode.fold_full(blurred)
 }
 
 // The places where a phrase appears, or none if two careful readers could count them differently.

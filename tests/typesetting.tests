@@ -35,7 +35,7 @@ test "a quotation isn't one that a person also finds with a ligature in it" {
 
 test "nor with other capitals or another dash" {
   expect said("Die Straße und eine STRASSE.", :replace("1", "Straße", "Gasse"))
-    == "In section 1, strike “Die Straße” and insert “Die Gasse”."
+    == "In section 1, strike “Straße und” and insert “Gasse und”."
 
   expect said("Set -5 in May or −5 in June.", :replace("1", "-5", "5"))
     == "In section 1, strike “Set -5” and insert “Set 5”."
