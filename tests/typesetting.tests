@@ -1,6 +1,6 @@
 // Text from a word processor or a PDF, which has characters that can't be told apart on paper.
 
-import amendments { Clause, Edit, Outline }
+import amendments { Clause, Edit, EditError, Outline }
 
 fn amended(text: Str, edits: [Edit]) -> Text {
   amendments.amend(Outline([Clause("1", text)]), edits).amended.clauses()[0].text
@@ -39,4 +39,21 @@ test "nor with other capitals or another dash" {
 
   expect said("Set -5 in May or −5 in June.", :replace("1", "-5", "5"))
     == "In section 1, strike “Set -5” and insert “Set 5”."
+}
+
+test "a replacement reaches words that look just the same on paper" {
+  text = "The Chair\u{ad}man, an o\u{fb03}cer, has twenty\u{2011}five days to open the cafe\u{301}."
+  expect amended("{text} The Chairman, an officer, has twenty-five at the café.", [
+    :replace_throughout("Chairman", "Chair"),
+    :replace_throughout("officer", "agent"),
+    :replace_throughout("twenty-five", "ten"),
+    :replace_throughout("café", "bar"),
+  ])
+    == "The Chair, an agent, has ten days to open the bar. The Chair, an agent, has ten at the bar."
+}
+
+test "words that look the same are counted alike" {
+  text = "The \u{fb01}ne is a fine."
+  expect amended(text, [:replace("1", "fine", "fee")]) fails EditError.ambiguous(0, 2)
+  expect amended(text, [:replace_nth("1", 1, "fine", "fee")]) == "The fee is a fine."
 }
