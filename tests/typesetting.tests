@@ -1,6 +1,8 @@
 // Text from a word processor or a PDF, which has characters that can't be told apart on paper.
 
 import amendments { Clause, Edit, EditError, Outline }
+import random { Rng }
+import ./clerk
 
 fn amended(text: Str, edits: [Edit]) -> Text {
   amendments.amend(Outline([Clause("1", text)]), edits).amended.clauses()[0].text
@@ -56,4 +58,95 @@ test "words that look the same are counted alike" {
   text = "The \u{fb01}ne is a fine."
   expect amended(text, [:replace("1", "fine", "fee")]) fails EditError.ambiguous(0, 2)
   expect amended(text, [:replace_nth("1", 1, "fine", "fee")]) == "The fee is a fine."
+}
+
+// Each way of typing something, and how it prints.
+const look_alikes: List<(Text, Text)> = [
+  ("\u{fb03}", "ffi"),
+  ("\u{fb01}", "fi"),
+  ("\u{2010}", "-"),
+  ("\u{2011}", "-"),
+  ("e\u{301}", "é"),
+]
+
+const invisibles: List<Text> = ["\u{ad}", "\u{200b}", "\u{200e}", "\u{2060}", "\u{feff}"]
+
+fn on_paper(text: Str) -> Text {
+  var seen: Text = text
+  for (typed, printed) in look_alikes { seen = seen.replace(typed, printed) }
+  for hidden in invisibles { seen = seen.replace(hidden, "") }
+  seen
+}
+
+// Types a text in some other way that prints just the same.
+fn typeset(edit rng: Rng, text: Str) -> Text {
+  var out = ""
+  for index, plain in text.words().list() {
+    var word: Text = plain
+    for (typed, printed) in look_alikes {
+      if rng.below(3) == 0 { word = word.replace(printed, typed) }
+    }
+
+    at = rng.below(3 * word.size)
+    if word.is_boundary(at) and not word[at..].starts_with("\u{301}") {
+      word.insert(at, invisibles[rng.below(invisibles.size)])
+    }
+
+    out.add(if index == 0 { word } else { " {word}" })
+  }
+
+  out
+}
+
+const vocabulary: List<Text> = [
+  "fine", "fines", "officer", "five", "twenty-five", "member", "membership", "café", "cafe", "5",
+  "1,500",
+]
+
+fn word(edit rng: Rng) -> Text { vocabulary[rng.below(vocabulary.size)] }
+
+fn prose(edit rng: Rng, count: Size) -> Text {
+  List
+    .filled_by(count, _ => match rng.below(16) {
+      0 | 1 => "{word(edit rng)},"
+      2 => "{word(edit rng)}'s"
+      3 => "({word(edit rng)})"
+      4 => "{word(edit rng)}%"
+      5 => "\"{word(edit rng)}\""
+      else => word(edit rng)
+    })
+    .join(" ")
+}
+
+// An edit, and the same one with its old words typeset.
+fn edit_pair(edit rng: Rng) -> (Edit, Edit) {
+  at = "{1 + rng.below(2)}"
+  words = if rng.below(8) == 0 { ["%", ",", "("][rng.below(3)] } else { prose(edit rng, 1) }
+  insert = ["", "", "levy", "a levy", ", or levy", "{words} due"][rng.below(6)]
+  typed = typeset(edit rng, words)
+  nth = 1 + rng.below(2)
+  match rng.below(4) {
+    0 => (:replace(at, words, insert), :replace(at, typed, insert))
+    1 => (:replace_throughout(words, insert), :replace_throughout(typed, insert))
+    else => (:replace_nth(at, nth, words, insert), :replace_nth(at, nth, typed, insert))
+  }
+}
+
+// Returns the amended outline as it prints, or the refusal. The clerk only sees what's on paper.
+fn outcome(texts: [Text], edits: [Edit]) -> Text {
+  original = Outline([Clause("1", texts[0]), Clause("2", texts[1])])
+  amendment = amendments.amend(original, edits) catch e { return "{e}" }
+  instructions = amendment.instructions.map(instruction => on_paper(instruction.text))
+  expect clerk.follow(on_paper("{original}"), instructions) == on_paper("{amendment.amended}")
+  on_paper("{amendment.amended}")
+}
+
+test "typesetting never changes what edits do, or what a person makes of the instructions" (
+  seed: u64,
+) {
+  var rng = random.new(seed)
+  texts = List.filled_by(2, _ => prose(edit rng, 30))
+  pairs = List.filled_by(1 + rng.below(3), _ => edit_pair(edit rng))
+  expect outcome(texts.map(text => typeset(edit rng, text)), pairs.map(pair => pair.1))
+    == outcome(texts, pairs.map(pair => pair.0))
 }
