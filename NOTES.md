@@ -31,7 +31,8 @@
   “MEMBER’S” is a word of its own, so replacing “member” or “MEMBER” reaches it. A script with no
   spaces is best edited by `rewrite`.
 - A non-breaking hyphen holds a word together too. An invisible character, such as a soft hyphen or
-  a zero-width space, neither splits a word nor keeps two apart.
+  a zero-width space, neither splits a word nor keeps two apart. It's replaced along with the word
+  or mark that comes next, or with the one before if a space or nothing comes next.
 - Letters and digits are those of any script, and an accent counts with its letter.
 - A near match is the phrase inside a longer word, or with other capitals, accents, ligatures,
   quotation marks or dashes. For “each place it appears”, so is a subclause's own number, such as

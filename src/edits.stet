@@ -3,6 +3,7 @@
 import ./outline { Clause, Id, Outline, OutlineError, Position, root }
 import ./revision { Operation, Revision, Step }
 import ./splices { Splice }
+import ./transcript { sought }
 import ./wording { Span }
 
 // Every citation and phrase refers to the original outline. A replacement looks for whole words
@@ -70,16 +71,16 @@ fn steps_of(original: Outline, index: Size, asked: Edit) -> List<Step> {
   claim if succeeds and asked is :replace(at, words, insert) {
     original.find(at) is some(within)
       and result.size == 1
-      and are_all_matches(original, index, within, words, insert, result)
+      and are_all_matches(original, index, within, sought(words), insert, result)
   }
 
   claim if succeeds and asked is :replace_all(at, words, insert) {
     original.find(at) is some(within)
-      and are_all_matches(original, index, within, words, insert, result)
+      and are_all_matches(original, index, within, sought(words), insert, result)
   }
 
   claim if succeeds and asked is :replace_throughout(words, insert) {
-    are_all_matches(original, index, root, words, insert, result)
+    are_all_matches(original, index, root, sought(words), insert, result)
   }
 
   match asked {
@@ -129,24 +130,26 @@ fn one_step(
 // one.
 fn replacements(original: Outline, index: Size, within: Id, words: Str, insert: Str) -> List<Step> {
   claim if succeeds {
-    are_all_matches(original, index, within, words, insert, result)
+    are_all_matches(original, index, within, sought(words), insert, result)
   }
 
   if not (wording.is_tidy(words) and wording.is_tidy(insert)) { fail EditError.untidy_words(index) }
-  if words.is_empty() { fail EditError.not_found(index) }
+
+  phrase = sought(words)
+  if phrase.is_empty() { fail EditError.not_found(index) }
 
   var steps = List<Step>()
   for at in within..original.entries[within].end {
     invariant every step: Step {
       steps.has(step)
-        == (step.at < at and replaces_match(original, index, within, words, insert, step))
+        == (step.at < at and replaces_match(original, index, within, phrase, insert, step))
     }
 
-    spans = wording.find_words(original.entries[at].text, words)
+    spans = original.entries[at].transcript.find(phrase)
     for i, span in spans {
       invariant every step: Step {
         steps.has(step)
-          == (replaces_match(original, index, within, words, insert, step)
+          == (replaces_match(original, index, within, phrase, insert, step)
             and (step.at < at
               or (step.at == at
                 and step.operation is :splice(splice)
@@ -208,12 +211,12 @@ spec fn are_all_matches(
   original: Outline,
   index: Int,
   within: Int,
-  words: Str,
+  phrase: Str,
   insert: Str,
   steps: [Step],
 ) -> Bool {
   steps.size > 0 and every step: Step {
-    steps.has(step) == replaces_match(original, index, within, words, insert, step)
+    steps.has(step) == replaces_match(original, index, within, phrase, insert, step)
   }
 }
 
@@ -221,7 +224,7 @@ spec fn replaces_match(
   original: Outline,
   index: Int,
   within: Int,
-  words: Str,
+  phrase: Str,
   insert: Str,
   step: Step,
 ) -> Bool {
@@ -230,6 +233,6 @@ spec fn replaces_match(
     and within <= step.at < outer.end
     and original.entries.get(step.at) is some(entry)
     and step.operation is :splice(splice)
-    and wording.is_match(entry.text, words, splice.span)
+    and entry.transcript.is_match(phrase, splice.span)
     and splice.insert == insert
 }

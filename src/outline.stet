@@ -1,6 +1,7 @@
 // A numbered document, and how its clauses are cited and printed.
 
 import unicode
+import ./transcript { Transcript }
 import ./wording
 
 // The number is the clause's own, with no punctuation around it: "b" for section 3(b). If a clause
@@ -58,6 +59,7 @@ internal data Entry {
   citation: Text = "",
   label: Text = "",
   text: Text = "",
+  transcript: Transcript = Transcript(""),
   depth: Size = 0,
   parent: Id = root,
   children: List<Id> = [],
@@ -71,6 +73,7 @@ pub type Outline {
   ids: Map<Text, Id>,
 }
   claim every citation, id in @ids { id < @entries.size and @entries[id].citation == citation }
+  claim every entry in @entries { entry.transcript == Transcript(entry.text) }
   claim @entries.size >= 1 and @entries[root].depth == 0
   claim every id, entry in @entries {
     every child in entry.children {
@@ -145,6 +148,7 @@ fn Outline.add_children(edit self, parent: Id, clauses: [Clause]) {
       citation,
       label,
       text: clause.text,
+      transcript: Transcript(clause.text),
       depth,
       parent,
     })

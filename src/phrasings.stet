@@ -3,31 +3,44 @@
 import ./actions { Effect }
 import ./changes { Change }
 import ./splices
-import ./wording { Span }
+import ./wording { Span, visible }
 
 // `span` is the old wording that's quoted.
 pub data Phrasing { span: Span, effect: Effect }
 
 // Quotes the given stretch, without any spaces at its ends. Returns none if a person couldn't make
-// the change from that quotation, or might space the result differently.
+// the change from that quotation, or might space the result differently. That's judged by the
+// characters that can be seen.
 pub fn quoting(text: Str, change: Change, stretch: Span) -> Phrasing? {
   span = without_end_spaces(text, stretch)
-  quote = span.of(text)
+  quote = visible(span.of(text))
 
   // Punctuation by itself is too easy to miss.
   if not wording.has_word(quote) or not wording.is_whole_words(text, span) { return none }
+  if quote != quote.trim() { return none }
   if is_plain_strike(text, change, span) { return Phrasing { span, effect: :strike } }
   if span.start > change.span.start or span.end < change.span.end { return none }
 
-  new = "{text[span.start..change.span.start]}{change.insert}{text[change.span.end..span.end]}"
-  if new.is_empty() or not wording.is_tidy(new) { return none }
-  if splices.loses_space_before(text[..span.start], quote, new) { return none }
-  if span.start == change.span.start and not joins_on(text[..span.start], quote, new) {
-    return none
-  }
+  (head, tail) = (text[span.start..change.span.start], text[change.span.end..span.end])
+  typed = "{head}{change.insert}{tail}"
+  new = visible(typed)
+  if new.is_empty() or new != new.trim() or not wording.is_tidy(typed) { return none }
 
-  if span.end == change.span.end and not leads_on(quote, new, text[span.end..]) { return none }
-  Phrasing { span, effect: insertion(change, span, quote) else :replace(new) }
+  (before, after) = neighbors(text, span)
+  if splices.loses_space_before(before, quote, new) { return none }
+  if visible(head).is_empty() and not joins_on(before, quote, new) { return none }
+  if visible(tail).is_empty() and not leads_on(quote, new, after) { return none }
+  Phrasing { span, effect: insertion(change, span, quote) else :replace(typed) }
+}
+
+// Spacing depends on the nearest three characters at most. This many bytes leaves room for
+// invisible ones among them.
+const neighbor_bytes = 48
+
+// What a person sees just before a stretch, and just after it.
+fn neighbors(text: Str, span: Span) -> (Text, Text) {
+  before = text[..span.start].last_bytes(neighbor_bytes)
+  (visible(before), visible(text[span.end..].first_bytes(neighbor_bytes)))
 }
 
 fn without_end_spaces(text: Str, span: Span) -> Span {
@@ -40,7 +53,7 @@ fn without_end_spaces(text: Str, span: Span) -> Span {
 fn is_plain_strike(text: Str, change: Change, span: Span) -> Bool {
   if not change.insert.is_empty() or span != without_end_spaces(text, change.span) { return false }
 
-  (before, after) = (text[..span.start], text[span.end..])
+  (before, after) = neighbors(text, span)
   closed = splices.with_spare_space(text, span)
   would_run_together = closed == span and wording.starts_with_word(after)
   by_hand = Span {
@@ -124,7 +137,8 @@ fn insertion(change: Change, span: Span, quote: Str) -> Effect? {
 
 // Whether a person would put a space on each side of these words.
 fn stands_alone(words: Str) -> Bool {
-  wording.has_word(words) and takes_space_before(words) and takes_space_after(words)
+  seen = visible(words)
+  wording.has_word(seen) and takes_space_before(seen) and takes_space_after(seen)
 }
 
 // A dash with a space on one side takes one on the other.

@@ -50,6 +50,9 @@ pub fn Revision.new(original: Outline, steps: [Step]) -> Revision {
     }
 
     invariant every done in 0..id { fates[done].is_removed == is_removed(original, steps, done) }
+    invariant every done in 0..id {
+      is_fate_of(original.entries[done].text, steps_for(steps, done), fates[done])
+    }
 
     invariant every step in steps {
       if step.at < id { not is_in_removed(original, steps, step) }

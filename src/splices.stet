@@ -37,17 +37,18 @@ pub spec fn spliced(text: [u8], splices: [Splice]) -> [u8] {
 
 // Whether a text begins with punctuation that's written with no space in front of it.
 pub fn starts_with_closer(text: Str) -> Bool {
-  [",", ".", ";", ":", "!", "?", ")", "]", "”", "’"].any(closer => text.starts_with(closer))
+  seen = wording.from_first_seen(text)
+  [",", ".", ";", ":", "!", "?", ")", "]", "”", "’"].any(closer => seen.starts_with(closer))
 }
 
 // This leaves out the closers that may begin a word, as they do in ".5" and "’tis".
 pub fn starts_with_closing_mark(text: Str) -> Bool {
-  var rest = text
+  var rest = wording.from_first_seen(text)
   starts_with_closer(text) and rest.next_char() != '’' and not wording.starts_with_word(rest)
 }
 
 pub fn ends_with_opener(text: Str) -> Bool {
-  ["(", "[", "“", "‘"].any(opener => text.ends_with(opener))
+  ["(", "[", "“", "‘"].any(opener => wording.to_last_seen(text).ends_with(opener))
 }
 
 // Widens struck words to take in the space that a person would close up along with them.
@@ -172,7 +173,7 @@ pub fn keeps_words_apart(text: Str, splices: [Splice]) -> Bool {
   for splice in splices {
     start = splice.span.start + growth
     growth += splice.insert.size - splice.span.of(text).size
-    if splice.insert.is_empty() { continue }
+    if wording.visible(splice.insert).is_empty() { continue }
 
     for seam in [start, start + splice.insert.size] {
       if would_touch(reading[..seam], reading[seam..]) { return false }
@@ -198,7 +199,8 @@ fn needs_space_before(before: Str, words: Str, new: Str) -> Bool {
 
   if before.is_empty() or before.ends_with(" ") { return false }
   if starts_with_closing_mark(words) {
-    return wording.starts_with_word(new) or ["(", "[", "“"].any(opener => new.starts_with(opener))
+    return wording.starts_with_word(new)
+      or ["(", "[", "“"].any(opener => wording.from_first_seen(new).starts_with(opener))
   }
 
   wording.ends_with_word(before) and wording.starts_with_word(new)
@@ -214,4 +216,6 @@ fn needs_space_after(words: Str, new: Str, after: Str) -> Bool {
   wording.ends_with_word(new) and wording.starts_with_word(after)
 }
 
-fn ends_with_pause(text: Str) -> Bool { [",", ";", ":"].any(mark => text.ends_with(mark)) }
+fn ends_with_pause(text: Str) -> Bool {
+  [",", ";", ":"].any(mark => wording.to_last_seen(text).ends_with(mark))
+}

@@ -35,16 +35,24 @@ pub fn is_invisible(char: Char) -> Bool {
   char >= '\u{ad}' and unicode.is_default_ignorable(char) and not is_mark(char)
 }
 
+pub fn visible(text: Str) -> Text {
+  if text.bytes.is_ascii() { text } else { unicode.split_where(text, is_invisible).join("") }
+}
+
+pub fn from_first_seen(text: Str) -> Str { unicode.split_prefix_where(text, is_invisible).1 }
+
+pub fn to_last_seen(text: Str) -> Str { unicode.split_suffix_where(text, is_invisible).0 }
+
 // The last character that a person sees, and the text ahead of it.
 fn last_seen(text: Str) -> (Str, Char)? {
-  var head = unicode.split_suffix_where(text, is_invisible).0
+  var head = to_last_seen(text)
   char = try head.next_back()
   (head, char)
 }
 
 // The first character that a person sees, and the text after it.
 fn first_seen(text: Str) -> (Char, Str)? {
-  var tail = unicode.split_prefix_where(text, is_invisible).1
+  var tail = from_first_seen(text)
   char = try tail.next_char()
   (char, tail)
 }
@@ -53,7 +61,7 @@ fn is_mark(char: Char) -> Bool {
   unicode.category(char) is :nonspacing_mark | :spacing_mark | :enclosing_mark
 }
 
-fn is_word_char(char: Char) -> Bool {
+pub fn is_word_char(char: Char) -> Bool {
   unicode.is_letter(char) or unicode.is_digit(char) or is_mark(char)
 }
 
@@ -142,7 +150,7 @@ pub spec fn count_before(text: [u8], phrase: [u8], offset: Int) -> Int {
   range_list(0, offset).count(start => appears_at(text, phrase, start))
 }
 
-// Where a phrase appears as whole words, with the same capitals. This is what an edit matches.
+// Where a phrase appears as whole words, with the same capitals.
 pub fn find_words(text: Str, phrase: Str) -> List<Span> {
   require not phrase.is_empty()
 

@@ -21,7 +21,11 @@ test "an invisible character doesn't split a word" {
 
 test "new words don't run into a neighbor across an invisible character" {
   expect amended("Interest is 5\u{2060}% a year.", [:replace("1", "%", "percent")])
-    == "Interest is 5\u{2060} percent a year."
+    == "Interest is 5 percent a year."
+}
+
+test "an invisible character isn't a word that could run into another" {
+  expect amended("Send e/mail.", [:replace("1", "/", "\u{ad}")]) == "Send e\u{ad}mail."
 }
 
 // Returns the instruction for one edit, in a clause that's too long to be restated.
@@ -58,6 +62,12 @@ test "words that look the same are counted alike" {
   text = "The \u{fb01}ne is a fine."
   expect amended(text, [:replace("1", "fine", "fee")]) fails EditError.ambiguous(0, 2)
   expect amended(text, [:replace_nth("1", 1, "fine", "fee")]) == "The fee is a fine."
+}
+
+test "an invisible character at the end of a word doesn't hide a space" {
+  text = "Pay the \u{200b}fee\u{200e}, and go."
+  expect amended(text, [:replace("1", "fee", "")]) == "Pay the\u{200e}, and go."
+  expect amended(text, [:replace("1", "fee", ", or levy")]) == "Pay the, or levy\u{200e}, and go."
 }
 
 // Each way of typing something, and how it prints.
