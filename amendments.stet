@@ -9,6 +9,7 @@ import ./src/edits
 import ./src/following
 import ./src/outline
 import ./src/sentences
+import ./src/transcript
 import ./src/wording
 
 // The document.
@@ -71,6 +72,15 @@ pub fn amend(original: Outline, wanted: [Edit]) -> Amendment fails EditError {
   claim if succeeds { following.never_collide(original, result.actions()) }
   claim if succeeds {
     following.is_outcome(original, result.actions(), result.amended)
+  }
+
+  // A replacement that could mean several places, or none, is never accepted.
+  claim if succeeds {
+    every index, asked in wanted {
+      if asked is :replace(at, words, insert) {
+        edits.has_one_match(original, index, at, transcript.sought(words), insert)
+      }
+    }
   }
 
   (revision, amended) = edits.resolve(original, wanted)

@@ -49,6 +49,13 @@ pub fn resolve(original: Outline, edits: [Edit]) -> (Revision, Outline) fails Ed
   }
 
   claim if succeeds { result.0.keeps_words_apart(original) }
+  claim if succeeds {
+    every index, asked in edits {
+      if asked is :replace(at, words, insert) {
+        has_one_match(original, index, at, sought(words), insert)
+      }
+    }
+  }
 
   var steps = List<Step>()
   for index, each_edit in edits { steps.append(steps_of(original, index, each_edit)) }
@@ -204,6 +211,19 @@ fn without_repeats(take steps: List<Step>) -> List<Step> {
 }
 
 // The claims above are written in these terms.
+
+// A phrase has exactly one whole-word match in the cited clause and its subclauses.
+pub spec fn has_one_match(
+  original: Outline,
+  index: Int,
+  at: Str,
+  phrase: Str,
+  insert: Str,
+) -> Bool {
+  original.find(at) is some(within) and any steps: List<Step> {
+    steps.size == 1 and are_all_matches(original, index, within, phrase, insert, steps)
+  }
+}
 
 // The steps replace every whole-word match under an entry and nothing else, and there's at least
 // one.

@@ -134,10 +134,16 @@ pub fn space_out(text: Str, splices: [Splice]) -> List<Splice> {
   require all_fit(text, splices)
 
   claim keeps_words_apart(text, result)
+  claim result.size == splices.size
+    and every i, splice in splices { is_respaced(splice, result[i]) }
 
   reading = apply(text, splices)
   var spaced = copy splices, growth = 0, space_added_at: Size? = none
   for i, splice in splices {
+    invariant spaced.size == splices.size
+    invariant every done in 0..i { is_respaced(splices[done], spaced[done]) }
+    invariant every left in i..splices.size { spaced[left] == splices[left] }
+
     (words, new) = (splice.span.of(text), splice.insert[..])
     start = splice.span.start + growth
     end = start + new.size
@@ -162,6 +168,18 @@ pub fn space_out(text: Str, splices: [Splice]) -> List<Splice> {
   // Wording that has run together could be adopted unnoticed, so a bug above has to stop here.
   if not keeps_words_apart(text, spaced) { panic("new words run into a neighbor") }
   spaced
+}
+
+// The same new words end at the same place. They may gain a space on either side, and what they
+// replace may begin earlier.
+spec fn is_respaced(asked: Splice, spaced: Splice) -> Bool {
+  (words, now) = (asked.insert.bytes, spaced.insert.bytes)
+  spaced.span.start <= asked.span.start
+    and spaced.span.end == asked.span.end
+    and (now == words
+      or now == [' '] + words
+      or now == words + [' ']
+      or now == [' '] + words + [' '])
 }
 
 // Whether, once the splices are made, none of their new words touches another word.
