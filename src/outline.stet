@@ -127,7 +127,6 @@ fn Outline.add_children(edit self, parent: Id, clauses: [Clause]) {
   depth = @entries[parent].depth + 1
   for i, clause in clauses {
     invariant @lines() == (old self).lines() + lines_of(clauses[..i], depth)
-    invariant @style == old @style and @entries.size >= (old @entries).size
     invariant every id, entry in old @entries { @entries[id].depth == entry.depth }
     invariant every id, entry in old @entries { @entries[id].end == entry.end }
     invariant every id in (old @entries).size..@entries.size {

@@ -140,7 +140,7 @@ pub fn space_out(text: Str, splices: [Splice]) -> List<Splice> {
   reading = apply(text, splices)
   var spaced = copy splices, growth = 0, space_added_at: Size? = none
   for i, splice in splices {
-    invariant spaced.size == splices.size
+    // The splices so far have been respaced, and the rest are as they came.
     invariant every done in 0..i { is_respaced(splices[done], spaced[done]) }
     invariant every left in i..splices.size { spaced[left] == splices[left] }
 

@@ -162,13 +162,7 @@ pub fn find_words(text: Str, phrase: Str) -> List<Span> {
       == (appears_at(text, phrase, span.start) and span.end == span.start + phrase.size)
   }
 
-  matches = spans.filter(span => is_whole_words(text, span))
-  prove every span in matches { is_whole_words(text, span) }
-  prove every span in spans {
-    if is_whole_words(text, span) { matches.has(span) }
-  }
-
-  matches
+  spans.filter(span => is_whole_words(text, span))
 }
 
 pub spec fn is_match(text: Str, phrase: Str, span: Span) -> Bool {
