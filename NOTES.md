@@ -1,6 +1,16 @@
 # Notes
 
 ## Open questions
+- **May a strike join two words?** It can, since the owner asked for plain strikes to stay as they
+  were, and striking “(u)” from “colo(u)r” means it. But striking “—or a deputy—” from “The
+  Treasurer—or a deputy—signs” gives “The Treasurersigns”. It could leave a space, or be refused.
+- **Should a replacement warn of the near matches that it leaves?** It doesn't. Replacing “Chairman”
+  throughout leaves “Vice-Chairman” and “CHAIRMAN”, and replacing “member's” leaves “member’s”.
+- **Is a number part of the time, fraction or amount around it?** Only a hyphen, or a point or comma
+  between digits, makes it so, since the owner replaces the “:” of “10:30”. So replacing every “30”
+  reaches “10:30”, and “3” and “50” reach “2/3” and “$.50”. So too “club” reaches “club.org”.
+- **Is a clause's own number an appearance?** We take it that it isn't, so an instruction may say
+  “In section 4, strike “4”” if its text has just one.
 - **What is an occurrence?** The spec doesn't say whether “fee” appears in “fees” or “Fee”. An edit
   matches whole words with their exact capitals. An instruction has to be right for a reader who
   counts either way, so near matches make a quotation longer, and rule out “each place it appears”.
@@ -10,8 +20,11 @@
   document's. The caller replaces those words with an edit of their own.
 - **Should `follow` mend the spacing of an action that a caller wrote?** It doesn't. README.md's
   spacing rules are for edits, and `follow` puts an action's new words in just as they're given.
+  So an action that replaces the comma of “May, or” by “and” gives “Mayand or”.
 - **Do new words run into a neighbor if a mark stands between?** We take it that they don't, since
   “10:30” has to be able to become “10.30”. So replacing “$” by “USD” in “$.50” gives “USD.50”.
+  Nor do the owner's rules space a symbol, so replacing the comma of “Smith, Jones” by “&” gives
+  “Smith& Jones”.
 - **Should every strike close up at a dash or a straight quotation mark?** It only does if the struck
   words have a letter or digit at that end, since the owner asked for plain strikes to stay as they
   were. So striking “(net)” from “Pay (net)—in cash” leaves “Pay —in cash”, and the instruction
@@ -41,7 +54,7 @@
   words that an edit inserts. It fails if the words aren't in the original at all, or if two of the
   appearances that it reaches overlap, as those of “so so” do in “so so so”.
 - Two edits may make the very same replacement, or remove the same clause. Any other overlap is a
-  clash, and so is an edit inside a removed clause.
+  clash, and so is an edit inside a removed clause, unless it's a removal too.
 - Clauses that go into one gap are in the order of their edits, except that those added after a
   clause come ahead of those added before the next one or at the parent's end.
 - A combined instruction stands where its first change is, and may list several parts. It never
