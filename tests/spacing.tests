@@ -3,18 +3,8 @@
 import amendments { Clause, Edit, Outline }
 import random { Rng }
 import unicode
-import ./clerk
+import ./followed { amended }
 import ./typist { Piece }
-
-// Returns what the edits make of section 1, once the clerk has got the same from the instructions.
-fn amended(text: Str, edits: [Edit]) -> Text {
-  original = Outline([Clause("1", text)])
-  amendment = amendments.amend(original, edits)
-  instructions = amendment.instructions.map(instruction => instruction.text)
-  expect clerk.follow("{original}", instructions) == "{amendment.amended}"
-  expect amendments.follow(original, amendment.actions()) == amendment.amended
-  amendment.amended.clauses()[0].text
-}
 
 fn replaced(text: Str, replacements: [(Str, Str)]) -> Text {
   amended(text, replacements.map(((words, insert)) => Edit.replace("1", words, insert)))

@@ -1,0 +1,20 @@
+// Amends a document, and checks that following the instructions gives the same result.
+
+import amendments { Amendment, Clause, Edit, Outline }
+import ./clerk
+
+// Returns the amendment, once the clerk has got its outline from the English, and `follow` from the
+// actions.
+pub fn amendment_of(clauses: [Clause], edits: [Edit]) -> Amendment {
+  original = Outline(clauses)
+  amendment = amendments.amend(original, edits)
+  instructions = amendment.instructions.map(instruction => instruction.text)
+  expect clerk.follow("{original}", instructions) == "{amendment.amended}"
+  expect amendments.follow(original, amendment.actions()) == amendment.amended
+  amendment
+}
+
+// Returns what the edits make of section 1.
+pub fn amended(text: Str, edits: [Edit]) -> Text {
+  amendment_of([Clause("1", text)], edits).amended.clauses()[0].text
+}
