@@ -1,6 +1,7 @@
 // A replacement changes only whole words, and a number or an address is one word.
 
 import amendments { Clause, Edit }
+import random { Rng }
 import ./followed { amended, amendment_of }
 
 test "replacing a number leaves the times and dates that have its digits" {
@@ -27,4 +28,42 @@ test "a fraction, an amount or an address doesn't make a replacement ambiguous" 
 
 test "a slash between letters still parts two words" {
   expect amended("Write and/or call.", [:replace("1", "or", "then")]) == "Write and/then call."
+}
+
+const numbers: List<Text> = ["3", "30", "٣"]
+const names: List<Text> = ["club", "org", "é"]
+
+fn pick(edit rng: Rng, choices: [Text]) -> Text { choices[rng.below(choices.size)] }
+
+// Makes up something that a person reads as one word, out of parts that are words by themselves.
+fn made_up_word(edit rng: Rng) -> Text {
+  (parts, links) = if rng.below(2) == 0 { (numbers, ":/.,-@") } else { (names + numbers, ".@-") }
+
+  var word = if rng.below(6) == 0 { ".{pick(edit rng, numbers)}" } else { pick(edit rng, parts) }
+  while rng.below(3) == 0 {
+    word.push(links[rng.below(links.size)])
+    word.add(pick(edit rng, parts))
+  }
+
+  word
+}
+
+// Makes up something that keeps two words apart.
+fn made_up_gap(edit rng: Rng, left: Str, right: Str) -> Text {
+  is_beside_name = names.any(name => left.ends_with(name) or right.starts_with(name))
+  if is_beside_name and rng.below(3) == 0 { return pick(edit rng, ["/", ":", ","]) }
+  pick(edit rng, [" ", " ", ", ", ". ", ": ", " / ", " @", "@ ", " $", "—", ") ("])
+}
+
+test "a replacement changes each word that it names, and no part of any other" (seed: u64) {
+  var rng = random.new(seed), text = "", intended = ""
+  words = List.filled_by(30, _ => made_up_word(edit rng))
+  named = pick(edit rng, words)
+  for i, word in words {
+    gap = if i == 0 { "" } else { made_up_gap(edit rng, words[i - 1], word) }
+    text.add(gap + word)
+    intended.add(gap + if word == named { "X" } else { word })
+  }
+
+  expect amended(text, [:replace_throughout(named, "X")]) == intended
 }
