@@ -6,9 +6,6 @@
   Treasurer—or a deputy—signs” gives “The Treasurersigns”. It could leave a space, or be refused.
 - **Should a replacement warn of the near matches that it leaves?** It doesn't. Replacing “Chairman”
   throughout leaves “Vice-Chairman” and “CHAIRMAN”, and replacing “member's” leaves “member’s”.
-- **Is a number part of the time, fraction or amount around it?** Only a hyphen, or a point or comma
-  between digits, makes it so, since the owner replaces the “:” of “10:30”. So replacing every “30”
-  reaches “10:30”, and “3” and “50” reach “2/3” and “$.50”. So too “club” reaches “club.org”.
 - **Is a clause's own number an appearance?** We take it that it isn't, so an instruction may say
   “In section 4, strike “4”” if its text has just one.
 - **What is an occurrence?** The spec doesn't say whether “fee” appears in “fees” or “Fee”. An edit
@@ -21,8 +18,8 @@
 - **Should `follow` mend the spacing of an action that a caller wrote?** It doesn't. README.md's
   spacing rules are for edits, and `follow` puts an action's new words in just as they're given.
   So an action that replaces the comma of “May, or” by “and” gives “Mayand or”.
-- **Do new words run into a neighbor if a mark stands between?** We take it that they don't, since
-  “10:30” has to be able to become “10.30”. So replacing “$” by “USD” in “$.50” gives “USD.50”.
+- **Do new words run into a neighbor if a mark stands between?** We take it that they don't, so
+  replacing “$” by “USD” in “$.50” gives “USD.50”.
   Nor do the owner's rules space a symbol, so replacing the comma of “Smith, Jones” by “&” gives
   “Smith& Jones”.
 - **Should every strike close up at a dash or a straight quotation mark?** It only does if the struck
@@ -38,8 +35,12 @@
 5. Every instruction refers to the original text, and no two of them touch the same words.
 6. An edit that's unclear, or clashes with another, is refused. Nothing is guessed.
 7. A replacement never runs my new words into a neighboring word.
+8. A replacement changes only whole words.
 
 ## Other rules
+- A colon, slash or comma between digits holds a word together, and so does a point or @ between
+  letters or digits. A point just before a digit is part of its number. So “10:30”, “2/3”, “.50” and
+  “club@example.org” are each one word, and “and/or” is two.
 - “twenty-five”, “can't”, “O'SHEA” and “1,000.50” are each one word. The possessive in “member's” or
   “MEMBER’S” is a word of its own, so replacing “member” or “MEMBER” reaches it. A script with no
   spaces is best edited by `rewrite`.

@@ -45,7 +45,7 @@ test "only the marks that the rules name change the spacing" {
   expect replaced("in the year", [("the year", "’")]) == "in ’"
   expect replaced("dues/fees", [("/", ";")]) == "dues; fees"
   expect replaced("dues,fees", [(",", ";")]) == "dues;fees"
-  expect replaced("at 10/30", [("/", ":")]) == "at 10:30"
+  expect replaced("at 10;30", [(";", ":")]) == "at 10:30"
   expect replaced("cafe\u{301}/été", [("/", "ou")]) == "cafe\u{301} ou été"
 }
 

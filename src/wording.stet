@@ -81,17 +81,17 @@ pub fn starts_with_letter(text: Str) -> Bool {
 
 pub fn ends_with_word(text: Str) -> Bool { last_seen(text) is some((_, c)) and is_word_char(c) }
 
-// Whether a character holds one word together, as in "twenty-five", "can't" and "1,000.50". The
-// possessive in "member's" or "MEMBER'S" is a word of its own, so that a replacement reaches what
-// comes before it.
+// Whether a character holds one word together, as in "twenty-five", "can't", "10:30" and
+// "club.org". The possessive in "member's" or "MEMBER'S" is a word of its own, so that a
+// replacement reaches what comes before it.
 fn is_joiner(before: Str, char: Char, after: Str) -> Bool {
   (_, left) = last_seen(before) else return false
   (right, rest) = first_seen(after) else return false
   if not (is_word_char(left) and is_word_char(right)) { return false }
   match char {
-    '-' | '\u{2010}' | '\u{2011}' => true
+    '-' | '\u{2010}' | '\u{2011}' | '.' | '@' => true
     '\'' | '’' => not (right is 's' | 'S' and not starts_with_word(rest))
-    '.' | ',' => unicode.is_digit(left) and unicode.is_digit(right)
+    ',' | ':' | '/' => unicode.is_digit(left) and unicode.is_digit(right)
     else => false
   }
 }
@@ -106,6 +106,7 @@ pub fn is_word_boundary(text: Str, at: Size) -> Bool {
   (before_left, left) = last_seen(text[..at]) else return true
   (right, after_right) = first_seen(text[at..]) else return true
   if is_mark(right) or (is_word_char(left) and is_word_char(right)) { return false }
+  if left == '.' and unicode.is_digit(right) { return false }
 
   is_after_apostrophe = left is '\'' | '’' and ends_with_word(before_left) and is_word_char(right)
   not (is_after_apostrophe

@@ -21,6 +21,10 @@ test starts_of_words {
   "a written notice of ten days", "ten"   => [20]
   "five or twenty-five", "five"           => [0]
   "$10, $10.50 or $10,000.", "10"         => [1]
+  "30, 10:30, 6/30 or $.30", "30"         => [0]
+  "club.org, club@x or the club.", "club" => [24]
+  "and/or, or:and", "or"                  => [4, 8]
+  "$.50 or 1.50", ".50"                   => [1]
   "can or can't", "can"                   => [0]
   "a member's or member’s vote", "member" => [2, 14]
   "A MEMBER'S OR MEMBER’S", "MEMBER"      => [2, 14]

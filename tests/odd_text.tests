@@ -16,6 +16,8 @@ const pieces: List<Text> = [
   " ",
   ",",
   ".",
+  ":",
+  "@",
   "-",
   "'",
   "’",

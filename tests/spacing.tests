@@ -28,7 +28,7 @@ test "a replacement at punctuation is spaced as in ordinary writing" {
   expect replaced("Give notice (if any), and vote.", [(", and", "or")])
     == "Give notice (if any) or vote."
 
-  expect replaced("The rate is 2 percent from 10:30.", [("2", ".5"), (":", ".")])
+  expect replaced("The rate is 2 percent from 10:30.", [("2", ".5"), ("10:30", "10.30")])
     == "The rate is .5 percent from 10.30."
 
   expect replaced("The Chair, the Secretary sign.", [("Chair", "President"), (",", "and")])
@@ -65,7 +65,8 @@ test "spacing that a person wouldn't guess is shown in the instruction" {
   expect said("See rule 3(b).", "3", "") == "In section 1, strike “rule 3(b)” and insert “rule(b)”."
   expect said("Pay $5 each.", "5", "") == "In section 1, strike “$5 each” and insert “$each”."
   expect said("Use form A now.", "A", "A.5") == "In section 1, strike “A now” and insert “A.5 now”."
-  expect said("Tax is .5 now.", "5", "(5)") == "In section 1, strike “is .5” and insert “is .(5)”."
+  expect said("Tax is .5 now.", "is .5", "is .(5)")
+    == "In section 1, strike “is .5” and insert “is .(5)”."
   expect said("Titre : Nom.", ":", "bis :")
     == "In section 1, strike “: Nom” and insert “bis : Nom”."
   expect said("Pay ( , or", "(", "( now") == "In section 1, strike “Pay (” and insert “Pay ( now”."
@@ -130,12 +131,23 @@ fn jumble(edit rng: Rng, words: [Text], count: Size) -> List<Piece> {
     could_join_number = chosen[0].is_digit() and pieces.last()?.words is some("," | ".")
     is_after_apostrophe =
       pieces.last() is some(last) and last.words is "'" | "’" and not last.is_spaced
-    is_spaced =
-      (is_word and (is_after_word or is_after_apostrophe)) or could_join_number or rng.below(2) == 0
+    is_spaced = (is_word and (is_after_word or is_after_apostrophe or is_linked(pieces, chosen)))
+      or could_join_number
+      or rng.below(2) == 0
     pieces.push(Piece { is_spaced, words: chosen })
   }
 
   pieces
+}
+
+// Whether the last piece would hold this word to the one before, as in "a.b" or "1:2".
+fn is_linked(pieces: [Piece], word: Str) -> Bool {
+  [first, link] = pieces.last_items(2) else return false
+  not link.is_spaced and match link.words {
+    "." => typist.is_letter_or_digit(first.words.char_list()[0])
+    ":" | "/" => first.words[0].is_digit() and word[0].is_digit()
+    else => false
+  }
 }
 
 data Job { text: Text, edits: List<Edit>, intended: Text }
