@@ -55,6 +55,28 @@ test "every kind of replacement is spaced, but a rewritten text is as it was sup
   expect amended(text, [:rewrite("1", supplied)]) == supplied
 }
 
+fn struck(text: Str, phrases: [Str]) -> Text {
+  amended(text, phrases.map(words => Edit.replace("1", words, "")))
+}
+
+test "a strike leaves a space between words that would touch" {
+  text = "The Treasurer—or a deputy—signs."
+  expect struck(text, ["—or a deputy—"]) == "The Treasurer signs."
+  expect struck(text, ["—or a", "deputy—"]) == "The Treasurer signs."
+  expect struck(text, ["—or a deputy"]) == "The Treasurer—signs."
+  expect struck("The colo(u)r is red.", ["(u)"]) == "The colo r is red."
+}
+
+test "a strike closes up at an em dash, but not before a number" {
+  expect struck("Pay (net)—in cash—(today) only, at $.50 each.", ["(net)", "(today)", "$"])
+    == "Pay—in cash—only, at .50 each."
+}
+
+test "a strike closes up inside straight double quotation marks, but not outside them" {
+  text = "Mark it \"(all) paid (in full)\" or \"void\", and sign."
+  expect struck(text, ["(all)", "(in full)", ","]) == "Mark it \"paid\" or \"void\" and sign."
+}
+
 // Returns the instruction for one replacement, in a clause that's too long to be restated.
 fn said(text: Str, words: Str, insert: Str) -> Text {
   original = Outline([Clause("1", "{text} So it was agreed by us all on the day shown below.")])
