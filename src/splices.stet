@@ -166,7 +166,7 @@ pub fn space_out(text: Str, splices: [Splice]) -> List<Splice> {
   }
 
   // Wording that has run together could be adopted unnoticed, so a bug above has to stop here.
-  if not keeps_words_apart(text, spaced) { panic("new words run into a neighbor") }
+  if not keeps_words_apart(text, spaced) { panic("two words run together") }
   spaced
 }
 
@@ -182,7 +182,8 @@ spec fn is_respaced(asked: Splice, spaced: Splice) -> Bool {
       or now == [' '] + words + [' '])
 }
 
-// Whether, once the splices are made, none of their new words touches another word.
+// Whether, once the splices are made, none of their new words touches another word, and no two
+// words touch where something was struck.
 pub fn keeps_words_apart(text: Str, splices: [Splice]) -> Bool {
   require all_fit(text, splices)
 
@@ -191,7 +192,7 @@ pub fn keeps_words_apart(text: Str, splices: [Splice]) -> Bool {
   for splice in splices {
     start = splice.span.start + growth
     growth += splice.insert.size - splice.span.of(text).size
-    if wording.visible(splice.insert).is_empty() { continue }
+    if not splice.insert.is_empty() and wording.visible(splice.insert).is_empty() { continue }
 
     for seam in [start, start + splice.insert.size] {
       if would_touch(reading[..seam], reading[seam..]) { return false }

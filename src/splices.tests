@@ -73,5 +73,6 @@ test stays_apart {
   "by mail/email", [("mail", "post"), ("/", "")] => false
   "(5)", [("(", "a"), ("5", ""), (")", "b")]     => false
   "and/or", [("/", "-")]                         => true
-  "and/or", [("/", "")]                          => true
+  "and/or", [("/", "")]                          => false
+  "(or)", [("(", "")]                            => true
 }

@@ -231,3 +231,65 @@ test "the clerk gets the same spaces from the instructions" (seed: u64) {
   expect amended(job.text, job.edits) == job.intended
   expect amended(job.text, [:rewrite("1", job.intended)]) == job.intended
 }
+
+// A word or a mark of ordinary writing, and why there's a space in front of it or not.
+type Seam = between_words | spaced | after_opener | before_closer
+data Token { seam: Seam, text: Text }
+
+// It's known which quotation marks open, so it takes no rule to say where the spaces belong.
+fn made_up_prose(edit rng: Rng) -> List<Token> {
+  var tokens = List<Token>(), seam = Seam.spaced
+  for _ in 0..12 {
+    (open, close) = [("", ""), ("", ""), ("\"", "\""), ("(\"", "\")"), ("“", "”")][rng.below(5)]
+    for mark in open.chars {
+      tokens.push(Token {
+        seam: if seam is :between_words { :spaced } else { seam },
+        text: "{mark}",
+      })
+
+      seam = :after_opener
+    }
+
+    // Twelve inches only stand outside a quotation.
+    word = ["a", "é", "1", ".50", "12\""][rng.below(if open == "" { 5 } else { 4 })]
+    tokens.push(Token { seam, text: word })
+    inner = if open == "" { "" } else { ["", "", ",", ".", "—"][rng.below(5)] }
+    outer = ["", "", "", ",", ";", "—"][rng.below(6)]
+    for mark in "{inner}{close}{outer}".chars {
+      tokens.push(Token { seam: :before_closer, text: "{mark}" })
+    }
+
+    is_bare = open == "" and outer == "" and not word.ends_with("\"")
+    seam = if outer == "—" { :after_opener } else if is_bare { :between_words } else { :spaced }
+  }
+
+  tokens
+}
+
+// The ways that an aside, written as @, can take the place of a seam.
+fn asides(seam: Seam) -> List<Text> {
+  match seam {
+    :between_words => ["(@)", "—@—", " (@)", "(@) ", " (@) "]
+    :spaced => [" (@)", "(@) ", " (@) "]
+    :after_opener => ["(@)", "(@) "]
+    :before_closer => ["(@)", " (@)"]
+  }
+}
+
+test "striking the asides that were put into ordinary writing gives it back" (seed: u64) {
+  var rng = random.new(seed), edits = List<Edit>(), plain = "So,", text = "So,"
+  for i, token in made_up_prose(edit rng) {
+    space = if token.seam is :between_words | :spaced { " " } else { "" }
+    plain.add("{space}{token.text}")
+    if rng.below(4) == 0 {
+      choices = asides(token.seam)
+      aside = choices[rng.below(choices.size)].replace("@", "x{i}")
+      edits.push(:replace("1", aside.trim(), ""))
+      text.add("{aside}{token.text}")
+    } else {
+      text.add("{space}{token.text}")
+    }
+  }
+
+  expect amended(text, edits) == plain
+}

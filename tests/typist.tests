@@ -56,6 +56,38 @@ fn keeps_space(left: Piece, struck: [Piece], right: Piece) -> Bool {
   }
 }
 
+// Whether a straight double quotation mark is still open at the end of a text.
+fn is_quoting(text: Str) -> Bool {
+  var is_open = false, previous = ' '
+  for char in text.chars {
+    if char == '"' {
+      is_open = not is_open and " ([“‘'—–:/".char_list().has(previous)
+    }
+
+    previous = char
+  }
+
+  is_open
+}
+
+// Whether a space ends up where some pieces were struck, now that it's known how the text reads on
+// each side. `done` has been typed, and ends with `left`.
+fn has_space_at_strike(done: Str, left: Piece, struck: [Piece], rest: [Piece]) -> Bool {
+  right = rest[0]
+  (before, after) = (last(done), first(right.reading()))
+  is_number = after == '.' and typed(rest).char_list() is [_, next, ..] and unicode.is_digit(next)
+  if is_letter_or_digit(before) and (is_letter_or_digit(after) or is_number) { return true }
+  if is_number and struck[0].is_spaced { return true }
+
+  is_kept = keeps_space(left, struck, right)
+  if is_kept and struck[0].is_spaced != right.is_spaced {
+    touched = if right.is_spaced { before } else { after }
+    if touched == '—' or (touched == '"' and is_quoting(done)) { return false }
+  }
+
+  has_space(left, Piece { ..right, is_spaced: is_kept })
+}
+
 pub fn typed(pieces: [Piece]) -> Text {
   var text = "", previous: Size? = none
   for at, piece in pieces {
@@ -64,12 +96,12 @@ pub fn typed(pieces: [Piece]) -> Text {
     if previous is some(left) {
       struck = pieces[left + 1..at]
       is_spaced = if struck.is_empty() {
-        piece.is_spaced
+        has_space(pieces[left], piece)
       } else {
-        keeps_space(pieces[left], struck, piece)
+        has_space_at_strike(text, pieces[left], struck, pieces[at..])
       }
 
-      if has_space(pieces[left], Piece { ..piece, is_spaced }) { text.add(" ") }
+      if is_spaced { text.add(" ") }
     }
 
     text.add(piece.reading())
