@@ -1,9 +1,9 @@
 # Notes
 
 ## Open questions
-- **May a strike join two words?** It can, since the owner asked for plain strikes to stay as they
-  were, and striking “(u)” from “colo(u)r” means it. But striking “—or a deputy—” from “The
-  Treasurer—or a deputy—signs” gives “The Treasurersigns”. It could leave a space, or be refused.
+- **Does a strike run two words together if a mark stands between?** We take it that it doesn't, so
+  striking “(s)” from “member(s)-only” gives “member-only”. But then striking “(a)” from “1(a)/2”
+  gives “1/2”. The point of “.50” isn't such a mark, so striking “$” from “US$.50” gives “US .50”.
 - **Should a replacement warn of the near matches that it leaves?** It doesn't. Replacing “Chairman”
   throughout leaves “Vice-Chairman” and “CHAIRMAN”, and replacing “member's” leaves “member’s”.
 - **Is a clause's own number an appearance?** We take it that it isn't, so an instruction may say
@@ -22,10 +22,6 @@
   replacing “$” by “USD” in “$.50” gives “USD.50”.
   Nor do the owner's rules space a symbol, so replacing the comma of “Smith, Jones” by “&” gives
   “Smith& Jones”.
-- **Should every strike close up at a dash or a straight quotation mark?** It only does if the struck
-  words have a letter or digit at that end, since the owner asked for plain strikes to stay as they
-  were. So striking “(net)” from “Pay (net)—in cash” leaves “Pay —in cash”, and the instruction
-  shows that space.
 
 ## Rules that must always hold
 1. If I follow the instructions, I get exactly the document that the edits describe, spaces included.
@@ -35,7 +31,7 @@
 5. Every instruction refers to the original text, and no two of them touch the same words.
 6. An edit that's unclear, or clashes with another, is refused. Nothing is guessed.
 7. A replacement never runs my new words into a neighboring word.
-8. A replacement changes only whole words.
+8. A replacement changes only whole words, and a strike never runs two words together.
 
 ## Other rules
 - A colon, slash or comma between digits holds a word together, and so does a point or @ between
@@ -65,5 +61,8 @@
 - Changes to neighboring words are told as one, and an edit that changes nothing isn't told.
 - Where a person could space a bare strike or insertion another way, the instruction quotes the words
   around it and gives them again. Striking “3” from “rule 3(b)” is told as inserting “rule(b)”.
+- Straight double quotation marks pair up within a clause's own text, which says what's inside them.
+  One only opens at the start, or after a space, a dash, an opening mark or one of `' : /`, so that
+  of 12" doesn't.
 - A quotation that contains curly quotation marks is set between « and ».
 - A clause's number is letters and digits, which dots or hyphens may join. Numbers needn't be in order.

@@ -13,7 +13,7 @@ internal fn own_text_of(entry: Entry) -> Part {
 // Which appearances of a quotation are meant. The first is 1.
 pub type Places = only(Part) | nth(Part, Int) | each_place(List<Part>)
 
-// Striking closes up the space that's left, and inserting adds the space that's needed.
+// Striking mends the space that's left, and inserting adds the space that's needed.
 pub type Effect = strike | replace(Text) | insert_after(Text) | insert_before(Text)
 
 pub type Action =

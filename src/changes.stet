@@ -6,16 +6,34 @@ import ./wording { Span }
 
 // `span` gives way to `insert`, and either may be empty. `asked` is the wider stretch that the edit
 // named. In a clause's list of changes, those stretches are in order with more than a space
-// between.
-pub data Change { asked: Span, span: Span, insert: Text }
+// between. `is_bare_strike` says that an action which just strikes the span's words would make it.
+pub data Change { asked: Span, span: Span, insert: Text, is_bare_strike: Bool = false }
 
 pub fn of_splices(text: Str, asked: [Splice]) -> List<Change> {
   require splices.all_fit(text, asked)
 
-  if splices.apply(text, asked) == text { return [] }
+  new_text = splices.apply(text, asked)
+  if new_text == text { return [] }
 
   effective = asked.filter(splice => splice.span.of(text) != splice.insert)
-  join_neighbors(text, effective).filter_map(splice => narrowed(text, splice))
+  var changes = join_neighbors(text, effective).filter_map(splice => narrowed(text, splice))
+  var growth = 0
+  for edit change in changes {
+    at = change.span.start + growth
+    growth += change.insert.size - change.span.of(text).size
+    change.is_bare_strike =
+      change.insert.is_empty() and strikes_just(text, change.span, new_text[..at], new_text[at..])
+  }
+
+  changes
+}
+
+// Whether striking a span's words takes out just its spaces too, if the text is to read as `before`
+// and `after` on each side.
+fn strikes_just(text: Str, span: Span, before: Str, after: Str) -> Bool {
+  closed = splices.with_spare_space(text, span.without_end_spaces(text))
+  spaced = splices.spaced_strike(text, closed, before, after)
+  spaced.span.of(text).size - spaced.insert.size == span.of(text).size
 }
 
 // Finds the changes by comparing a text with its new version, a word at a time.

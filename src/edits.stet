@@ -67,7 +67,7 @@ pub fn resolve(original: Outline, edits: [Edit]) -> (Revision, Outline) fails Ed
     fail EditError.clash(e.first, e.second)
   }
 
-  // Only edits are respaced. An instruction shows its spacing, and is followed to the letter.
+  // Only an edit's new words are respaced. An instruction's are put in just as it gives them.
   changes.space_out(original)
   amended = changes.apply(original) catch e { fail EditError.bad_result(e) }
   (changes, amended)

@@ -58,7 +58,8 @@ pub fn confirms(original: Outline, actions: [Action], intended: Outline) -> Bool
 }
 
 fn carry_out(original: Outline, steps: [Step]) -> Outline fails FollowError {
-  changes = Revision(original, steps) catch e { fail FollowError.clash(e.first, e.second) }
+  var changes = Revision(original, steps) catch e { fail FollowError.clash(e.first, e.second) }
+  changes.space_strikes(original)
   changes.apply(original) catch e { fail FollowError.bad_result(e) }
 }
 
@@ -254,10 +255,11 @@ fn entries_of(original: Outline, part: Part) -> (Id, Id)? {
 
 // Whether the outline is the original with all that the actions ask for, and nothing else.
 pub spec fn is_outcome(original: Outline, actions: [Action], outcome: Outline) -> Bool {
-  any steps: List<Step>, fates: List<Fate> {
+  any steps: List<Step>, fates: List<Fate>, spaced: List<Fate> {
     are_steps_of(original, actions, steps)
       and revision.are_fates_of(original, steps, fates)
-      and outcome.lines() == revision.revised_lines(original, fates, root)
+      and revision.are_strikes_spaced(original, fates, spaced)
+      and outcome.lines() == revision.revised_lines(original, spaced, root)
   }
 }
 

@@ -12,7 +12,7 @@ pub data Phrasing { span: Span, effect: Effect }
 // the change from that quotation, or might space the result differently. That's judged by the
 // characters that can be seen.
 pub fn quoting(text: Str, change: Change, stretch: Span) -> Phrasing? {
-  span = without_end_spaces(text, stretch)
+  span = stretch.without_end_spaces(text)
   quote = visible(span.of(text))
 
   // Punctuation by itself is too easy to miss.
@@ -43,25 +43,18 @@ fn neighbors(text: Str, span: Span) -> (Text, Text) {
   (visible(before), visible(text[span.end..].first_bytes(neighbor_bytes)))
 }
 
-fn without_end_spaces(text: Str, span: Span) -> Span {
-  rest = span.of(text).trim_start()
-  start = span.end - rest.size
-  Span { start, end: start + rest.trim_end().size }
-}
-
 // Whether striking the span, and closing up as a person would, makes the change.
 fn is_plain_strike(text: Str, change: Change, span: Span) -> Bool {
-  if not change.insert.is_empty() or span != without_end_spaces(text, change.span) { return false }
+  if not change.is_bare_strike or span != change.span.without_end_spaces(text) { return false }
 
   (before, after) = neighbors(text, span)
-  closed = splices.with_spare_space(text, span)
-  would_run_together = closed == span and wording.starts_with_word(after)
+  would_run_together = change.span == span and wording.starts_with_word(after)
   by_hand = Span {
     start: span.start - if before.ends_with(" ") and closes_up_before(after) { 1 } else { 0 },
     end: span.end + if after.starts_with(" ") and closes_up_after(before) { 1 } else { 0 },
   }
 
-  closed.of(text).size == change.span.of(text).size and closed == by_hand and not would_run_together
+  by_hand.end - by_hand.start == change.span.of(text).size and not would_run_together
 }
 
 const dashes: List<Text> = ["—", "–"]

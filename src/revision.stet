@@ -145,13 +145,28 @@ fn fate_of(text: Str, steps: [Step]) -> Fate {
   fate
 }
 
-// Mends the spacing around each splice's new words.
+// Mends the spacing around each splice's new words, and then where words are struck.
 pub fn Revision.space_out(edit self, original: Outline) {
   claim @keeps_words_apart(original)
 
   for id, edit fate in @fates {
+    if fate.splices.is_empty() { continue }
+
+    text = original.entries[id].text
+    fate.splices = splices.space_strikes(text, splices.space_out(text, fate.splices))
+
+    // Wording that has run together could be adopted unnoticed, so a bug above has to stop here.
+    if not splices.keeps_words_apart(text, fate.splices) { panic("two words run together") }
+  }
+}
+
+// Mends the spacing just where words are struck.
+pub fn Revision.space_strikes(edit self, original: Outline) {
+  claim are_strikes_spaced(original, old @fates, @fates)
+
+  for id, edit fate in @fates {
     if not fate.splices.is_empty() {
-      fate.splices = splices.space_out(original.entries[id].text, fate.splices)
+      fate.splices = splices.space_strikes(original.entries[id].text, fate.splices)
     }
   }
 }
@@ -211,6 +226,16 @@ pub spec fn Revision.keeps_words_apart(self, original: Outline) -> Bool {
     fate.splices.is_empty()
       or (original.entries.get(id) is some(entry)
         and splices.keeps_words_apart(entry.text, fate.splices))
+  }
+}
+
+// The fates are the same, but for the spaces where words are struck.
+pub spec fn are_strikes_spaced(original: Outline, closed: [Fate], spaced: [Fate]) -> Bool {
+  spaced.size == closed.size and every id, fate in closed {
+    spaced[id] == fate
+      or (spaced[id] == Fate { ..fate, splices: spaced[id].splices }
+        and original.entries.get(id) is some(entry)
+        and splices.are_strikes_spaced(entry.text, fate.splices, spaced[id].splices))
   }
 }
 

@@ -133,7 +133,6 @@ spec fn is_in_blank(text: Str, at: Int) -> Bool {
 pub fn space_out(text: Str, splices: [Splice]) -> List<Splice> {
   require all_fit(text, splices)
 
-  claim keeps_words_apart(text, result)
   claim result.size == splices.size
     and every i, splice in splices { is_respaced(splice, result[i]) }
 
@@ -165,8 +164,6 @@ pub fn space_out(text: Str, splices: [Splice]) -> List<Splice> {
     }
   }
 
-  // Wording that has run together could be adopted unnoticed, so a bug above has to stop here.
-  if not keeps_words_apart(text, spaced) { panic("two words run together") }
   spaced
 }
 
@@ -180,6 +177,95 @@ spec fn is_respaced(asked: Splice, spaced: Splice) -> Bool {
       or now == [' '] + words
       or now == words + [' ']
       or now == [' '] + words + [' '])
+}
+
+// Takes splices that are closed up, and mends the spacing where they only strike, as it will read
+// once all of them are made.
+pub fn space_strikes(text: Str, splices: [Splice]) -> List<Splice> {
+  require all_fit(text, splices)
+
+  claim are_strikes_spaced(text, splices, result)
+
+  reading = apply(text, splices)
+  var spaced = List<Splice>(), growth = 0
+  for i, splice in splices {
+    invariant are_strikes_spaced(text, splices[..i], spaced)
+
+    at = splice.span.start + growth
+    growth += splice.insert.size - splice.span.of(text).size
+
+    // The next splice may have taken the space that follows this one.
+    free = text[..splices.get(i + 1)?.span.start else text.size]
+    spaced.push(
+      if splice.insert.is_empty() {
+        spaced_strike(free, splice.span, reading[..at], reading[at..])
+      } else {
+        splice
+      }
+    )
+  }
+
+  spaced
+}
+
+// `struck` is closed up. `before` and `after` are how the text will read on each side of it.
+pub fn spaced_strike(text: Str, struck: Span, before: Str, after: Str) -> Splice {
+  claim is_strike_spaced(text, struck, result)
+
+  words = struck.of(text)
+  has_taken_space = words.starts_with(" ") or words.ends_with(" ")
+  var span = struck, insert = ""
+  if text[..struck.start].ends_with(" ") {
+    if not has_taken_space and is_tight_at(wording.first_seen(after)?.0, before) {
+      span = Span { start: struck.start - 1, end: struck.end }
+    }
+  } else if text[struck.end..].starts_with(" ") {
+    if not has_taken_space and is_tight_at(wording.last_seen(before)?.1, before) {
+      span = Span { start: struck.start, end: struck.end + 1 }
+    }
+  } else if wording.starts_with_decimal_point(after) {
+    if words.starts_with(" ") or wording.ends_with_word(before) { insert = " " }
+  } else if would_touch(before, after) {
+    insert = " "
+  }
+
+  Splice { span, insert }
+}
+
+// Whether no space belongs between struck words and a mark that they touch.
+fn is_tight_at(mark: Char?, before: Str) -> Bool {
+  mark == '—' or (mark == '"' and has_open_quotation(before))
+}
+
+// Straight quotation marks pair up, from the last one that can't open a quotation, as in 12".
+fn has_open_quotation(text: Str) -> Bool {
+  var is_open = false, rest = text
+  while rest.find_last('"') is some(at) and can_open_quotation_after(rest[..at]) {
+    is_open = not is_open
+    rest = rest[..at]
+  }
+
+  is_open
+}
+
+fn can_open_quotation_after(text: Str) -> Bool {
+  (_, last) = wording.last_seen(text) else return true
+  last is ' ' | '—' | '–' | '\'' | ':' | '/' or ends_with_opener(text)
+}
+
+// New words stay as they are. A strike may take in more spaces, or leave one.
+pub spec fn are_strikes_spaced(text: Str, closed: [Splice], spaced: [Splice]) -> Bool {
+  spaced.size == closed.size and every i, splice in closed {
+    if has_new_words(splice) {
+      spaced[i] == splice
+    } else {
+      is_strike_spaced(text, splice.span, spaced[i])
+    }
+  }
+}
+
+spec fn is_strike_spaced(text: [u8], struck: Span, spaced: Splice) -> Bool {
+  is_widened_by_spaces(text, struck, spaced.span) and (spaced.insert == "" or spaced.insert == " ")
 }
 
 // Whether, once the splices are made, none of their new words touches another word, and no two

@@ -30,6 +30,12 @@ pub fn Span.of(self, text: Str) -> Str {
   text[@start..@end]
 }
 
+pub fn Span.without_end_spaces(self, text: Str) -> Span {
+  rest = @of(text).trim_start()
+  start = @end - rest.size
+  Span { start, end: start + rest.trim_end().size }
+}
+
 // Whether a character leaves nothing on paper, like a soft hyphen or a zero-width space.
 pub fn is_invisible(char: Char) -> Bool {
   char >= '\u{ad}' and unicode.is_default_ignorable(char) and not is_mark(char)
@@ -44,14 +50,14 @@ pub fn from_first_seen(text: Str) -> Str { unicode.split_prefix_where(text, is_i
 pub fn to_last_seen(text: Str) -> Str { unicode.split_suffix_where(text, is_invisible).0 }
 
 // The last character that a person sees, and the text ahead of it.
-fn last_seen(text: Str) -> (Str, Char)? {
+pub fn last_seen(text: Str) -> (Str, Char)? {
   var head = to_last_seen(text)
   char = try head.next_back()
   (head, char)
 }
 
 // The first character that a person sees, and the text after it.
-fn first_seen(text: Str) -> (Char, Str)? {
+pub fn first_seen(text: Str) -> (Char, Str)? {
   var tail = from_first_seen(text)
   char = try tail.next_char()
   (char, tail)
@@ -80,6 +86,11 @@ pub fn starts_with_letter(text: Str) -> Bool {
 }
 
 pub fn ends_with_word(text: Str) -> Bool { last_seen(text) is some((_, c)) and is_word_char(c) }
+
+// Whether a text begins with a number such as ".50".
+pub fn starts_with_decimal_point(text: Str) -> Bool {
+  first_seen(text) is some(('.', rest)) and first_seen(rest) is some((c, _)) and unicode.is_digit(c)
+}
 
 // Whether a character holds one word together, as in "twenty-five", "can't", "10:30" and
 // "club.org". The possessive in "member's" or "MEMBER'S" is a word of its own, so that a

@@ -77,6 +77,35 @@ test "a strike closes up inside straight double quotation marks, but not outside
   expect struck(text, ["(all)", "(in full)", ","]) == "Mark it \"paid\" or \"void\" and sign."
 }
 
+test "a strike doesn't run a word into a number such as .50" {
+  expect struck("Pay US$.50 each.", ["$"]) == "Pay US .50 each."
+  expect struck("Pay (about .50) each.", ["about"]) == "Pay (.50) each."
+}
+
+test "a strike is spaced by the text after all the edits" {
+  expect replaced("Pay (net)/in cash.", [("(net)", ""), ("/", "—")]) == "Pay—in cash."
+  expect replaced("Pay (net)—in cash.", [("(net)", ""), ("—", "/")]) == "Pay /in cash."
+  expect replaced("Pay at par, each.", [("par", ""), (",", ".50")]) == "Pay at .50 each."
+  expect replaced("Pay at $.50.", [("$", ""), (".50", ", say, 1")]) == "Pay at, say, 1."
+  expect replaced("Pay—(net) or not.", [("(net)", ""), ("or", ", or")]) == "Pay—, or not."
+  expect struck("Mark it (now)\"(all) paid\".", ["(now)", "(all)"]) == "Mark it \"paid\"."
+}
+
+test "an action that a caller wrote is spaced in the same way, if it only strikes" {
+  original = Outline([Clause("1", "The Chair—or a deputy—pays (net)—at $.50 each.")])
+  actions = ["—or a deputy—", "(net)", "$"].map(quote => {
+    amendments.Action.reword(:only(:clause("1")), quote, :strike)
+  })
+
+  expect "{amendments.follow(original, actions)}" == "1  The Chair pays—at .50 each."
+}
+
+test "a rewritten text can still join two words, or have a space by a dash" {
+  rest = "So it was agreed by us all on the day shown below."
+  supplied = each("The color (net)—is red. {rest}", "The colo(u)r —is red. {rest}")
+  expect amended("The colo(u)r (net)—is red. {rest}", [:rewrite("1", supplied)]) == supplied
+}
+
 // Returns the instruction for one replacement, in a clause that's too long to be restated.
 fn said(text: Str, words: Str, insert: Str) -> Text {
   original = Outline([Clause("1", "{text} So it was agreed by us all on the day shown below.")])
@@ -98,6 +127,9 @@ test "a strike is told plainly where anyone would close it up in the same way" {
   expect said("Pay the \"annual fee\".", "annual", "") == "In section 1, strike “annual”."
   expect said("Pay the \"annual fee\".", "fee", "") == "In section 1, strike “fee”."
   expect said("Pay ten dollars—in cash.", "dollars", "") == "In section 1, strike “dollars”."
+  expect said("Pay (net)—in cash.", "(net)", "") == "In section 1, strike “(net)”."
+  expect said("Pay the \"$5 fee\".", "$5", "") == "In section 1, strike “$5”."
+  expect said("Pay at US$.50 each.", "US$", "") == "In section 1, strike “US$”."
 }
 
 test "a strike closes up inside single quotation marks" {
@@ -113,11 +145,11 @@ test "a strike closes up inside single quotation marks" {
 }
 
 test "spacing at a dash or a straight quotation mark is shown if a person wouldn't guess it" {
-  expect said("Pay (net)—in cash.", "(net)", "")
-    == "In section 1, strike “Pay (net)—in” and insert “Pay —in”."
+  expect said("Pay (net)–in cash.", "(net)", "")
+    == "In section 1, strike “Pay (net)–in” and insert “Pay –in”."
 
-  expect said("Pay the \"$5 fee\".", "$5", "")
-    == "In section 1, strike “\"$5 fee\"” and insert “\" fee\"”."
+  expect said("Pay the '$5 fee'.", "$5", "")
+    == "In section 1, strike “'$5 fee'” and insert “' fee'”."
   expect said("Ask the \"Board\"s clerk.", "s", "")
     == "In section 1, strike “s clerk” and insert “clerk”."
   expect said("Pay in cash.", "Pay", "Pay —now")
