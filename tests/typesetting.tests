@@ -3,6 +3,7 @@
 import amendments { Clause, Edit, EditError, Outline }
 import random { Rng }
 import ./clerk
+import ./followed
 
 fn amended(text: Str, edits: [Edit]) -> Text {
   amendments.amend(Outline([Clause("1", text)]), edits).amended.clauses()[0].text
@@ -62,6 +63,22 @@ test "words that look the same are counted alike" {
   text = "The \u{fb01}ne is a fine."
   expect amended(text, [:replace("1", "fine", "fee")]) fails EditError.ambiguous(0, 2)
   expect amended(text, [:replace_nth("1", 1, "fine", "fee")]) == "The fee is a fine."
+}
+
+test "the shape of an apostrophe doesn't hide a word" {
+  text = "The Chair can’t vote, and the Clerk can't sign."
+  words = each("can't", "can’t")
+  expect followed.amended(text, [:replace_throughout(words, "may not")])
+    == "The Chair may not vote, and the Clerk may not sign."
+
+  expect amended(text, [:replace("1", words, "may not")]) fails EditError.ambiguous(0, 2)
+  expect amended(text, [:replace_nth("1", 2, words, "won’t")])
+    == "The Chair can’t vote, and the Clerk won’t sign."
+}
+
+test "an instruction quotes the original's apostrophe, and inserts the edit's" {
+  expect said("The Chair can’t vote.", :replace("1", "can't", "won't"))
+    == "In section 1, strike “can’t” and insert “won't”."
 }
 
 test "an invisible character at the end of a word doesn't hide a space" {
