@@ -177,3 +177,31 @@ test "typesetting never changes what edits do, or what a person makes of the ins
   expect outcome(texts.map(text => typeset(edit rng, text)), pairs.map(pair => pair.1))
     == outcome(texts, pairs.map(pair => pair.0))
 }
+
+// Makes up some words, each of which has an apostrophe of either shape.
+fn with_apostrophes(edit rng: Rng, count: Size) -> List<Text> {
+  List.filled_by(count, _ => {
+    ["can't", "o'clock", "members'", "café's", "'tis"][rng.below(5)].replace(
+      "'",
+      ["'", "’"][rng.below(2)],
+    )
+  })
+}
+
+test "old words match whatever the shape of their apostrophes, and the rest stay as typed" (
+  seed: u64,
+) {
+  var rng = random.new(seed)
+  words = with_apostrophes(edit rng, 20)
+  shapes = ["'", "’"].map(mark => words[0].replace("’", "'").replace("'", mark))
+  (text, asked) = (words.join(" or "), shapes[rng.below(2)])
+  insert = with_apostrophes(edit rng, 1)[0].upper_ascii()
+  expect followed.amended(text, [:replace_throughout(asked, insert)])
+    == words.map(word => if shapes.has(word) { insert } else { word }).join(" or ")
+
+  places = List.filled_by(words.size, at => at).filter(at => shapes.has(words[at]))
+  nth = 1 + rng.below(places.size)
+  var intended = copy words
+  intended[places[nth - 1]] = insert
+  expect followed.amended(text, [:replace_nth("1", nth, asked, insert)]) == intended.join(" or ")
+}
