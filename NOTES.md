@@ -5,7 +5,7 @@
   striking “(s)” from “member(s)-only” gives “member-only”. But then striking “(a)” from “1(a)/2”
   gives “1/2”. The point of “.50” isn't such a mark, so striking “$” from “US$.50” gives “US .50”.
 - **Should a replacement warn of the near matches that it leaves?** It doesn't. Replacing “Chairman”
-  throughout leaves “Vice-Chairman” and “CHAIRMAN”, and replacing “member's” leaves “member’s”.
+  throughout leaves “Vice-Chairman” and “CHAIRMAN”.
 - **Is a clause's own number an appearance?** We take it that it isn't, so an instruction may say
   “In section 4, strike “4”” if its text has just one.
 - **What is an occurrence?** The spec doesn't say whether “fee” appears in “fees” or “Fee”. An edit

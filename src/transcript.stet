@@ -13,7 +13,7 @@ pub type Transcript { pub readonly text: Text, swaps: List<Swap> }
 pub Transcript is Equal
 
 // Invisible characters are left out, ligatures are spelled out, and there's one way to write a
-// hyphen or an accented letter. Words begin and end where they did in the source.
+// hyphen, an apostrophe or an accented letter. Words begin and end where they did in the source.
 pub fn Transcript.new(source: Str) -> Transcript {
   if source.bytes.is_ascii() { return Transcript { text: source, swaps: [] } }
 
@@ -23,6 +23,7 @@ pub fn Transcript.new(source: Str) -> Transcript {
     start = text.size
     match char {
       '\u{2010}' | '\u{2011}' => text.push('-')
+      '’' => text.push('\'')
       '\u{fb00}'..='\u{fb06}' => text.add(unicode.nfkd(typed.of(source)))
       _ if wording.is_invisible(char) => {}
       _ if char >= 'À' and wording.is_word_char(char) => text.add(unicode.nfd(typed.of(source)))

@@ -10,7 +10,8 @@ test found {
   "cafe\u{301}, café or cafe", "cafe"         => ["cafe"]
   "\u{feff}du\u{ad}es\u{200e} dues", "dues"   => ["\u{feff}du\u{ad}es\u{200e}", "dues"]
   "the dues", "\u{200b} dues"                 => ["dues"]
-  "a member's or member’s vote", "member's"   => ["member's"]
+  "a member's or member’s vote", "member's"   => ["member's", "member’s"]
+  "the ‘fee’ or 'fee’", "’fee'"               => ["'fee’"]
   "x≠y", "y"                                  => ["y"]
 }
 
@@ -22,6 +23,7 @@ const characters: List<Text> = [
   "한",
   "1",
   "'",
+  "’",
   ".",
   "\u{2011}",
   "\u{ad}",

@@ -52,8 +52,10 @@ fn Author.words(edit self, most: Size) -> List<Word> {
   List.filled_by(@rng.below(most + 1), _ => @word())
 }
 
-// Which appearance of a phrase, as whole words, begins at an offset.
-fn nth_at(text: Str, phrase: Str, offset: Size) -> Int {
+// Which appearance of a phrase, as whole words, begins at an offset. Apostrophes are all alike.
+fn nth_at(typed: Str, typed_phrase: Str, typed_offset: Size) -> Int {
+  (text, phrase) = (typed.replace("’", "'"), typed_phrase.replace("’", "'"))
+  offset = typed[..typed_offset].replace("’", "'").size
   is_inside = List.filled_by(text.size, at => text[at].is_letter() or text[at].is_digit())
   List.filled_by(offset + 1, at => at).count(at => {
     text.bytes[at..].starts_with(phrase)

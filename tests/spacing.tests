@@ -228,7 +228,7 @@ fn made_up_job(seed: i128) -> Job {
 
       nth = List
         .filled_by(done + 1, at => at)
-        .count(at => typist.typed(original[at..at + run.size]) == piece.words)
+        .count(at => straight(typist.typed(original[at..at + run.size])) == straight(piece.words))
 
       edits.push(:replace_nth("1", nth, piece.words, new))
       piece.new = new
@@ -240,6 +240,9 @@ fn made_up_job(seed: i128) -> Job {
 
   Job { text: typist.typed(original), edits, intended: typist.typed(pieces) }
 }
+
+// An edit counts appearances whatever the shape of their apostrophes.
+fn straight(words: Str) -> Text { words.replace("’", "'") }
 
 fn apart(take pieces: List<Piece>) -> List<Piece> {
   pieces[0].is_spaced = true
