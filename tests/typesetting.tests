@@ -59,6 +59,30 @@ test "a replacement reaches words that look just the same on paper" {
     == "The Chair, an agent, has ten days to open the bar. The Chair, an agent, has ten at the bar."
 }
 
+test "a replacement reaches a word that ends with a ligature" {
+  expect followed.amended("The sta\u{fb00} and the staff vote.", [
+    :replace_throughout("staff", "employees"),
+  ]) == "The employees and the employees vote."
+}
+
+// Every Latin ligature that a typesetter uses, and its letters.
+const ligatures: List<(Text, Text)> = [
+  ("\u{fb00}", "ff"),
+  ("\u{fb01}", "fi"),
+  ("\u{fb02}", "fl"),
+  ("\u{fb03}", "ffi"),
+  ("\u{fb04}", "ffl"),
+  ("\u{fb05}", "st"),
+  ("\u{fb06}", "st"),
+]
+
+test "every ligature matches its letters, in the document or in the edit" {
+  (ligature, letters) = each(ligatures)
+  words = "a{each(ligature, letters)}e"
+  expect amended("An a{ligature}e and an a{letters}e.", [:replace_throughout(words, "X")])
+    == "An X and an X."
+}
+
 test "words that look the same are counted alike" {
   text = "The \u{fb01}ne is a fine."
   expect amended(text, [:replace("1", "fine", "fee")]) fails EditError.ambiguous(0, 2)
