@@ -4,24 +4,6 @@
 - **Does a strike run two words together if a mark stands between?** We take it that it doesn't, so
   striking “(s)” from “member(s)-only” gives “member-only”. But then striking “(a)” from “1(a)/2”
   gives “1/2”. The point of “.50” isn't such a mark, so striking “$” from “US$.50” gives “US .50”.
-- **Should a replacement warn of the near matches that it leaves?** It doesn't. Replacing “Chairman”
-  throughout leaves “Vice-Chairman” and “CHAIRMAN”.
-- **Is a clause's own number an appearance?** We take it that it isn't, so an instruction may say
-  “In section 4, strike “4”” if its text has just one.
-- **What is an occurrence?** The spec doesn't say whether “fee” appears in “fees” or “Fee”. An edit
-  matches whole words with their exact capitals. An instruction has to be right for a reader who
-  counts either way, so near matches make a quotation longer, and rule out “each place it appears”.
-- **When is a clause harder to read piecemeal?** We take it to be when its separate instructions
-  have more words to read than its new wording has.
-- **Should renumbering update cross-references?** It doesn't, since “section 4” may mean another
-  document's. The caller replaces those words with an edit of their own.
-- **Should `follow` mend the spacing of an action that a caller wrote?** It doesn't. README.md's
-  spacing rules are for edits, and `follow` puts an action's new words in just as they're given.
-  So an action that replaces the comma of “May, or” by “and” gives “Mayand or”.
-- **Do new words run into a neighbor if a mark stands between?** We take it that they don't, so
-  replacing “$” by “USD” in “$.50” gives “USD.50”.
-  Nor do the owner's rules space a symbol, so replacing the comma of “Smith, Jones” by “&” gives
-  “Smith& Jones”.
 
 ## Rules that must always hold
 1. If I follow the instructions, I get exactly the document that the edits describe, spaces included.
@@ -32,8 +14,27 @@
 6. An edit that's unclear, or clashes with another, is refused. Nothing is guessed.
 7. A replacement never runs my new words into a neighboring word.
 8. A replacement changes only whole words, and a strike never runs two words together.
+9. After I replace every appearance, each near match that no edit reached is on the list.
 
 ## Other rules
+The owner has settled these:
+- An edit matches whole words with their exact capitals. A near match is the phrase inside a longer
+  word, or with other capitals, accents, ligatures, quotation marks or dashes. For “each place it
+  appears”, so is a subclause's own number, such as “(b)”. An instruction has to be right for a
+  reader who counts either way, so near matches make a quotation longer, and rule out “each place it
+  appears”.
+- A clause is restated when its separate instructions have more words to read than its new wording.
+- A section's own number isn't an appearance, so an instruction may say “In section 4, strike “4””
+  if its text has just one.
+- `follow` puts an action's new words in just as they're given. So an action that replaces the comma
+  of “May, or” by “and” gives “Mayand or”.
+- New words aren't spaced from a neighbor if a mark stands between, and nor is a symbol. README.md
+  gives “USD.50” and “Smith& Jones” as limits.
+- For now, renumbering doesn't update cross-references.
+
+And these are the rest:
+- The list of near matches has a place once for each edit, however many matches its words hold.
+  Places are in the order of where their words begin. A subclause's number is never listed.
 - A colon, slash or comma between digits holds a word together, and so does a point or @ between
   letters or digits. A point just before a digit is part of its number. So “10:30”, “2/3”, “.50” and
   “club@example.org” are each one word, and “and/or” is two.
@@ -44,9 +45,6 @@
   a zero-width space, neither splits a word nor keeps two apart. It's replaced along with the word
   or mark that comes next, or with the one before if a space or nothing comes next.
 - Letters and digits are those of any script, and an accent counts with its letter.
-- A near match is the phrase inside a longer word, or with other capitals, accents, ligatures,
-  quotation marks or dashes. For “each place it appears”, so is a subclause's own number, such as
-  “(b)”.
 - Replacing every appearance passes over clauses that are removed or rewritten, and never touches
   words that an edit inserts. It fails if the words aren't in the original at all, or if two of the
   appearances that it reaches overlap, as those of “so so” do in “so so so”.
