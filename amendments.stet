@@ -7,6 +7,7 @@ import ./src/actions
 import ./src/drafting
 import ./src/edits
 import ./src/following
+import ./src/near_matches
 import ./src/outline
 import ./src/sentences
 import ./src/transcript
@@ -35,7 +36,15 @@ pub type Places = actions.Places
 // `text` is the action in English, without its number. Any clauses in it have indented lines.
 pub data Instruction { number: Size, action: Action, text: Text }
 
-pub data Amendment { instructions: List<Instruction>, amended: Outline }
+// Words that an edit which replaces every appearance left as they were, such as “Vice-Chairman”.
+pub type NearMatch = near_matches.NearMatch
+
+// The near matches are in the document's order, and then that of their edits. They aren't printed.
+pub data Amendment {
+  instructions: List<Instruction>,
+  amended: Outline,
+  near_matches: List<NearMatch> = [],
+}
 
 pub fn Amendment.actions(self) -> List<Action> { @instructions.map(each => each.action) }
 
@@ -96,7 +105,8 @@ pub fn amend(original: Outline, wanted: [Edit]) -> Amendment fails EditError {
     Instruction { number: i + 1, action: drafted[i], text: writer.sentence(drafted[i]) }
   })
 
-  amendment = Amendment { instructions, amended }
+  left = near_matches.left_by(original, wanted, revision.fates)
+  amendment = Amendment { instructions, amended, near_matches: left }
   prove identical(amendment.actions(), drafted)
   amendment
 }

@@ -20,6 +20,22 @@ pub fn Searcher.new(original: Outline) -> Searcher {
   Searcher { original, blurred, own_texts }
 }
 
+// Every appearance or near match of a phrase in the text under an entry, in order. Each is an entry
+// and a stretch of its blurred text.
+pub fn Searcher.find(self, phrase: Str, within: Id) -> List<(Id, Span)> {
+  blurred_phrase = wording.blur(phrase)
+  if blurred_phrase.is_blank() { return [] }
+
+  part = @stretch(within, @original.entries[within].end)
+  wording.find_all(part.of(@blurred), blurred_phrase).filter_map(offset => {
+    at = @own_texts.partition_point(own => own.end <= part.start + offset)
+
+    // This is none in a clause's number.
+    start = try Size.of(part.start + offset - @own_texts[at].start)
+    (at, Span { start, end: start + blurred_phrase.size })
+  })
+}
+
 // `covered` holds the indexes of the places that lie in the parts.
 pub data Cover { parts: List<Part> = [], covered: List<Size> = [] }
 
@@ -74,5 +90,9 @@ fn Searcher.child_holding(self, parent: Id, descendant: Id) -> Id {
 
 // Counts a blurred phrase in the entries from `first` up to `end`.
 fn Searcher.count(self, phrase: Str, first: Id, end: Id) -> Size {
-  wording.find_all(@blurred[@own_texts[first].start..@own_texts[end - 1].end], phrase).size
+  wording.find_all(@stretch(first, end).of(@blurred), phrase).size
+}
+
+fn Searcher.stretch(self, first: Id, end: Id) -> Span {
+  Span { start: @own_texts[first].start, end: @own_texts[end - 1].end }
 }

@@ -125,6 +125,11 @@ pub fn is_word_boundary(text: Str, at: Size) -> Bool {
     or is_joiner(text[..at], right, after_right))
 }
 
+// Every offset at which the text can be cut, in order, including both of its ends.
+pub fn word_boundaries(text: Str) -> List<Size> {
+  List<Size>.filled_by(text.size + 1, at => at).filter(at => is_word_boundary(text, at))
+}
+
 pub fn is_whole_words(text: Str, span: Span) -> Bool {
   claim never panics
   claim terminates
@@ -202,6 +207,19 @@ pub fn blur(text: Str) -> Text {
   }
 
   unicode.fold_full(blurred)
+}
+
+// For each stretch of `blur(text)`, the characters of the text that it came from. None is empty.
+pub fn unblur(text: Str, blurred: [Span]) -> List<Span> {
+  if text.bytes.is_ascii() { return blurred.list() }
+
+  var sources = List<Span>()
+  for (at, char) in unicode.char_indices(text) {
+    source = Span { start: at, end: at + char.utf8_size() }
+    sources.grow_by(if char.utf8_size() == 1 { 1 } else { blur(source.of(text)).size }, source)
+  }
+
+  blurred.map(span => Span { start: sources[span.start].start, end: sources[span.end - 1].end })
 }
 
 // The places where a phrase appears, or none if two careful readers could count them differently.

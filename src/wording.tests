@@ -60,10 +60,6 @@ test clear_count {
 // These are the kinds of character that can be in a word, hold one together or end one.
 const characters: List<Text> = ["s", "t", "é", "1", "'", "’", "-", ".", " "]
 
-fn word_boundaries(text: Str) -> List<Int> {
-  List.filled_by(text.size + 1, at => at).filter(at => is_word_boundary(text, at))
-}
-
 test "capitals never change where words begin and end" {
   text = List.filled_by(4, _ => each(characters)).join("")
   expect word_boundaries(unicode.upper(text)) == word_boundaries(text)

@@ -92,9 +92,9 @@ test "words that look the same are counted alike" {
 test "the shape of an apostrophe doesn't hide a word" {
   text = "The Chair can’t vote, and the Clerk can't sign."
   words = each("can't", "can’t")
-  expect followed.amended(text, [:replace_throughout(words, "may not")])
-    == "The Chair may not vote, and the Clerk may not sign."
-
+  amendment = followed.amendment_of([Clause("1", text)], [:replace_throughout(words, "may not")])
+  expect "{amendment.amended}" == "1  The Chair may not vote, and the Clerk may not sign."
+  expect amendment.near_matches == []
   expect amended(text, [:replace("1", words, "may not")]) fails EditError.ambiguous(0, 2)
   expect amended(text, [:replace_nth("1", 2, words, "won’t")])
     == "The Chair can’t vote, and the Clerk won’t sign."

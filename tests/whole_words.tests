@@ -1,6 +1,6 @@
 // A replacement changes only whole words, and a number or an address is one word.
 
-import amendments { Clause, Edit }
+import amendments { Clause, Edit, NearMatch }
 import random { Rng }
 import ./followed { amended, amendment_of }
 
@@ -9,6 +9,8 @@ test "replacing a number leaves the times and dates that have its digits" {
   amendment = amendment_of([Clause("1", text)], [:replace_throughout("30", "45")])
   expect "{amendment.amended}" == "1  Give 45 days' notice of the 10:30 meeting on 6/30/2027."
   expect not "{amendment}".contains("each place it appears")
+  expect amendment.near_matches
+    == ["10:30", "6/30/2027"].map(words => NearMatch { index: 0, citation: "1", words })
 }
 
 test "a fraction, an amount or an address doesn't make a replacement ambiguous" {
@@ -21,6 +23,7 @@ test "a fraction, an amount or an address doesn't make a replacement ambiguous" 
     :replace("1", "club", "society"),
   ]
 
+  expect amendment_of([Clause("1", text)], edits).near_matches == []
   expect amended(text, edits)
     == "A 2/3 vote of the 5 officers sets $.50 a page for 80 pages "
       + "at club.org or club@example.org for the society."
