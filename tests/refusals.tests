@@ -1,7 +1,7 @@
 // Makes up careless edits to a small document. A judge who knows only the rules in README.md and
-// NOTES.md says which of them have to be refused, and what the others make.
+// NOTES.md says which of them have to be refused, and what the others make and leave behind.
 
-import amendments { Clause, Edit, EditError, Outline }
+import amendments { Clause, Edit, EditError, NearMatch, Outline }
 import random { Rng }
 import ./clerk
 
@@ -215,6 +215,30 @@ fn Job.verdict(self) -> Verdict {
   if faults.is_empty() { :made(clauses) } else { :refused_for_one_of(faults) }
 }
 
+// The near matches that accepted edits leave, found by reading on from each word in turn.
+fn Job.left_behind(self) -> List<NearMatch> {
+  var replaced = List<Match>(), left = List<NearMatch>()
+  for index in 0..@edits.size { replaced.append(@reach(index)) }
+
+  for at, text in @words {
+    for first in 0..text.size {
+      for index, asked in @edits {
+        (:replace_all(_, phrase, _) | :replace_throughout(phrase, _)) = asked else continue
+        end = first + phrase.words().count()
+        if end > text.size or not is_within(at, cited(asked)) or @is_going(at) { continue }
+
+        words = text[first..end].join(" ")
+        is_reached = replaced.any(each => each.at == at and each.first < end and first < each.end)
+        if words.lower_ascii().contains(phrase) and not is_reached {
+          left.push(NearMatch { index, citation: at, words })
+        }
+      }
+    }
+  }
+
+  left
+}
+
 // Returns what `amend` said, once that agrees with the judge.
 fn checked_outcome(seed: i128) -> Text {
   job = made_up_job(seed)
@@ -228,7 +252,8 @@ fn checked_outcome(seed: i128) -> Text {
   instructions = amendment.instructions.map(instruction => instruction.text)
   expect verdict == :made(amendment.amended.clauses())
   expect clerk.follow("{original}", instructions) == "{amendment.amended}"
-  "accepted"
+  expect amendment.near_matches == job.left_behind()
+  if amendment.near_matches.is_empty() { "accepted" } else { "accepted, with near matches left" }
 }
 
 test "just the edits that are unclear or clash are refused" (seed: u64) {
@@ -239,6 +264,7 @@ test "the careless jobs are accepted, and refused for each reason" {
   outcomes = List.filled_by(3000, seed => checked_outcome(seed))
   kinds = [
     "accepted",
+    "with near matches left",
     "which doesn't exist",
     "doesn't have just single spaces",
     "replaces words that aren't there",

@@ -183,13 +183,15 @@ fn edit_pair(edit rng: Rng) -> (Edit, Edit) {
   }
 }
 
-// Returns the amended outline as it prints, or the refusal. The clerk only sees what's on paper.
+// Returns the amended outline and its near matches as they print, or the refusal. The clerk only
+// sees what's on paper.
 fn outcome(texts: [Text], edits: [Edit]) -> Text {
   original = Outline([Clause("1", texts[0]), Clause("2", texts[1])])
   amendment = amendments.amend(original, edits) catch e { return "{e}" }
   instructions = amendment.instructions.map(instruction => on_paper(instruction.text))
   expect clerk.follow(on_paper("{original}"), instructions) == on_paper("{amendment.amended}")
-  on_paper("{amendment.amended}")
+  left = amendment.near_matches.map(near => "{near.index} {near.citation} {near.words}")
+  on_paper("{amendment.amended}\n{left.join("\n")}")
 }
 
 test "typesetting never changes what edits do, or what a person makes of the instructions" (
