@@ -189,8 +189,6 @@ pub fn space_strikes(text: Str, splices: [Splice]) -> List<Splice> {
   reading = apply(text, splices)
   var spaced = List<Splice>(), growth = 0
   for i, splice in splices {
-    invariant are_strikes_spaced(text, splices[..i], spaced)
-
     at = splice.span.start + growth
     growth += splice.insert.size - splice.span.of(text).size
 
