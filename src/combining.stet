@@ -21,7 +21,7 @@ pub fn Searcher.new(original: Outline) -> Searcher {
 }
 
 // Every appearance or near match of a phrase in the text under an entry, in order. Each is an entry
-// and a stretch of its blurred text.
+// and a stretch of its blurred text. A bare accent has none, since blurring leaves nothing of it.
 pub fn Searcher.find(self, phrase: Str, within: Id) -> List<(Id, Span)> {
   blurred_phrase = wording.blur(phrase)
   if blurred_phrase.is_blank() { return [] }
