@@ -1,12 +1,17 @@
 # Notes
 
 ## Open questions
-- **Does a strike run two words together if a mark stands between?** We take it that it doesn't, so
-  striking “(s)” from “member(s)-only” gives “member-only”. But then striking “(a)” from “1(a)/2”
-  gives “1/2”. The point of “.50” isn't such a mark, so striking “$” from “US$.50” gives “US .50”.
+- **What if a short citation comes to name another clause?** In 3(a), “subsection (b)” names 3(b),
+  until 3(a) gets a (b) of its own. And if 3(a) is removed and 3 becomes 2, the “(b)” of “sections
+  3(a) and (b)” still follows a “3(a)” that's left as it is. It has to stay short, and none of the four
+  reasons fits, but rule 10 has to hold. So we update it as usual, and list it with a fifth reason.
+- **Is “sections 4 to 6” a range?** We take it that it isn't, since “raise the fine in section 4 to 6
+  dollars” isn't one. So its “4” is updated, and its “6” is neither updated nor listed. We do read
+  “4–6” and “(a)-(c)” as ranges. “4-6” is one word, so it's listed as naming no clause.
 
 ## Rules that must always hold
-1. If I follow the instructions, I get exactly the document that the edits describe, spaces included.
+1. If I follow the printed instructions, I get exactly the document that the edits describe, spaces
+   and numbers included.
 2. A quoted phrase sends me to one place, or tells me which occurrence is meant.
 3. “Each place it appears” is only said when every occurrence in the named part gets that change.
 4. The instructions are numbered from 1, in the document's order.
@@ -15,6 +20,9 @@
 7. A replacement never runs my new words into a neighboring word.
 8. A replacement changes only whole words, and a strike never runs two words together.
 9. After I replace every appearance, each near match that no edit reached is on the list.
+10. After I update cross-references, each citation that isn't passed over names the same clause as
+    before, or is on the list. Updating changes no other words.
+11. A list that I number in sequence has no gap and no repeat.
 
 ## Other rules
 The owner has settled these:
@@ -30,7 +38,13 @@ The owner has settled these:
   of “May, or” by “and” gives “Mayand or”.
 - New words aren't spaced from a neighbor if a mark stands between, and nor is a symbol. README.md
   gives “USD.50” and “Smith& Jones” as limits.
-- For now, renumbering doesn't update cross-references.
+- A strike adds no space where a mark stands between two words. So striking “(s)” from
+  “member(s)-only” gives “member-only”, and striking “(a)” from “1(a)/2” gives “1/2”. The point of
+  “.50” isn't such a mark, so striking “$” from “US$.50” gives “US .50”.
+- Straight double quotation marks pair up within a clause's own text, which says what's inside them.
+  One only opens at the start, or after a space, a dash, an opening mark or one of `' : /`, so that
+  of 12" doesn't.
+- Cross-references only change if an edit asks for them to be updated.
 
 And these are the rest:
 - The list of near matches has a place once for each edit, however many matches its words hold.
@@ -59,8 +73,18 @@ And these are the rest:
 - Changes to neighboring words are told as one, and an edit that changes nothing isn't told.
 - Where a person could space a bare strike or insertion another way, the instruction quotes the words
   around it and gives them again. Striking “3” from “rule 3(b)” is told as inserting “rule(b)”.
-- Straight double quotation marks pair up within a clause's own text, which says what's inside them.
-  One only opens at the start, or after a space, a dash, an opening mark or one of `' : /`, so that
-  of 12" doesn't.
 - A quotation that contains curly quotation marks is set between « and ».
 - A clause's number is letters and digits, which dots or hyphens may join. Numbers needn't be in order.
+- Two edits may number one list from the same first number, or both update cross-references. A clause
+  with no subclauses may have them numbered, which changes nothing.
+- After “zz” comes “aaa”, and Roman numerals go on past 3,999 with more Ms.
+- Neighbors that are renumbered by one instruction stand side by side in the original, and each gets
+  a number that it didn't have. Their old numbers are all digits, all letters or all Roman numerals,
+  and so are their new ones. The instruction stands where the first of them does.
+- A cross-reference is read as it looks on paper, and its “and”, “or”, “through” and “of this” may have
+  any capitals. Its noun is a whole word, which may be written “sub-section” or “section(s)”. A citation
+  is whole words too, so that of “section 4,5” is “4,5”.
+- “(b)” only names a clause that's printed as “(b)”. So it names none in “sections 3 and (b)”, and
+  “(2)” never names 3.2. One such as “(b)(ii)” names the nearest clause that fits all of it.
+- A range is listed after its first end and ahead of its last. It isn't listed if it cites another
+  document, or if an end names no clause or is passed over. If its ends are at two levels, both count.
