@@ -1,0 +1,85 @@
+// How clause numbers count up by one.
+
+// Some numbers fit two of these: after “i” comes “j” in letters, and “ii” in Roman numerals.
+pub type Counting = digits | letters | roman
+
+// How a list counts if a caller may start it from this number.
+pub fn starting_at(first: Str) -> Counting? {
+  match first {
+    "a" | "A" => :letters
+    "i" | "I" => :roman
+    _ if is_digits(first) => :digits
+    else => none
+  }
+}
+
+// Returns none if the number isn't one that's counted this way.
+pub fn Counting.next(self, number: Str) -> Text? {
+  match self {
+    :digits => if is_digits(number) { next_in_digits(number) } else { none }
+    :letters => next_in_letters(number)
+    :roman => next_in_roman(number)
+  }
+}
+
+fn is_digits(number: Str) -> Bool {
+  not number.is_empty() and number.bytes.all(c => c.is_digit())
+}
+
+// This works on the text, so that a number keeps its width and may be of any length.
+fn next_in_digits(number: Str) -> Text {
+  at = number.bytes.find_last_where(c => c != '9') else return "1{"0".repeat(number.size)}"
+  "{number[..at]}{Char(number[at] + 1)}{"0".repeat(number.size - at - 1)}"
+}
+
+// After “z” come “aa” and “bb”.
+fn next_in_letters(number: Str) -> Text? {
+  letter = try number.bytes.first()
+  if not letter.is_letter() or number.bytes.any(c => c != letter) { return none }
+  match letter {
+    'z' => "a".repeat(number.size + 1)
+    'Z' => "A".repeat(number.size + 1)
+    else => "{Char(letter + 1)}".repeat(number.size)
+  }
+}
+
+const roman_symbols: List<(Text, Int)> = [
+  ("m", 1000),
+  ("cm", 900),
+  ("d", 500),
+  ("cd", 400),
+  ("c", 100),
+  ("xc", 90),
+  ("l", 50),
+  ("xl", 40),
+  ("x", 10),
+  ("ix", 9),
+  ("v", 5),
+  ("iv", 4),
+  ("i", 1),
+]
+
+fn next_in_roman(number: Str) -> Text? {
+  lower = number.lower_ascii()
+  var rest = lower[..], value = 0
+  for (symbol, worth) in roman_symbols {
+    while rest.starts_with(symbol) {
+      rest = rest[symbol.size..]
+      value += worth
+    }
+  }
+
+  if value == 0 { return none }
+  if number == in_roman(value) { return in_roman(value + 1) }
+  if number == in_roman(value).upper_ascii() { in_roman(value + 1).upper_ascii() } else { none }
+}
+
+fn in_roman(value: Int) -> Text {
+  var numeral = "", left = value
+  for (symbol, worth) in roman_symbols {
+    numeral.add(symbol.repeat(left / worth))
+    left %= worth
+  }
+
+  numeral
+}

@@ -1,0 +1,45 @@
+test starting_at {
+  "1"   => :digits
+  "0"   => :digits
+  "007" => :digits
+  "a"   => :letters
+  "A"   => :letters
+  "i"   => :roman
+  "I"   => :roman
+}
+
+expect starting_at(each("", "b", "aa", "ii", "V", "1a", "1.1", "-1", "+1", " 1", "(a)", "٣"))
+  is none
+
+fn after(counting: Counting, numbers: Str) -> Text {
+  numbers.words().map(number => counting.next(number) else "-").join(" ")
+}
+
+expect after(:digits, "0 9 01 09 099 99 199 a 4A 1.1") == "1 10 02 10 100 100 200 - - -"
+expect after(:digits, "9".repeat(30)) == "1{"0".repeat(30)}"
+expect after(:letters, "a i z aa zz Y Z BB ab aA 1 é") == "b j aa bb aaa Z AA CC - - - -"
+expect after(:roman, "i iii VIII xxxix mmmcmxcix iiii ic Ii a 1") == "ii iv IX xl mmmm - - - - -"
+expect each(Counting.all).next("") is none
+
+test "digits count as numbers do" (n: u32, width: u8) {
+  expect Counting.digits.next(Int(n).zero_pad(width)) == (Int(n) + 1).zero_pad(width)
+}
+
+// Writes one decimal place, given its symbols for one, five and ten.
+fn roman_place(digit: Int, one: Str, five: Str, ten: Str) -> Text {
+  if digit == 9 { return "{one}{ten}" }
+  if digit == 4 { "{one}{five}" } else { five.repeat(digit / 5) + one.repeat(digit % 5) }
+}
+
+test "Roman numerals count as numbers do" {
+  var numeral = "I"
+  for n in 1..=4100 {
+    expect numeral
+      == "M".repeat(n / 1000)
+        + roman_place(n / 100 % 10, "C", "D", "M")
+        + roman_place(n / 10 % 10, "X", "L", "C")
+        + roman_place(n % 10, "I", "V", "X")
+
+    numeral = Counting.roman.next(numeral) else "none"
+  }
+}
