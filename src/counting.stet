@@ -3,14 +3,24 @@
 // Some numbers fit two of these: after “i” comes “j” in letters, and “ii” in Roman numerals.
 pub type Counting = digits | letters | roman
 
-// How a list counts if a caller may start it from this number.
-pub fn starting_at(first: Str) -> Counting? {
-  match first {
+// Gives out a list's numbers in order.
+pub type Counter { counting: Counting, upcoming: Text }
+
+// Returns none unless a caller may start a list from this number.
+pub fn Counter.starting_at(first: Str) -> Counter? {
+  counting: Counting = match first {
     "a" | "A" => :letters
     "i" | "I" => :roman
     _ if is_digits(first) => :digits
-    else => none
+    else => return none
   }
+
+  Counter { counting, upcoming: first }
+}
+
+pub fn Counter.take_number(edit self) -> Text {
+  next = @counting.next(@upcoming) else panic("a counter's number is one that it can count from")
+  replace(edit @upcoming, next)
 }
 
 // Returns none if the number isn't one that's counted this way.

@@ -1,14 +1,19 @@
-test starting_at {
-  "1"   => :digits
-  "0"   => :digits
-  "007" => :digits
-  "a"   => :letters
-  "A"   => :letters
-  "i"   => :roman
-  "I"   => :roman
+fn first_three(first: Str) -> Text? {
+  var counter = try Counter.starting_at(first)
+  List.filled_by(3, _ => counter.take_number()).join(" ")
 }
 
-expect starting_at(each("", "b", "aa", "ii", "V", "1a", "1.1", "-1", "+1", " 1", "(a)", "٣"))
+test first_three {
+  "1"   => "1 2 3"
+  "0"   => "0 1 2"
+  "008" => "008 009 010"
+  "a"   => "a b c"
+  "A"   => "A B C"
+  "i"   => "i ii iii"
+  "I"   => "I II III"
+}
+
+expect first_three(each("", "b", "aa", "ii", "V", "1a", "1.1", "-1", "+1", " 1", "(a)", "٣"))
   is none
 
 fn after(counting: Counting, numbers: Str) -> Text {

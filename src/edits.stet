@@ -2,6 +2,7 @@
 
 import ./outline { Clause, Id, Outline, OutlineError, Position, root }
 import ./revision { Operation, Revision, Step }
+import ./sequences
 import ./splices { Splice }
 import ./transcript { sought }
 import ./wording { Span }
@@ -18,6 +19,8 @@ pub type Edit =
   | add(Position, Clause)
   | remove(at: Text)
   | renumber(at: Text, number: Text)
+  | number_top_level(first: Text)  // The first number is digits, or one of "a", "A", "i" and "I".
+  | number_subclauses(at: Text, first: Text)
 
 // An edit is named by its index in the caller's list.
 pub type EditError =
@@ -25,6 +28,7 @@ pub type EditError =
   | untidy_words(index: Size)
   | not_found(index: Size)
   | ambiguous(index: Size, matches: Size)
+  | bad_first_number(index: Size)
   | clash(first: Size, second: Size)
   | bad_result(OutlineError)
 
@@ -35,6 +39,7 @@ pub EditError is Shown {
       :untidy_words(index) => "edits[{index}] doesn't have just single spaces between its words"
       :not_found(index) => "edits[{index}] replaces words that aren't there"
       :ambiguous(index, matches) => "edits[{index}] could mean any of {matches} places"
+      :bad_first_number(index) => "edits[{index}] doesn't start from digits, “a”, “A”, “i” or “I”"
       :clash(first, second) => "edits[{first}] and edits[{second}] can't both be made"
       :bad_result(error) => "after the edits, {error}"
     }
@@ -60,11 +65,16 @@ pub fn resolve(original: Outline, edits: [Edit]) -> (Revision, Outline) fails Ed
   var steps = List<Step>()
   for index, each_edit in edits { steps.append(steps_of(original, index, each_edit)) }
 
+  lists = sequences.asked_by(original, edits)
   steps = without_passed_over(original, edits, steps)
   for found in steps.chunks_by(step => step.source) { check_apart(found) }
 
   var changes = Revision(original, without_repeats(steps)) catch e {
     fail EditError.clash(e.first, e.second)
+  }
+
+  for list in sequences.without_clashes(original, lists, steps, changes.fates) {
+    changes.number_in_sequence(original, list.parent, list.counter)
   }
 
   // Only an edit's new words are respaced. An instruction's are put in just as it gives them.
@@ -117,10 +127,13 @@ fn steps_of(original: Outline, index: Size, asked: Edit) -> List<Step> {
     }
     :remove(at) => one_step(original, index, at, :remove)
     :renumber(at, number) => one_step(original, index, at, :renumber(number))
+
+    // What these do depends on the other edits, so they're made afterward.
+    :number_top_level(_) | :number_subclauses(_, _) => []
   }
 }
 
-fn cited(original: Outline, index: Size, citation: Str) -> Id {
+pub fn cited(original: Outline, index: Size, citation: Str) -> Id {
   original.find(citation) else fail EditError.no_such_clause(index, citation)
 }
 

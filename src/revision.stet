@@ -1,5 +1,6 @@
 // A set of changes to an outline that don't clash, and the outline that they make.
 
+import ./counting { Counter }
 import ./outline { Clause, Id, Line, Outline, lines_of, root }
 import ./splices { Splice }
 
@@ -143,6 +144,27 @@ fn fate_of(text: Str, steps: [Step]) -> Fate {
   prove is_permutation(in_order, splices_of(steps))
 
   fate
+}
+
+// Numbers the clauses that will stand directly under an entry, whether they're old or new.
+pub fn Revision.number_in_sequence(
+  edit self,
+  original: Outline,
+  parent: Id,
+  take counter: Counter,
+) {
+  for id in original.entries[parent].children {
+    edit fate = @fates[id]
+    number_each(edit fate.before, edit counter)
+    if not fate.is_removed { fate.number = counter.take_number() }
+    number_each(edit fate.after, edit counter)
+  }
+
+  number_each(edit @fates[parent].inside, edit counter)
+}
+
+fn number_each(edit clauses: List<Clause>, edit counter: Counter) {
+  for edit clause in clauses { clause.number = counter.take_number() }
 }
 
 // Mends the spacing around each splice's new words, and then where words are struck.

@@ -21,7 +21,8 @@ fn careless_edit(edit rng: Rng) -> Edit {
   insert = if rng.below(30) == 0 { "X " } else { pick(edit rng, ["", "X", "X", "X Y"]) }
   number = if rng.below(30) == 0 { "(5)" } else { "{1 + rng.below(9)}" }
   clause = Clause(number, insert)
-  match rng.below(12) {
+  first = pick(edit rng, ["1", "1", "09", "a", "I", "b"])
+  match rng.below(14) {
     0 => :replace(at, words, insert)
     1 | 2 => :replace_nth(at, rng.below(4), words, insert)
     3 | 4 => :replace_all(at, words, insert)
@@ -30,6 +31,8 @@ fn careless_edit(edit rng: Rng) -> Edit {
     7 => :add(if rng.below(2) == 0 { :before(at) } else { :after(at) }, clause)
     8 => :add(if rng.below(4) == 0 { :end_of_document } else { :end_of(at) }, clause)
     9 => :renumber(at, number)
+    10 => :number_top_level(first)
+    11 => :number_subclauses(at, first)
     else => :remove(at)
   }
 }
@@ -53,10 +56,22 @@ fn cite(parent: Str, number: Str) -> Text {
 fn cited(asked: Edit) -> Text {
   match asked {
     :replace(at, _, _) | :replace_nth(at, _, _, _) | :replace_all(at, _, _) => at
-    :rewrite(at, _) | :remove(at) | :renumber(at, _) => at
+    :rewrite(at, _) | :remove(at) | :renumber(at, _) | :number_subclauses(at, _) => at
     :add(:before(at) | :after(at) | :end_of(at), _) => at
-    :replace_throughout(_, _) | :add(:end_of_document, _) => ""
+    :replace_throughout(_, _) | :add(:end_of_document, _) | :number_top_level(_) => ""
   }
+}
+
+fn first_number(asked: Edit) -> Text? {
+  if asked is :number_top_level(first) | :number_subclauses(_, first) { first } else { none }
+}
+
+// No list here is longer than these.
+table sequence_from(first: Str) -> Str {
+  "1"  => "1 2 3 4 5 6 7"
+  "09" => "09 10 11 12 13 14 15"
+  "a"  => "a b c d e f g"
+  else => "I II III IV V VI VII"
 }
 
 // A replacement of a clause's words from `first` up to `end`.
@@ -93,6 +108,7 @@ fn Job.reach(self, index: Size) -> List<Match> fails EditError {
   asked = @edits[index]
   at = cited(asked)
   if at == "4" { fail :no_such_clause(index, at) }
+  if first_number(asked) == "b" { fail :bad_first_number(index) }
 
   match asked {
     :replace(_, words, insert)
@@ -122,6 +138,14 @@ fn Job.reach(self, index: Size) -> List<Match> fails EditError {
 
 // Whether an edit leaves no room for another. Each comes with the words that it replaces.
 fn rules_out(one: Edit, its_words: [Match], other: Edit, other_words: [Match]) -> Bool {
+  if first_number(other) is some(first) {
+    return match one {
+      :remove(gone) => is_within(cited(other), gone)
+      :renumber(at, _) => ["1", "2", "3"].any(number => at == cite(cited(other), number))
+      else => cited(one) == cited(other) and first_number(one) is some(rival) and rival != first
+    }
+  }
+
   match (one, other) {
     (:remove(_), :remove(_)) => false
     (:remove(gone), :add(:before(at) | :after(at), _)) => is_within(at, gone) and at != gone
@@ -165,7 +189,12 @@ fn Job.clauses(self, parent: Str, replaced: [Match]) -> List<Clause> {
     clauses.append(@added(:after(at)))
   }
 
-  clauses + @added(if parent.is_empty() { :end_of_document } else { :end_of(parent) })
+  clauses.append(@added(if parent.is_empty() { :end_of_document } else { :end_of(parent) }))
+  for first in @edits.filter(each => cited(each) == parent).filter_map(first_number) {
+    for n, edit clause in clauses { clause.number = sequence_from(first).words().list()[n] }
+  }
+
+  clauses
 }
 
 fn faults_in(clauses: [Clause], parent: Str) -> List<EditError> {
@@ -193,6 +222,8 @@ fn Job.verdict(self) -> Verdict {
       if fault is :no_such_clause(_, _) and asked is :rewrite(_, "X ") {
         faults.push(:untidy_words(index))
       }
+
+      if first_number(asked) == "b" { faults.push(:bad_first_number(index)) }
 
       []
     })
@@ -269,6 +300,7 @@ test "the careless jobs are accepted, and refused for each reason" {
     "doesn't have just single spaces",
     "replaces words that aren't there",
     "could mean any of",
+    "doesn't start from digits",
     "can't both be made",
     "isn't letters and digits",
     "isn't one line",
