@@ -32,6 +32,7 @@ pub type Effect = actions.Effect
 pub type FollowError = following.FollowError
 pub type Part = actions.Part
 pub type Places = actions.Places
+pub type Run = actions.Run
 
 // `text` is the action in English, without its number. Any clauses in it have indented lines.
 pub data Instruction { number: Size, action: Action, text: Text }

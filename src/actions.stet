@@ -16,9 +16,14 @@ pub type Places = only(Part) | nth(Part, Int) | each_place(List<Part>)
 // Striking mends the space that's left, and inserting adds the space that's needed.
 pub type Effect = strike | replace(Text) | insert_after(Text) | insert_before(Text)
 
+// Neighbors from `first` to `last`. Their new numbers are their own, with no punctuation around
+// them, and count up by one from `new_first` to `new_last`.
+pub data Run { first: Text, last: Text, new_first: Text, new_last: Text }
+
 pub type Action =
   | reword(places: Places, quote: Text, effect: Effect)
   | restate(at: Text, text: Text)  // This leaves the clause's subclauses as they are.
   | insert(Position, List<Clause>)
   | strike(at: Text)
   | renumber(at: Text, number: Text)
+  | renumber_run(Run)

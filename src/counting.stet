@@ -32,6 +32,24 @@ pub fn Counting.next(self, number: Str) -> Text? {
   }
 }
 
+// The numbers from `first` to `last`, if some way of counting has just that many. No two ways have.
+pub fn span(first: Str, last: Str, count: Size) -> List<Text>? {
+  claim if result is some(numbers) {
+    numbers.size == count and numbers.first() == first and numbers.last() == last
+  }
+
+  for counting in Counting.all {
+    var numbers: List<Text> = [first]
+    while numbers.size < count {
+      numbers.push(counting.next(numbers[numbers.size - 1]) else break)
+    }
+
+    if numbers.size == count and numbers.last() == last { return numbers }
+  }
+
+  none
+}
+
 fn is_digits(number: Str) -> Bool {
   not number.is_empty() and number.bytes.all(c => c.is_digit())
 }

@@ -48,3 +48,24 @@ test "Roman numerals count as numbers do" {
     numeral = Counting.roman.next(numeral) else "none"
   }
 }
+
+test span {
+  "08", "10", 3 => ["08", "09", "10"]
+  "i", "k", 3   => ["i", "j", "k"]
+  "i", "iii", 3 => ["i", "ii", "iii"]
+  "i", "iii", 4 => none
+  "3", "1", 3   => none
+  "1", "c", 3   => none
+}
+
+test "a Roman numeral that's also letters is never as far from another in both ways of counting" {
+  both = "i ii iii v x xx xxx l c cc ccc d m mm mmm mmmm".words().list()
+  leads = both.map(number => place_of(number, :roman, "i") - place_of(number, :letters, "a"))
+  expect Set.of(leads).size == both.size
+}
+
+fn place_of(number: Str, counting: Counting, first: Str) -> Int {
+  var counter = Counter { counting, upcoming: first }, place = 1
+  while counter.take_number() != number { place += 1 }
+  place
+}

@@ -2,6 +2,7 @@
 
 import ./actions { Action }
 import ./outline { Id, Outline, Position, root }
+import ./renumbering
 import ./revision { Fate, Revision }
 import ./rewording
 
@@ -29,6 +30,7 @@ fn add_actions_under(
     out.push(:insert(position, fates[parent].inside))
   }
 
+  renumberings = renumbering.actions_among(original, fates, children)
   for i, id in children {
     entry = original.entries[id]
     fate = fates[id]
@@ -39,10 +41,7 @@ fn add_actions_under(
     if fate.is_removed {
       out.push(:strike(entry.citation))
     } else {
-      if fate.number is some(number) and number != entry.number {
-        out.push(:renumber(entry.citation, number))
-      }
-
+      if renumberings[i] is some(action) { out.push(action) }
       out.extend(wording_actions[id])
       add_actions_under(edit out, original, fates, wording_actions, id)
     }

@@ -1,7 +1,8 @@
 // Carries out instructions as a careful person would, and refuses any that leave room for doubt.
 // It knows nothing of the edits, or of how the instructions were chosen.
 
-import ./actions { Action, Effect, Part, Places }
+import ./actions { Action, Effect, Part, Places, Run }
+import ./counting
 import ./ordering
 import ./outline { Clause, Id, Outline, OutlineError, Position, root }
 import ./revision { Fate, Revision, Side, Step }
@@ -128,7 +129,24 @@ fn Reader.steps_of(self, source: Size, action: Action) -> List<Step>? {
     :renumber(at, number) => {
       [Step { source, at: try @original.find(at), operation: :renumber(number) }]
     }
+    :renumber_run(run) => {
+      (try numbers_in(@original, run)).map(((at, number)) => {
+        Step { source, at, operation: :renumber(number) }
+      })
+    }
   }
+}
+
+// Each clause of a run, and its new number. Returns none unless the old numbers count up by one
+// too, since a person could wonder whether “4 through 6” takes in 4A.
+fn numbers_in(original: Outline, run: Run) -> List<(Id, Text)>? {
+  (first, last) = (try original.find(run.first), try original.find(run.last))
+  neighbors = try original.neighbors(first, last)
+  was = neighbors.map(id => original.entries[id].number)
+  if counting.span(was[0], was[was.size - 1], was.size) != was { return none }
+
+  new = try counting.span(run.new_first, run.new_last, neighbors.size)
+  List.filled_by(neighbors.size, n => (neighbors[n], new[n]))
 }
 
 fn Reader.side_of(self, position: Position) -> (Id, Side)? {
@@ -317,6 +335,8 @@ spec fn asks(original: Outline, action: Action, step: Step) -> Bool {
     }
     (:restate(at, text), :restate(same)) | (:renumber(at, text), :renumber(same)) =>
       original.find(at) == step.at and same == text
+    (:renumber_run(run), :renumber(number)) =>
+      numbers_in(original, run) is some(numbers) and numbers.has((step.at, number))
     (:strike(at), :remove) => original.find(at) == step.at
     (:insert(position, clauses), :add(side, clause)) => clauses.has(clause)
       and match (position, side) {

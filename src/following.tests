@@ -113,3 +113,18 @@ test "two insertions in one gap aren't confirmed, since either could come first"
 
   expect not confirms(original(), actions, follow(original(), actions))
 }
+
+fn after_run(first: Str, last: Str, new_first: Str, new_last: Str) -> Text {
+  clauses = ["1", "2", "3", "3A", "4"].map(number => Clause(number, "", [Clause("a", "")]))
+  outline = follow(Outline(clauses), [:renumber_run(Run { first, last, new_first, new_last })])
+  outline.clauses().map(clause => clause.number).join(" ")
+}
+
+test "a run is only followed if it's of neighbors, and both its old and new numbers count up" {
+  expect after_run("1", "3", "i", "iii") == "i ii iii 3A 4"
+  expect after_run("1", "3", "i", "k") == "i j k 3A 4"
+  expect after_run("1", "3", "5", each("6", "8", "c")) fails FollowError.unclear(0)
+  expect after_run("2", "4", "5", each("7", "8")) fails FollowError.unclear(0)
+  expect after_run("3", "1", "5", "7") fails FollowError.unclear(0)
+  expect after_run("1(a)", "2(a)", "b", "c") fails FollowError.unclear(0)
+}

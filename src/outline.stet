@@ -167,6 +167,15 @@ internal fn is_number(number: Str) -> Bool {
 
 internal fn Outline.find(self, citation: Str) -> Id? { try @ids.get(citation) }
 
+// The clauses from one to another, or none unless the second is further down the same list.
+internal fn Outline.neighbors(self, first: Id, last: Id) -> List<Id>? {
+  parent = @entries[first].parent
+  if first >= last or @entries[last].parent != parent { return none }
+
+  list = @entries[parent].children
+  copy list[list.partition_point(id => id < first)..list.partition_point(id => id <= last)]
+}
+
 pub fn Outline.clauses(self) -> List<Clause> { @clauses_under(root) }
 
 // allow(may-not-terminate): each call goes one level down the outline.

@@ -1,6 +1,6 @@
 // Puts actions into English.
 
-import ./actions { Action, Effect, Part, Places }
+import ./actions { Action, Effect, Part, Places, Run }
 import ./outline { Clause, Id, Outline, Position, Style, root }
 import ./revision { Revision }
 
@@ -27,15 +27,32 @@ pub fn Writer.sentence(self, action: Action) -> Text {
     :insert(position, clauses) => @insertion(position, clauses)
     :strike(at) => "Strike {@noun()} {at}."
     :renumber(at, number) => {
-      entry = @original.entries[@id(at)]
-      label = @original.style.label(@new_citations[entry.parent], entry.depth, number)
-
-      // A subclause that's printed as 3.2 has its parent's number in its own.
-      is_repeated = not entry.children.is_empty() and entry.depth < @original.style.dotted_levels
-      rest = if is_repeated { ", and its sub{@noun()}s to match" } else { "" }
-      "Renumber {@noun()} {at} as {label}{rest}."
+      id = @id(at)
+      rest = if @is_number_repeated(id) { ", and its sub{@noun()}s to match" } else { "" }
+      "Renumber {@noun()} {at} as {@new_label(id, number)}{rest}."
     }
+    :renumber_run(run) => @renumbering(run)
   }
+}
+
+fn Writer.renumbering(self, run: Run) -> Text {
+  (first, last) = (@id(run.first), @id(run.last))
+  neighbors = @original.neighbors(first, last) else panic("a drafted run is of neighbors")
+  is_repeated = neighbors.any(id => @is_number_repeated(id))
+  rest = if is_repeated { ", and their sub{@noun()}s to match" } else { "" }
+  new = "{@new_label(first, run.new_first)} through {@new_label(last, run.new_last)}"
+  "Renumber {@noun()}s {run.first} through {run.last} as {new}{rest}."
+}
+
+fn Writer.new_label(self, id: Id, number: Str) -> Text {
+  entry = @original.entries[id]
+  @original.style.label(@new_citations[entry.parent], entry.depth, number)
+}
+
+// A subclause that's printed as 3.2 has its parent's number in its own.
+fn Writer.is_number_repeated(self, id: Id) -> Bool {
+  entry = @original.entries[id]
+  not entry.children.is_empty() and entry.depth < @original.style.dotted_levels
 }
 
 fn Writer.noun(self) -> Str { @original.style.noun.name }

@@ -3,6 +3,7 @@
 // capitals, and objects to anything doubtful.
 
 import scan
+import ./numerals
 import ./typist { Piece }
 
 pub data Objection { reason: Text }
@@ -22,6 +23,7 @@ data Row {
   text: Text,
   marks: List<Mark> = [],
   is_struck: Bool = false,
+  is_renumbered: Bool = false,
   restated: Text? = none,
   above: List<(Size, List<Text>)> = [],
 }
@@ -87,6 +89,27 @@ fn Paper.obey(edit self, instruction: Str) {
     ["Renumber", "§", citation, "as", label, "and", "its", "sub§s", "to", "match"] => {
       @renumber(citation, label, true)
     }
+    ["Renumber", "§s", first, "through", last, "as", from, "through", to] => {
+      @renumber_run(first, last, labels_through(from, to), false)
+    }
+    [
+      "Renumber",
+      "§s",
+      first,
+      "through",
+      last,
+      "as",
+      from,
+      "through",
+      to,
+      "and",
+      "their",
+      "sub§s",
+      "to",
+      "match",
+    ] => {
+      @renumber_run(first, last, labels_through(from, to), true)
+    }
     ["Restate", "§", citation, "to", "read"] => @restate(citation, false, block[0])
     ["Strike", "all", "the", "words", "of", "§", citation, ..] => @restate(citation, false, "")
     ["Strike", "the", "opening", "words", "of", "§", citation] => @restate(citation, true, "")
@@ -109,18 +132,57 @@ fn Paper.obey(edit self, instruction: Str) {
   }
 }
 
-// The clerk only changes the 3 in a subclause's "3.2" when told to.
 fn Paper.renumber(edit self, citation: Str, label: Str, with_subclauses: Bool) {
-  at = @row(citation)
-  @reach(at, -1)
-  @rows[at].label = label
-  if not with_subclauses { return }
+  @relabel([@row(citation)], [label], with_subclauses)
+}
 
-  edit below = @rows[at + 1..@end_of(at)]
-  insist(below.any(row => is_whole_citation(row.label)), "no subclause repeats that number")
-  for edit row in below {
-    if is_whole_citation(row.label) { row.label = "{label}{row.citation[citation.size..]}" }
+// The clerk only changes the 3 in a subclause's "3.2" when told to.
+fn Paper.relabel(edit self, rows: [Size], labels: [Text], with_subclauses: Bool) {
+  @reach(rows[0], -1)
+  var is_repeated = false
+  for n, at in rows {
+    insist(not @rows[at].is_renumbered and not @rows[at].is_struck, "renumbered and also changed")
+    @rows[at].is_renumbered = true
+    @rows[at].label = labels[n]
+    old_size = @rows[at].citation.size
+    for edit row in @rows[at + 1..@end_of(at)] {
+      if with_subclauses and is_whole_citation(row.label) {
+        row.label = "{labels[n]}{row.citation[old_size..]}"
+        is_repeated = true
+      }
+    }
   }
+
+  insist(is_repeated == with_subclauses, "no subclause repeats that number")
+}
+
+// `readings` has each way to count out the new labels, and just one has to fit the clauses.
+fn Paper.renumber_run(
+  edit self,
+  first: Str,
+  last: Str,
+  readings: [List<Text>],
+  with_subclauses: Bool,
+) {
+  (top, bottom) = (@row(first), @row(last))
+  rows = List<Size>
+    .filled_by(bottom + 1, at => at)
+    .filter(at => { at >= top and @rows[at].depth <= @rows[top].depth })
+
+  insist(labels_through(first, last).has(rows.map(at => @rows[at].citation)), "not a run")
+  fitting = readings.filter(labels => labels.size == rows.size)
+  insist(fitting.size == 1, "unclear how to count")
+  @relabel(rows, fitting[0], with_subclauses)
+}
+
+// Each way to count from one label or citation to another, such as from "3.2" to "3.5".
+fn labels_through(first: Str, last: Str) -> List<List<Text>> {
+  stem = first[..(first.bytes.find_last_where(c => c is '(' | '.') else -1) + 1]
+  close = if first.ends_with(")") { ")" } else { "" }
+  numerals.ways_to_count(first[stem.size..first.size - close.size]).filter_map(numbers => {
+    labels = numbers.map(number => "{stem}{number}{close}")
+    labels[..(try labels.find(last)) + 1].list()
+  })
 }
 
 fn Paper.restate(edit self, citation: Str, has_subsections: Bool, text: Str) {
@@ -350,6 +412,9 @@ test "the clerk objects to doubtful instructions" {
     ["Strike clause 1(a)."],
     ["In clauses 1(a) and 1(b), strike “fee” each place it appears."],
     ["Renumber section 1 as 2, and its subsections to match."],
+    ["Renumber sections 1(a) through 1(b) as (i) through (iii)."],
+    ["Renumber sections 1 through 1(b) as 2 through 4."],
+    ["Renumber sections 1(a) through 1(b) as (b) through (c).", "Renumber section 1(b) as (d)."],
   ]
 
   for instructions in doubtful { expect follow(sample, instructions) fails Objection { .. } }

@@ -1,15 +1,15 @@
 // Amends a document, and checks that following the instructions gives the same result.
 
-import amendments { Amendment, Clause, Edit, Outline }
+import amendments { Amendment, Clause, Edit, Outline, Style }
 import ./clerk
 
 // Returns the amendment, once the clerk has got its outline from the English, and `follow` from the
 // actions.
-pub fn amendment_of(clauses: [Clause], edits: [Edit]) -> Amendment {
-  original = Outline(clauses)
+pub fn amendment_of(clauses: [Clause], edits: [Edit], style: Style = Style {}) -> Amendment {
+  original = Outline(clauses, style)
   amendment = amendments.amend(original, edits)
   instructions = amendment.instructions.map(instruction => instruction.text)
-  expect clerk.follow("{original}", instructions) == "{amendment.amended}"
+  expect clerk.follow("{original}", instructions, style.noun.name) == "{amendment.amended}"
   expect amendments.follow(original, amendment.actions()) == amendment.amended
   amendment
 }
