@@ -56,7 +56,7 @@ pub spec fn Transcript.is_match(self, phrase: Str, span: Span) -> Bool {
   }
 }
 
-fn Transcript.source_of(self, words: Span) -> Span {
+pub fn Transcript.source_of(self, words: Span) -> Span {
   Span { start: @in_source(words.start), end: @in_source(words.end) }
 }
 

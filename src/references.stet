@@ -1,0 +1,167 @@
+// Reads the cross-references in a clause's own text, and finds the clauses that they name.
+
+import unicode
+import ./outline { Id, Outline, root }
+import ./wording { Span }
+
+// `span` is where it was typed, and `words` are how it reads. `target` is the clause of this
+// document that has that citation, if there is one.
+pub data Citation { span: Span, words: Text, target: Id?, ends_range: Bool }
+
+pub data Reference { citations: List<Citation>, is_to_another_document: Bool }
+
+// The cross-references are in order, and so are the citations in each.
+pub fn in_clause(document: Outline, at: Id) -> List<Reference> {
+  text = document.entries[at].transcript.text[..]
+  reader = Reader { document, at, text, lower: text.lower_ascii() }
+  var found = List<Reference>(), done = 0
+  for start in reader.starts() {
+    if start < done { continue }
+
+    items = reader.list_at(start)
+    done = (items.last() else continue).span.end
+    found.push(Reference {
+      citations: reader.looked_up(items),
+      is_to_another_document: reader.names_another_document(done),
+    })
+  }
+
+  found
+}
+
+// A citation such as “(b)” has only the last parts of a whole one.
+pub fn is_short(words: Str) -> Bool { words.starts_with("(") }
+
+// The clause that a citation names, if it stands by itself in an entry's text.
+pub fn target_of(document: Outline, at: Id, words: Str) -> Id? {
+  if not is_short(words) { return document.find(words) }
+
+  var scope = at
+  while scope != root {
+    if document.find("{document.entries[scope].citation}{words}") is some(id) { return id }
+    scope = document.entries[scope].parent
+  }
+
+  none
+}
+
+// `text` is the transcript of the entry's text, and a reader's offsets are in that.
+type Reader { document: read Outline, at: Id, text: Str, lower: Text }
+
+data Item { span: Span, ends_range: Bool = false }
+
+// Where a citation could begin, after each “§” and each use of the document's noun.
+fn Reader.starts(self) -> List<Size> {
+  signs: List<Size> = wording.find_all(@text, "§").map(at => at + "§".size)
+  nouns = wording.find_all(@lower, @document.style.noun.name).filter_map(at => @end_of_noun(at))
+  (signs + nouns).sorted().map(at => @after(at, [" "]) else at)
+}
+
+// Returns none if the noun's letters at this offset are just part of another word.
+fn Reader.end_of_noun(self, at: Size) -> Size? {
+  begins_word = ["", "sub", "sub-"].any(prefix => {
+    @lower[..at].ends_with(prefix) and wording.is_word_boundary(@text, at - prefix.size)
+  })
+
+  singular = at + @document.style.noun.name.size
+  end = @after(singular, ["s", "(s)"]) else singular
+  if begins_word and wording.is_word_boundary(@text, end) { end } else { none }
+}
+
+// The end of the first of these phrases that stands at an offset, with any capitals.
+fn Reader.after(self, at: Size, phrases: [Str]) -> Size? {
+  at + (try phrases.first_where(phrase => @lower[at..].starts_with(phrase))).size
+}
+
+// Commas only make a list if “and” or “or” ends it, and a list of two has no comma.
+fn Reader.list_at(self, start: Size) -> List<Item> {
+  first = @range_at(start) else return []
+  var items = copy first
+  while @next_in_list(items, [", "]) is some(more) { items.extend(more) }
+
+  var last = @next_in_list(items, [" and ", " or "])
+  if last is none and items.size > first.size { last = @next_in_list(items, [", and ", ", or "]) }
+  if last is some(more) { items + more } else { first }
+}
+
+fn Reader.next_in_list(self, items: [Item], separators: [Str]) -> List<Item>? {
+  @range_at(try @after(items[items.size - 1].span.end, separators))
+}
+
+// The two ends of a range, or else a citation by itself.
+fn Reader.range_at(self, start: Size) -> List<Item>? {
+  first = try @citation_at(start)
+  if @after(first.end, [" through ", "–", "-"]) is some(next) and @citation_at(next) is some(last) {
+    return [Item { span: first }, Item { span: last, ends_range: true }]
+  }
+
+  [Item { span: first }]
+}
+
+// A citation is a word such as “3.1”, parts such as “(b)”, or both.
+fn Reader.citation_at(self, start: Size) -> Span? {
+  var end = start
+  if wording.starts_with_word(@text[start..]) {
+    end += 1
+    while not wording.is_word_boundary(@text, end) { end += 1 }
+    if not @begins_with_number(@text[start..end]) { return none }
+  }
+
+  while @end_of_part(end) is some(next) { end = next }
+  if end > start { Span { start, end } } else { none }
+}
+
+// Whether a word begins with a digit or with a top-level clause's number, as “IV.2” does.
+fn Reader.begins_with_number(self, word: Str) -> Bool {
+  if wording.first_seen(word) is some((c, _)) and unicode.is_digit(c) { return true }
+
+  var head = word
+  while @document.find(unicode.nfc(head)) is none {
+    head = head[..head.bytes.find_last_where(c => c is '.' | '-') else return false]
+  }
+
+  true
+}
+
+fn Reader.end_of_part(self, at: Size) -> Size? {
+  start = try @after(at, ["("])
+  (number, _) =
+    unicode.split_prefix_where(@text[start..], c => wording.is_word_char(c) or c is '.' | '-')
+  end = try @after(start + number.size, [")"])
+  if wording.has_word(number) and wording.is_word_boundary(@text, end) { end } else { none }
+}
+
+// A short citation takes the place of the last part of the one before it. That makes no citation
+// unless the part is in parentheses.
+fn Reader.looked_up(self, items: [Item]) -> List<Citation> {
+  var citations = List<Citation>(), stem: Text? = ""
+  for item in items {
+    // A transcript has its accents apart from their letters, and a clause's number never does.
+    words = unicode.nfc(item.span.of(@text))
+    if not is_short(words) { stem = "" }
+
+    var target: Id? = none
+    if stem is some(head) {
+      spelled_out = "{head}{words}"
+      target = target_of(@document, @at, spelled_out)
+      stem = without_last_part(
+        if target is some(id) { @document.entries[id].citation } else { spelled_out }
+      )
+    }
+
+    span = @document.entries[@at].transcript.source_of(item.span)
+    citations.push(Citation { span, words, target, ends_range: item.ends_range })
+  }
+
+  citations
+}
+
+fn without_last_part(citation: Str) -> Text? { citation[..try citation.find_last('(')] }
+
+fn Reader.names_another_document(self, end: Size) -> Bool {
+  @has_words(end, " of") and not (@has_words(end, " of this") or @has_words(end, " of these"))
+}
+
+fn Reader.has_words(self, at: Size, words: Str) -> Bool {
+  @after(at, [words]) is some(end) and wording.is_word_boundary(@text, end)
+}
