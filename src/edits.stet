@@ -5,6 +5,7 @@ import ./revision { Operation, Revision, Step }
 import ./sequences
 import ./splices { Splice }
 import ./transcript { sought }
+import ./updating
 import ./wording { Span }
 
 // Every citation and phrase refers to the original outline. A replacement looks for whole words
@@ -21,6 +22,7 @@ pub type Edit =
   | renumber(at: Text, number: Text)
   | number_top_level(first: Text)  // The first number is digits, or one of "a", "A", "i" and "I".
   | number_subclauses(at: Text, first: Text)
+  | update_cross_references
 
 // An edit is named by its index in the caller's list.
 pub type EditError =
@@ -79,8 +81,19 @@ pub fn resolve(original: Outline, edits: [Edit]) -> (Revision, Outline) fails Ed
 
   // Only an edit's new words are respaced. An instruction's are put in just as it gives them.
   changes.space_out(original)
-  amended = changes.apply(original) catch e { fail EditError.bad_result(e) }
+  var amended = outcome_of(original, changes)
+
+  // This comes last, so that it only writes numbers which have been accepted.
+  if edits.has(:update_cross_references) {
+    updating.update(edit changes, original)
+    amended = outcome_of(original, changes)
+  }
+
   (changes, amended)
+}
+
+fn outcome_of(original: Outline, changes: Revision) -> Outline fails EditError {
+  changes.apply(original) catch e { fail EditError.bad_result(e) }
 }
 
 fn steps_of(original: Outline, index: Size, asked: Edit) -> List<Step> {
@@ -129,7 +142,7 @@ fn steps_of(original: Outline, index: Size, asked: Edit) -> List<Step> {
     :renumber(at, number) => one_step(original, index, at, :renumber(number))
 
     // What these do depends on the other edits, so they're made afterward.
-    :number_top_level(_) | :number_subclauses(_, _) => []
+    :number_top_level(_) | :number_subclauses(_, _) | :update_cross_references => []
   }
 }
 

@@ -60,24 +60,18 @@ fn left_in(entry: Entry, hits: [Hit], made: [Splice]) -> List<NearMatch> {
   var left = List.filled_by(hits.size, i => Hit { ..hits[i], span: unblurred[i] })
 
   // Usually every hit was replaced, which saves finding where the clause's words end.
-  left.retain(hit => not is_reached(hit.span, made))
+  left.retain(hit => not splices.reach(made, hit.span))
   if left.is_empty() { return [] }
 
   cuts = wording.word_boundaries(entry.text)
   for edit hit in left { hit.span = widened(hit.span, cuts) }
 
-  left.retain(hit => not is_reached(hit.span, made))
+  left.retain(hit => not splices.reach(made, hit.span))
   left.dedup()
   left.sort_by(hit => hit.span.start)
   left.map(hit => {
     NearMatch { index: hit.index, citation: entry.citation, words: hit.span.of(entry.text) }
   })
-}
-
-// Whether any of the splices, which are in order and apart, changes some of a stretch.
-fn is_reached(span: Span, made: [Splice]) -> Bool {
-  next = made.get(made.partition_point(splice => splice.span.end <= span.start)) else return false
-  next.span.start < span.end
 }
 
 // Moves each end of a stretch out to the nearest cut.

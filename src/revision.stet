@@ -182,6 +182,20 @@ pub fn Revision.space_out(edit self, original: Outline) {
   }
 }
 
+// Adds splices that need no spacing, to words of an entry that nothing else changes.
+pub fn Revision.add_splices(edit self, original: Outline, at: Id, more: [Splice]) {
+  claim if (old self).keeps_words_apart(original) { @keeps_words_apart(original) }
+
+  if more.is_empty() { return }
+
+  all = (@fates[at].splices + more.list()).sorted_by(splice => splice.span.start)
+  if not splices.keeps_words_apart(original.entries[at].text, all) {
+    panic("two words run together")
+  }
+
+  @fates[at].splices = all
+}
+
 // Mends the spacing just where words are struck.
 pub fn Revision.space_strikes(edit self, original: Outline) {
   claim are_strikes_spaced(original, old @fates, @fates)

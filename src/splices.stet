@@ -35,6 +35,13 @@ pub spec fn spliced(text: [u8], splices: [Splice]) -> [u8] {
     + text[last.span.end..]
 }
 
+// Whether any of the splices, which are in order and apart, changes some of a stretch.
+pub fn reach(splices: [Splice], span: Span) -> Bool {
+  next =
+    splices.get(splices.partition_point(splice => splice.span.end <= span.start)) else return false
+  next.span.start < span.end
+}
+
 // Whether a text begins with punctuation that's written with no space in front of it.
 pub fn starts_with_closer(text: Str) -> Bool {
   seen = wording.from_first_seen(text)

@@ -22,7 +22,7 @@ fn careless_edit(edit rng: Rng) -> Edit {
   number = if rng.below(30) == 0 { "(5)" } else { "{1 + rng.below(9)}" }
   clause = Clause(number, insert)
   first = pick(edit rng, ["1", "1", "09", "a", "I", "b"])
-  match rng.below(14) {
+  match rng.below(15) {
     0 => :replace(at, words, insert)
     1 | 2 => :replace_nth(at, rng.below(4), words, insert)
     3 | 4 => :replace_all(at, words, insert)
@@ -33,6 +33,7 @@ fn careless_edit(edit rng: Rng) -> Edit {
     9 => :renumber(at, number)
     10 => :number_top_level(first)
     11 => :number_subclauses(at, first)
+    12 => :update_cross_references
     else => :remove(at)
   }
 }
@@ -58,7 +59,10 @@ fn cited(asked: Edit) -> Text {
     :replace(at, _, _) | :replace_nth(at, _, _, _) | :replace_all(at, _, _) => at
     :rewrite(at, _) | :remove(at) | :renumber(at, _) | :number_subclauses(at, _) => at
     :add(:before(at) | :after(at) | :end_of(at), _) => at
-    :replace_throughout(_, _) | :add(:end_of_document, _) | :number_top_level(_) => ""
+    :replace_throughout(_, _)
+      | :add(:end_of_document, _)
+      | :number_top_level(_)
+      | :update_cross_references => ""
   }
 }
 

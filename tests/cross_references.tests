@@ -1,0 +1,148 @@
+// Updating cross-references.
+
+import amendments { Amendment, Clause, Edit, EditError, Style }
+import ./followed { amendment_of }
+
+const sequence = Edit.number_top_level("1")
+const update = Edit.update_cross_references
+
+// Sections from 1 up to `count`, the first few of which have these texts.
+fn sections(count: Size, texts: [Text]) -> List<Clause> {
+  List.filled_by(count, n => Clause("{n + 1}", texts.get(n) else "Text."))
+}
+
+fn first_text(amendment: Amendment) -> Text { amendment.amended.clauses()[0].text }
+
+fn said(amendment: Amendment) -> List<Text> { amendment.instructions.map(each => each.text) }
+
+test "citations follow their clauses, but only if an edit asks for that" {
+  clauses = [
+    Clause("1", "Dues are set under Section 3(b)."),
+    Clause("2", "Text."),
+    Clause("3", "Text.", [
+      Clause("a", "Dues are $3."),
+      Clause("b", "The Board may waive subsection (a)."),
+    ]),
+    Clause("4", "Sections 1, 3(a) and (b) bind all 3 officers."),
+  ]
+
+  edits: List<Edit> = [
+    :remove("2"),
+    :add(:before("3(a)"), Clause("a", "Dues are yearly.")),
+    sequence,
+    :number_subclauses("3", "a"),
+  ]
+
+  updated = amendment_of(clauses, edits + [update])
+  expect "{updated.amended}" == """
+    1  Dues are set under Section 2(c).
+    2  Text.
+      (a)  Dues are yearly.
+      (b)  Dues are $3.
+      (c)  The Board may waive subsection (b).
+    3  Sections 1, 2(b) and (c) bind all 3 officers.
+    """
+
+  left = amendment_of(clauses, edits)
+  expect "{left.amended}" == """
+    1  Dues are set under Section 3(b).
+    2  Text.
+      (a)  Dues are yearly.
+      (b)  Dues are $3.
+      (c)  The Board may waive subsection (a).
+    3  Sections 1, 3(a) and (b) bind all 3 officers.
+    """
+}
+
+test "a citation stays if it cites another document, no clause or a removed one" {
+  text = "See section 2, section 9, section 3 of the Act and § 3 of these bylaws."
+  amendment = amendment_of(sections(3, [text]), [:remove("2"), sequence, update])
+  expect first_text(amendment)
+    == "See section 2, section 9, section 3 of the Act and § 2 of these bylaws."
+}
+
+test "citations follow numbers that are changed by hand, and other numbers stay" {
+  text = "Under section 2, 3 members may call a vote under section 3, and 2 may adjourn it."
+  amendment = amendment_of(sections(3, [text]), [:renumber("2", "3"), :renumber("3", "2"), update])
+  expect first_text(amendment)
+    == "Under section 3, 3 members may call a vote under section 2, and 2 may adjourn it."
+}
+
+test "the ends of a range follow their clauses, and so does each citation in a list" {
+  text = "Sections 2 through 4 bind guests, and sections 1, 3, or 4 may be waived."
+  edits: List<Edit> = [:add(:after("2"), Clause("3", "Text.")), sequence, update]
+  amendment = amendment_of(sections(4, [text]), edits)
+  expect first_text(amendment)
+    == "Sections 2 through 5 bind guests, and sections 1, 4, or 5 may be waived."
+}
+
+test "a rewritten clause, and a citation that another edit replaces, are passed over" {
+  amendment = amendment_of(sections(4, ["See section 3 and section 4.", "See section 4."]), [
+    :remove("3"),
+    :replace("1", "section 3", "the Act"),
+    :rewrite("2", "Read section 3 first."),
+    sequence,
+    update,
+  ])
+
+  expect "{amendment.amended}"
+    == "1  See the Act and section 3.\n2  Read section 3 first.\n3  Text."
+}
+
+test "a citation follows each of its parts, in the document's own noun and style" {
+  items = ["i", "ii", "iii", "iv"].map(number => Clause(number, "Text."))
+  clauses =
+    sections(2, ["See clause 3.1(iv)."]) + [Clause("3", "Text.", [Clause("1", "Text.", items)])]
+  edits: List<Edit> = [
+    :remove("2"),
+    :remove("3.1(i)"),
+    sequence,
+    :number_subclauses("3.1", "i"),
+    update,
+  ]
+  amendment = amendment_of(clauses, edits, Style { noun: :clause, dotted_levels: 2 })
+  expect first_text(amendment) == "See clause 2.1(iii)."
+  expect said(amendment)[1..] == [
+    "Strike clause 2.",
+    "Renumber clause 3 as 2, and its subclauses to match.",
+    "Strike clause 3.1(i).",
+    "Renumber clauses 3.1(ii) through 3.1(iv) as (i) through (iii).",
+  ]
+}
+
+test "the changes are told like any replacement" {
+  clauses = sections(3, ["Dues are set under section 3.", "Fines are set under section 3 too."])
+  expect said(amendment_of(clauses, [:renumber("3", "4"), update]))
+    == said(amendment_of(clauses, [:renumber("3", "4"), :replace_throughout("3", "4")]))
+}
+
+test "new words go in as typed, and a citation that's partly replaced is the caller's" {
+  clauses = sections(1, ["See section 2(a), section 2(a) and § 2."])
+    + [Clause("2", "Text.", [Clause("a", "Text.")])]
+
+  amendment = amendment_of(clauses, [
+    :renumber("2", "5"),
+    :replace_nth("1", 1, "(a)", ""),
+    :replace("1", "§", "section 2 or section"),
+    :add(:end_of_document, Clause("6", "See section 2.")),
+    update,
+    update,
+  ])
+
+  expect first_text(amendment) == "See section 2, section 5(a) and section 2 or section 5."
+  expect amendment.amended.clauses()[2].text == "See section 2."
+}
+
+test "a typeset citation is updated, and stays as typed if its clause keeps its number" {
+  clauses = sections(3, ["See sec\u{ad}tions \u{200b}2 and 3\u{200b}."])
+  expect first_text(amendment_of(clauses, [:renumber("3", "4"), update]))
+    == "See sec\u{ad}tions \u{200b}2 and 4\u{200b}."
+}
+
+test "a bad number is blamed on its own clause, and not on one that cites it" {
+  number = each("", " ", "(5)", "a  b")
+  edits: List<Edit> = [:renumber("2", number), update]
+  expect amendment_of(sections(2, ["See section 2."]), edits) fails EditError.bad_result(
+    :bad_number(number)
+  )
+}
