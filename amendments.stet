@@ -4,6 +4,7 @@
 pub module
 
 import ./src/actions
+import ./src/doubts
 import ./src/drafting
 import ./src/edits
 import ./src/following
@@ -40,11 +41,17 @@ pub data Instruction { number: Size, action: Action, text: Text }
 // Words that an edit which replaces every appearance left as they were, such as “Vice-Chairman”.
 pub type NearMatch = near_matches.NearMatch
 
-// The near matches are in the document's order, and then that of their edits. They aren't printed.
+// A citation or a range that a person should look at once cross-references have been updated.
+pub type Doubt = doubts.Doubt
+pub type DoubtfulReference = doubts.DoubtfulReference
+
+// The last two lists are in the document's order, and aren't printed. Near matches at one place are
+// in the order of their edits.
 pub data Amendment {
   instructions: List<Instruction>,
   amended: Outline,
   near_matches: List<NearMatch> = [],
+  doubtful_references: List<DoubtfulReference> = [],
 }
 
 pub fn Amendment.actions(self) -> List<Action> { @instructions.map(each => each.action) }
@@ -93,7 +100,7 @@ pub fn amend(original: Outline, wanted: [Edit]) -> Amendment fails EditError {
     }
   }
 
-  (revision, amended) = edits.resolve(original, wanted)
+  (revision, amended, mentions) = edits.resolve(original, wanted)
   drafted = drafting.actions_for(original, revision)
 
   // People will adopt these instructions, so a bug in the drafting has to stop here.
@@ -106,8 +113,13 @@ pub fn amend(original: Outline, wanted: [Edit]) -> Amendment fails EditError {
     Instruction { number: i + 1, action: drafted[i], text: writer.sentence(drafted[i]) }
   })
 
-  left = near_matches.left_by(original, wanted, revision.fates)
-  amendment = Amendment { instructions, amended, near_matches: left }
+  amendment = Amendment {
+    instructions,
+    amended,
+    near_matches: near_matches.left_by(original, wanted, revision.fates),
+    doubtful_references: doubts.among(mentions, original, revision),
+  }
+
   prove identical(amendment.actions(), drafted)
   amendment
 }

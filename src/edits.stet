@@ -5,7 +5,7 @@ import ./revision { Operation, Revision, Step }
 import ./sequences
 import ./splices { Splice }
 import ./transcript { sought }
-import ./updating
+import ./updating { Mention }
 import ./wording { Span }
 
 // Every citation and phrase refers to the original outline. A replacement looks for whole words
@@ -48,8 +48,10 @@ pub EditError is Shown {
   }
 }
 
-// Returns the changes that the edits ask for, and the outline that they make.
-pub fn resolve(original: Outline, edits: [Edit]) -> (Revision, Outline) fails EditError {
+// Returns the changes that the edits ask for, the outline that they make, and the citations that
+// were considered for updating.
+pub fn resolve(original: Outline, edits: [Edit]) -> (Revision, Outline, List<Mention>)
+    fails EditError {
   // The new outline has the changes in it, and none of those runs new words into a neighbor.
   claim if succeeds {
     result.1.lines() == revision.revised_lines(original, result.0.fates, root)
@@ -81,15 +83,16 @@ pub fn resolve(original: Outline, edits: [Edit]) -> (Revision, Outline) fails Ed
 
   // Only an edit's new words are respaced. An instruction's are put in just as it gives them.
   changes.space_out(original)
-  var amended = outcome_of(original, changes)
+  var amended = outcome_of(original, changes), mentions = List<Mention>()
 
   // This comes last, so that it only writes numbers which have been accepted.
   if edits.has(:update_cross_references) {
-    updating.update(edit changes, original)
+    mentions = updating.mentions_in(original, changes.fates)
+    updating.update(edit changes, original, mentions)
     amended = outcome_of(original, changes)
   }
 
-  (changes, amended)
+  (changes, amended, mentions)
 }
 
 fn outcome_of(original: Outline, changes: Revision) -> Outline fails EditError {

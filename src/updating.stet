@@ -1,32 +1,53 @@
 // Has cross-references follow the clauses that they name.
 
 import ./outline { Id, Outline }
-import ./references { Citation }
-import ./revision { Revision }
+import ./references { Citation, Reference }
+import ./revision { Fate, Revision }
 import ./splices { Splice }
 
-// Takes the changes of all the other edits, and adds those to citations.
-pub fn update(edit changes: Revision, original: Outline) {
-  new_citations = changes.new_citations(original)
-  for at in 0..original.entries.size {
-    fate = changes.fates[at]
+// A citation that isn't passed over, in the text of the entry `at`. If it begins a range whose
+// other end isn't passed over either, `through` is that end.
+pub data Mention { at: Id, citation: Citation, is_to_another_document: Bool, through: Citation? }
+
+// The fates are those that all the other edits give. The mentions are in the document's order.
+pub fn mentions_in(original: Outline, fates: [Fate]) -> List<Mention> {
+  var mentions = List<Mention>()
+  for at, fate in fates {
     if fate.is_removed or fate.restated is not none { continue }
 
-    var updates = List<Splice>()
-    for reference in references.in_clause(original, at) {
-      if reference.is_to_another_document { continue }
-      for citation in reference.citations {
-        target = citation.target else continue
-        if changes.fates[target].is_removed or splices.reach(fate.splices, citation.span) {
-          continue
+    for Reference { citations, is_to_another_document } in references.in_clause(original, at) {
+      for i, citation in citations {
+        if splices.reach(fate.splices, citation.span) { continue }
+
+        var through: Citation? = none
+        if citations.get(i + 1) is some(next)
+            and next.ends_range
+            and not splices.reach(fate.splices, next.span) {
+          through = next
         }
 
-        insert = as_short_as(citation.words, new_citations[target])
-        if insert != citation.words { updates.push(Splice { span: citation.span, insert }) }
+        mentions.push(Mention { at, citation, is_to_another_document, through })
       }
     }
+  }
 
-    changes.add_splices(original, at, updates)
+  mentions
+}
+
+// Adds a change to each citation whose clause stays in the document, and gets a new citation.
+pub fn update(edit changes: Revision, original: Outline, mentions: [Mention]) {
+  new_citations = changes.new_citations(original)
+  for in_clause in mentions.chunks_by(mention => mention.at) {
+    var updates = List<Splice>()
+    for Mention { citation, is_to_another_document, .. } in in_clause {
+      target = citation.target else continue
+      if is_to_another_document or changes.fates[target].is_removed { continue }
+
+      insert = as_short_as(citation.words, new_citations[target])
+      if insert != citation.words { updates.push(Splice { span: citation.span, insert }) }
+    }
+
+    changes.add_splices(original, in_clause[0].at, updates)
   }
 }
 

@@ -15,6 +15,10 @@ fn first_text(amendment: Amendment) -> Text { amendment.amended.clauses()[0].tex
 
 fn said(amendment: Amendment) -> List<Text> { amendment.instructions.map(each => each.text) }
 
+fn listed(amendment: Amendment) -> List<Text> {
+  amendment.doubtful_references.map(each => "{each.citation}: {each.words}, {each.reason.name}")
+}
+
 test "citations follow their clauses, but only if an edit asks for that" {
   clauses = [
     Clause("1", "Dues are set under Section 3(b)."),
@@ -52,13 +56,19 @@ test "citations follow their clauses, but only if an edit asks for that" {
       (c)  The Board may waive subsection (a).
     3  Sections 1, 3(a) and (b) bind all 3 officers.
     """
+
+  expect listed(updated) == [] and listed(left) == []
 }
 
-test "a citation stays if it cites another document, no clause or a removed one" {
+test "a citation stays and is listed if it cites another document, no clause or a removed one" {
   text = "See section 2, section 9, section 3 of the Act and § 3 of these bylaws."
   amendment = amendment_of(sections(3, [text]), [:remove("2"), sequence, update])
   expect first_text(amendment)
     == "See section 2, section 9, section 3 of the Act and § 2 of these bylaws."
+
+  expect listed(amendment) == ["1: 2, removed", "1: 9, no_such_clause", "1: 3, another_document"]
+  expect not "{amendment}".contains("9")
+  expect listed(amendment_of(sections(3, [text]), [:remove("2"), sequence])) == []
 }
 
 test "citations follow numbers that are changed by hand, and other numbers stay" {
@@ -66,6 +76,8 @@ test "citations follow numbers that are changed by hand, and other numbers stay"
   amendment = amendment_of(sections(3, [text]), [:renumber("2", "3"), :renumber("3", "2"), update])
   expect first_text(amendment)
     == "Under section 3, 3 members may call a vote under section 2, and 2 may adjourn it."
+
+  expect listed(amendment) == []
 }
 
 test "the ends of a range follow their clauses, and so does each citation in a list" {
@@ -74,6 +86,8 @@ test "the ends of a range follow their clauses, and so does each citation in a l
   amendment = amendment_of(sections(4, [text]), edits)
   expect first_text(amendment)
     == "Sections 2 through 5 bind guests, and sections 1, 4, or 5 may be waived."
+
+  expect listed(amendment) == ["1: 2 through 4, range_changed"]
 }
 
 test "a rewritten clause, and a citation that another edit replaces, are passed over" {
@@ -87,6 +101,8 @@ test "a rewritten clause, and a citation that another edit replaces, are passed 
 
   expect "{amendment.amended}"
     == "1  See the Act and section 3.\n2  Read section 3 first.\n3  Text."
+
+  expect listed(amendment) == []
 }
 
 test "a citation follows each of its parts, in the document's own noun and style" {
@@ -145,4 +161,62 @@ test "a bad number is blamed on its own clause, and not on one that cites it" {
   expect amendment_of(sections(2, ["See section 2."]), edits) fails EditError.bad_result(
     :bad_number(number)
   )
+}
+
+test "an entry has its clause's original citation, the words as typed and the first reason" {
+  clauses = sections(2, ["Text.", "See §§ 1 and 9 of the Act, and § 9\u{200b}(z)."])
+  expect listed(amendment_of(clauses, [:remove("1"), sequence, update]))
+    == ["2: 1, another_document", "2: 9, another_document", "2: 9\u{200b}(z), no_such_clause"]
+}
+
+// Sections 1 to 5, of which the last four have subsections (a) and (b).
+fn listed_for(text: Str, edits: [Edit]) -> List<Text> {
+  var clauses = sections(5, [text])
+  for edit clause in clauses[1..] {
+    clause.children = [Clause("a", "Text."), Clause("b", "Text.")]
+  }
+
+  listed(amendment_of(clauses, edits.list() + [update]))
+}
+
+fn add(position: amendments.Position) -> Edit { :add(position, Clause("x", "Text.")) }
+
+test "a range is listed just if a clause at its level comes or goes between its ends" {
+  range = each("2 through 4", "4 through 2")
+  between: List<Edit> = [:remove("3"), add(:after("2")), add(:before("4"))]
+  expect listed_for("See §§ {range}.", [each(between)]) == ["1: {range}, range_changed"]
+
+  others: List<Edit> = [
+    add(:before("2")),
+    add(:after("4")),
+    add(:end_of("3")),
+    :remove("3(a)"),
+    :remove("5"),
+  ]
+  expect listed_for("See §§ {range}.", [each(others)]) == []
+}
+
+test "a range of subclauses may run from one clause into another" {
+  range = "2(b) through 4(a)"
+  between: List<Edit> = [
+    :remove("3"),
+    add(:end_of("2")),
+    add(:before("4(a)")),
+    :add(:after("2"), Clause("x", "Text.", [Clause("a", "Text.")])),
+  ]
+
+  expect listed_for("See §§ {range}.", [each(between)]) == ["1: {range}, range_changed"]
+  expect listed_for("See §§ {range}.", [add(each(:before("2(b)"), :after("4(a)"), :after("2")))])
+    == []
+}
+
+test "a range is listed between its ends, unless one is passed over or isn't in this document" {
+  removals: List<Edit> = [:remove("2"), :remove("3"), :remove("4")]
+  expect listed_for("See §§ 2 through 4.", removals)
+    == ["1: 2, removed", "1: 2 through 4, range_changed", "1: 4, removed"]
+
+  expect listed_for("See §§ 2 through 4.", [:remove("3"), :replace("1", each("2", "4"), "5")]) == []
+  expect listed_for("See §§ 2 through 9.", [:remove("3")]) == ["1: 9, no_such_clause"]
+  expect listed_for("See §§ 2 through 4 of the Act.", [:remove("3")])
+    == ["1: 2, another_document", "1: 4, another_document"]
 }

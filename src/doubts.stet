@@ -1,0 +1,88 @@
+// Lists the cross-references that a person should look at once they've been updated.
+
+import ./outline { Clause, Id, Outline }
+import ./revision { Fate, Revision }
+import ./updating { Mention }
+import ./wording { Span }
+
+pub type Doubt =
+  | another_document  // These three are of a citation that's left as it was.
+  | no_such_clause
+  | removed
+  | range_changed  // A clause was added or removed between a range's ends, at their level.
+
+// `citation` is the original one of the clause that the words stand in. They're as they were typed.
+pub data DoubtfulReference { citation: Text, words: Text, reason: Doubt }
+
+pub fn among(mentions: [Mention], original: Outline, changes: Revision) -> List<DoubtfulReference> {
+  if mentions.is_empty() { return [] }
+
+  turnover = Turnover(original, changes.fates)
+  var listed = List<DoubtfulReference>()
+  for mention in mentions {
+    entry = original.entries[mention.at]
+    if reason_to_leave(mention, changes.fates) is some(reason) {
+      words = mention.citation.span.of(entry.text)
+      listed.push(DoubtfulReference { citation: entry.citation, words, reason })
+    }
+
+    if turnover.changed_range(mention) is some(range) {
+      words = range.of(entry.text)
+      listed.push(DoubtfulReference { citation: entry.citation, words, reason: :range_changed })
+    }
+  }
+
+  listed
+}
+
+fn reason_to_leave(mention: Mention, fates: [Fate]) -> Doubt? {
+  if mention.is_to_another_document { return :another_document }
+  target = mention.citation.target else return :no_such_clause
+  if fates[target].is_removed { :removed } else { none }
+}
+
+// The depth and the position of every clause that's added or removed, in order.
+type Turnover { original: read Outline, marks: List<(Int, Int)> }
+
+// Positions leave room between the entries, for the clauses that are added just ahead of each.
+fn position_of(id: Id) -> Int { 2 * id }
+
+fn Turnover.new(original: Outline, fates: [Fate]) -> Turnover {
+  var marks = List<(Int, Int)>()
+  for id, entry in original.entries {
+    fate = fates[id]
+    if fate.is_removed { marks.push((entry.depth, position_of(id))) }
+    mark_added(edit marks, fate.before, entry.depth, position_of(id) - 1)
+    mark_added(edit marks, fate.inside, entry.depth + 1, position_of(entry.end) - 1)
+    mark_added(edit marks, fate.after, entry.depth, position_of(entry.end) - 1)
+  }
+
+  Turnover { original, marks: marks.sorted() }
+}
+
+fn mark_added(edit marks: List<(Int, Int)>, clauses: [Clause], depth: Int, position: Int) {
+  for clause in clauses {
+    marks.push((depth, position))
+    mark_added(edit marks, clause.children, depth + 1, position)
+  }
+}
+
+// The words of the range that a mention begins, if a clause at its level comes or goes within it.
+fn Turnover.changed_range(self, mention: Mention) -> Span? {
+  if mention.is_to_another_document { return none }
+
+  through = try mention.through
+  (one, other) = (try mention.citation.target, try through.target)
+  (from, to) = (position_of(min(one, other)), position_of(max(one, other)))
+  has_changed = [one, other].any(end => {
+    depth = @original.entries[end].depth
+    next = @marks.get(@marks.partition_point(mark => mark <= (depth, from))) else return false
+    next < (depth, to)
+  })
+
+  if has_changed {
+    Span { start: mention.citation.span.start, end: through.span.end }
+  } else {
+    none
+  }
+}
