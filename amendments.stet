@@ -117,7 +117,7 @@ pub fn amend(original: Outline, wanted: [Edit]) -> Amendment fails EditError {
     instructions,
     amended,
     near_matches: near_matches.left_by(original, wanted, revision.fates),
-    doubtful_references: doubts.among(mentions, original, revision),
+    doubtful_references: doubts.among(mentions, original, revision, amended),
   }
 
   prove identical(amendment.actions(), drafted)

@@ -1,7 +1,9 @@
 // Lists the cross-references that a person should look at once they've been updated.
 
 import ./outline { Clause, Id, Outline }
+import ./references { Citation }
 import ./revision { Fate, Revision }
+import ./splices
 import ./updating { Mention }
 import ./wording { Span }
 
@@ -9,26 +11,40 @@ pub type Doubt =
   | another_document  // These three are of a citation that's left as it was.
   | no_such_clause
   | removed
-  | range_changed  // A clause was added or removed between a range's ends, at their level.
+  | range_changed     // A clause was added or removed between a range's ends, at their level.
+  | loses_its_clause  // A citation such as “(b)” has the right number, but no longer leads there.
 
 // `citation` is the original one of the clause that the words stand in. They're as they were typed.
 pub data DoubtfulReference { citation: Text, words: Text, reason: Doubt }
 
-pub fn among(mentions: [Mention], original: Outline, changes: Revision) -> List<DoubtfulReference> {
+pub fn among(
+  mentions: [Mention],
+  original: Outline,
+  changes: Revision,
+  amended: Outline,
+) -> List<DoubtfulReference> {
   if mentions.is_empty() { return [] }
 
   turnover = Turnover(original, changes.fates)
+  new_citations = changes.new_citations(original)
   var listed = List<DoubtfulReference>()
-  for mention in mentions {
-    entry = original.entries[mention.at]
-    if reason_to_leave(mention, changes.fates) is some(reason) {
-      words = mention.citation.span.of(entry.text)
-      listed.push(DoubtfulReference { citation: entry.citation, words, reason })
-    }
+  for in_clause in mentions.chunks_by(mention => mention.at) {
+    at = in_clause[0].at
+    entry = original.entries[at]
+    proofreader = Proofreader(amended, new_citations, at)
+    spans = splices.moved(changes.fates[at].splices, in_clause.map(each => each.citation.span))
+    for i, mention in in_clause {
+      doubt = reason_to_leave(mention, changes.fates)
+        else proofreader.doubt_about(mention.citation, spans[i])
+      if doubt is some(reason) {
+        words = mention.citation.span.of(entry.text)
+        listed.push(DoubtfulReference { citation: entry.citation, words, reason })
+      }
 
-    if turnover.changed_range(mention) is some(range) {
-      words = range.of(entry.text)
-      listed.push(DoubtfulReference { citation: entry.citation, words, reason: :range_changed })
+      if turnover.changed_range(mention) is some(range) {
+        words = range.of(entry.text)
+        listed.push(DoubtfulReference { citation: entry.citation, words, reason: :range_changed })
+      }
     }
   }
 
@@ -39,6 +55,31 @@ fn reason_to_leave(mention: Mention, fates: [Fate]) -> Doubt? {
   if mention.is_to_another_document { return :another_document }
   target = mention.citation.target else return :no_such_clause
   if fates[target].is_removed { :removed } else { none }
+}
+
+// Reads one clause of the amended document afresh. What a short citation names depends on the
+// clauses around it and on the citation before it, so the right new number may not be enough.
+type Proofreader { amended: read Outline, new_citations: [Text], at: Id, citations: List<Citation> }
+
+// `new_citations` and `old_id` go by the entries of the original.
+fn Proofreader.new(amended: Outline, new_citations: [Text], old_id: Id) -> Proofreader {
+  at = amended.find(new_citations[old_id]) else panic("a clause that stays has its new citation")
+  citations = references.in_clause(amended, at).flat_map(reference => reference.citations)
+  Proofreader { amended, new_citations, at, citations }
+}
+
+// Takes a citation of the original that has followed its clause, and where it stands now.
+fn Proofreader.doubt_about(self, citation: Citation, now: Span) -> Doubt? {
+  intended = @new_citations[try citation.target]
+  next = @citations.get(@citations.partition_point(each => each.span.end <= now.start))
+  named = if next is some(there) and there.span.start < now.end {
+    there.target
+  } else {
+    // Another edit has reworded the cross-reference around it.
+    references.target_of(@amended, @at, updating.as_short_as(citation.words, intended))
+  }
+
+  if named is not none and named == @amended.find(intended) { none } else { :loses_its_clause }
 }
 
 // The depth and the position of every clause that's added or removed, in order.

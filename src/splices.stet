@@ -42,6 +42,20 @@ pub fn reach(splices: [Splice], span: Span) -> Bool {
   next.span.start < span.end
 }
 
+// Where some stretches stand once the splices are made. Both are in order and apart, and a splice
+// changes either all of a stretch or none of it.
+pub fn moved(splices: [Splice], spans: [Span]) -> List<Span> {
+  var growths: List<Int> = [0]
+  for i, splice in splices {
+    growths.push(growths[i] + splice.insert.size - (splice.span.end - splice.span.start))
+  }
+
+  spans.map(span => Span {
+    start: span.start + growths[splices.partition_point(splice => splice.span.end <= span.start)],
+    end: span.end + growths[splices.partition_point(splice => splice.span.end <= span.end)],
+  })
+}
+
 // Whether a text begins with punctuation that's written with no space in front of it.
 pub fn starts_with_closer(text: Str) -> Bool {
   seen = wording.from_first_seen(text)

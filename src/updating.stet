@@ -52,7 +52,7 @@ pub fn update(edit changes: Revision, original: Outline, mentions: [Mention]) {
 }
 
 // If the old words were a short citation, this keeps as many of the new one's last parts.
-fn as_short_as(words: Str, citation: Str) -> Text {
+pub fn as_short_as(words: Str, citation: Str) -> Text {
   if not references.is_short(words) { return citation }
 
   parts = citation.split('(').list()

@@ -220,3 +220,46 @@ test "a range is listed between its ends, unless one is passed over or isn't in 
   expect listed_for("See §§ 2 through 4 of the Act.", [:remove("3")])
     == ["1: 2, another_document", "1: 4, another_document"]
 }
+
+// Returns what becomes of the text of 1(a), and then the list.
+fn outcome_in_1a(text: Str, edits: [Edit]) -> List<Text> {
+  var clauses = sections(3, [])
+  clauses[0].children = [Clause("a", text, [Clause("i", "Text.")]), Clause("b", "Text.")]
+  clauses[2].children = [Clause("a", "Text."), Clause("b", "Text.")]
+  amendment = amendment_of(clauses, edits.list() + [update])
+  [amendment.amended.clauses()[0].children[0].text] + listed(amendment)
+}
+
+test "a short citation is listed if a nearer clause comes to have its number" {
+  expect outcome_in_1a("See subsection (b).", [:add(:end_of("1(a)"), Clause("b", "Text."))])
+    == ["See subsection (b).", "1(a): (b), loses_its_clause"]
+
+  expect outcome_in_1a("See subsection (b).", [:renumber("1(b)", "i")])
+    == ["See subsection (i).", "1(a): (b), loses_its_clause"]
+}
+
+test "it's listed if the citation before it comes to lead elsewhere" {
+  text = "See sections 3(a) and (b)."
+  edits: List<Edit> = [:remove("3(a)"), :number_subclauses("3", "a")]
+  expect outcome_in_1a(text, edits) == ["See sections 3(a) and (a).", "1(a): 3(a), removed"]
+  expect outcome_in_1a(text, edits + [:remove("2"), sequence])
+    == ["See sections 3(a) and (a).", "1(a): 3(a), removed", "1(a): (b), loses_its_clause"]
+
+  expect outcome_in_1a(text, [:replace("1", "3(a) and", "")])
+    == ["See sections (b).", "1(a): (b), loses_its_clause"]
+
+  expect outcome_in_1a(text, [:replace("1", "sections 3(a)", "the Act")])
+    == ["See the Act and (b).", "1(a): (b), loses_its_clause"]
+}
+
+test "it isn't listed if other edits leave it leading to its clause" {
+  expect outcome_in_1a("See sections 3(a) and (b).", [
+    :renumber("3", "40"),
+    :replace("1", "3", "40"),
+  ]) == ["See sections 40(a) and (b)."]
+
+  expect outcome_in_1a("See subsection (b).", [
+    :renumber("1(b)", "c"),
+    :replace("1", "subsection", "item"),
+  ]) == ["See item (c)."]
+}
