@@ -216,7 +216,8 @@ fn Paper.read_parts(self, edit input: scan.Scanner) -> List<Size> {
     end = if is_opening or input.eat(" (opening words only)") { at + 1 } else { @end_of(at) }
     for row in at..end { rows.push(row) }
     insist(input.eat(", ") or input.eat(" and "), "unknown list")
-    if input.peek_byte() is some('s' | 'i') { return rows }
+    var ahead = copy input
+    if ahead.eat("strike ") or ahead.eat("insert ") { return rows }
   }
 }
 

@@ -1,0 +1,304 @@
+// Makes up documents full of cross-references, and edits that move their clauses. Citations are
+// made as lists of numbers and never read from text, so this shares nothing with the package's
+// reader.
+
+import amendments { Clause, Doubt, DoubtfulReference, Edit, Noun, Outline, Style }
+import random { Rng }
+import ./followed
+import ./numerals
+
+// A clause's number, after those of the clauses above it.
+type Path = List<Text>
+
+// A clause in reading order. One that's added has no `was`, and one that's removed has no `now`.
+data Row { depth: Size, was: Path?, now: Path?, text: Text = "", new_text: Text = "" }
+
+type Author {
+  rng: Rng,
+  style: Style,
+  rows: List<Row> = [],
+  edits: List<Edit> = [],
+  listed: List<DoubtfulReference> = [],
+}
+
+fn Author.one_in(edit self, n: Int) -> Bool { @rng.below(n) == 0 }
+
+fn Author.pick(edit self, choices: [Text]) -> Text { choices[@rng.below(choices.size)] }
+
+fn in_parentheses(parts: [Text]) -> Text { parts.map(part => "({part})").join("") }
+
+fn Author.written(self, path: [Text]) -> Text {
+  dotted = path.first_items(@style.dotted_levels)
+  dotted.join(".") + in_parentheses(path[dotted.size..])
+}
+
+fn counted_from(first: Str) -> List<Text> { numerals.ways_to_count(first).last() else [] }
+
+// Makes up a list of clauses and the edits to it. `now` is none if its parent is removed.
+fn Author.add_list(edit self, was: Path, now: Path?) {
+  (depth, parent) = (was.size, @written(was))
+  count = if depth == 0 {
+    2 + @rng.below(6)
+  } else if depth < 3 and @one_in(2) {
+    @rng.below(5)
+  } else {
+    0
+  }
+
+  old_numbers = counted_from(@pick(["1", "1", "a", "i", "I"]))[..count].list()
+
+  // A list is numbered in sequence, or by hand from further on, or it's left alone.
+  (in_sequence, by_hand) = (now is not none and not @one_in(3), @one_in(2))
+  first = if in_sequence { @pick(["1", "1", "08", "a", "A", "i", "I"]) } else { "20" }
+  if in_sequence {
+    @edits.push(
+      if depth == 0 { :number_top_level(first) } else { :number_subclauses(parent, first) }
+    )
+  }
+
+  var unused = counted_from(first)
+  for old_number in old_numbers {
+    path = was + [old_number]
+    at = @written(path)
+    if now is some(above) and @one_in(8) {
+      @add_clause(:before(at), above, unused.remove(0), in_sequence)
+    }
+
+    var new_path: Path? = none
+    if now is some(above) {
+      if @one_in(8) {
+        @edits.push(:remove(at))
+      } else {
+        number = if in_sequence or by_hand { unused.remove(0) } else { old_number }
+        if by_hand and not in_sequence { @edits.push(:renumber(at, number)) }
+        new_path = above + [number]
+      }
+    }
+
+    @rows.push(Row { depth, was: path, now: new_path })
+    @add_list(path, new_path)
+    if now is some(above) and @one_in(8) {
+      @add_clause(:after(at), above, unused.remove(0), in_sequence)
+    }
+  }
+
+  if now is some(above) and @one_in(8) {
+    @add_clause(
+      if depth == 0 { :end_of_document } else { :end_of(parent) },
+      above,
+      unused.remove(0),
+      in_sequence,
+    )
+  }
+}
+
+fn Author.add_clause(
+  edit self,
+  position: amendments.Position,
+  above: Path,
+  number: Str,
+  in_sequence: Bool,
+) {
+  text = "See § 2."
+  children: List<Clause> = if @one_in(3) { [Clause("a", text)] } else { [] }
+  @edits.push(:add(position, Clause(if in_sequence { "1" } else { number }, text, children)))
+  path = above + [number]
+  @rows.push(Row { depth: above.size, was: none, now: path, new_text: text })
+  if not children.is_empty() {
+    @rows.push(Row { depth: path.size, was: none, now: path + ["a"], new_text: text })
+  }
+}
+
+// A whole path, or just the last parts of one.
+data Cited { parts: Path, is_short: Bool }
+
+fn Author.typed(self, cited: Cited) -> Text {
+  if cited.is_short { in_parentheses(cited.parts) } else { @written(cited.parts) }
+}
+
+// Most citations are of a clause that's close to the given row.
+fn Author.cited_near(edit self, row: Size) -> Cited {
+  at = if @one_in(3) { @rng.below(@rows.size) } else { row + @rng.below(7) - 3 }
+  parts = @rows.get(at)?.was else ["77"]
+  short_size = 1 + @rng.below(3)
+  if parts.size - short_size < @style.dotted_levels { return Cited { parts, is_short: false } }
+  Cited { parts: parts.last_items(short_size).list(), is_short: true }
+}
+
+// The row that each of a cross-reference's citations names. `paths` has those of all the rows.
+fn Author.named(self, paths: [Path?], here: Path, citations: [Cited]) -> List<Size?> {
+  var named = List<Size?>(), previous: Cited? = none
+  for cited in citations {
+    var whole = cited
+    if cited.is_short and previous is some(earlier) {
+      is_part = earlier.is_short or earlier.parts.size > @style.dotted_levels
+      stem: Path = if is_part {
+        earlier.parts[..earlier.parts.size - 1].list()
+      } else {
+        ["?", "?", "?"]
+      }
+
+      whole = Cited { parts: stem + cited.parts, is_short: earlier.is_short }
+    }
+
+    if whole.is_short {
+      for size in reverse @style.dotted_levels..here.size + 1 {
+        path = here[..size].list() + whole.parts
+        if not paths.has(path) { continue }
+        whole = Cited { parts: path, is_short: false }
+        break
+      }
+    }
+
+    named.push(if whole.is_short { none } else { paths.find(whole.parts) })
+    previous = whole
+  }
+
+  named
+}
+
+fn Author.is_range_changed(self, one: Size, other: Size) -> Bool {
+  one != other and @rows[min(one, other) + 1..max(one, other)].any(row => {
+    (row.was is none or row.now is none)
+      and (row.depth == @rows[one].depth or row.depth == @rows[other].depth)
+  })
+}
+
+// What comes between the citations of a cross-reference.
+const shapes: List<List<Text>> = [
+  [],
+  [],
+  [],
+  [" through "],
+  [" and "],
+  [" or "],
+  [", ", " and "],
+  [", ", ", ", ", or "],
+  [" through ", " and "],
+  [", ", " through ", ", and ", " through "],
+]
+
+// Makes up a cross-reference for a row. Returns it as it is and as it should become, and its
+// entries.
+fn Author.reference(edit self, row: Size) -> (Text, Text, List<DoubtfulReference>) {
+  noun = @style.noun.name
+  lead = @pick(["§", "§ ", "§§ ", "{noun} ", "Sub{noun} ", "{noun.upper_ascii()}S "])
+  joints = shapes[@rng.below(shapes.size)]
+  tail = @pick(["", "", "", ", 2 times", " of the Act", " of this {noun}", " of these"])
+  citations = List.filled_by(joints.size + 1, _ => @cited_near(row))
+
+  here = @rows[row].was else []
+  targets = @named(@rows.map(each => each.was), here, citations)
+  var updated = copy citations, reasons = List<Doubt?>()
+  for i, target in targets {
+    if tail == " of the Act" {
+      reasons.push(:another_document)
+    } else if target is some(at) and @rows[at].now is some(path) {
+      updated[i].parts = path.last_items(citations[i].parts.size).list()
+      reasons.push(none)
+    } else {
+      reasons.push(if target is none { :no_such_clause } else { :removed })
+    }
+  }
+
+  new_targets = @named(@rows.map(each => each.now), @rows[row].now else [], updated)
+  var text = lead, new_text = lead, entries = List<DoubtfulReference>()
+  for i, cited in citations {
+    (words, joint) = (@typed(cited), joints.get(i) else tail)
+    text.add(words + joint)
+    new_text.add(@typed(updated[i]) + joint)
+
+    // Whatever the other rules say, a citation that has come to name another clause is listed.
+    doubt: Doubt? = reasons[i]
+      else if new_targets[i] != targets[i] { :loses_its_clause } else { none }
+    if doubt is some(reason) {
+      entries.push(DoubtfulReference { citation: @written(here), words, reason })
+    }
+
+    if joint == " through "
+        and tail != " of the Act"
+        and targets[i] is some(one)
+        and targets[i + 1] is some(other)
+        and @is_range_changed(one, other) {
+      range = "{words} through {@typed(citations[i + 1])}"
+      entries.push(DoubtfulReference {
+        citation: @written(here),
+        words: range,
+        reason: :range_changed,
+      })
+    }
+  }
+
+  (text, new_text, entries)
+}
+
+// Each sentence begins with a word that's nowhere else, so that an edit can point to it.
+fn Author.write_text(edit self, row: Size) {
+  at = @written(@rows[row].was else return)
+  is_rewritten = @one_in(12)
+  is_passed_over = is_rewritten or @rows[row].now is none
+  var sentences = List<Text>(), new_sentences = List<Text>()
+  for n in 0..@rng.below(3) {
+    (text, new_text, entries) = @reference(row)
+    (word, rest) =
+      ("Note{row}n{n}x", @pick([".", "; all 3 of us have to sign our names to it each year."]))
+    sentences.push("{word} {text}{rest}")
+    if is_passed_over { continue }
+
+    if @one_in(10) {
+      @edits.push(:replace(at, "{word} {text}", "See § 1"))
+      new_sentences.push("See § 1{rest}")
+      continue
+    }
+
+    new_word = if @one_in(5) { @pick(["", "Take good note of"]) } else { word }
+    if new_word != word { @edits.push(:replace(at, word, new_word)) }
+    new_sentences.push("{new_word} {new_text}{rest}".trim())
+    @listed.extend(entries)
+  }
+
+  text = sentences.join(" ")
+  if is_rewritten and @rows[row].now is not none { @edits.push(:rewrite(at, text)) }
+  @rows[row].text = text
+  @rows[row].new_text = if is_rewritten { text } else { new_sentences.join(" ") }
+}
+
+// Nests paths and their texts, which are in reading order.
+fn clauses_of(lines: [(Path, Text)], parent: Path) -> List<Clause> {
+  lines
+    .filter(((path, _)) => path[..path.size - 1] == parent[..])
+    .map(((path, text)) => { Clause(path[parent.size], text, clauses_of(lines, path)) })
+}
+
+// Returns the instructions and the reasons on the list, once all is as the author intended.
+fn checked_outcome(seed: i128) -> Text {
+  var rng = random.new(seed)
+  style = Style {
+    noun: Noun.all[rng.below(Noun.all.size)],
+    dotted_levels: [1, 1, 1, 2, 3][rng.below(5)],
+  }
+
+  var author = Author { rng, style, edits: [:update_cross_references] }
+  author.add_list([], Path())
+  for row in 0..author.rows.size { author.write_text(row) }
+  author.rng.shuffle(edit author.edits)
+
+  original = clauses_of(author.rows.filter_map(row => (try row.was, row.text)), [])
+  intended = clauses_of(author.rows.filter_map(row => (try row.now, row.new_text)), [])
+  amendment = followed.amendment_of(original, author.edits, style)
+  expect "{amendment.amended}" == "{Outline(intended, style)}"
+  expect amendment.doubtful_references == author.listed
+  "{amendment} {author.listed.map(entry => entry.reason.name)}"
+}
+
+test "lists are in sequence, and each citation follows its clause or is listed" (seed: u64) {
+  _ = checked_outcome(seed)
+}
+
+test "the made-up jobs call for each kind of run, and each reason for listing" {
+  outcomes = List.filled_by(150, seed => checked_outcome(seed))
+  kinds = Doubt.all.map(reason => "{reason.name}")
+    + ["Renumber rules ", ") through (", "and their sub", "each place it appears"]
+
+  expect kinds.filter(kind => outcomes.count(outcome => outcome.contains(kind)) < 3) == []
+}
