@@ -81,22 +81,24 @@ pub fn resolve(original: Outline, edits: [Edit]) -> (Revision, Outline, List<Men
     changes.number_in_sequence(original, list.parent, list.counter)
   }
 
-  // Only an edit's new words are respaced. An instruction's are put in just as it gives them.
-  changes.space_out(original)
-  var amended = outcome_of(original, changes), mentions = List<Mention>()
-
-  // This comes last, so that it only writes numbers which have been accepted.
+  var mentions = List<Mention>()
   if edits.has(:update_cross_references) {
+    // A bad number has to be refused before it's written into the clauses that cite it.
+    _ = finished(original, changes)
     mentions = updating.mentions_in(original, changes.fates)
     updating.update(edit changes, original, mentions)
-    amended = outcome_of(original, changes)
   }
 
-  (changes, amended, mentions)
+  (spaced, amended) = finished(original, changes)
+  (spaced, amended, mentions)
 }
 
-fn outcome_of(original: Outline, changes: Revision) -> Outline fails EditError {
-  changes.apply(original) catch e { fail EditError.bad_result(e) }
+fn finished(original: Outline, take changes: Revision) -> (Revision, Outline) fails EditError {
+  // Only an edit's new words are respaced. An instruction's are put in just as it gives them.
+  var spaced = changes
+  spaced.space_out(original)
+  amended = spaced.apply(original) catch e { fail EditError.bad_result(e) }
+  (spaced, amended)
 }
 
 fn steps_of(original: Outline, index: Size, asked: Edit) -> List<Step> {

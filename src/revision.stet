@@ -167,6 +167,12 @@ fn number_each(edit clauses: List<Clause>, edit counter: Counter) {
   for edit clause in clauses { clause.number = counter.take_number() }
 }
 
+// Takes splices that put new words in the place of some that nothing else changes.
+pub fn Revision.add_splices(edit self, at: Id, more: [Splice]) {
+  @fates[at].splices.extend(more)
+  @fates[at].splices.sort_by(splice => splice.span.start)
+}
+
 // Mends the spacing around each splice's new words, and then where words are struck.
 pub fn Revision.space_out(edit self, original: Outline) {
   claim @keeps_words_apart(original)
@@ -180,20 +186,6 @@ pub fn Revision.space_out(edit self, original: Outline) {
     // Wording that has run together could be adopted unnoticed, so a bug above has to stop here.
     if not splices.keeps_words_apart(text, fate.splices) { panic("two words run together") }
   }
-}
-
-// Adds splices that need no spacing, to words of an entry that nothing else changes.
-pub fn Revision.add_splices(edit self, original: Outline, at: Id, more: [Splice]) {
-  claim if (old self).keeps_words_apart(original) { @keeps_words_apart(original) }
-
-  if more.is_empty() { return }
-
-  all = (@fates[at].splices + more.list()).sorted_by(splice => splice.span.start)
-  if not splices.keeps_words_apart(original.entries[at].text, all) {
-    panic("two words run together")
-  }
-
-  @fates[at].splices = all
 }
 
 // Mends the spacing just where words are struck.

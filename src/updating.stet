@@ -47,7 +47,7 @@ pub fn update(edit changes: Revision, original: Outline, mentions: [Mention]) {
       if insert != citation.words { updates.push(Splice { span: citation.span, insert }) }
     }
 
-    changes.add_splices(original, in_clause[0].at, updates)
+    changes.add_splices(in_clause[0].at, updates)
   }
 }
 

@@ -263,3 +263,14 @@ test "it isn't listed if other edits leave it leading to its clause" {
     :replace("1", "subsection", "item"),
   ]) == ["See item (c)."]
 }
+
+test "a new citation is spaced like any replacement" {
+  edits: List<Edit> = [
+    :renumber("2", "B"),
+    :replace("1", "/", "\u{200b}"),
+    :replace("1", "§", "this:"),
+    update,
+  ]
+  expect first_text(amendment_of(sections(2, ["See §2/dues."]), edits))
+    == "See this: B \u{200b}dues."
+}

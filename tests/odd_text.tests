@@ -91,3 +91,51 @@ test "any tidied text can replace any other" (before: Text, after: Text) {
   amendment = amendments.amend(original, [:rewrite("1", new_text)])
   expect amendments.follow(original, amendment.actions()).clauses() == [Clause("1", new_text)]
 }
+
+const reference_pieces: List<Text> = [
+  "§", "§", " § ", "section", " sections ", "sub", "1", "2", "2", "a", "(a)", "(a)", "(b)", " and ",
+  ", ", " through ", "–", " of ",
+]
+
+fn scribbled_references(edit rng: Rng) -> Text {
+  amendments.tidy(
+    List
+      .filled_by(60, _ => {
+        from = if rng.below(4) == 0 { pieces } else { reference_pieces }
+        from[rng.below(from.size)]
+      })
+      .join("")
+  )
+}
+
+// This drops spaces too, since a new citation gets one if it would touch another word.
+fn without_numbers(text: Str) -> Text {
+  text.char_list()
+    .filter(c => c is not ('1' | '2' | '7' | 'a' | 'b' | 'X' | ' ' | '\u{200b}'))
+    .map(c => "{c}")
+    .join("")
+}
+
+test "whatever the text, updating can be drafted, and changes nothing but numbers" (seed: u64) {
+  var rng = random.new(seed)
+  texts = List.filled_by(2, _ => scribbled_references(edit rng))
+  original = Outline([
+    Clause("1", texts[0], [Clause("a", texts[1]), Clause("b", texts[1])]),
+    Clause("2", "", [Clause("a", "")]),
+    Clause("a", ""),
+  ])
+
+  var edits: List<Edit> = [:renumber("2", "X"), :renumber("a", "7"), :number_subclauses("1", "1")]
+  for _ in 0..12 {
+    edits.push(:replace_nth("1", 1, excerpt(edit rng, texts[rng.below(2)]), scribble(edit rng, 2)))
+    plain = amendments.amend(original, edits) catch e {
+      expect e is :not_found(_) | :clash(_, _)
+      edits.pop()
+      continue
+    }
+
+    updated = amendments.amend(original, edits + [:update_cross_references])
+    expect amendments.follow(original, updated.actions()) == updated.amended
+    expect without_numbers("{updated.amended}") == without_numbers("{plain.amended}")
+  }
+}
