@@ -1,7 +1,7 @@
 // Lists the cross-references that a person should look at once they've been updated.
 
 import ./outline { Clause, Id, Outline }
-import ./references { Citation }
+import ./references
 import ./revision { Fate, Revision }
 import ./splices
 import ./updating { Mention }
@@ -31,11 +31,10 @@ pub fn among(
   for in_clause in mentions.chunks_by(mention => mention.at) {
     at = in_clause[0].at
     entry = original.entries[at]
-    proofreader = Proofreader(amended, new_citations, at)
-    spans = splices.moved(changes.fates[at].splices, in_clause.map(each => each.citation.span))
+    new_at = amended.find(new_citations[at]) else panic("a clause that stays has its new citation")
+    named = read_afresh(amended, new_at, in_clause, changes.fates[at])
     for i, mention in in_clause {
-      doubt = reason_to_leave(mention, changes.fates)
-        else proofreader.doubt_about(mention.citation, spans[i])
+      doubt = doubt_about(mention, named[i], changes.fates, new_citations)
       if doubt is some(reason) {
         words = mention.citation.span.of(entry.text)
         listed.push(DoubtfulReference { citation: entry.citation, words, reason })
@@ -51,35 +50,37 @@ pub fn among(
   listed
 }
 
-fn reason_to_leave(mention: Mention, fates: [Fate]) -> Doubt? {
+// `named` is the citation of the clause that the mention leads to in the amended document.
+fn doubt_about(mention: Mention, named: Text?, fates: [Fate], new_citations: [Text]) -> Doubt? {
   if mention.is_to_another_document { return :another_document }
   target = mention.citation.target else return :no_such_clause
-  if fates[target].is_removed { :removed } else { none }
+  if fates[target].is_removed { return :removed }
+  if named == new_citations[target] { none } else { :loses_its_clause }
 }
 
-// Reads one clause of the amended document afresh. What a short citation names depends on the
-// clauses around it and on the citation before it, so the right new number may not be enough.
-type Proofreader { amended: read Outline, new_citations: [Text], at: Id, citations: List<Citation> }
+// Where each of a clause's mentions leads in the amended document, in which the clause is the entry
+// `at`. A short one depends on the clauses around it and on the citation before it, so the right
+// new number may not be enough.
+fn read_afresh(amended: Outline, at: Id, mentions: [Mention], fate: Fate) -> List<Text?> {
+  found = references.in_clause(amended, at).flat_map(reference => reference.citations)
+  spans = splices.moved(fate.splices, mentions.map(mention => mention.citation.span))
 
-// `new_citations` and `old_id` go by the entries of the original.
-fn Proofreader.new(amended: Outline, new_citations: [Text], old_id: Id) -> Proofreader {
-  at = amended.find(new_citations[old_id]) else panic("a clause that stays has its new citation")
-  citations = references.in_clause(amended, at).flat_map(reference => reference.citations)
-  Proofreader { amended, new_citations, at, citations }
-}
+  // A cross-reference may no longer be found, as when its noun is replaced. A person still reads
+  // it.
+  by_themselves = mentions.chunks_by(mention => mention.reference).flat_map(together => {
+    references.targets_of(amended, at, together.map(mention => mention.new_words))
+  })
 
-// Takes a citation of the original that has followed its clause, and where it stands now.
-fn Proofreader.doubt_about(self, citation: Citation, now: Span) -> Doubt? {
-  intended = @new_citations[try citation.target]
-  next = @citations.get(@citations.partition_point(each => each.span.end <= now.start))
-  named = if next is some(there) and there.span.start < now.end {
-    there.target
-  } else {
-    // Another edit has reworded the cross-reference around it.
-    references.target_of(@amended, @at, updating.as_short_as(citation.words, intended))
-  }
+  List.filled_by(mentions.size, i => {
+    next = found.get(found.partition_point(citation => citation.span.end <= spans[i].start))
+    target = if next is some(there) and there.span.start < spans[i].end {
+      there.target
+    } else {
+      by_themselves[i]
+    }
 
-  if named is not none and named == @amended.find(intended) { none } else { :loses_its_clause }
+    target.map(id => amended.entries[id].citation)
+  })
 }
 
 // The depth and the position of every clause that's added or removed, in order.

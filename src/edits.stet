@@ -85,8 +85,8 @@ pub fn resolve(original: Outline, edits: [Edit]) -> (Revision, Outline, List<Men
   if edits.has(:update_cross_references) {
     // A bad number has to be refused before it's written into the clauses that cite it.
     _ = finished(original, changes)
-    mentions = updating.mentions_in(original, changes.fates)
-    updating.update(edit changes, original, mentions)
+    mentions = updating.mentions_in(original, changes)
+    updating.update(edit changes, mentions)
   }
 
   (spaced, amended) = finished(original, changes)

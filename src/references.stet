@@ -32,8 +32,32 @@ pub fn in_clause(document: Outline, at: Id) -> List<Reference> {
 // A citation such as “(b)” has only the last parts of a whole one.
 pub fn is_short(words: Str) -> Bool { words.starts_with("(") }
 
-// The clause that a citation names, if it stands by itself in an entry's text.
-pub fn target_of(document: Outline, at: Id, words: Str) -> Id? {
+// The clause that each citation names, if they make up a cross-reference in an entry's text. A
+// short one takes the place of the last part of the one before, as long as that part is in
+// parentheses.
+pub fn targets_of(document: Outline, at: Id, citations: [Text]) -> List<Id?> {
+  var targets = List<Id?>(), stem: Text? = ""
+  for words in citations {
+    if not is_short(words) { stem = "" }
+
+    var target: Id? = none
+    if stem is some(head) {
+      whole = "{head}{words}"
+      target = target_of(document, at, whole)
+      stem =
+        without_last_part(if target is some(id) { document.entries[id].citation } else { whole })
+    }
+
+    targets.push(target)
+  }
+
+  targets
+}
+
+fn without_last_part(citation: Str) -> Text? { citation[..try citation.find_last('(')] }
+
+// A short citation by itself is sought under the entry that it stands in, and then on up.
+fn target_of(document: Outline, at: Id, words: Str) -> Id? {
   if not is_short(words) { return document.find(words) }
 
   var scope = at
@@ -131,32 +155,17 @@ fn Reader.end_of_part(self, at: Size) -> Size? {
   if wording.has_word(number) and wording.is_word_boundary(@text, end) { end } else { none }
 }
 
-// A short citation takes the place of the last part of the one before it. That makes no citation
-// unless the part is in parentheses.
 fn Reader.looked_up(self, items: [Item]) -> List<Citation> {
-  var citations = List<Citation>(), stem: Text? = ""
-  for item in items {
-    // A transcript has its accents apart from their letters, and a clause's number never does.
-    words = unicode.nfc(item.span.of(@text))
-    if not is_short(words) { stem = "" }
-
-    var target: Id? = none
-    if stem is some(head) {
-      spelled_out = "{head}{words}"
-      target = target_of(@document, @at, spelled_out)
-      stem = without_last_part(
-        if target is some(id) { @document.entries[id].citation } else { spelled_out }
-      )
-    }
-
-    span = @document.entries[@at].transcript.source_of(item.span)
-    citations.push(Citation { span, words, target, ends_range: item.ends_range })
-  }
-
-  citations
+  // A transcript has its accents apart from their letters, and a clause's number never does.
+  words = items.map(item => unicode.nfc(item.span.of(@text)))
+  targets = targets_of(@document, @at, words)
+  List.filled_by(items.size, i => Citation {
+    span: @document.entries[@at].transcript.source_of(items[i].span),
+    words: words[i],
+    target: targets[i],
+    ends_range: items[i].ends_range,
+  })
 }
-
-fn without_last_part(citation: Str) -> Text? { citation[..try citation.find_last('(')] }
 
 fn Reader.names_another_document(self, end: Size) -> Bool {
   @has_words(end, " of") and not (@has_words(end, " of this") or @has_words(end, " of these"))

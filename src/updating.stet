@@ -1,32 +1,55 @@
 // Has cross-references follow the clauses that they name.
 
 import ./outline { Id, Outline }
-import ./references { Citation, Reference }
-import ./revision { Fate, Revision }
+import ./references { Citation }
+import ./revision { Revision }
 import ./splices { Splice }
 
-// A citation that isn't passed over, in the text of the entry `at`. If it begins a range whose
-// other end isn't passed over either, `through` is that end.
-pub data Mention { at: Id, citation: Citation, is_to_another_document: Bool, through: Citation? }
+// A citation that isn't passed over.
+pub data Mention {
+  at: Id,           // This is the entry that it stands in.
+  reference: Size,  // This is the index of its cross-reference there.
+  citation: Citation,
+  is_to_another_document: Bool,
+  new_words: Text,
+  // This is the other end of a range that it begins, unless that's passed over.
+  through: Citation?,
+}
 
-// The fates are those that all the other edits give. The mentions are in the document's order.
-pub fn mentions_in(original: Outline, fates: [Fate]) -> List<Mention> {
+// Takes the changes of all the other edits. The mentions are in the document's order.
+pub fn mentions_in(original: Outline, changes: Revision) -> List<Mention> {
+  new_citations = changes.new_citations(original)
   var mentions = List<Mention>()
-  for at, fate in fates {
+  for at, fate in changes.fates {
     if fate.is_removed or fate.restated is not none { continue }
 
-    for Reference { citations, is_to_another_document } in references.in_clause(original, at) {
-      for i, citation in citations {
+    for reference, found in references.in_clause(original, at) {
+      for i, citation in found.citations {
         if splices.reach(fate.splices, citation.span) { continue }
 
+        var new_words = citation.words
+        if not found.is_to_another_document
+            and citation.target is some(target)
+            and not changes.fates[target].is_removed {
+          new_words = as_short_as(citation.words, new_citations[target])
+        }
+
         var through: Citation? = none
-        if citations.get(i + 1) is some(next)
+        if found.citations.get(i + 1) is some(next)
             and next.ends_range
             and not splices.reach(fate.splices, next.span) {
           through = next
         }
 
-        mentions.push(Mention { at, citation, is_to_another_document, through })
+        is_to_another_document = found.is_to_another_document
+        mentions.push(Mention {
+          at,
+          reference,
+          citation,
+          is_to_another_document,
+          new_words,
+          through,
+        })
       }
     }
   }
@@ -34,27 +57,20 @@ pub fn mentions_in(original: Outline, fates: [Fate]) -> List<Mention> {
   mentions
 }
 
-// Adds a change to each citation whose clause stays in the document, and gets a new citation.
-pub fn update(edit changes: Revision, original: Outline, mentions: [Mention]) {
-  new_citations = changes.new_citations(original)
-  for in_clause in mentions.chunks_by(mention => mention.at) {
-    var updates = List<Splice>()
-    for Mention { citation, is_to_another_document, .. } in in_clause {
-      target = citation.target else continue
-      if is_to_another_document or changes.fates[target].is_removed { continue }
-
-      insert = as_short_as(citation.words, new_citations[target])
-      if insert != citation.words { updates.push(Splice { span: citation.span, insert }) }
-    }
-
-    changes.add_splices(in_clause[0].at, updates)
-  }
-}
-
 // If the old words were a short citation, this keeps as many of the new one's last parts.
-pub fn as_short_as(words: Str, citation: Str) -> Text {
+fn as_short_as(words: Str, citation: Str) -> Text {
   if not references.is_short(words) { return citation }
 
   parts = citation.split('(').list()
   "({parts.last_items(words.count("(")).join("(")}"
+}
+
+// A citation whose words don't change stays just as it was typed.
+pub fn update(edit changes: Revision, mentions: [Mention]) {
+  for in_clause in mentions.chunks_by(mention => mention.at) {
+    changing = in_clause.filter(mention => mention.new_words != mention.citation.words)
+    changes.add_splices(in_clause[0].at, changing.map(mention => {
+      Splice { span: mention.citation.span, insert: mention.new_words }
+    }))
+  }
 }

@@ -274,3 +274,15 @@ test "a new citation is spaced like any replacement" {
   expect first_text(amendment_of(sections(2, ["See §2/dues."]), edits))
     == "See this: B \u{200b}dues."
 }
+
+test "a short citation goes by the one before it, even if they no longer read as a cross-reference" {
+  clauses = [
+    Clause("I", "Text.", [Clause("a", "Text."), Clause("b", "See sections I(a) and (b).")]),
+  ]
+
+  expect listed(amendment_of(clauses, [:remove("I(a)"), sequence, update]))
+    == ["I(b): I(a), removed", "I(b): (b), loses_its_clause"]
+
+  edits: List<Edit> = [:renumber("3", "4"), :replace("1", "sections", "items")]
+  expect outcome_in_1a("See sections 3(a) and (b).", edits) == ["See items 4(a) and (b)."]
+}
