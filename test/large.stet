@@ -47,6 +47,25 @@ fn time_chain(job: Str, links: Size, rest: [Clause], other_edits: [Edit]) {
   if chained > unchained * 5 { fail TooSlow { job } }
 }
 
+// Puts a new section in front of these, once every subsection cites two others.
+fn time_renumbering(edit rng: Rng, take sections: List<Clause>) {
+  var clauses = sections
+  var edits: List<Edit> = [:add(:before("1"), Clause("1", "New.")), :number_top_level("1")]
+  count = clauses.size
+  for edit clause in clauses {
+    edits.push(:number_subclauses(clause.number, "a"))
+    for edit child in clause.children {
+      far = "{1 + rng.below(count)}({1 + rng.below(9)})"
+      child.text.add(" See section {far} and subsection ({1 + rng.below(9)}).")
+    }
+  }
+
+  citing = Outline(clauses)
+  _ = timed("every list in sequence", citing, edits, told => told == count + 2)
+  edits.push(:update_cross_references)
+  _ = timed("  with cross-references", citing, edits, told => told > 5 * count)
+}
+
 fn main() {
   var rng = random.new(1)
   original = manual(edit rng)
@@ -58,6 +77,8 @@ fn main() {
   singles =
     List.filled_by(18_000, n => Edit.replace("{n / 9 + 1}({n % 9 + 1})", "Chairman", "clerk{n}"))
   _ = timed("every subsection", original, singles, count => count == 18_000)
+
+  time_renumbering(edit rng, original.clauses()[..400])
 
   time_chain("a chain of restatements", 2000, [], [])
   time_chain("a chain among other edits", 100, original.clauses()[..500], singles[..4500])
