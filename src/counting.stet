@@ -23,6 +23,23 @@ pub fn Counter.take_number(edit self) -> Text {
   replace(edit @upcoming, next)
 }
 
+// Whether these are just the numbers that a list from `first` has, with no gap and no repeat.
+pub fn is_sequence(numbers: [Text], first: Str) -> Bool {
+  claim if result and not numbers.is_empty() {
+    numbers[0] == first and any counting: Counting {
+      every i in 1..numbers.size { counting.next(numbers[i - 1]) == numbers[i] }
+    }
+  }
+
+  counter = Counter.starting_at(first) else return false
+  for i, number in numbers {
+    expected: Text? = if i == 0 { first } else { counter.counting.next(numbers[i - 1]) }
+    if expected != number { return false }
+  }
+
+  true
+}
+
 // Returns none if the number isn't one that's counted this way.
 pub fn Counting.next(self, number: Str) -> Text? {
   match self {

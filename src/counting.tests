@@ -69,3 +69,12 @@ fn place_of(number: Str, counting: Counting, first: Str) -> Int {
   while counter.take_number() != number { place += 1 }
   place
 }
+
+test is_sequence {
+  [], "1"                 => true
+  ["i", "ii", "iii"], "i" => true
+  ["i", "j"], "i"         => false
+  ["2", "3"], "1"         => false
+  ["1", "2", "4"], "1"    => false
+  ["1", "2", "2"], "1"    => false
+}

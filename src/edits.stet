@@ -59,6 +59,10 @@ pub fn resolve(original: Outline, edits: [Edit]) -> (Revision, Outline, List<Men
 
   claim if succeeds { result.0.keeps_words_apart(original) }
   claim if succeeds {
+    sequences.are_unbroken(sequences.asked_by(original, edits), original, result.0, result.1)
+  }
+
+  claim if succeeds {
     every index, asked in edits {
       if asked is :replace(at, words, insert) {
         has_one_match(original, index, at, sought(words), insert)
@@ -90,6 +94,12 @@ pub fn resolve(original: Outline, edits: [Edit]) -> (Revision, Outline, List<Men
   }
 
   (spaced, amended) = finished(original, changes)
+
+  // A gap in the numbers could be adopted unnoticed, so a bug above has to stop here.
+  if not sequences.are_unbroken(lists, original, spaced, amended) {
+    panic("a list is out of sequence")
+  }
+
   (spaced, amended, mentions)
 }
 

@@ -3,10 +3,10 @@
 import ./counting { Counter }
 import ./edits { Edit, EditError }
 import ./outline { Id, Outline, root }
-import ./revision { Fate, Step }
+import ./revision { Fate, Revision, Step }
 
 // The list is the clauses directly under `parent`. The source is the position of the edit.
-pub data Sequence { source: Size, parent: Id, counter: Counter }
+pub data Sequence { source: Size, parent: Id, first: Text, counter: Counter }
 
 pub fn asked_by(original: Outline, wanted: [Edit]) -> List<Sequence> fails EditError {
   var asked = List<Sequence>()
@@ -18,7 +18,7 @@ pub fn asked_by(original: Outline, wanted: [Edit]) -> List<Sequence> fails EditE
     }
 
     counter = Counter.starting_at(first) else fail :bad_first_number(source)
-    asked.push(Sequence { source, parent, counter })
+    asked.push(Sequence { source, parent, first, counter })
   }
 
   asked
@@ -34,7 +34,7 @@ pub fn without_clashes(
   var by_parent = Map<Id, Sequence>()
   for sequence in asked {
     earliest = by_parent.get_or_insert(sequence.parent, sequence)
-    if earliest.counter != sequence.counter { fail clash(sequence, earliest.source) }
+    if earliest.first != sequence.first { fail clash(sequence, earliest.source) }
     if fates[sequence.parent].is_removed {
       fail clash(sequence, remover_of(original, steps, sequence.parent))
     }
@@ -60,4 +60,26 @@ fn remover_of(original: Outline, steps: [Step], removed: Id) -> Size {
   })
 
   removal?.source else panic("a step removes each clause that's removed")
+}
+
+// Reads each list where it ends up, in the outline that the changes make.
+pub fn are_unbroken(
+  asked: [Sequence],
+  original: Outline,
+  changes: Revision,
+  amended: Outline,
+) -> Bool {
+  if asked.is_empty() { return true }
+
+  new_citations = changes.new_citations(original)
+  asked.all(sequence => {
+    parent = if sequence.parent == root {
+      root
+    } else {
+      amended.find(new_citations[sequence.parent]) else return false
+    }
+
+    numbers = amended.entries[parent].children.map(id => amended.entries[id].number)
+    counting.is_sequence(numbers, sequence.first)
+  })
 }
