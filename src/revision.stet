@@ -168,9 +168,20 @@ fn number_each(edit clauses: List<Clause>, edit counter: Counter) {
 }
 
 // Takes splices that put new words in the place of some that nothing else changes.
-pub fn Revision.add_splices(edit self, at: Id, more: [Splice]) {
-  @fates[at].splices.extend(more)
-  @fates[at].splices.sort_by(splice => splice.span.start)
+pub fn Revision.add_splices(edit self, more: [(Id, Splice)]) {
+  claim have_splices_added(old @fates, more, @fates)
+
+  for i, (at, splice) in more {
+    invariant have_splices_added(old @fates, more[..i], @fates)
+
+    @fates[at].splices.push(splice)
+  }
+
+  for edit fate in @fates {
+    invariant have_splices_added(old @fates, more, @fates)
+
+    fate.splices.sort_by(splice => splice.span.start)
+  }
 }
 
 // Mends the spacing around each splice's new words, and then where words are struck.
@@ -254,6 +265,14 @@ pub spec fn Revision.keeps_words_apart(self, original: Outline) -> Bool {
     fate.splices.is_empty()
       or (original.entries.get(id) is some(entry)
         and splices.keeps_words_apart(entry.text, fate.splices))
+  }
+}
+
+pub spec fn have_splices_added(before: [Fate], more: [(Id, Splice)], after: [Fate]) -> Bool {
+  after.size == before.size and every id, was in before {
+    after[id] == Fate { ..was, splices: after[id].splices } and every splice: Splice {
+      after[id].splices.has(splice) == (was.splices.has(splice) or more.has((id, splice)))
+    }
   }
 }
 

@@ -2,7 +2,7 @@
 
 import ./outline { Id, Outline }
 import ./references { Citation }
-import ./revision { Revision }
+import ./revision { Fate, Revision }
 import ./splices { Splice }
 
 // A citation that isn't passed over.
@@ -18,6 +18,8 @@ pub data Mention {
 
 // Takes the changes of all the other edits. The mentions are in the document's order.
 pub fn mentions_in(original: Outline, changes: Revision) -> List<Mention> {
+  claim every mention in result { respects(changes.fates, mention) }
+
   new_citations = changes.new_citations(original)
   var mentions = List<Mention>()
   for at, fate in changes.fates {
@@ -67,10 +69,47 @@ fn as_short_as(words: Str, citation: Str) -> Text {
 
 // A citation whose words don't change stays just as it was typed.
 pub fn update(edit changes: Revision, mentions: [Mention]) {
-  for in_clause in mentions.chunks_by(mention => mention.at) {
-    changing = in_clause.filter(mention => mention.new_words != mention.citation.words)
-    changes.add_splices(in_clause[0].at, changing.map(mention => {
-      Splice { span: mention.citation.span, insert: mention.new_words }
-    }))
+  // The other edits' changes all stay, and the only ones that are added give mentions their new
+  // words.
+  claim changes.fates.size == (old changes.fates).size and every at, was in old changes.fates {
+    changes.fates[at] == Fate { ..was, splices: changes.fates[at].splices }
+      and every splice: Splice {
+        changes.fates[at].splices.has(splice)
+          == (was.splices.has(splice) or any mention in mentions { calls_for(mention, at, splice) })
+      }
   }
+
+  var updates = List<(Id, Splice)>()
+  for i, mention in mentions {
+    invariant every at: Id, splice: Splice {
+      updates.has((at, splice)) == any done in mentions[..i] { calls_for(done, at, splice) }
+    }
+
+    if mention.new_words != mention.citation.words {
+      updates.push((mention.at, Splice { span: mention.citation.span, insert: mention.new_words }))
+    }
+  }
+
+  changes.add_splices(updates)
+}
+
+// The claims above are written in these terms.
+
+// A mention is in text that stays, and only gets new words if it names a clause here that stays.
+spec fn respects(fates: [Fate], mention: Mention) -> Bool {
+  fates.get(mention.at) is some(own)
+    and not own.is_removed
+    and own.restated is none
+    and (mention.new_words == mention.citation.words
+      or (not mention.is_to_another_document
+        and mention.citation.target is some(target)
+        and fates.get(target) is some(cited)
+        and not cited.is_removed))
+}
+
+spec fn calls_for(mention: Mention, at: Int, splice: Splice) -> Bool {
+  mention.at == at
+    and mention.new_words != mention.citation.words
+    and splice.span == mention.citation.span
+    and splice.insert == mention.new_words
 }
