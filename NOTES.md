@@ -3,10 +3,11 @@
 ## Open questions
 - **What if a short citation comes to name another clause?** In 3(a), “subsection (b)” names 3(b),
   until 3(a) gets a (b) of its own. And if 3(a) is removed and 3 becomes 2, the “(b)” of “sections
-  3(a) and (b)” still follows a “3(a)” that's left as it is. It has to stay short, and none of the four
-  reasons fits, but rule 10 has to hold. So we update it as usual, and list it with a fifth reason.
-- **Is “sections 4 to 6” a range?** We take it that it isn't, since “raise the fine in section 4 to 6
-  dollars” isn't one. So its “4” is updated, and its “6” is neither updated nor listed. We do read
+  3(a) and (b)” still follows a “3(a)” that's left as it is. It has to stay short, and none of the
+  four reasons fits, but rule 10 has to hold. So we update it as usual, and list it with a fifth
+  reason.
+- **Is “sections 4 to 6” a range?** We take it that it isn't, since “raise the fine in section 4 to
+  6 dollars” isn't one. So its “4” is updated, and its “6” is neither updated nor listed. We do read
   “4–6” and “(a)-(c)” as ranges. “4-6” is one word, so it's listed as naming no clause.
 
 ## Rules that must always hold
@@ -71,20 +72,23 @@ And these are the rest:
 - Restating replaces a clause's own text. Its subclauses get instructions of their own.
 - A clause is also restated if a change in it has no clear quotation within about six words.
 - Changes to neighboring words are told as one, and an edit that changes nothing isn't told.
-- Where a person could space a bare strike or insertion another way, the instruction quotes the words
-  around it and gives them again. Striking “3” from “rule 3(b)” is told as inserting “rule(b)”.
+- Where a person could space a bare strike or insertion another way, the instruction quotes the
+  words around it and gives them again. Striking “3” from “rule 3(b)” is told as inserting
+  “rule(b)”.
 - A quotation that contains curly quotation marks is set between « and ».
-- A clause's number is letters and digits, which dots or hyphens may join. Numbers needn't be in order.
-- Two edits may number one list from the same first number, or both update cross-references. A clause
-  with no subclauses may have them numbered, which changes nothing.
+- A clause's number is letters and digits, which dots or hyphens may join. Numbers needn't be in
+  order.
+- Two edits may number one list from the same first number, or both update cross-references. A
+  clause with no subclauses may have them numbered, which changes nothing.
 - After “zz” comes “aaa”, and Roman numerals go on past 3,999 with more Ms.
 - Neighbors that are renumbered by one instruction stand side by side in the original, and each gets
   a number that it didn't have. Their old numbers are all digits, all letters or all Roman numerals,
   and so are their new ones. The instruction stands where the first of them does.
-- A cross-reference is read as it looks on paper, and its “and”, “or”, “through” and “of this” may have
-  any capitals. Its noun is a whole word, which may be written “sub-section” or “section(s)”. A citation
-  is whole words too, so that of “section 4,5” is “4,5”.
+- A cross-reference is read as it looks on paper, and its “and”, “or”, “through” and “of this” may
+  have any capitals. Its noun is a whole word, which may be written “sub-section” or “section(s)”. A
+  citation is whole words too, so that of “section 4,5” is “4,5”.
 - “(b)” only names a clause that's printed as “(b)”. So it names none in “sections 3 and (b)”, and
   “(2)” never names 3.2. One such as “(b)(ii)” names the nearest clause that fits all of it.
 - A range is listed after its first end and ahead of its last. It isn't listed if it cites another
-  document, or if an end names no clause or is passed over. If its ends are at two levels, both count.
+  document, or if an end names no clause or is passed over. If its ends are at two levels, both
+  count.

@@ -65,8 +65,7 @@ fn read_afresh(amended: Outline, at: Id, mentions: [Mention], fate: Fate) -> Lis
   found = references.in_clause(amended, at).flat_map(reference => reference.citations)
   spans = splices.moved(fate.splices, mentions.map(mention => mention.citation.span))
 
-  // A cross-reference may no longer be found, as when its noun is replaced. A person still reads
-  // it.
+  // A cross-reference may no longer be found, as when its noun is replaced, but people read it.
   by_themselves = mentions.chunks_by(mention => mention.reference).flat_map(together => {
     references.targets_of(amended, at, together.map(mention => mention.new_words))
   })

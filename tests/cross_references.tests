@@ -286,3 +286,13 @@ test "a short citation goes by the one before it, even if they no longer read as
   edits: List<Edit> = [:renumber("3", "4"), :replace("1", "sections", "items")]
   expect outcome_in_1a("See sections 3(a) and (b).", edits) == ["See items 4(a) and (b)."]
 }
+
+test "a citation that would be misread can be kept by replacing it with itself" {
+  clauses = sections(2, ["See Civil Code section 2, and section 2."])
+  edits: List<Edit> = [
+    :renumber("2", "3"),
+    :replace("1", "Code section 2", "Code section 2"),
+    update,
+  ]
+  expect first_text(amendment_of(clauses, edits)) == "See Civil Code section 2, and section 3."
+}
