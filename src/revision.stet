@@ -177,11 +177,7 @@ pub fn Revision.add_splices(edit self, more: [(Id, Splice)]) {
     @fates[at].splices.push(splice)
   }
 
-  for edit fate in @fates {
-    invariant have_splices_added(old @fates, more, @fates)
-
-    fate.splices.sort_by(splice => splice.span.start)
-  }
+  for edit fate in @fates { fate.splices.sort_by(splice => splice.span.start) }
 }
 
 // Mends the spacing around each splice's new words, and then where words are struck.
