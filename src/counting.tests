@@ -60,14 +60,13 @@ test span {
 
 test "a Roman numeral that's also letters is never as far from another in both ways of counting" {
   both = "i ii iii v x xx xxx l c cc ccc d m mm mmm mmmm".words().list()
-  leads = both.map(number => place_of(number, :roman, "i") - place_of(number, :letters, "a"))
+  leads = both.map(number => place_of(number, "i") - place_of(number, "a"))
   expect Set.of(leads).size == both.size
 }
 
-fn place_of(number: Str, counting: Counting, first: Str) -> Int {
-  var counter = Counter { counting, upcoming: first }, place = 1
-  while counter.take_number() != number { place += 1 }
-  place
+fn place_of(number: Str, first: Str) -> Int {
+  var counter = Counter.starting_at(first) else panic("a list can start there")
+  List.filled_by(4000, _ => counter.take_number()).find(number) else panic("it's in the list")
 }
 
 test is_sequence {
