@@ -1,14 +1,8 @@
 # Notes
 
 ## Open questions
-- **What if a short citation comes to name another clause?** In 3(a), “subsection (b)” names 3(b),
-  until 3(a) gets a (b) of its own. And if 3(a) is removed and 3 becomes 2, the “(b)” of “sections
-  3(a) and (b)” still follows a “3(a)” that's left as it is. It has to stay short, and none of the
-  four reasons fits, but rule 10 has to hold. So we update it as usual, and list it with a fifth
-  reason.
-- **Is “sections 4 to 6” a range?** We take it that it isn't, since “raise the fine in section 4 to
-  6 dollars” isn't one. So its “4” is updated, and its “6” is neither updated nor listed. We do read
-  “4–6” and “(a)-(c)” as ranges. “4-6” is one word, so it's listed as naming no clause.
+- **Is “section(s)” a plural noun?** We take it that it isn't, so “section(s) 4 to 6” is read as it
+  was before “to” made ranges. Its “4” is updated, and its “6” is neither updated nor listed.
 
 ## Rules that must always hold
 1. If I follow the printed instructions, I get exactly the document that the edits describe, spaces
@@ -24,6 +18,7 @@
 10. After I update cross-references, each citation that isn't passed over names the same clause as
     before, or is on the list. Updating changes no other words.
 11. A list that I number in sequence has no gap and no repeat.
+12. A cross-reference that updating changes is quoted whole, or its clause is restated.
 
 ## Other rules
 The owner has settled these:
@@ -46,6 +41,12 @@ The owner has settled these:
   One only opens at the start, or after a space, a dash, an opening mark or one of `' : /`, so that
   of 12" doesn't.
 - Cross-references only change if an edit asks for them to be updated.
+- A cross-reference runs from its noun, “§” or “§§” to the end of its last citation. If updating
+  changes it, one instruction strikes all of it and inserts the whole new one.
+- A short citation that comes to name another clause is updated as usual, and listed with the fifth
+  reason, `:loses_its_clause`. In 3(a), “subsection (b)” does once 3(a) gets a (b) of its own.
+- “to” makes a range, just as “through” does, in a cross-reference that begins with a plural noun or
+  “§§”. In any other it doesn't, so “the fee in clause 2 to 4 dollars” has one citation.
 
 And these are the rest:
 - The list of near matches has a place once for each edit, however many matches its words hold.
@@ -72,6 +73,10 @@ And these are the rest:
 - Restating replaces a clause's own text. Its subclauses get instructions of their own.
 - A clause is also restated if a change in it has no clear quotation within about six words.
 - Changes to neighboring words are told as one, and an edit that changes nothing isn't told.
+- If another edit changes words in an updated cross-reference, or right beside it, one instruction
+  makes both changes. Where that edit's phrase runs into the cross-reference, all of it is quoted.
+- Words around an updated cross-reference are quoted too if it's unclear without them, as “section
+  6” is in a clause that also has “section 60” or “section 6(a)”.
 - Where a person could space a bare strike or insertion another way, the instruction quotes the
   words around it and gives them again. Striking “3” from “rule 3(b)” is told as inserting
   “rule(b)”.
@@ -84,9 +89,10 @@ And these are the rest:
 - Neighbors that are renumbered by one instruction stand side by side in the original, and each gets
   a number that it didn't have. Their old numbers are all digits, all letters or all Roman numerals,
   and so are their new ones. The instruction stands where the first of them does.
-- A cross-reference is read as it looks on paper, and its “and”, “or”, “through” and “of this” may
-  have any capitals. Its noun is a whole word, which may be written “sub-section” or “section(s)”. A
-  citation is whole words too, so that of “section 4,5” is “4,5”.
+- A cross-reference is read as it looks on paper, and its “and”, “or”, “through”, “to” and “of this”
+  may have any capitals. Its noun is a whole word, which may be written “sub-section” or
+  “section(s)”. A citation is whole words too, so that of “section 4,5” is “4,5”.
+- “4–6” and “(a)-(c)” are ranges. “4-6” is one word, so it's listed as naming no clause.
 - “(b)” only names a clause that's printed as “(b)”. So it names none in “sections 3 and (b)”, and
   “(2)” never names 3.2. One such as “(b)(ii)” names the nearest clause that fits all of it.
 - A range is listed after its first end and ahead of its last. It isn't listed if it cites another
