@@ -15,10 +15,11 @@ pub fn in_clause(document: Outline, at: Id) -> List<Reference> {
   text = document.entries[at].transcript.text[..]
   reader = Reader { document, at, text, lower: text.lower_ascii() }
   var found = List<Reference>(), done = 0
-  for start in reader.starts() {
+  for lead in reader.leads() {
+    start = reader.after(lead.span.end, [" "]) else lead.span.end
     if start < done { continue }
 
-    items = reader.list_at(start)
+    items = reader.list_at(start, lead)
     done = (items.last() else continue).span.end
     found.push(Reference {
       citations: reader.looked_up(items),
@@ -74,22 +75,31 @@ type Reader { document: read Outline, at: Id, text: Str, lower: Text }
 
 data Item { span: Span, ends_range: Bool = false }
 
-// Where a citation could begin, after each “§” and each use of the document's noun.
-fn Reader.starts(self) -> List<Size> {
-  signs: List<Size> = wording.find_all(@text, "§").map(at => at + "§".size)
-  nouns = wording.find_all(@lower, @document.style.noun.name).filter_map(at => @end_of_noun(at))
-  (signs + nouns).sorted().map(at => @after(at, [" "]) else at)
+// The noun, “§” or “§§” that a cross-reference begins with.
+data Lead { span: Span, is_plural: Bool }
+
+// What could begin a cross-reference, in order.
+fn Reader.leads(self) -> List<Lead> {
+  signs = wording.find_all(@text, "§").map(at => {
+    is_plural = @text[..at].ends_with("§")
+    start = if is_plural { at - "§".size } else { at }
+    Lead { span: Span { start, end: at + "§".size }, is_plural }
+  })
+
+  nouns = wording.find_all(@lower, @document.style.noun.name).filter_map(at => @noun_at(at))
+  (signs + nouns).sorted_by(lead => lead.span.end)
 }
 
 // Returns none if the noun's letters at this offset are just part of another word.
-fn Reader.end_of_noun(self, at: Size) -> Size? {
-  begins_word = ["", "sub", "sub-"].any(prefix => {
+fn Reader.noun_at(self, at: Size) -> Lead? {
+  prefix = try ["", "sub", "sub-"].first_where(prefix => {
     @lower[..at].ends_with(prefix) and wording.is_word_boundary(@text, at - prefix.size)
   })
 
   singular = at + @document.style.noun.name.size
   end = @after(singular, ["s", "(s)"]) else singular
-  if begins_word and wording.is_word_boundary(@text, end) { end } else { none }
+  if not wording.is_word_boundary(@text, end) { return none }
+  Lead { span: Span { start: at - prefix.size, end }, is_plural: @lower[singular..end] == "s" }
 }
 
 // The end of the first of these phrases that stands at an offset, with any capitals.
@@ -98,24 +108,30 @@ fn Reader.after(self, at: Size, phrases: [Str]) -> Size? {
 }
 
 // Commas only make a list if “and” or “or” ends it, and a list of two has no comma.
-fn Reader.list_at(self, start: Size) -> List<Item> {
-  first = @range_at(start) else return []
+fn Reader.list_at(self, start: Size, lead: Lead) -> List<Item> {
+  first = @range_at(start, lead) else return []
   var items = copy first
-  while @next_in_list(items, [", "]) is some(more) { items.extend(more) }
+  while @next_in_list(items, [", "], lead) is some(more) { items.extend(more) }
 
-  var last = @next_in_list(items, [" and ", " or "])
-  if last is none and items.size > first.size { last = @next_in_list(items, [", and ", ", or "]) }
+  var last = @next_in_list(items, [" and ", " or "], lead)
+  if last is none and items.size > first.size {
+    last = @next_in_list(items, [", and ", ", or "], lead)
+  }
+
   if last is some(more) { items + more } else { first }
 }
 
-fn Reader.next_in_list(self, items: [Item], separators: [Str]) -> List<Item>? {
-  @range_at(try @after(items[items.size - 1].span.end, separators))
+fn Reader.next_in_list(self, items: [Item], separators: [Str], lead: Lead) -> List<Item>? {
+  @range_at(try @after(items[items.size - 1].span.end, separators), lead)
 }
 
-// The two ends of a range, or else a citation by itself.
-fn Reader.range_at(self, start: Size) -> List<Item>? {
+// The two ends of a range, or else a citation by itself. “to” only makes a range after a plural,
+// since “raise the fee in clause 2 to 4 dollars” has none.
+fn Reader.range_at(self, start: Size, lead: Lead) -> List<Item>? {
   first = try @citation_at(start)
-  if @after(first.end, [" through ", "–", "-"]) is some(next) and @citation_at(next) is some(last) {
+  joint = @after(first.end, [" through ", "–", "-"])
+    else if lead.is_plural { @after(first.end, [" to "]) } else { none }
+  if joint is some(next) and @citation_at(next) is some(last) {
     return [Item { span: first }, Item { span: last, ends_range: true }]
   }
 

@@ -41,7 +41,11 @@ test cited {
   "section 4,5, section 4-6, section 3A."              => "4,5 | 4-6 | 3A"
   "section 3(see below), section (as above), §()"      => "3"
   "sections 4 through 6, §§ 4–6, § 3(a)-(c)"           => "4 ..6 | 4 ..6 | 3(a) ..(c)"
-  "section 4 through June, sections 4 to 6"            => "4 | 4"
+  "section 4 through June, sections 4 to 6"            => "4 | 4 ..6"
+  "§§4 to 6, SUBSECTIONS (a) TO (c), §§ 4 to June"     => "4 ..6 | (a) ..(c) | 4"
+  "§§ 1 to 3, 5 to 6 and 7 to 9 of the Act"            => "1 ..3 5 ..6 7 ..9 elsewhere"
+  "section 4 to 6, § 4 to 6, section(s) 4 to 6"        => "4 | 4 | 4"
+  "§ 3 and 4 to 6, §§ 1 to 2 to 3, §§ 1 and § 2 to 3"  => "3 4 | 1 ..2 | 1 | 2"
   "§§ 4 and 5, §§ 4 or 5, §§ 4 AND 5"                  => "4 5 | 4 5 | 4 5"
   "§§ 4, 5 and 7; §§ 4, 5, 6, or 7"                    => "4 5 7 | 4 5 6 7"
   "§§ 1 through 3, 5 and 7 through 9"                  => "1 ..3 5 7 ..9"

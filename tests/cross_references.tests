@@ -90,6 +90,13 @@ test "the ends of a range follow their clauses, and so does each citation in a l
   expect listed(amendment) == ["1: 2 through 4, range_changed"]
 }
 
+test "“to” makes a range after a plural, and not otherwise" {
+  text = "See §§ 2 to 4, and raise the fee in section 2 to 4 dollars."
+  amendment = amendment_of(sections(4, [text]), [:remove("3"), sequence, update])
+  expect first_text(amendment) == "See §§ 2 to 3, and raise the fee in section 2 to 4 dollars."
+  expect listed(amendment) == ["1: 2 to 4, range_changed"]
+}
+
 test "a rewritten clause, and a citation that another edit replaces, are passed over" {
   amendment = amendment_of(sections(4, ["See section 3 and section 4.", "See section 4."]), [
     :remove("3"),
@@ -182,7 +189,7 @@ fn listed_for(text: Str, edits: [Edit]) -> List<Text> {
 fn add(position: amendments.Position) -> Edit { :add(position, Clause("x", "Text.")) }
 
 test "a range is listed just if a clause at its level comes or goes between its ends" {
-  range = each("2 through 4", "4 through 2")
+  range = each("2 through 4", "4 through 2", "2 to 4")
   between: List<Edit> = [:remove("3"), add(:after("2")), add(:before("4"))]
   expect listed_for("See §§ {range}.", [each(between)]) == ["1: {range}, range_changed"]
 

@@ -183,8 +183,13 @@ const shapes: List<List<Text>> = [
 fn Author.reference(edit self, row: Size) -> (Text, Text, List<DoubtfulReference>) {
   noun = @style.noun.name
   lead = @pick(["§", "§ ", "§§ ", "{noun} ", "Sub{noun} ", "{noun.upper_ascii()}S "])
-  joints = shapes[@rng.below(shapes.size)]
-  tail = @pick(["", "", "", ", 2 times", " of the Act", " of this {noun}", " of these"])
+  is_plural = lead == "§§ " or lead.ends_with("S ")
+  joints = shapes[@rng.below(shapes.size)].map(joint => {
+    if joint == " through " and is_plural { @pick([joint, " to "]) } else { joint }
+  })
+
+  amount = if is_plural { " to us" } else { " to 2 dollars" }
+  tail = @pick(["", "", "", ", 2 times", amount, " of the Act", " of this {noun}", " of these"])
   citations = List.filled_by(joints.size + 1, _ => @cited_near(row))
 
   here = @rows[row].was else []
@@ -215,12 +220,12 @@ fn Author.reference(edit self, row: Size) -> (Text, Text, List<DoubtfulReference
       entries.push(DoubtfulReference { citation: @written(here), words, reason })
     }
 
-    if joint == " through "
+    if joint is " through " | " to "
         and tail != " of the Act"
         and targets[i] is some(one)
         and targets[i + 1] is some(other)
         and @is_range_changed(one, other) {
-      range = "{words} through {@typed(citations[i + 1])}"
+      range = "{words}{joint}{@typed(citations[i + 1])}"
       entries.push(DoubtfulReference {
         citation: @written(here),
         words: range,
