@@ -12,6 +12,7 @@ import ./src/near_matches
 import ./src/outline
 import ./src/sentences
 import ./src/transcript
+import ./src/updating
 import ./src/wording
 
 // The document.
@@ -101,7 +102,8 @@ pub fn amend(original: Outline, wanted: [Edit]) -> Amendment fails EditError {
   }
 
   (revision, amended, mentions) = edits.resolve(original, wanted)
-  drafted = drafting.actions_for(original, revision)
+  references = updating.changed_references(original, mentions)
+  drafted = drafting.actions_for(original, revision, references)
 
   // People will adopt these instructions, so a bug in the drafting has to stop here.
   if not following.confirms(original, drafted, amended) {

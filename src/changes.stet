@@ -7,25 +7,70 @@ import ./wording { Span }
 // `span` gives way to `insert`, and either may be empty. `asked` is the wider stretch that the edit
 // named. In a clause's list of changes, those stretches are in order with more than a space
 // between. `is_bare_strike` says that an action which just strikes the span's words would make it.
-pub data Change { asked: Span, span: Span, insert: Text, is_bare_strike: Bool = false }
+// `whole` is there if the change updates cross-references, and takes in those and the span.
+pub data Change {
+  asked: Span,
+  span: Span,
+  insert: Text,
+  is_bare_strike: Bool = false,
+  whole: Span? = none,
+}
 
-pub fn of_splices(text: Str, asked: [Splice]) -> List<Change> {
+// The least that has to be quoted to put new words in.
+pub fn Change.least(self) -> Span { @whole else @span }
+
+// `references` are the cross-references that the splices update, in order. Each is in one change.
+pub fn of_splices(text: Str, asked: [Splice], references: [Span] = []) -> List<Change> {
   require splices.all_fit(text, asked)
 
   new_text = splices.apply(text, asked)
   if new_text == text { return [] }
 
   effective = asked.filter(splice => splice.span.of(text) != splice.insert)
-  var changes = join_neighbors(text, effective).filter_map(splice => narrowed(text, splice))
-  var growth = 0
-  for edit change in changes {
-    at = change.span.start + growth
-    growth += change.insert.size - change.span.of(text).size
-    change.is_bare_strike =
-      change.insert.is_empty() and strikes_just(text, change.span, new_text[..at], new_text[at..])
+  var changes = List<Change>(), growth = 0
+  for stretch in join_neighbors(text, effective.map(splice => splice.span) + references.list()) {
+    made = starting_in(stretch, effective, splice => splice.span.start)
+    start = stretch.start + growth
+    growth += made.sum(splice => splice.insert.size - splice.span.of(text).size)
+    joined = Splice { span: stretch, insert: new_text[start..stretch.end + growth] }
+
+    var change = narrowed(text, joined) else continue
+    held = starting_in(stretch, references, reference => reference.start)
+    if not held.is_empty() {
+      change.whole = whole_of(text, change.span, made, held)
+    } else if change.insert.is_empty() {
+      at = start + (change.span.start - stretch.start)
+      change.is_bare_strike = strikes_just(text, change.span, new_text[..at], new_text[at..])
+    }
+
+    changes.push(change)
   }
 
   changes
+}
+
+// The items, which are in order, that start in a stretch or at its end.
+fn starting_in<T>(stretch: Span, items: [T], start_of: fn(T) -> Size) -> [T] {
+  first = items.partition_point(item => start_of(item) < stretch.start)
+  items[first..items.partition_point(item => start_of(item) <= stretch.end)]
+}
+
+// What to quote of a change, so that the old cross-references are struck whole and the new ones are
+// inserted whole. Its span isn't enough: if “section 2 and section 4” becomes “section 5”, that
+// leaves out the first noun, which the new one needs. So a splice that runs into them is all
+// quoted.
+fn whole_of(text: Str, span: Span, made: [Splice], references: [Span]) -> Span {
+  cited = references[0].along_with(references[references.size - 1])
+  var whole = cited
+  for splice in made {
+    if splice.span.start < cited.end and cited.start < splice.span.end {
+      whole = whole.along_with(splice.span)
+    } else if narrowed(text, splice) is some(beside) {
+      whole = whole.along_with(beside.span)
+    }
+  }
+
+  whole.without_end_spaces(text).along_with(span)
 }
 
 // Whether striking a span's words takes out just its spaces too, if the text is to read as `before`
@@ -59,15 +104,15 @@ pub fn between(text: Str, new_text: Str) -> List<Change> {
 }
 
 // Changes to words that stand side by side read better as one, and leave each other no room anyway.
-fn join_neighbors(text: Str, asked: [Splice]) -> List<Splice> {
-  var joined = List<Splice>()
-  for splice in asked {
-    if edit joined.last() is some(last) and text[last.span.end..splice.span.start].is_blank() {
-      last.insert.add(text[last.span.end..splice.span.start])
-      last.insert.add(splice.insert)
-      last.span = Span { start: last.span.start, end: splice.span.end }
+// Returns the stretches that are told as one, in order.
+fn join_neighbors(text: Str, spans: [Span]) -> List<Span> {
+  var joined = List<Span>()
+  for span in spans.sorted_by(each => each.start) {
+    if edit joined.last() is some(last)
+        and (span.start < last.end or text[last.end..span.start].is_blank()) {
+      last = last.along_with(span)
     } else {
-      joined.push(splice)
+      joined.push(span)
     }
   }
 

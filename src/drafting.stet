@@ -5,9 +5,15 @@ import ./outline { Id, Outline, Position, root }
 import ./renumbering
 import ./revision { Fate, Revision }
 import ./rewording
+import ./wording { Span }
 
-pub fn actions_for(original: Outline, revision: Revision) -> List<Action> {
-  wording_actions = rewording.actions_by_entry(original, revision.fates)
+// `references` has each entry's updated cross-references, which are quoted whole.
+pub fn actions_for(
+  original: Outline,
+  revision: Revision,
+  references: [List<Span>],
+) -> List<Action> {
+  wording_actions = rewording.actions_by_entry(original, revision.fates, references)
   var out = List<Action>()
   add_actions_under(edit out, original, revision.fates, wording_actions, root)
   out

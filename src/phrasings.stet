@@ -19,7 +19,7 @@ pub fn quoting(text: Str, change: Change, stretch: Span) -> Phrasing? {
   if not wording.has_word(quote) or not wording.is_whole_words(text, span) { return none }
   if quote != quote.trim() { return none }
   if is_plain_strike(text, change, span) { return Phrasing { span, effect: :strike } }
-  if span.start > change.span.start or span.end < change.span.end { return none }
+  if span.start > change.least().start or span.end < change.least().end { return none }
 
   (head, tail) = (text[span.start..change.span.start], text[change.span.end..span.end])
   typed = "{head}{change.insert}{tail}"
@@ -111,7 +111,7 @@ fn leads_on(quote: Str, new: Str, after: Str) -> Bool {
 
 // A change that only adds words, at one end of the quotation, needs nothing struck.
 fn insertion(change: Change, span: Span, quote: Str) -> Effect? {
-  if change.span.start != change.span.end { return none }
+  if change.span.start != change.span.end or change.whole is not none { return none }
 
   if span.end == change.span.start {
     if splices.starts_with_closing_mark(change.insert) or change.insert.starts_with("’") {
@@ -150,15 +150,16 @@ const max_context = 6
 
 // The phrasings that quote only from within `room`, with the easiest to read first.
 pub fn within(text: Str, change: Change, room: Span) -> List<Phrasing> {
-  require change.span.is_in(text), room.is_in(text)
+  require change.least().is_in(text), room.is_in(text)
 
-  var starts: List<Size> = [change.span.start], ends: List<Size> = [change.span.end]
-  for at in reverse room.start..change.span.start {
+  least = change.least()
+  var starts: List<Size> = [least.start], ends: List<Size> = [least.end]
+  for at in reverse room.start..least.start {
     if starts.size > max_context { break }
     if text[at] != ' ' and wording.is_word_boundary(text, at) { starts.push(at) }
   }
 
-  for last in change.span.end..room.end {
+  for last in least.end..room.end {
     if ends.size > max_context { break }
     if text[last] != ' ' and wording.is_word_boundary(text, last + 1) { ends.push(last + 1) }
   }
@@ -167,7 +168,10 @@ pub fn within(text: Str, change: Change, room: Span) -> List<Phrasing> {
   for start in starts {
     for end in ends {
       phrasing = quoting(text, change, Span { start, end }) else continue
-      rank = (phrasing.effort(text), rough_ends(text, phrasing.span), end - start)
+
+      // A cross-reference is a unit, whatever marks it touches.
+      roughness = if phrasing.span == change.whole { 0 } else { rough_ends(text, phrasing.span) }
+      rank = (phrasing.effort(text), roughness, end - start)
       ranked.push((rank, phrasing))
     }
   }

@@ -10,7 +10,7 @@ pub data Quotation { phrasing: Phrasing, nth: Size? }
 // Returns a quotation for each change, with no two overlapping, or none if some change has none.
 // They stay out of `reserved`, the stretches that other instructions quote, which are in order.
 pub fn quote_each(text: Str, changes: [Change], reserved: [Span] = []) -> List<Quotation>? {
-  require changes.all(change => change.span.is_in(text))
+  require changes.all(change => change.least().is_in(text))
 
   blurred = wording.blur(text)
   var quotations = List<Quotation>(), free_from = 0
@@ -19,13 +19,13 @@ pub fn quote_each(text: Str, changes: [Change], reserved: [Span] = []) -> List<Q
     room = Span {
       start: max(free_from, reserved.get(next - 1)?.end else 0),
       end: min(
-        changes.get(i + 1)?.span.start else text.size,
+        changes.get(i + 1)?.least().start else text.size,
         reserved.get(next)?.start else text.size,
       ),
     }
 
     quotation = try easiest(text, blurred, change, room)
-    free_from = max(quotation.phrasing.span.end, change.span.end)
+    free_from = max(quotation.phrasing.span.end, change.least().end)
     quotations.push(quotation)
   }
 

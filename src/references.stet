@@ -8,7 +8,8 @@ import ./wording { Span }
 // document that has that citation, if there is one.
 pub data Citation { span: Span, words: Text, target: Id?, ends_range: Bool }
 
-pub data Reference { citations: List<Citation>, is_to_another_document: Bool }
+// `span` runs from its noun, “§” or “§§” to the end of its last citation, as they were typed.
+pub data Reference { span: Span, citations: List<Citation>, is_to_another_document: Bool }
 
 // The cross-references are in order, and so are the citations in each.
 pub fn in_clause(document: Outline, at: Id) -> List<Reference> {
@@ -22,6 +23,7 @@ pub fn in_clause(document: Outline, at: Id) -> List<Reference> {
     items = reader.list_at(start, lead)
     done = (items.last() else continue).span.end
     found.push(Reference {
+      span: document.entries[at].transcript.source_of(Span { start: lead.span.start, end: done }),
       citations: reader.looked_up(items),
       is_to_another_document: reader.names_another_document(done),
     })

@@ -4,11 +4,12 @@ import ./outline { Id, Outline }
 import ./references { Citation }
 import ./revision { Fate, Revision }
 import ./splices { Splice }
+import ./wording { Span }
 
 // A citation that isn't passed over.
 pub data Mention {
   at: Id,           // This is the entry that it stands in.
-  reference: Size,  // This is the index of its cross-reference there.
+  reference: Span,  // This is where its whole cross-reference is typed there.
   citation: Citation,
   is_to_another_document: Bool,
   new_words: Text,
@@ -25,7 +26,7 @@ pub fn mentions_in(original: Outline, changes: Revision) -> List<Mention> {
   for at, fate in changes.fates {
     if fate.is_removed or fate.restated is not none { continue }
 
-    for reference, found in references.in_clause(original, at) {
+    for found in references.in_clause(original, at) {
       for i, citation in found.citations {
         if splices.reach(fate.splices, citation.span) { continue }
 
@@ -46,7 +47,7 @@ pub fn mentions_in(original: Outline, changes: Revision) -> List<Mention> {
         is_to_another_document = found.is_to_another_document
         mentions.push(Mention {
           at,
-          reference,
+          reference: found.span,
           citation,
           is_to_another_document,
           new_words,
@@ -91,6 +92,19 @@ pub fn update(edit changes: Revision, mentions: [Mention]) {
   }
 
   changes.add_splices(updates)
+}
+
+// Where the cross-references that updating changes are typed in each entry's text, in order.
+pub fn changed_references(original: Outline, mentions: [Mention]) -> List<List<Span>> {
+  var by_entry = List.filled(original.entries.size, List<Span>())
+  for mention in mentions {
+    edit spans = by_entry[mention.at]
+    if mention.new_words != mention.citation.words and spans.last() != mention.reference {
+      spans.push(mention.reference)
+    }
+  }
+
+  by_entry
 }
 
 // The claims above are written in these terms.

@@ -30,6 +30,11 @@ pub fn Span.of(self, text: Str) -> Str {
   text[@start..@end]
 }
 
+// The shortest stretch that takes in both.
+pub fn Span.along_with(self, other: Span) -> Span {
+  Span { start: min(@start, other.start), end: max(@end, other.end) }
+}
+
 pub fn Span.without_end_spaces(self, text: Str) -> Span {
   rest = @of(text).trim_start()
   start = @end - rest.size

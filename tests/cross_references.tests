@@ -133,10 +133,12 @@ test "a citation follows each of its parts, in the document's own noun and style
   ]
 }
 
-test "the changes are told like any replacement" {
+test "the changes are combined like any replacement" {
   clauses = sections(3, ["Dues are set under section 3.", "Fines are set under section 3 too."])
-  expect said(amendment_of(clauses, [:renumber("3", "4"), update]))
-    == said(amendment_of(clauses, [:renumber("3", "4"), :replace_throughout("3", "4")]))
+  expect said(amendment_of(clauses, [:renumber("3", "4"), update])) == [
+    "Throughout the document, strike “section 3” each place it appears and insert “section 4”.",
+    "Renumber section 3 as 4.",
+  ]
 }
 
 test "new words go in as typed, and a citation that's partly replaced is the caller's" {

@@ -182,15 +182,20 @@ const shapes: List<List<Text>> = [
 // entries.
 fn Author.reference(edit self, row: Size) -> (Text, Text, List<DoubtfulReference>) {
   noun = @style.noun.name
-  lead = @pick(["§", "§ ", "§§ ", "{noun} ", "Sub{noun} ", "{noun.upper_ascii()}S "])
+
+  // One cross-reference comes up again and again, so that there are changes to combine.
+  is_usual = @one_in(6)
+  leads: List<Text> = ["{noun} ", "§", "§ ", "§§ ", "Sub{noun} ", "{noun.upper_ascii()}S "]
+  lead = if is_usual { leads[0] } else { @pick(leads) }
   is_plural = lead == "§§ " or lead.ends_with("S ")
-  joints = shapes[@rng.below(shapes.size)].map(joint => {
+  joints = shapes[if is_usual { 0 } else { @rng.below(shapes.size) }].map(joint => {
     if joint == " through " and is_plural { @pick([joint, " to "]) } else { joint }
   })
 
   amount = if is_plural { " to us" } else { " to 2 dollars" }
   tail = @pick(["", "", "", ", 2 times", amount, " of the Act", " of this {noun}", " of these"])
-  citations = List.filled_by(joints.size + 1, _ => @cited_near(row))
+  usual = Cited { parts: @rows.filter_map(each => each.was).last() else [], is_short: false }
+  citations = List.filled_by(joints.size + 1, _ => if is_usual { usual } else { @cited_near(row) })
 
   here = @rows[row].was else []
   targets = @named(@rows.map(each => each.was), here, citations)
@@ -301,7 +306,7 @@ test "lists are in sequence, and each citation follows its clause or is listed" 
 }
 
 test "the made-up jobs call for each kind of run, and each reason for listing" {
-  outcomes = List.filled_by(150, seed => checked_outcome(seed))
+  outcomes = List.filled_by(600, seed => checked_outcome(seed))
   kinds = Doubt.all.map(reason => "{reason.name}")
     + ["Renumber rules ", ") through (", "and their sub", "each place it appears"]
 
