@@ -36,9 +36,8 @@ pub fn of_splices(text: Str, asked: [Splice], references: [Span] = []) -> List<C
 
     var change = narrowed(text, joined) else continue
     held = starting_in(stretch, references, reference => reference.start)
-    if not held.is_empty() {
-      change.whole = whole_of(text, change.span, made, held)
-    } else if change.insert.is_empty() {
+    if not held.is_empty() { change.whole = whole_of(text, change.span, made, held) }
+    if change.insert.is_empty() {
       at = start + (change.span.start - stretch.start)
       change.is_bare_strike = strikes_just(text, change.span, new_text[..at], new_text[at..])
     }

@@ -12,6 +12,8 @@ pub data Phrasing { span: Span, effect: Effect }
 // the change from that quotation, or might space the result differently. That's judged by the
 // characters that can be seen.
 pub fn quoting(text: Str, change: Change, stretch: Span) -> Phrasing? {
+  claim if result is some(phrasing) { phrasing.keeps_whole(change) }
+
   span = stretch.without_end_spaces(text)
   quote = visible(span.of(text))
 
@@ -45,6 +47,7 @@ fn neighbors(text: Str, span: Span) -> (Text, Text) {
 
 // Whether striking the span, and closing up as a person would, makes the change.
 fn is_plain_strike(text: Str, change: Change, span: Span) -> Bool {
+  if change.whole is not none { return false }
   if not change.is_bare_strike or span != change.span.without_end_spaces(text) { return false }
 
   (before, after) = neighbors(text, span)
@@ -152,6 +155,8 @@ const max_context = 6
 pub fn within(text: Str, change: Change, room: Span) -> List<Phrasing> {
   require change.least().is_in(text), room.is_in(text)
 
+  claim every phrasing in result { phrasing.keeps_whole(change) }
+
   least = change.least()
   var starts: List<Size> = [least.start], ends: List<Size> = [least.end]
   for at in reverse room.start..least.start {
@@ -205,4 +210,12 @@ fn rough_ends(text: Str, span: Span) -> Int {
   next = if after.first() is some(',' | '.' | ';' | ':' | '!' | '?') { 1 } else { 0 }
   ends_cleanly = after.size == next or after[next] == ' '
   [starts_cleanly, ends_cleanly].count(is_clean => not is_clean)
+}
+
+// The claims above are written in these terms.
+
+// If a change updates cross-references, the phrasing strikes all of them and inserts new words.
+pub spec fn Phrasing.keeps_whole(self, change: Change) -> Bool {
+  whole = change.whole else return true
+  @span.start <= whole.start and whole.end <= @span.end and @effect is :replace(_)
 }

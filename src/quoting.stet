@@ -12,6 +12,11 @@ pub data Quotation { phrasing: Phrasing, nth: Size? }
 pub fn quote_each(text: Str, changes: [Change], reserved: [Span] = []) -> List<Quotation>? {
   require changes.all(change => change.least().is_in(text))
 
+  claim if result is some(chosen) {
+    chosen.size == changes.size
+      and every i, change in changes { chosen[i].phrasing.keeps_whole(change) }
+  }
+
   blurred = wording.blur(text)
   var quotations = List<Quotation>(), free_from = 0
   for i, change in changes {
