@@ -75,8 +75,8 @@ And these are the rest:
 - Changes to neighboring words are told as one, and an edit that changes nothing isn't told.
 - If another edit changes words in an updated cross-reference, or right beside it, one instruction
   makes both changes. Where that edit's phrase runs into the cross-reference, all of it is quoted.
-- Words around an updated cross-reference are quoted too if it's unclear without them, as “section
-  6” is in a clause that also has “section 60” or “section 6(a)”.
+- Words around an updated cross-reference are quoted too if it's unclear without them, as
+  “section 6” is in a clause that also has “section 60” or “section 6(a)”.
 - Where a person could space a bare strike or insertion another way, the instruction quotes the
   words around it and gives them again. Striking “3” from “rule 3(b)” is told as inserting
   “rule(b)”.
