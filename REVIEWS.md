@@ -84,3 +84,82 @@ wrong words are on neither list. “Shift” adds a section after 1, numbers the
    “manœuvre”.
 
 The limits “USD.50” and “Smith& Jones” are as README.md gives them, and the owner has settled those.
+
+## 2027-01-09, a second review, of commit 3ec64e2
+The code is as the review above found it, so its bugs and questions still stand. I called the package
+from a program that isn't committed, and looked where that review didn't.
+- Edits that meet: 5,760 pairs of neighboring edits in one clause, and 20,000 passages of software
+  licenses with drafting brackets put in and then struck.
+- 830,000 accepted jobs that mix every kind of edit, in nested and dotted outlines. None panicked,
+  and none was refused for spacing that the package made. Shuffling the edits, additions aside, never
+  changed the instructions, the amended text or the doubtful references.
+- The spacing of the English. My own clerk followed 6,823 bare strikes and insertions at punctuation,
+  and got exactly the amended text.
+- `follow` with actions written by hand, near matches, and citations in other styles of numbering.
+- Rewriting every clause of a million words, and clauses of 50,000 words. The slowest job took 10 s.
+
+### Bugs, worst first
+In bugs 1 and 2 it's `amended` that's wrong, and the instructions faithfully make it. There's no
+warning.
+
+1. **Two strikes with a space between them take that space too, and run the wording together.**
+   Strike “[” and “]” throughout, as one does to settle a draft. Just the brackets should go, since
+   no edit names the space and it isn't spare. Rule 8 says that a strike never runs two words
+   together, and by NOTES.md “May.Guests” and “1,2027” are each one word.
+
+   | Section 1 | What it gave |
+   |-|-|
+   | [Dues are paid in May.] [Guests pay nothing.] | Dues are paid in **May.Guests** pay nothing. |
+   | The fee is due [on May 1,] [2027]. | The fee is due on May **1,2027**. |
+   | Dues are [$10] [$5 for students]. | Dues are **$10$5** for students. |
+
+   Striking both curly quotation marks from « The terms “Club,” “Board,” and “Member” are defined. »
+   likewise gave “The terms **Club,Board,** and Member are defined.” Striking just “[” or just “]”
+   keeps the space. Of 5,957 license passages with “] [” in them, 793 came out wrong. The other
+   14,043 were all right.
+
+2. **A strike takes the space in front of a word that begins with a point or an apostrophe.**
+   Section 1 is “Notices go out in [.pdf] format.” Strike “[” and “]” throughout.
+   - Right: “in .pdf format”, by rule 8. By README.md, “.pdf” doesn't begin with a closing mark, and
+     “[.5]” does keep its space.
+   - It gave “Notices go out **in.pdf** format.”
+   - Likewise “The class of [’99]” gave “The class **of’99**”, and `:replace("1", "*", "")` on “keeps
+     all *.pdf files” gave “keeps **all.pdf** files”.
+
+3. **A near match with single quotation marks for double ones isn't listed.** Section 1 is
+   « Riverside (the “Club”) meets in May, and the ‘Club’ pays. » Replace « the “Club” » by
+   « the “Society” » throughout.
+   - Right: « the ‘Club’ » is on the list. NOTES.md says that the phrase with other quotation marks
+     is a near match, and rule 9 that each one is listed.
+   - It left those words, and the list was empty. The same goes for guillemets, and for 'Club' when
+     the edit has "Club". Straight double marks for curly ones are listed.
+
+The first review's bug 1 has more cases. Replacing “%” by “per cent” turns “2½%” into “2½per cent”,
+against rule 7, and replacing “CO” by “NO” changes “CO₂”.
+
+### For the owner to decide
+These follow the rules as they're written, but could mislead, and are on neither list.
+1. **Is “In sections 1 and 2 (opening words only)” clear enough?** It means all of section 1, and the
+   opening words of 2. A reader who takes the parenthesis to cover both leaves 1(a) and 1(b)
+   unchanged. It's said when “fee” is replaced throughout, and is in 1, 1(a), 1(b) and 2, while 2(a)
+   has “fees”.
+2. **Should “subsection 2” name section 2?** In 1(3), beside subsections (1) and (2), it does. So
+   adding a section after 1 turns it into “subsection 3”, and it stays when 1(2) becomes 1(3).
+3. **Should a range be listed in these two cases?** “section 2 through section 5” isn't read as one,
+   so adding a clause inside it lists nothing, though “sections 2 through 5” is listed. And
+   “sections 2(b) through 3(a)” silently takes in a whole new section that's added after 2, if that
+   has no subclauses.
+4. **Should “I” and “a” be read as citations in prose?** With articles numbered from I, adding one in
+   front turns “Under this article I agree to pay” into “Under this article II agree to pay”. With
+   rules lettered from a, “As a rule a member pays” becomes “As a rule b member pays”.
+5. **Should “§§”, “2025–26” and “R&D” each be one word?** Replacing “§” by “section” throughout gives
+   “section section 4 and 5”. Replacing “26” by “30” gives “2025–30”, and “D” by “E” gives “R&E”.
+6. **Should a new mark be spaced in more cases?** Replacing “—” by “,” in “for 2026—30 members” gives
+   “2026,30”, which is one number. Replacing “—” by “.” in “due—pay” gives “due.pay”. Replacing the
+   commas of “The Chair, if any, signs” by parentheses gives “The Chair ( if any) signs”. README.md
+   names just two such limits.
+7. **Should `follow` space an insertion as a person would?** With actions written by hand,
+   `:insert_after(".5")` at “interest of” gives “interest of.5”, `:insert_after("'s")` gives
+   “Chair 's”, and `:insert_before("$")` gives “$ 50”. I never saw `amend` draft one of those.
+8. **Are the strokes of “ø” and “Ł” accents?** Replacing “Sorensen” throughout lists “Sörensen” but
+   not “Sørensen”, and replacing “Lodz” doesn't list “Łódź”.
