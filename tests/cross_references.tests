@@ -305,3 +305,33 @@ test "a citation that would be misread can be kept by replacing it with itself" 
   ]
   expect first_text(amendment_of(clauses, edits)) == "See Civil Code section 2, and section 3."
 }
+
+// Adds a section after 1, of six, and has the numbers and the citations follow.
+fn shifted(text: Str, others: [Edit] = []) -> Amendment {
+  shift: List<Edit> = [:add(:after("1"), Clause("2", "Text.")), sequence, update]
+  amendment_of(sections(6, [text]), shift + others.list())
+}
+
+test "a lone citation after a plural stays, and is listed whether or not its clause moves" {
+  text = "See sections 4, 5, 6. See sections 1 & 3, §§ 3 – 5, and sections 4 (Dues) and 5 (Fees)."
+  expect first_text(shifted(text)) == text
+  expect listed(shifted(text)) == ["4", "1", "3", "4"].map(words => "1: {words}, partly_read")
+}
+
+test "it isn't listed if it's passed over, and a list isn't lone because the rest of it is" {
+  text = "See sections 4, 5, 6, and see sections 2 and 3."
+  amendment = shifted(text, [:replace("1", "4, 5, 6", "5, 6, 7")])
+  expect first_text(amendment) == "See sections 5, 6, 7, and see sections 3 and 4."
+  expect listed(amendment) == []
+
+  halved = shifted("See sections 2 and 3.", [:replace("1", "3", "9")])
+  expect first_text(halved) == "See sections 3 and 9."
+  expect listed(halved) == []
+}
+
+test "only citing another document comes ahead of being partly read" {
+  amendment = shifted("See §§ 2 of the Act, §§ 9, §§ 4-6, §§ 3 and section(s) 2.", [:remove("3")])
+  expect first_text(amendment) == "See §§ 2 of the Act, §§ 9, §§ 4-6, §§ 3 and section(s) 3."
+  expect listed(amendment)
+    == ["1: 2, another_document", "1: 9, partly_read", "1: 4-6, partly_read", "1: 3, partly_read"]
+}
