@@ -8,7 +8,8 @@ import ./updating { Mention }
 import ./wording { Span }
 
 pub type Doubt =
-  | another_document  // These three are of a citation that's left as it was.
+  | another_document  // These four are of a citation that's left as it was.
+  | partly_read       // It's the only one that was read after a plural noun or “§§”.
   | no_such_clause
   | removed
   | range_changed     // A clause was added or removed between a range's ends, at their level.

@@ -9,7 +9,13 @@ import ./wording { Span }
 pub data Citation { span: Span, words: Text, target: Id?, ends_range: Bool }
 
 // `span` runs from its noun, “§” or “§§” to the end of its last citation, as they were typed.
-pub data Reference { span: Span, citations: List<Citation>, is_to_another_document: Bool }
+// `is_plural` says that it begins with a plural noun or “§§”.
+pub data Reference {
+  span: Span,
+  is_plural: Bool,
+  citations: List<Citation>,
+  is_to_another_document: Bool,
+}
 
 // The cross-references are in order, and so are the citations in each.
 pub fn in_clause(document: Outline, at: Id) -> List<Reference> {
@@ -24,6 +30,7 @@ pub fn in_clause(document: Outline, at: Id) -> List<Reference> {
     done = (items.last() else continue).span.end
     found.push(Reference {
       span: document.entries[at].transcript.source_of(Span { start: lead.span.start, end: done }),
+      is_plural: lead.is_plural,
       citations: reader.looked_up(items),
       is_to_another_document: reader.names_another_document(done),
     })

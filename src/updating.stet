@@ -20,6 +20,9 @@ pub data Mention {
 // Takes the changes of all the other edits. The mentions are in the document's order.
 pub fn mentions_in(original: Outline, changes: Revision) -> List<Mention> {
   claim every mention in result { respects(changes.fates, mention) }
+  claim every mention in result {
+    mention.new_words == mention.citation.words or is_not_lone_after_plural(original, mention)
+  }
 
   new_citations = changes.new_citations(original)
   var mentions = List<Mention>()
@@ -119,6 +122,15 @@ spec fn respects(fates: [Fate], mention: Mention) -> Bool {
         and mention.citation.target is some(target)
         and fates.get(target) is some(cited)
         and not cited.is_removed))
+}
+
+// The mention's cross-reference begins in the singular, or has at least two citations.
+spec fn is_not_lone_after_plural(original: Outline, mention: Mention) -> Bool {
+  any found in references.in_clause(original, mention.at) {
+    found.span == mention.reference
+      and found.citations.has(mention.citation)
+      and (not found.is_plural or found.citations.size >= 2)
+  }
 }
 
 spec fn calls_for(mention: Mention, at: Int, splice: Splice) -> Bool {

@@ -178,6 +178,9 @@ const shapes: List<List<Text>> = [
   [", ", " through ", ", and ", " through "],
 ]
 
+// Ways for a list to go on that a person reads, and the package doesn't.
+const unread: List<Text> = [", 2, 3", " & 2", " – 3", " and/or 2", " (Dues) and 2", "; 3"]
+
 // Makes up a cross-reference for a row. Returns it as it is and as it should become, and its
 // entries.
 fn Author.reference(edit self, row: Size) -> (Text, Text, List<DoubtfulReference>) {
@@ -193,7 +196,12 @@ fn Author.reference(edit self, row: Size) -> (Text, Text, List<DoubtfulReference
   })
 
   amount = if is_plural { " to us" } else { " to 2 dollars" }
-  tail = @pick(["", "", "", ", 2 times", amount, " of the Act", " of this {noun}", " of these"])
+  tail = if is_plural and @one_in(4) {
+    @pick(unread)
+  } else {
+    @pick(["", "", "", ", 2 times", amount, " of the Act", " of this {noun}", " of these"])
+  }
+
   usual = Cited { parts: @rows.filter_map(each => each.was).last() else [], is_short: false }
   citations = List.filled_by(joints.size + 1, _ => if is_usual { usual } else { @cited_near(row) })
 
@@ -203,6 +211,8 @@ fn Author.reference(edit self, row: Size) -> (Text, Text, List<DoubtfulReference
   for i, target in targets {
     if tail == " of the Act" {
       reasons.push(:another_document)
+    } else if is_plural and citations.size == 1 {
+      reasons.push(:partly_read)
     } else if target is some(at) and @rows[at].now is some(path) {
       updated[i].parts = path.last_items(citations[i].parts.size).list()
       reasons.push(none)
