@@ -19,6 +19,7 @@
     before, or is on the list. Updating changes no other words.
 11. A list that I number in sequence has no gap and no repeat.
 12. A cross-reference that updating changes is quoted whole, or its clause is restated.
+13. Updating never changes a lone citation after a plural noun or “§§”.
 
 ## Other rules
 The owner has settled these:
@@ -43,8 +44,8 @@ The owner has settled these:
 - Cross-references only change if an edit asks for them to be updated.
 - A cross-reference runs from its noun, “§” or “§§” to the end of its last citation. If updating
   changes it, one instruction strikes all of it and inserts the whole new one.
-- A short citation that comes to name another clause is updated as usual, and listed with the fifth
-  reason, `:loses_its_clause`. In 3(a), “subsection (b)” does once 3(a) gets a (b) of its own.
+- A short citation that comes to name another clause is updated as usual, and listed as
+  `:loses_its_clause`. In 3(a), “subsection (b)” does once 3(a) gets a (b) of its own.
 - “to” makes a range, just as “through” does, in a cross-reference that begins with a plural noun or
   “§§”. In any other it doesn't, so “the fee in clause 2 to 4 dollars” has one citation.
 
@@ -92,7 +93,10 @@ And these are the rest:
 - A cross-reference is read as it looks on paper, and its “and”, “or”, “through”, “to” and “of this”
   may have any capitals. Its noun is a whole word, which may be written “sub-section” or
   “section(s)”. A citation is whole words too, so that of “section 4,5” is “4,5”.
-- “4–6” and “(a)-(c)” are ranges. “4-6” is one word, so it's listed as naming no clause.
+- “4–6” and “(a)-(c)” are ranges. “4-6” is one word, so it's listed as partly read after a plural,
+  and otherwise as naming no clause.
+- A citation that's passed over still counts as read. So the “2” of “sections 2 and 3” is updated
+  when another edit replaces the “3”.
 - “(b)” only names a clause that's printed as “(b)”. So it names none in “sections 3 and (b)”, and
   “(2)” never names 3.2. One such as “(b)(ii)” names the nearest clause that fits all of it.
 - A range is listed after its first end and ahead of its last. It isn't listed if it cites another

@@ -54,6 +54,7 @@ pub fn among(
 // `named` is the citation of the clause that the mention leads to in the amended document.
 fn doubt_about(mention: Mention, named: Text?, fates: [Fate], new_citations: [Text]) -> Doubt? {
   if mention.is_to_another_document { return :another_document }
+  if mention.is_partly_read { return :partly_read }
   target = mention.citation.target else return :no_such_clause
   if fates[target].is_removed { return :removed }
   if named == new_citations[target] { none } else { :loses_its_clause }

@@ -17,6 +17,9 @@ pub data Reference {
   is_to_another_document: Bool,
 }
 
+// A plural promises more than one citation, so the rest must be in a form that isn't read.
+pub fn Reference.is_partly_read(self) -> Bool { @is_plural and @citations.size == 1 }
+
 // The cross-references are in order, and so are the citations in each.
 pub fn in_clause(document: Outline, at: Id) -> List<Reference> {
   text = document.entries[at].transcript.text[..]

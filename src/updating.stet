@@ -12,6 +12,7 @@ pub data Mention {
   reference: Span,  // This is where its whole cross-reference is typed there.
   citation: Citation,
   is_to_another_document: Bool,
+  is_partly_read: Bool,
   new_words: Text,
   // This is the other end of a range that it begins, unless that's passed over.
   through: Citation?,
@@ -35,6 +36,7 @@ pub fn mentions_in(original: Outline, changes: Revision) -> List<Mention> {
 
         var new_words = citation.words
         if not found.is_to_another_document
+            and not found.is_partly_read()
             and citation.target is some(target)
             and not changes.fates[target].is_removed {
           new_words = as_short_as(citation.words, new_citations[target])
@@ -53,6 +55,7 @@ pub fn mentions_in(original: Outline, changes: Revision) -> List<Mention> {
           reference: found.span,
           citation,
           is_to_another_document,
+          is_partly_read: found.is_partly_read(),
           new_words,
           through,
         })

@@ -8,7 +8,8 @@ import ./followed
 // A word or a mark. `cites` is its number, if it's a citation.
 data Token { start: Size, end: Size, cites: Int?, is_edited: Bool = false }
 
-// The tokens of a cross-reference, and how it reads after an update and no other edit.
+// The tokens of a cross-reference, and how it reads after an update and no other edit. One with a
+// lone citation after a plural isn't kept, since it's never updated.
 data Reference { first: Size, last: Size, updated: Text }
 
 type Draft { text: Text = "", tokens: List<Token> = [], references: List<Reference> = [] }
@@ -32,8 +33,9 @@ const shapes: List<List<Text>> = [[], [], [], [" and "], [" through "], ["–"],
 
 fn Draft.add_reference(edit self, edit rng: Rng) {
   first = @tokens.size
-  var updated = pick(edit rng, ["section ", "section ", "Sections ", "subsection ", "§", "§§ "])
-  @add(updated)
+  lead = pick(edit rng, ["section ", "section ", "Sections ", "subsection ", "§", "§§ "])
+  var updated = lead
+  @add(lead)
   joints = shapes[rng.below(shapes.size)]
   for n in 0..=joints.size {
     (number, joint) = (1 + rng.below(5), joints.get(n) else "")
@@ -42,6 +44,7 @@ fn Draft.add_reference(edit self, edit rng: Rng) {
     updated.add("{shifted(number)}{joint}")
   }
 
+  if joints.is_empty() and lead is "Sections " | "§§ " { return }
   @references.push(Reference { first, last: @tokens.size - 1, updated })
 }
 
