@@ -33,6 +33,47 @@ test "a slash between letters still parts two words" {
   expect amended("Write and/or call.", [:replace("1", "or", "then")]) == "Write and/then call."
 }
 
+// Returns what the edits make of section 1, and then the near matches.
+fn outcome(text: Str, edits: [Edit]) -> List<Text> {
+  amendment = amendment_of([Clause("1", text)], edits)
+  [amendment.amended.clauses()[0].text] + amendment.near_matches.map(near => near.words)
+}
+
+test "a fraction, or a raised or lowered digit, is part of its word" {
+  expect outcome("Give 2 days' notice, pay 2½% on late dues, and get a 2\u{2044}3 vote.", [
+    :replace_throughout("2", "3"),
+    :replace_throughout("%", "per cent"),
+  ])
+    == [
+      "Give 3 days' notice, pay 2½ per cent on late dues, and get a 2\u{2044}3 vote.",
+      "2½",
+      "2\u{2044}3",
+    ]
+
+  expect outcome("Test for CO and CO₂ in each m and m².", [
+    :replace_throughout("CO", "NO"),
+    :replace_throughout("m", "ft"),
+  ]) == ["Test for NO and CO₂ in each ft and m².", "CO₂", "m²"]
+}
+
+test "an address is one word, and is listed whole" {
+  addresses = "at club_secretary@example.org, or see https://example.org/club."
+  expect outcome("Write to the club {addresses} Each club/team pays.", [
+    :replace_throughout("club", "society"),
+  ])
+    == [
+      "Write to the society {addresses} Each society/team pays.",
+      "club_secretary@example.org",
+      "https://example.org/club",
+    ]
+}
+
+test "updating doesn't change part of an address either" {
+  clauses = [Clause("1", "See www.example.org/§2 and §2."), Clause("2", "Text.")]
+  amendment = amendment_of(clauses, [:renumber("2", "3"), :update_cross_references])
+  expect amendment.amended.clauses()[0].text == "See www.example.org/§2 and §3."
+}
+
 const numbers: List<Text> = ["3", "30", "٣"]
 const names: List<Text> = ["club", "org", "é"]
 
