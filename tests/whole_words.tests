@@ -74,34 +74,57 @@ test "updating doesn't change part of an address either" {
   expect amendment.amended.clauses()[0].text == "See www.example.org/§2 and §3."
 }
 
-const numbers: List<Text> = ["3", "30", "٣"]
+const numbers: List<Text> = ["3", "30", "٣", "½", "3½", "⅔", "³", "3⁴", "₃"]
 const names: List<Text> = ["club", "org", "é"]
+const number_links: List<Text> = [":", "/", "\u{2044}", ".", ",", "-", "@", "_"]
+const name_links: List<Text> = [".", "@", "-", "_"]
+
+const address_starts: List<Text> = ["http://", "https://", "www.", "HTTPS://", "Www."]
+const address_links: List<Text> = ["/", "/", "?", "=", "&", "#", "/~", ":", "%", "_(", ")/", "--"]
 
 fn pick(edit rng: Rng, choices: [Text]) -> Text { choices[rng.below(choices.size)] }
 
 // Makes up something that a person reads as one word, out of parts that are words by themselves.
 fn made_up_word(edit rng: Rng) -> Text {
-  (parts, links) = if rng.below(2) == 0 { (numbers, ":/.,-@") } else { (names + numbers, ".@-") }
-
-  var word = if rng.below(6) == 0 { ".{pick(edit rng, numbers)}" } else { pick(edit rng, parts) }
-  while rng.below(3) == 0 {
-    word.push(links[rng.below(links.size)])
-    word.add(pick(edit rng, parts))
+  (parts, links) = if rng.below(2) == 0 {
+    (numbers, number_links)
+  } else {
+    (names + numbers, name_links)
   }
 
+  var word = if rng.below(6) == 0 { ".{pick(edit rng, numbers)}" } else { pick(edit rng, parts) }
+  while rng.below(3) == 0 { word.add(pick(edit rng, links) + pick(edit rng, parts)) }
   word
 }
 
-// Makes up something that keeps two words apart.
-fn made_up_gap(edit rng: Rng, left: Str, right: Str) -> Text {
-  is_beside_name = names.any(name => left.ends_with(name) or right.starts_with(name))
-  if is_beside_name and rng.below(3) == 0 { return pick(edit rng, ["/", ":", ","]) }
-  pick(edit rng, [" ", " ", ", ", ". ", ": ", " / ", " @", "@ ", " $", "—", ") ("])
+fn made_up_address(edit rng: Rng) -> Text {
+  var address = pick(edit rng, address_starts) + made_up_word(edit rng)
+  while rng.below(3) > 0 {
+    address.add(pick(edit rng, address_links) + made_up_word(edit rng))
+  }
+
+  address
 }
 
-test "a replacement changes each word that it names, and no part of any other" (seed: u64) {
+// Makes up something that keeps two words apart. After a web address, that takes a space.
+fn made_up_gap(edit rng: Rng, left: Str, right: Str) -> Text {
+  if address_starts.any(start => left.starts_with(start)) {
+    return pick(edit rng, [" ", ", ", ". ", "/ ", "). ", " ("])
+  }
+
+  is_beside_name = names.any(name => left.ends_with(name) or right.starts_with(name))
+  if is_beside_name and rng.below(3) == 0 { return pick(edit rng, ["/", "\u{2044}", ":", ","]) }
+  pick(edit rng, [" ", " ", ", ", ". ", ": ", " / ", " @", "@ ", " $", "—", ") (", " _", "_ "])
+}
+
+test "a replacement changes each word that it names, and lists any other that has it, whole" (
+  seed: u64,
+) {
   var rng = random.new(seed), text = "", intended = ""
-  words = List.filled_by(30, _ => made_up_word(edit rng))
+  words = List.filled_by(30, _ => {
+    if rng.below(6) == 0 { made_up_address(edit rng) } else { made_up_word(edit rng) }
+  })
+
   named = pick(edit rng, words)
   for i, word in words {
     gap = if i == 0 { "" } else { made_up_gap(edit rng, words[i - 1], word) }
@@ -109,5 +132,7 @@ test "a replacement changes each word that it names, and no part of any other" (
     intended.add(gap + if word == named { "X" } else { word })
   }
 
-  expect amended(text, [:replace_throughout(named, "X")]) == intended
+  made = outcome(text, [:replace_throughout(named, "X")])
+  expect made[0] == intended
+  expect words.filter(word => word != named and word.contains(named) and not made.has(word)) == []
 }
