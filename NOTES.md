@@ -52,16 +52,20 @@ The owner has settled these:
 And these are the rest:
 - The list of near matches has a place once for each edit, however many matches its words hold.
   Places are in the order of where their words begin. A subclause's number is never listed.
-- A colon, slash or comma between digits holds a word together, and so does a point or @ between
-  letters or digits. A point just before a digit is part of its number. So “10:30”, “2/3”, “.50” and
-  “club@example.org” are each one word, and “and/or” is two.
+- A colon, slash or comma between digits holds a word together, and so does a point, @ or underscore
+  between letters or digits. A point just before a digit is part of its number. So “10:30”, “2/3”,
+  “.50” and “club_secretary@example.org” are each one word, and “and/or” is two.
+- A web address may begin with any capitals, but not straight after a letter or digit, so “awww.”
+  begins none. Nothing inside one is a citation.
 - “twenty-five”, “can't”, “O'SHEA” and “1,000.50” are each one word. The possessive in “member's” or
   “MEMBER’S” is a word of its own, so replacing “member” or “MEMBER” reaches it. A script with no
   spaces is best edited by `rewrite`.
 - A non-breaking hyphen holds a word together too. An invisible character, such as a soft hyphen or
   a zero-width space, neither splits a word nor keeps two apart. It's replaced along with the word
   or mark that comes next, or with the one before if a space or nothing comes next.
-- Letters and digits are those of any script, and an accent counts with its letter.
+- Letters and digits are those of any script, and an accent counts with its letter. In a text,
+  fractions and raised or lowered digits count as digits too, though “①” doesn't. A clause's own
+  number can't have them.
 - Replacing every appearance passes over clauses that are removed or rewritten, and never touches
   words that an edit inserts. It fails if the words aren't in the original at all, or if two of the
   appearances that it reaches overlap, as those of “so so” do in “so so so”.

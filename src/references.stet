@@ -152,6 +152,8 @@ fn Reader.range_at(self, start: Size, lead: Lead) -> List<Item>? {
 
 // A citation is a word such as “3.1”, parts such as “(b)”, or both.
 fn Reader.citation_at(self, start: Size) -> Span? {
+  if not wording.is_word_boundary(@text, start) { return none }
+
   var end = start
   if wording.starts_with_word(@text[start..]) {
     end += 1
@@ -165,7 +167,7 @@ fn Reader.citation_at(self, start: Size) -> Span? {
 
 // Whether a word begins with a digit or with a top-level clause's number, as “IV.2” does.
 fn Reader.begins_with_number(self, word: Str) -> Bool {
-  if wording.first_seen(word) is some((c, _)) and unicode.is_digit(c) { return true }
+  if wording.first_seen(word) is some((c, _)) and wording.is_digit(c) { return true }
 
   var head = word
   while @document.find(unicode.nfc(head)) is none {

@@ -269,7 +269,7 @@ fn has_open_quotation(text: Str) -> Bool {
 
 fn can_open_quotation_after(text: Str) -> Bool {
   (_, last) = wording.last_seen(text) else return true
-  last is ' ' | '—' | '–' | '\'' | ':' | '/' or ends_with_opener(text)
+  last is ' ' | '—' | '–' | '\'' | ':' | '/' | '\u{2044}' or ends_with_opener(text)
 }
 
 // New words stay as they are. A strike may take in more spaces, or leave one.

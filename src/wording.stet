@@ -72,8 +72,16 @@ fn is_mark(char: Char) -> Bool {
   unicode.category(char) is :nonspacing_mark | :spacing_mark | :enclosing_mark
 }
 
+pub fn is_digit(char: Char) -> Bool {
+  match char {
+    '¼'..='¾' | '⅐'..='⅟' | '↉' => true
+    '⁰' | '¹' | '²' | '³' | '⁴'..='⁹' | '₀'..='₉' => true
+    else => unicode.is_digit(char)
+  }
+}
+
 pub fn is_word_char(char: Char) -> Bool {
-  unicode.is_letter(char) or unicode.is_digit(char) or is_mark(char)
+  unicode.is_letter(char) or is_digit(char) or is_mark(char)
 }
 
 pub fn has_word(text: Str) -> Bool {
@@ -94,7 +102,7 @@ pub fn ends_with_word(text: Str) -> Bool { last_seen(text) is some((_, c)) and i
 
 // Whether a text begins with a number such as ".50".
 pub fn starts_with_decimal_point(text: Str) -> Bool {
-  first_seen(text) is some(('.', rest)) and first_seen(rest) is some((c, _)) and unicode.is_digit(c)
+  first_seen(text) is some(('.', rest)) and first_seen(rest) is some((c, _)) and is_digit(c)
 }
 
 // Whether a character holds one word together, as in "twenty-five", "can't", "10:30" and
@@ -105,9 +113,9 @@ fn is_joiner(before: Str, char: Char, after: Str) -> Bool {
   (right, rest) = first_seen(after) else return false
   if not (is_word_char(left) and is_word_char(right)) { return false }
   match char {
-    '-' | '\u{2010}' | '\u{2011}' | '.' | '@' => true
+    '-' | '\u{2010}' | '\u{2011}' | '.' | '@' | '_' => true
     '\'' | '’' => not (right is 's' | 'S' and not starts_with_word(rest))
-    ',' | ':' | '/' => unicode.is_digit(left) and unicode.is_digit(right)
+    ',' | ':' | '/' | '\u{2044}' => is_digit(left) and is_digit(right)
     else => false
   }
 }
@@ -117,12 +125,17 @@ pub fn is_word_boundary(text: Str, at: Size) -> Bool {
   claim never panics
   claim terminates
 
+  is_boundary_by_neighbors(text, at) and not is_in_web_address(text, at)
+}
+
+// The same, going by just the nearest characters.
+fn is_boundary_by_neighbors(text: Str, at: Size) -> Bool {
   if not text.is_boundary(at) { return false }
 
   (before_left, left) = last_seen(text[..at]) else return true
   (right, after_right) = first_seen(text[at..]) else return true
   if is_mark(right) or (is_word_char(left) and is_word_char(right)) { return false }
-  if left == '.' and unicode.is_digit(right) { return false }
+  if left == '.' and is_digit(right) { return false }
 
   is_after_apostrophe = left is '\'' | '’' and ends_with_word(before_left) and is_word_char(right)
   not (is_after_apostrophe
@@ -130,9 +143,76 @@ pub fn is_word_boundary(text: Str, at: Size) -> Bool {
     or is_joiner(text[..at], right, after_right))
 }
 
-// Every offset at which the text can be cut, in order, including both of its ends.
+fn is_in_web_address(text: Str, at: Size) -> Bool {
+  start = (text[..at].find_last(' ') else -1) + 1
+  if start == at or text.get(at) == ' ' { return false }
+
+  run = text[start..at + text[at..].find_or_end(' ')]
+  web_address_in(run) is some(address) and address.start < at - start < address.end
+}
+
+const address_marks = ascii_set(":.")
+
+// Takes a text with no spaces. An address runs on to its last letter or digit.
+fn web_address_in(run: Str) -> Span? {
+  var from = 0
+  while run.bytes[from..].find_in(address_marks) is some(offset) {
+    decreases run.size - from
+
+    mark = from + offset
+    if start_of_web_address(run[..mark], run[mark..]) is some(start) {
+      (address, _) =
+        unicode.split_suffix_where(run[start..], c => is_invisible(c) or not is_word_char(c))
+      return Span { start, end: start + address.size }
+    }
+
+    from = mark + 1
+  }
+
+  none
+}
+
+// Where “http://”, “https://” or “www.” begins, if `rest` begins with its colon or its point.
+fn start_of_web_address(head: Str, rest: Str) -> Size? {
+  ahead = if rest.starts_with(".") {
+    try without_seen_suffix(head, "www")
+  } else {
+    (':', slashes) = try first_seen(rest) else return none
+    ('/', slash) = try first_seen(slashes) else return none
+    ('/', _) = try first_seen(slash) else return none
+    try without_seen_suffix(without_seen_suffix(head, "s") else head, "http")
+  }
+
+  if ends_with_word(ahead) { none } else { ahead.size }
+}
+
+// The suffix is in small ASCII letters, and may be typed with any capitals.
+fn without_seen_suffix(text: Str, suffix: [u8]) -> Str? {
+  var head = text
+  for letter in reverse suffix {
+    (ahead, char) = try last_seen(head)
+    if char.lower_ascii() != Char(letter) { return none }
+    head = ahead
+  }
+
+  head
+}
+
+// Every offset at which the text can be cut, in order, including both of its ends. This only looks
+// for each web address once.
 pub fn word_boundaries(text: Str) -> List<Size> {
-  List<Size>.filled_by(text.size + 1, at => at).filter(at => is_word_boundary(text, at))
+  var cuts = List<Size>(), start = 0
+  for run in text.split(' ') {
+    address = web_address_in(run)
+    for at in 0..=run.size {
+      if address is some(span) and span.start < at < span.end { continue }
+      if is_boundary_by_neighbors(text, start + at) { cuts.push(start + at) }
+    }
+
+    start += run.size + 1
+  }
+
+  cuts
 }
 
 pub fn is_whole_words(text: Str, span: Span) -> Bool {

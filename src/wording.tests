@@ -34,6 +34,13 @@ test starts_of_words {
   "a member's vote", "'s"                 => [8]
   "cafe\u{301} or cafe", "cafe"           => [10]
   "élan", "lan"                           => []
+  "2, 2½, 2², ₂2, ½/2, 2\u{2044}3", "2"   => [0]
+  "①2", "2"                               => [3]
+  "a_b, _a_, a__b", "a"                   => [6, 10]
+  "(www.x.org/a), a", "a"                 => [15]
+  "(www.x.org/a/), a", "www.x.org/a"      => [1]
+  "a:HTTP://a—a a", "a"                   => [0, 15]
+  "awww.x/a, http:/a, ftp://a", "a"       => [7, 16, 25]
   "so so so", "so so"                     => [0, 3]
   "", "fee"                               => []
 }
@@ -73,7 +80,14 @@ fn cut_up(text: Str) -> List<Text> {
 
 test "no way of typing a hyphen or a digit changes where words begin and end" {
   text = List.filled_by(4, _ => each(characters)).join("")
-  for (plain, typeset) in [("-", "\u{2010}"), ("-", "\u{2011}"), ("1", "１"), ("1", "١")] {
+  for (plain, typeset) in [
+    ("-", "\u{2010}"),
+    ("-", "\u{2011}"),
+    ("1", "１"),
+    ("1", "١"),
+    ("1", "½"),
+    ("1", "₁"),
+  ] {
     expect cut_up(text.replace(plain, typeset))
       == cut_up(text).map(piece => piece.replace(plain, typeset))
   }
@@ -89,6 +103,26 @@ test "invisible characters never change where words begin and end" {
     expect starts_with_word(typeset) == starts_with_word(text)
     expect starts_with_letter(typeset) == starts_with_letter(text)
     expect ends_with_word(typeset) == ends_with_word(text)
+  }
+}
+
+const address_pieces: List<Text> = ["https:", "/", "//", "www", ".", "é", " "]
+
+test "a web address is cut in the same places however it's typed, and however they're sought" {
+  text = List.filled_by(5, _ => each(address_pieces)).join("")
+  typeset = unicode.upper(text).char_list().map(char => "{char}\u{ad}").join("")
+  seen = cut_up(typeset).map(piece => unicode.lower(piece.replace("\u{ad}", "")))
+  expect seen.filter(piece => not piece.is_empty()) == cut_up(text)
+  for typed in [text, typeset] {
+    expect word_boundaries(typed)
+      == List<Size>.filled_by(typed.size + 1, at => at).filter(at => is_word_boundary(typed, at))
+  }
+}
+
+test "each character that Unicode spells out as a fraction is a digit" {
+  for code in 0..0x20000 {
+    char = Char.of(u32(code)) else continue
+    if char != '\u{2044}' and unicode.nfkd("{char}").contains("\u{2044}") { expect is_digit(char) }
   }
 }
 

@@ -33,6 +33,11 @@ const pieces: List<Text> = [
   "\u{301}",
   "\u{200b}",
   "会",
+  "½",
+  "_",
+  "/",
+  "www.",
+  "http://",
 ]
 
 fn scribble(edit rng: Rng, most: Size) -> Text {

@@ -166,7 +166,7 @@ test "an insertion is told plainly where its quotation marks and dashes are spac
 
 // Each word is one character, and the old and new ones differ, so it's plain when they run
 // together.
-const old_words: List<Text> = ["a", "b", "c", "d", "e", "f", "g", "h", "é", "1", "2"]
+const old_words: List<Text> = ["a", "b", "c", "d", "e", "f", "g", "h", "é", "1", "2", "½"]
 const new_words: List<Text> = ["X", "Y", "É", "9"]
 
 const marks: List<Text> = [
@@ -182,7 +182,7 @@ fn jumble(edit rng: Rng, words: [Text], count: Size) -> List<Piece> {
     choices = if is_word { words } else { marks[..] }
     chosen = choices[rng.below(choices.size)]
     is_after_word = pieces.last() is some(last) and words.has(last.words)
-    could_join_number = chosen[0].is_digit() and pieces.last()?.words is some("," | ".")
+    could_join_number = is_number(chosen) and pieces.last()?.words is some("," | ".")
     is_after_apostrophe =
       pieces.last() is some(last) and last.words is "'" | "’" and not last.is_spaced
     is_spaced = (is_word and (is_after_word or is_after_apostrophe or is_linked(pieces, chosen)))
@@ -194,12 +194,14 @@ fn jumble(edit rng: Rng, words: [Text], count: Size) -> List<Piece> {
   pieces
 }
 
+fn is_number(word: Str) -> Bool { typist.is_digit(word.char_list()[0]) }
+
 // Whether the last piece would hold this word to the one before, as in "a.b" or "1:2".
 fn is_linked(pieces: [Piece], word: Str) -> Bool {
   [first, link] = pieces.last_items(2) else return false
   not link.is_spaced and match link.words {
     "." => typist.is_letter_or_digit(first.words.char_list()[0])
-    ":" | "/" => first.words[0].is_digit() and word[0].is_digit()
+    ":" | "/" => is_number(first.words) and is_number(word)
     else => false
   }
 }

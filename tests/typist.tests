@@ -6,7 +6,9 @@ import unicode
 // is, and empty if it's struck.
 pub data Piece { is_spaced: Bool, words: Text, new: Text? = none }
 
-pub fn is_letter_or_digit(char: Char) -> Bool { unicode.is_letter(char) or unicode.is_digit(char) }
+pub fn is_digit(char: Char) -> Bool { unicode.is_digit(char) or "½⅔²³⁴₂₃".char_list().has(char) }
+
+pub fn is_letter_or_digit(char: Char) -> Bool { unicode.is_letter(char) or is_digit(char) }
 
 fn first(words: Str) -> Char { words.char_list()[0] }
 
@@ -75,7 +77,7 @@ fn is_quoting(text: Str) -> Bool {
 fn has_space_at_strike(done: Str, left: Piece, struck: [Piece], rest: [Piece]) -> Bool {
   right = rest[0]
   (before, after) = (last(done), first(right.reading()))
-  is_number = after == '.' and typed(rest).char_list() is [_, next, ..] and unicode.is_digit(next)
+  is_number = after == '.' and typed(rest).char_list() is [_, next, ..] and is_digit(next)
   if is_letter_or_digit(before) and (is_letter_or_digit(after) or is_number) { return true }
   if is_number and struck[0].is_spaced { return true }
 
