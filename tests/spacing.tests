@@ -82,6 +82,35 @@ test "a strike doesn't run a word into a number such as .50" {
   expect struck("Pay (about .50) each.", ["about"]) == "Pay (.50) each."
 }
 
+test "two strikes leave the space between them" {
+  brackets: List<Edit> = [:replace_throughout("[", ""), :replace_throughout("]", "")]
+  expect amended("[Dues are paid in May.] [Guests pay nothing.]", brackets)
+    == "Dues are paid in May. Guests pay nothing."
+
+  expect amended("[Dues are [$10] [$5 for students].] [They are due [on May 1,] [2027].]", brackets)
+    == "Dues are $10 $5 for students. They are due on May 1, 2027."
+
+  expect amended("[The rate:] [.50] [for now—] [or] [—later.]", brackets)
+    == "The rate: .50 for now—or—later."
+}
+
+test "they close it up where one of them would" {
+  text = "The terms “Club,” “Board,” and “Member” apply (for now) (in part), as defined."
+  expect amended(text, [
+    :replace_throughout("“", ""),
+    :replace_throughout("”", ""),
+    :replace("1", "(for now)", ""),
+    :replace("1", "(in part)", ""),
+  ]) == "The terms Club, Board, and Member apply, as defined."
+}
+
+test "a strike keeps a space if two words would read as one without it" {
+  expect struck("Notices go out in [.pdf] format.", ["[", "]"]) == "Notices go out in .pdf format."
+  expect struck("The class of [’99] votes.", ["[", "]"]) == "The class of ’99 votes."
+  expect struck("Pay $5/month 12 times.", ["month"]) == "Pay $5/ 12 times."
+  expect struck("Count the Chair (or deputy)’s vote.", ["(or deputy)"]) == "Count the Chair’s vote."
+}
+
 test "a strike is spaced by the text after all the edits" {
   expect replaced("Pay (net)/in cash.", [("(net)", ""), ("/", "—")]) == "Pay—in cash."
   expect replaced("Pay (net)—in cash.", [("(net)", ""), ("—", "/")]) == "Pay /in cash."
