@@ -13,7 +13,8 @@
 5. Every instruction refers to the original text, and no two of them touch the same words.
 6. An edit that's unclear, or clashes with another, is refused. Nothing is guessed.
 7. A replacement never runs my new words into a neighboring word.
-8. A replacement changes only whole words, and a strike never runs two words together.
+8. A replacement changes only whole words, and a strike never runs two words together, alone or
+   beside another strike.
 9. After I replace every appearance, each near match that no edit reached is on the list.
 10. After I update cross-references, each citation that isn't passed over names the same clause as
     before, or is on the list. Updating changes no other words.
@@ -69,6 +70,7 @@ And these are the rest:
 - Replacing every appearance passes over clauses that are removed or rewritten, and never touches
   words that an edit inserts. It fails if the words aren't in the original at all, or if two of the
   appearances that it reaches overlap, as those of “so so” do in “so so so”.
+- Strikes with no space between them are closed up as one.
 - Two edits may make the very same replacement, or remove the same clause. Any other overlap is a
   clash, and so is an edit inside a removed clause, unless it's a removal too.
 - Clauses that go into one gap are in the order of their edits, except that those added after a

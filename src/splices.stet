@@ -76,41 +76,80 @@ pub fn ends_with_opener(text: Str) -> Bool {
 pub fn with_spare_space(text: Str, struck: Span) -> Span {
   claim is_widened_by_spaces(text, struck, result)
 
-  (before, words, after) = (text[..struck.start], struck.of(text), text[struck.end..])
-  nothing_follows = after.is_empty() or after.starts_with(" ")
-  if before.ends_with(" ") {
-    is_spare = nothing_follows or starts_with_closer(after) or wording.ends_with_word(words)
-    if is_spare { return Span { start: struck.start - 1, end: struck.end } }
-  } else if after.starts_with(" ") {
-    is_spare = before.is_empty() or ends_with_opener(before) or wording.starts_with_word(words)
-    if is_spare { return Span { start: struck.start, end: struck.end + 1 } }
-  }
+  (before, after) = (text[..struck.start], text[struck.end..])
+  if not before.ends_with(" ") { return with_spare_space_after(text, struck, before) }
 
-  struck
+  is_spare =
+    nothing_touches(after) or starts_with_closer(after) or wording.ends_with_word(struck.of(text))
+  if is_spare { Span { start: struck.start - 1, end: struck.end } } else { struck }
 }
 
+// The same, for words that stand straight after `before`, with no space between.
+fn with_spare_space_after(text: Str, struck: Span, before: Str) -> Span {
+  claim is_widened_by_spaces(text, struck, result)
+
+  after = text[struck.end..].strip_prefix(" ") else return struck
+  is_spare = before.is_empty()
+    or ends_with_opener(before)
+    or (wording.starts_with_word(struck.of(text)) and not wording.would_join(before, after))
+  if is_spare { Span { start: struck.start, end: struck.end + 1 } } else { struck }
+}
+
+fn nothing_touches(after: Str) -> Bool { after.is_empty() or after.starts_with(" ") }
+
 // Takes splices of whole words, in order, and removes the spare space around those that only
-// strike.
+// strike, as if they were made one after another.
 pub fn close_up(text: Str, splices: [Splice]) -> List<Splice> {
   require all_fit(text, splices)
 
   claim is_closed_up(text, splices, result)
 
-  // Neighbors are struck as one, or both might take the space between them.
+  var closed = List<Splice>()
+  joined = with_touching_strikes_joined(splices)
+  for i, splice in joined {
+    invariant is_closed_up(text, joined[..i], closed)
+
+    if not splice.insert.is_empty() {
+      closed.push(splice)
+      continue
+    }
+
+    struck = splice.span
+    if edit closed.last() is some(last) and last.insert.is_empty() {
+      // The last strike took the space between them, so these words now stand where it begins.
+      if last.span.end == struck.start {
+        wider = with_spare_space_after(text, struck, text[..last.span.start])
+        last.span = Span { start: last.span.start, end: wider.end }
+        continue
+      }
+
+      // With a space or nothing behind these words, the one between them is sure to be spare.
+      if text[last.span.end..struck.start] == " " and nothing_touches(text[struck.end..]) {
+        last.span = Span { start: last.span.start, end: struck.end }
+        continue
+      }
+    }
+
+    closed.push(Splice { span: with_spare_space(text, struck), insert: "" })
+  }
+
+  closed
+}
+
+fn with_touching_strikes_joined(splices: [Splice]) -> List<Splice> {
+  claim result.filter(has_new_words) == splices.filter(has_new_words)
+  claim every at: Int { is_struck(result, at) == is_struck(splices, at) }
+
   var joined = List<Splice>()
   for splice in splices {
     if edit joined.last() is some(last)
         and last.insert.is_empty()
         and splice.insert.is_empty()
-        and text[last.span.end..splice.span.start].is_blank() {
+        and last.span.end == splice.span.start {
       last.span = Span { start: last.span.start, end: splice.span.end }
     } else {
       joined.push(splice)
     }
-  }
-
-  for edit splice in joined {
-    if splice.insert.is_empty() { splice.span = with_spare_space(text, splice.span) }
   }
 
   joined
@@ -123,13 +162,13 @@ spec fn is_widened_by_spaces(text: [u8], span: Span, wider: Span) -> Bool {
 }
 
 // Closing up keeps all the new words where they were put, and strikes all that was to be struck.
-// Anything else that it strikes is a space, or a blank between two struck phrases.
+// Anything else that it strikes is a space.
 pub spec fn is_closed_up(text: Str, asked: [Splice], closed: [Splice]) -> Bool {
   closed.filter(has_new_words) == asked.filter(has_new_words) and every at in 0..text.size {
     if is_struck(asked, at) {
       is_struck(closed, at)
     } else {
-      not is_struck(closed, at) or text[at] == ' ' or is_in_blank(text, at)
+      not is_struck(closed, at) or text[at] == ' '
     }
   }
 }
@@ -139,13 +178,6 @@ spec fn has_new_words(splice: Splice) -> Bool { splice.insert.size > 0 }
 spec fn is_struck(splices: [Splice], at: Int) -> Bool {
   any splice in splices {
     not has_new_words(splice) and splice.span.start <= at < splice.span.end
-  }
-}
-
-spec fn is_in_blank(text: Str, at: Int) -> Bool {
-  any start: Size, end: Size {
-    start <= at < end <= text.size
-      and every code in utf8_chars(text.bytes[start..end]) { is_blank_char(code) }
   }
 }
 
@@ -207,21 +239,33 @@ pub fn space_strikes(text: Str, splices: [Splice]) -> List<Splice> {
 
   claim are_strikes_spaced(text, splices, result)
 
-  reading = apply(text, splices)
-  var spaced = List<Splice>(), growth = 0
+  var reading = apply(text, splices), spaced = List<Splice>(), growth = 0, is_settled = false
   for i, splice in splices {
     at = splice.span.start + growth
     growth += splice.insert.size - splice.span.of(text).size
+    (before, after) = (reading[..at], reading[at..])
 
     // The next splice may have taken the space that follows this one.
-    free = text[..splices.get(i + 1)?.span.start else text.size]
-    spaced.push(
-      if splice.insert.is_empty() {
-        spaced_strike(free, splice.span, reading[..at], reading[at..])
-      } else {
-        splice
-      }
-    )
+    next = splices.get(i + 1)
+    free = text[..next?.span.start else text.size]
+    if not splice.insert.is_empty() or is_settled {
+      spaced.push(splice)
+      is_settled = false
+    } else if next?.insert == "" and free[splice.span.end..] is "" | " " {
+      // Two strikes share the space between them. Unless the first closes it up, the second
+      // decides.
+      is_settled = not splice.span.of(text).starts_with(" ")
+        and is_tight_at(wording.last_seen(before)?.1, before)
+      end = if is_settled { free.size } else { splice.span.end }
+      spaced.push(Splice { span: Span { start: splice.span.start, end }, insert: "" })
+    } else {
+      mended = spaced_strike(free, splice.span, before, after)
+
+      // A space that's left here keeps the words apart for the next strike too.
+      if not mended.insert.is_empty() { reading.insert(at, mended.insert) }
+      growth += mended.insert.size
+      spaced.push(mended)
+    }
   }
 
   spaced
@@ -244,7 +288,7 @@ pub fn spaced_strike(text: Str, struck: Span, before: Str, after: Str) -> Splice
     }
   } else if wording.starts_with_decimal_point(after) {
     if words.starts_with(" ") or wording.ends_with_word(before) { insert = " " }
-  } else if would_touch(before, after) {
+  } else if would_touch(before, after) or (has_taken_space and wording.would_join(before, after)) {
     insert = " "
   }
 

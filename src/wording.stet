@@ -120,6 +120,12 @@ fn is_joiner(before: Str, char: Char, after: Str) -> Bool {
   }
 }
 
+// Whether a mark where two texts meet would hold a word of each together.
+pub fn would_join(left: Str, right: Str) -> Bool {
+  (last_seen(left) is some((head, char)) and is_joiner(head, char, right))
+    or (first_seen(right) is some((char, tail)) and is_joiner(left, char, tail))
+}
+
 // Whether the text can be cut here without splitting a word.
 pub fn is_word_boundary(text: Str, at: Size) -> Bool {
   claim never panics
@@ -148,22 +154,21 @@ fn is_in_web_address(text: Str, at: Size) -> Bool {
   if start == at or text.get(at) == ' ' { return false }
 
   run = text[start..at + text[at..].find_or_end(' ')]
-  web_address_in(run) is some(address) and address.start < at - start < address.end
+  web_address_in(run) is some((first, end)) and first < at - start < end
 }
 
 const address_marks = ascii_set(":.")
 
-// Takes a text with no spaces. An address runs on to its last letter or digit.
-fn web_address_in(run: Str) -> Span? {
+// Where the web address begins and ends in a text that has no spaces.
+fn web_address_in(run: Str) -> (Size, Size)? {
   var from = 0
   while run.bytes[from..].find_in(address_marks) is some(offset) {
     decreases run.size - from
 
     mark = from + offset
-    if start_of_web_address(run[..mark], run[mark..]) is some(start) {
-      (address, _) =
-        unicode.split_suffix_where(run[start..], c => is_invisible(c) or not is_word_char(c))
-      return Span { start, end: start + address.size }
+    if ahead_of_address(run[..mark], run[mark..]) is some(ahead) and not ends_with_word(ahead) {
+      (worded, _) = unicode.split_suffix_where(run, c => is_invisible(c) or not is_word_char(c))
+      return (ahead.size, worded.size)
     }
 
     from = mark + 1
@@ -172,18 +177,14 @@ fn web_address_in(run: Str) -> Span? {
   none
 }
 
-// Where “http://”, “https://” or “www.” begins, if `rest` begins with its colon or its point.
-fn start_of_web_address(head: Str, rest: Str) -> Size? {
-  ahead = if rest.starts_with(".") {
-    try without_seen_suffix(head, "www")
-  } else {
-    (':', slashes) = try first_seen(rest) else return none
-    ('/', slash) = try first_seen(slashes) else return none
-    ('/', _) = try first_seen(slash) else return none
-    try without_seen_suffix(without_seen_suffix(head, "s") else head, "http")
-  }
+// The text ahead of “http://”, “https://” or “www.”, if `rest` begins with its colon or its point.
+fn ahead_of_address(head: Str, rest: Str) -> Str? {
+  (mark, tail) = try first_seen(rest)
+  if mark == '.' { return without_seen_suffix(head, "www") }
 
-  if ends_with_word(ahead) { none } else { ahead.size }
+  has_slashes = first_seen(tail) is some(('/', more)) and first_seen(more) is some(('/', _))
+  if not has_slashes { return none }
+  without_seen_suffix(head, "https") else without_seen_suffix(head, "http")
 }
 
 // The suffix is in small ASCII letters, and may be typed with any capitals.
@@ -205,7 +206,7 @@ pub fn word_boundaries(text: Str) -> List<Size> {
   for run in text.split(' ') {
     address = web_address_in(run)
     for at in 0..=run.size {
-      if address is some(span) and span.start < at < span.end { continue }
+      if address is some((first, end)) and first < at < end { continue }
       if is_boundary_by_neighbors(text, start + at) { cuts.push(start + at) }
     }
 

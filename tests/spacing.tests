@@ -107,6 +107,7 @@ test "they close it up where one of them would" {
 test "a strike keeps a space if two words would read as one without it" {
   expect struck("Notices go out in [.pdf] format.", ["[", "]"]) == "Notices go out in .pdf format."
   expect struck("The class of [’99] votes.", ["[", "]"]) == "The class of ’99 votes."
+  expect struck("Send it in *.old pdf form.", ["*", "old"]) == "Send it in .pdf form."
   expect struck("Pay $5/month 12 times.", ["month"]) == "Pay $5/ 12 times."
   expect struck("Count the Chair (or deputy)’s vote.", ["(or deputy)"]) == "Count the Chair’s vote."
 }
