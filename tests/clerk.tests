@@ -204,21 +204,38 @@ fn Paper.insert(edit self, above: Size, depth: Size, block: [Text]) {
   @rows[above].above.push((depth, copy block))
 }
 
-// Reads the parts that an instruction names, and returns their rows.
+// Reads the parts that an instruction names, and returns their rows in order. “The opening words
+// of” covers every citation after it, so whole clauses have to come first.
 fn Paper.read_parts(self, edit input: scan.Scanner) -> List<Size> {
   if input.eat("Throughout the document, ") { return List.filled_by(@rows.size - 1, at => at) }
+  if input.eat("In the opening words of ") { return @read_citations(edit input) }
 
-  is_opening = input.eat("In the opening words of {@noun} ")
-  insist(is_opening or input.eat("In {@noun}s ") or input.eat("In {@noun} "), "unknown opening")
+  insist(input.eat("In "), "unknown opening")
   var rows = List<Size>()
-  loop {
-    at = @row(input.eat_until_one_of(ascii_set(", ")))
-    end = if is_opening or input.eat(" (opening words only)") { at + 1 } else { @end_of(at) }
-    for row in at..end { rows.push(row) }
-    insist(input.eat(", ") or input.eat(" and "), "unknown list")
-    var ahead = copy input
-    if ahead.eat("strike ") or ahead.eat("insert ") { return rows }
+  for at in @read_citations(edit input) {
+    for row in at..@end_of(at) { rows.push(row) }
   }
+
+  if input.eat("and in the opening words of ") { rows.append(@read_citations(edit input)) }
+  rows.sorted()
+}
+
+// Reads a noun, its citations and the comma after them. Nothing else may stand in the list, since
+// it would be unclear how many of them it covers.
+fn Paper.read_citations(self, edit input: scan.Scanner) -> List<Size> {
+  is_plural = input.eat("{@noun}s ")
+  insist(is_plural or input.eat("{@noun} "), "unknown noun")
+  var rows = List<Size>(), is_last = not is_plural
+  loop {
+    rows.push(@row(input.eat_until_one_of(ascii_set(", "))))
+    if is_last { break }
+
+    is_last = input.eat(" and ")
+    insist(is_last or input.eat(", "), "unclear list")
+  }
+
+  insist(input.eat(", ") and rows.is_sorted(), "unclear list")
+  rows
 }
 
 fn read_quote(edit input: scan.Scanner) -> Text {
@@ -411,6 +428,8 @@ test "the clerk objects to doubtful instructions" {
     ["Restate section 1 to read:\n  Pay."],
     ["In section 1(a), strike “, or” and insert “and”."],
     ["Strike clause 1(a)."],
+    ["In sections 1(a) and 1(b) (opening words only), strike “fee” each place it appears."],
+    ["In sections 1(a), strike “late”."],
     ["In clauses 1(a) and 1(b), strike “fee” each place it appears."],
     ["Renumber section 1 as 2, and its subsections to match."],
     ["Renumber sections 1(a) through 1(b) as (i) through (iii)."],

@@ -254,7 +254,8 @@ test "the made-up jobs call for every kind of instruction" {
     "insert as a subsection",
     "insert as subsections",
     "Throughout the document",
-    "(opening words only)",
+    ", and in the opening words of section ",
+    "In the opening words of sections ",
     "In clauses ",
     "In articles ",
     "after subparagraph",
