@@ -47,6 +47,9 @@ The owner has settled these:
   changes it, one instruction strikes all of it and inserts the whole new one.
 - A short citation that comes to name another clause is updated as usual, and listed as
   `:loses_its_clause`. In 3(a), “subsection (b)” does once 3(a) gets a (b) of its own.
+- An instruction that lists several parts names the whole clauses first, as in “In sections 2 and 4,
+  and in the opening words of section 1”. With none, it begins “In the opening words of”. Each group
+  is in the document's order, and has its own noun.
 - “to” makes a range, just as “through” does, in a cross-reference that begins with a plural noun or
   “§§”. In any other it doesn't, so “the fee in clause 2 to 4 dollars” has one citation.
 

@@ -63,30 +63,33 @@ fn Writer.id(self, citation: Str) -> Id {
 
 fn Writer.where_to_look(self, places: Places) -> Text {
   match places {
-    :only(part) | :nth(part, _) => @in_part(part)
-    :each_place(parts) if parts.size == 1 => @in_part(parts[0])
-    :each_place(parts) => {
-      var names = parts.map(name_in_list)
-      last = names.pop() else panic("a drafted action names a part")
-      "In {@noun()}s {names.join(", ")} and {last}"
+    :only(part) | :nth(part, _) => @in_parts([part])
+    :each_place(parts) => @in_parts(parts)
+  }
+}
+
+// The whole clauses come first, so that no reader takes “the opening words of” to cover them too.
+fn Writer.in_parts(self, parts: [Part]) -> Text {
+  if parts is [:whole_document] { return "Throughout the document" }
+
+  var whole = List<Text>(), opening = List<Text>()
+  for part in parts {
+    match part {
+      :whole_document => panic("the whole document isn't listed beside its own parts")
+      :clause(at) => whole.push(at)
+      :opening_words(at) => opening.push(at)
     }
   }
+
+  if opening.is_empty() { return "In {@named(whole)}" }
+  if whole.is_empty() { return "In the opening words of {@named(opening)}" }
+  "In {@named(whole)}, and in the opening words of {@named(opening)}"
 }
 
-fn Writer.in_part(self, part: Part) -> Text {
-  match part {
-    :whole_document => "Throughout the document"
-    :clause(at) => "In {@noun()} {at}"
-    :opening_words(at) => "In the opening words of {@noun()} {at}"
-  }
-}
-
-fn name_in_list(part: Part) -> Text {
-  match part {
-    :whole_document => panic("the whole document isn't listed beside its own parts")
-    :clause(at) => at
-    :opening_words(at) => "{at} (opening words only)"
-  }
+fn Writer.named(self, citations: [Text]) -> Text {
+  last = citations.last() else panic("a drafted action names a part")
+  if citations.size == 1 { return "{@noun()} {last}" }
+  "{@noun()}s {citations[..citations.size - 1].join(", ")} and {last}"
 }
 
 fn which_place(places: Places) -> Text {

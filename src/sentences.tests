@@ -20,7 +20,8 @@ test "changes of wording" {
 
   parts: List<Part> = [:clause("1"), :opening_words("2"), :clause("2(1)")]
   expect said(:reword(:each_place(parts), "fee", :insert_after("due")))
-    == "In sections 1, 2 (opening words only) and 2(1), insert “due” after “fee” each place it appears."
+    == "In sections 1 and 2(1), and in the opening words of section 2, "
+      + "insert “due” after “fee” each place it appears."
 }
 
 test "restatements" {

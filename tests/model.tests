@@ -237,7 +237,7 @@ test "the clerk follows the instructions to the intended document" (seed: u64) {
 
 test "the made-up jobs call for every kind of instruction" {
   var said = ""
-  for seed in 0..300 { said.add(checked_instructions(seed).join("\n")) }
+  for seed in 0..900 { said.add(checked_instructions(seed).join("\n")) }
 
   kinds = [
     "” and insert “",
