@@ -335,3 +335,27 @@ test "only citing another document comes ahead of being partly read" {
   expect listed(amendment)
     == ["1: 2, another_document", "1: 9, partly_read", "1: 4-6, partly_read", "1: 3, partly_read"]
 }
+
+test "a citation that my edit points at another document is updated, and listed" {
+  text = "A member may appeal under section 2 of these bylaws."
+  pointed = shifted(text, [:replace("1", "these bylaws", "the Companies Act")])
+  expect first_text(pointed) == "A member may appeal under section 3 of the Companies Act."
+  expect listed(pointed) == ["1: 2, loses_its_clause"]
+
+  renamed = shifted(text, [:replace("1", "these bylaws", "this agreement")])
+  expect first_text(renamed) == "A member may appeal under section 3 of this agreement."
+  expect listed(renamed) == []
+}
+
+test "it's listed even if its number stays, or the edits change how its cross-reference reads" {
+  expect listed(shifted("See section 1 now.", [:replace("1", "now", "of the Act")]))
+    == ["1: 1, loses_its_clause"]
+
+  text = "See sections 2 and 3 of these bylaws."
+  pointing = Edit.replace("1", "these bylaws", "the Act")
+  reshaping = each(Edit.replace("1", "sections", "items"), Edit.replace("1", "and", "&"))
+  expect listed(shifted(text, [pointing, reshaping]))
+    == ["1: 2, loses_its_clause", "1: 3, loses_its_clause"]
+
+  expect listed(shifted(text, [reshaping])) == []
+}
