@@ -359,3 +359,37 @@ test "it's listed even if its number stays, or the edits change how its cross-re
 
   expect listed(shifted(text, [reshaping])) == []
 }
+
+// A list, the word or mark after its first citation, and its citations.
+const lists: List<(Text, Text, List<Text>)> = [
+  ("1 or 2", "or", ["1", "2"]),
+  ("2 to 4", "to", ["2", "4"]),
+  ("2–4", "–", ["2", "4"]),
+  ("1, 2, and 3", ",", ["1", "2", "3"]),
+  ("2 through 4 and 6", "through", ["2", "4", "6"]),
+]
+
+test "whatever else is edited, citations are listed just if they come to be of another document" {
+  (list, joint, citations) = each(lists)
+  was = each("of these bylaws", "hereof")
+  elsewhere: List<Text> = ["of the Act", "OF thistles"]
+  now = each(elsewhere + ["of this Act", "Of These rules", "offhand", ""])
+
+  // These leave the cross-reference as it was, without its noun, in two pieces or partly replaced.
+  noun = Edit.replace("1", "sections", each("items", ""))
+  last = Edit.replace("1", citations[citations.size - 1], "9")
+  reshapings: List<List<Edit>> = [
+    [],
+    [noun],
+    [:replace_nth("1", 1, joint, "&")],
+    [last],
+    [noun, last],
+  ]
+  reshaping = each(reshapings)
+
+  text = "The ﬁne’s in sections {list} {was}."
+  amendment = shifted(text, reshaping + [:replace("1", was, now)])
+  kept = citations.first_items(citations.size - reshaping.count(asked => asked == last))
+  expect listed(amendment)
+    == if elsewhere.has(now) { kept.map(words => "1: {words}, loses_its_clause") } else { [] }
+}
