@@ -47,6 +47,8 @@ The owner has settled these:
   changes it, one instruction strikes all of it and inserts the whole new one.
 - A short citation that comes to name another clause is updated as usual, and listed as
   `:loses_its_clause`. In 3(a), “subsection (b)” does once 3(a) gets a (b) of its own.
+- A citation that reads as citing another document only after the edits is also updated, and listed
+  as `:loses_its_clause`. New words may only rename this document, as “the Bylaws” would.
 - An instruction that lists several parts names the whole clauses first, as in “In sections 2 and 4,
   and in the opening words of section 1”. With none, it begins “In the opening words of”. Each group
   is in the document's order, and has its own noun.
@@ -102,6 +104,8 @@ And these are the rest:
 - A cross-reference is read as it looks on paper, and its “and”, “or”, “through”, “to” and “of this”
   may have any capitals. Its noun is a whole word, which may be written “sub-section” or
   “section(s)”. A citation is whole words too, so that of “section 4,5” is “4,5”.
+- If edits take away a cross-reference's noun or break up its list, and “of the Act” or the like
+  then follows what's left, all of its citations are listed as losing their clauses.
 - “4–6” and “(a)-(c)” are ranges. “4-6” is one word, so it's listed as partly read after a plural,
   and otherwise as naming no clause.
 - A citation that's passed over still counts as read. So the “2” of “sections 2 and 3” is updated

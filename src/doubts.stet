@@ -13,7 +13,7 @@ pub type Doubt =
   | no_such_clause
   | removed
   | range_changed     // A clause was added or removed between a range's ends, at their level.
-  | loses_its_clause  // A citation such as “(b)” has the right number, but no longer leads there.
+  | loses_its_clause  // It has the right number, but now leads to another clause or document.
 
 // `citation` is the original one of the clause that the words stand in. They're as they were typed.
 pub data DoubtfulReference { citation: Text, words: Text, reason: Doubt }
@@ -62,26 +62,36 @@ fn doubt_about(mention: Mention, named: Text?, fates: [Fate], new_citations: [Te
 
 // Where each of a clause's mentions leads in the amended document, in which the clause is the entry
 // `at`. A short one depends on the clauses around it and on the citation before it, so the right
-// new number may not be enough.
+// new number may not be enough. One that has come to cite another document leads nowhere.
 fn read_afresh(amended: Outline, at: Id, mentions: [Mention], fate: Fate) -> List<Text?> {
-  found = references.in_clause(amended, at).flat_map(reference => reference.citations)
-  spans = splices.moved(fate.splices, mentions.map(mention => mention.citation.span))
-
-  // A cross-reference may no longer be found, as when its noun is replaced, but people read it.
-  by_themselves = mentions.chunks_by(mention => mention.reference).flat_map(together => {
-    references.targets_of(amended, at, together.map(mention => mention.new_words))
+  found = references.in_clause(amended, at).flat_map(reference => {
+    reference.citations.map(citation => {
+      (citation.span, if reference.is_to_another_document { none } else { citation.target })
+    })
   })
 
-  List.filled_by(mentions.size, i => {
-    next = found.get(found.partition_point(citation => citation.span.end <= spans[i].start))
-    target = if next is some(there) and there.span.start < spans[i].end {
-      there.target
-    } else {
-      by_themselves[i]
+  spans = splices.moved(fate.splices, mentions.map(mention => mention.citation.span))
+  reader = references.Reader(amended, at)
+  var named = List<Text?>()
+  for together in mentions.chunks_by(mention => mention.reference) {
+    // A cross-reference may no longer be found, as when its noun is replaced, but people read it.
+    var targets = references.targets_of(amended, at, together.map(mention => mention.new_words))
+    var is_elsewhere = false
+    for i, span in spans[named.size..named.size + together.size] {
+      next = found.get(found.partition_point(((there, _)) => there.end <= span.start))
+      if next is some((there, target)) and there.start < span.end {
+        targets[i] = target
+      } else if reader.runs_on_to_another_document(span.start) {
+        is_elsewhere = true
+      }
     }
 
-    target.map(id => amended.entries[id].citation)
-  })
+    for target in targets {
+      named.push(if is_elsewhere { none } else { target.map(id => amended.entries[id].citation) })
+    }
+  }
+
+  named
 }
 
 // The depth and the position of every clause that's added or removed, in order.

@@ -22,14 +22,13 @@ pub fn Reference.is_partly_read(self) -> Bool { @is_plural and @citations.size =
 
 // The cross-references are in order, and so are the citations in each.
 pub fn in_clause(document: Outline, at: Id) -> List<Reference> {
-  text = document.entries[at].transcript.text[..]
-  reader = Reader { document, at, text, lower: text.lower_ascii() }
+  reader = Reader(document, at)
   var found = List<Reference>(), done = 0
   for lead in reader.leads() {
     start = reader.after(lead.span.end, [" "]) else lead.span.end
     if start < done { continue }
 
-    items = reader.list_at(start, lead)
+    items = reader.list_at(start, lead.is_plural)
     done = (items.last() else continue).span.end
     found.push(Reference {
       span: document.entries[at].transcript.source_of(Span { start: lead.span.start, end: done }),
@@ -83,7 +82,20 @@ fn target_of(document: Outline, at: Id, words: Str) -> Id? {
 }
 
 // `text` is the transcript of the entry's text, and a reader's offsets are in that.
-type Reader { document: read Outline, at: Id, text: Str, lower: Text }
+pub type Reader { document: read Outline, at: Id, text: Str, lower: Text }
+
+pub fn Reader.new(document: Outline, at: Id) -> Reader {
+  text = document.entries[at].transcript.text[..]
+  Reader { document, at, text, lower: text.lower_ascii() }
+}
+
+// Whether a citation, or a list that begins with it, is followed by another document's name. It's
+// typed at this offset of the entry's own text, and needs no noun in front.
+pub fn Reader.runs_on_to_another_document(self, typed_at: Size) -> Bool {
+  at = @document.entries[@at].transcript.copy_of(typed_at)
+  items = @list_at(@after(at, [" "]) else at, true)
+  items.last() is some(last) and @names_another_document(last.span.end)
+}
 
 data Item { span: Span, ends_range: Bool = false }
 
@@ -120,29 +132,29 @@ fn Reader.after(self, at: Size, phrases: [Str]) -> Size? {
 }
 
 // Commas only make a list if “and” or “or” ends it, and a list of two has no comma.
-fn Reader.list_at(self, start: Size, lead: Lead) -> List<Item> {
-  first = @range_at(start, lead) else return []
+fn Reader.list_at(self, start: Size, is_plural: Bool) -> List<Item> {
+  first = @range_at(start, is_plural) else return []
   var items = copy first
-  while @next_in_list(items, [", "], lead) is some(more) { items.extend(more) }
+  while @next_in_list(items, [", "], is_plural) is some(more) { items.extend(more) }
 
-  var last = @next_in_list(items, [" and ", " or "], lead)
+  var last = @next_in_list(items, [" and ", " or "], is_plural)
   if last is none and items.size > first.size {
-    last = @next_in_list(items, [", and ", ", or "], lead)
+    last = @next_in_list(items, [", and ", ", or "], is_plural)
   }
 
   if last is some(more) { items + more } else { first }
 }
 
-fn Reader.next_in_list(self, items: [Item], separators: [Str], lead: Lead) -> List<Item>? {
-  @range_at(try @after(items[items.size - 1].span.end, separators), lead)
+fn Reader.next_in_list(self, items: [Item], separators: [Str], is_plural: Bool) -> List<Item>? {
+  @range_at(try @after(items[items.size - 1].span.end, separators), is_plural)
 }
 
 // The two ends of a range, or else a citation by itself. “to” only makes a range after a plural,
 // since “raise the fee in clause 2 to 4 dollars” has none.
-fn Reader.range_at(self, start: Size, lead: Lead) -> List<Item>? {
+fn Reader.range_at(self, start: Size, is_plural: Bool) -> List<Item>? {
   first = try @citation_at(start)
   joint = @after(first.end, [" through ", "–", "-"])
-    else if lead.is_plural { @after(first.end, [" to "]) } else { none }
+    else if is_plural { @after(first.end, [" to "]) } else { none }
   if joint is some(next) and @citation_at(next) is some(last) {
     return [Item { span: first }, Item { span: last, ends_range: true }]
   }

@@ -60,6 +60,12 @@ pub fn Transcript.source_of(self, words: Span) -> Span {
   Span { start: @in_source(words.start), end: @in_source(words.end) }
 }
 
+// Where an offset of the source is in the transcript.
+pub fn Transcript.copy_of(self, at: Size) -> Size {
+  last = @swaps[..@swaps.partition_point(swap => swap.source.end <= at)].last() else return at
+  last.copied.end + (at - last.source.end)
+}
+
 // Invisible characters go with what comes after them, unless that's a space or nothing. So words
 // that are replaced never leave one behind to hide a space from the spacing rules.
 fn Transcript.in_source(self, at: Size) -> Size {
