@@ -131,10 +131,29 @@ pub fn is_word_boundary(text: Str, at: Size) -> Bool {
   claim never panics
   claim terminates
 
-  is_boundary_by_neighbors(text, at) and not is_in_web_address(text, at)
+  var cutter = Cutter { text }
+  cutter.can_cut(at)
 }
 
-// The same, going by just the nearest characters.
+// Finds word boundaries. A web address may begin anywhere since the last space, and some texts have
+// no spaces, so this remembers the last `run` between two, and where the address in it stands.
+type Cutter { text: Str, run: (Int, Int) = (0, 0), address: (Int, Int)? = none }
+
+fn Cutter.can_cut(edit self, at: Size) -> Bool {
+  if not is_boundary_by_neighbors(@text, at) { return false }
+
+  (head, rest) = (@text[..at], @text[at..])
+  if head.ends_with(" ") or rest.starts_with(" ") { return true }
+  if not @run.0 <= at <= @run.1 {
+    (start, end) = ((head.find_last(' ') else -1) + 1, at + rest.find_or_end(' '))
+    @run = (start, end)
+    @address = web_address_in(@text[start..end]).map(((from, to)) => (start + from, start + to))
+  }
+
+  not (@address is some((from, to)) and from < at < to)
+}
+
+// Whether the text can be cut here, going by just the nearest characters.
 fn is_boundary_by_neighbors(text: Str, at: Size) -> Bool {
   if not text.is_boundary(at) { return false }
 
@@ -147,14 +166,6 @@ fn is_boundary_by_neighbors(text: Str, at: Size) -> Bool {
   not (is_after_apostrophe
     or is_joiner(before_left, left, text[at..])
     or is_joiner(text[..at], right, after_right))
-}
-
-fn is_in_web_address(text: Str, at: Size) -> Bool {
-  start = (text[..at].find_last(' ') else -1) + 1
-  if start == at or text.get(at) == ' ' { return false }
-
-  run = text[start..at + text[at..].find_or_end(' ')]
-  web_address_in(run) is some((first, end)) and first < at - start < end
 }
 
 const address_marks = ascii_set(":.")
@@ -199,21 +210,10 @@ fn without_seen_suffix(text: Str, suffix: [u8]) -> Str? {
   head
 }
 
-// Every offset at which the text can be cut, in order, including both of its ends. This only looks
-// for each web address once.
+// Every offset at which the text can be cut, in order, including both of its ends.
 pub fn word_boundaries(text: Str) -> List<Size> {
-  var cuts = List<Size>(), start = 0
-  for run in text.split(' ') {
-    address = web_address_in(run)
-    for at in 0..=run.size {
-      if address is some((first, end)) and first < at < end { continue }
-      if is_boundary_by_neighbors(text, start + at) { cuts.push(start + at) }
-    }
-
-    start += run.size + 1
-  }
-
-  cuts
+  var cutter = Cutter { text }
+  List<Size>.filled_by(text.size + 1, at => at).filter(at => cutter.can_cut(at))
 }
 
 pub fn is_whole_words(text: Str, span: Span) -> Bool {
@@ -338,8 +338,9 @@ pub fn clear_places(text: Str, blurred: Str, phrase: Str) -> List<Span>? {
   if phrase.is_empty() { return none }
 
   spans = find_all(text, phrase).map(start => Span { start, end: start + phrase.size })
+  var cutter = Cutter { text }
   is_clear = find_all(blurred, blur(phrase)).size == spans.size
-    and spans.all(span => is_whole_words(text, span))
+    and spans.all(span => cutter.can_cut(span.start) and cutter.can_cut(span.end))
     and are_apart(spans)
 
   if is_clear { spans } else { none }
