@@ -1,8 +1,10 @@
 # Notes
 
 ## Open questions
-- **Is “section(s)” a plural noun?** We take it that it isn't, so “section(s) 4 to 6” is read as it
-  was before “to” made ranges. Its “4” is updated, and its “6” is neither updated nor listed.
+- **Should a footnote's raised number be part of the word before it?** We take it that it is, since
+  raised digits count as digits. So replacing “dues” leaves “dues²” and “dues.²”, and lists them.
+- **Should “2/3” match “2⁄3”?** We take it that the fraction slash only counts as a slash for where
+  words end and how they're spaced. So replacing either neither changes nor lists the other.
 
 ## Rules that must always hold
 1. If I follow the printed instructions, I get exactly the document that the edits describe, spaces
@@ -54,6 +56,10 @@ The owner has settled these:
   is in the document's order, and has its own noun.
 - “to” makes a range, just as “through” does, in a cross-reference that begins with a plural noun or
   “§§”. In any other it doesn't, so “the fee in clause 2 to 4 dollars” has one citation.
+- “section(s)” isn't a plural. So in “section(s) 4 to 6”, the “4” is updated, and the “6” is neither
+  updated nor listed.
+- On the other questions of the two reviews of 2027-01-09 in REVIEWS.md, today's behavior stands.
+  README.md gives each as a limit.
 
 And these are the rest:
 - The list of near matches has a place once for each edit, however many matches its words hold.
