@@ -2,24 +2,9 @@
 
 import amendments { Clause, Edit, Outline }
 import random { Rng }
+import ./timing { prose, timed }
 
-data WrongCount { job: Text, instructions: Size }
 data TooSlow { job: Text }
-
-fn prose(edit rng: Rng, word_count: Size) -> Text {
-  List
-    .filled_by(word_count, _ => if rng.below(4) == 0 { "the" } else { "w{rng.below(5000)}x" })
-    .join(" ")
-}
-
-fn timed(job: Str, original: Outline, edits: [Edit], is_right_count: fn(Size) -> Bool) -> Duration {
-  started = Clock.monotonic()
-  count = amendments.amend(original, edits).instructions.size
-  taken = Clock.monotonic() - started
-  Log.line("{job}: {edits.size} edits, {count} instructions, {taken}")
-  if not is_right_count(count) { fail WrongCount { job, instructions: count } }
-  taken
-}
 
 // About a million words, in 2,000 sections that each have 9 subsections.
 fn manual(edit rng: Rng) -> Outline {
@@ -82,13 +67,4 @@ fn main() {
 
   time_chain("a chain of restatements", 2000, [], [])
   time_chain("a chain among other edits", 100, original.clauses()[..500], singles[..4500])
-
-  long = Outline([Clause("1", prose(edit rng, 50_000))])
-  scattered = List.filled_by(500, n => Edit.replace_nth("1", 20 * n + 1, "the", "this{n}"))
-  _ = timed("one long clause", long, scattered, count => count == 500)
-  _ = timed("all new words", long, [:rewrite("1", prose(edit rng, 50_000))], count => count == 1)
-
-  // With no space to stop at, the search for a web address covers the whole clause.
-  unspaced = Outline([Clause("1", "fee.,fees/".repeat(300))])
-  _ = timed("no spaces", unspaced, [:replace_throughout("fee", "charge")], count => count == 1)
 }
