@@ -336,6 +336,12 @@ test "only citing another document comes ahead of being partly read" {
     == ["1: 2, another_document", "1: 9, partly_read", "1: 4-6, partly_read", "1: 3, partly_read"]
 }
 
+test "a citation with a footnote's number names no clause" {
+  amendment = shifted("See section 4², subsections (a) et seq., and section 5.")
+  expect first_text(amendment) == "See section 4², subsections (a) et seq., and section 6."
+  expect listed(amendment) == ["1: 4², no_such_clause", "1: (a), partly_read"]
+}
+
 test "a citation that my edit points at another document is updated, and listed" {
   text = "A member may appeal under section 2 of these bylaws."
   pointed = shifted(text, [:replace("1", "these bylaws", "the Companies Act")])

@@ -52,6 +52,24 @@ test "instructions are numbered in the document's order, and refer to the origin
   expect amendments.follow(bylaws(), amendment.actions()) == amendment.amended
 }
 
+test "from ten instructions on, their numbers line up, and so do the clauses under them" {
+  original = Outline(List.filled_by(10, n => Clause("{n + 1}", "Text.")))
+  removals = List.filled_by(9, n => Edit.remove("{n + 1}"))
+  addition = Edit.add(:after("10"), Clause("11", "Guests may:", [Clause("a", "attend.")]))
+  expect "{amendments.amend(original, removals + [addition])}".lines().last_items(4) == [
+    " 9. Strike section 9.",
+    "10. After section 10, insert:",
+    "      11  Guests may:",
+    "        (a)  attend.",
+  ]
+}
+
+test "two edits may remove one clause, but may not both renumber it" {
+  original = Outline([Clause("1", "Text."), Clause("2", "Text.")])
+  expect said(original, [:remove("2"), :remove("2")]) == ["Strike section 2."]
+  expect said(original, [:renumber("2", "3"), :renumber("2", "3")]) fails EditError.clash(0, 1)
+}
+
 test "an occurrence is named where the wording around it repeats" {
   notice = "Members who are present at the meeting in person may vote on the motion as it stands. "
   expect said(Outline([Clause("1", notice.repeat(2).trim())]), [

@@ -65,6 +65,15 @@ test "the words are listed as they were typed" {
     == ["0 1 FINE CAFÉ", "0 1 re\u{ad}ﬁne cafe\u{301}s"]
 }
 
+test "a phrase with straight quotation marks for curly ones is left and listed" {
+  clauses = [Clause("1", "Riverside (the “Club”) meets in May, and the \"Club\" pays.")]
+  sweep = Edit.replace_throughout("the “Club”", "the “Society”")
+  expect "{amendment_of(clauses, [sweep]).amended}"
+    == "1  Riverside (the “Society”) meets in May, and the \"Club\" pays."
+
+  expect listed(clauses, [sweep]) == ["0 1 the \"Club\""]
+}
+
 test "a subclause's number isn't listed" {
   expect listed([Clause("1", "See (b).", [Clause("b", "Pay.")])], [:replace_throughout("b", "c")])
     == []

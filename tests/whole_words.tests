@@ -56,6 +56,18 @@ test "a fraction, or a raised or lowered digit, is part of its word" {
   ]) == ["Test for NO and CO₂ in each ft and m².", "CO₂", "m²"]
 }
 
+test "a footnote's raised number is part of its word" {
+  expect outcome("Pay dues² in May, or pay late dues.³ All dues count.", [
+    :replace_throughout("dues", "fees"),
+  ]) == ["Pay dues² in May, or pay late dues.³ All fees count.", "dues²", "dues.³"]
+}
+
+test "a plain slash neither matches nor lists a fraction slash" {
+  expect outcome("A 2/3 vote amends, and a 2\u{2044}3 vote repeals.", [
+    :replace_throughout("2/3", "3/4"),
+  ]) == ["A 3/4 vote amends, and a 2\u{2044}3 vote repeals."]
+}
+
 test "an address is one word, and is listed whole" {
   addresses = "at club_secretary@example.org, or see https://example.org/club."
   expect outcome("Write to the club {addresses} Each club/team pays.", [
@@ -66,6 +78,13 @@ test "an address is one word, and is listed whole" {
       "club_secretary@example.org",
       "https://example.org/club",
     ]
+}
+
+test "a web address can be replaced whole, and is then left off the list" {
+  expect outcome("Read https://old.org/rules, www.old.org/fees and old.org.", [
+    :replace_throughout("old.org", "new.org"),
+    :replace_throughout("https://old.org/rules", "https://new.org/bylaws"),
+  ]) == ["Read https://new.org/bylaws, www.old.org/fees and new.org.", "www.old.org/fees"]
 }
 
 test "updating doesn't change part of an address either" {
