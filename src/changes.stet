@@ -3,6 +3,7 @@
 import diff
 import ./splices { Splice }
 import ./wording { Span }
+import ./strikes
 
 // `span` gives way to `insert`, and either may be empty. `asked` is the wider stretch that the edit
 // named. In a clause's list of changes, those stretches are in order with more than a space
@@ -75,8 +76,8 @@ fn whole_of(text: Str, span: Span, made: [Splice], references: [Span]) -> Span {
 // Whether striking a span's words takes out just its spaces too, if the text is to read as `before`
 // and `after` on each side.
 fn strikes_just(text: Str, span: Span, before: Str, after: Str) -> Bool {
-  closed = splices.with_spare_space(text, span.without_end_spaces(text))
-  spaced = splices.spaced_strike(text, closed, before, after)
+  closed = strikes.with_spare_space(text, span.without_end_spaces(text))
+  spaced = strikes.spaced_strike(text, closed, before, after)
   spaced.span.of(text).size - spaced.insert.size == span.of(text).size
 }
 

@@ -1,10 +1,12 @@
+import ./strikes
+
 // The changes that come of replacing the first appearance of each phrase.
 fn changes_of(text: Str, replacements: [(Str, Str)]) -> List<Change> {
   asked = replacements.map(((words, insert)) => {
     Splice { span: wording.find_words(text, words)[0], insert }
   })
 
-  of_splices(text, splices.close_up(text, asked))
+  of_splices(text, strikes.close_up(text, asked))
 }
 
 fn shown(text: Str, replacements: [(Str, Str)]) -> Text {

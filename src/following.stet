@@ -8,6 +8,7 @@ import ./outline { Clause, Id, Outline, OutlineError, Position, root }
 import ./revision { Fate, Revision, Side, Step }
 import ./splices { Splice }
 import ./wording { Span }
+import ./punctuation
 
 // An action is named by its index in the caller's list.
 pub type FollowError =
@@ -164,7 +165,7 @@ fn new_words(quote: Str, effect: Effect) -> Text {
   match effect {
     :strike => ""
     :replace(words) => words
-    :insert_after(words) if splices.starts_with_closer(words) => "{quote}{words}"
+    :insert_after(words) if punctuation.starts_with_closer(words) => "{quote}{words}"
     :insert_after(words) => "{quote} {words}"
     :insert_before(words) => "{words} {quote}"
   }

@@ -4,6 +4,8 @@ import ./actions { Effect }
 import ./changes { Change }
 import ./splices
 import ./wording { Span, visible }
+import ./punctuation
+import ./spacing
 
 // `span` is the old wording that's quoted.
 pub data Phrasing { span: Span, effect: Effect }
@@ -29,7 +31,7 @@ pub fn quoting(text: Str, change: Change, stretch: Span) -> Phrasing? {
   if new.is_empty() or new != new.trim() or not wording.is_tidy(typed) { return none }
 
   (before, after) = neighbors(text, span)
-  if splices.loses_space_before(before, quote, new) { return none }
+  if spacing.loses_space_before(before, quote, new) { return none }
   if visible(head).is_empty() and not joins_on(before, quote, new) { return none }
   if visible(tail).is_empty() and not leads_on(quote, new, after) { return none }
   Phrasing { span, effect: insertion(change, span, quote) else :replace(typed) }
@@ -88,14 +90,14 @@ fn closes_up_after(before: Str) -> Bool {
 fn ends_phrase(after: Str) -> Bool {
   after.is_empty()
     or after.starts_with(" ")
-    or splices.starts_with_closing_mark(after)
+    or punctuation.starts_with_closing_mark(after)
     or dashes.any(dash => after.starts_with(dash))
 }
 
 // It's an opening one if a space or this comes before it.
 fn begins_phrase(before: Str) -> Bool {
   before.is_empty()
-    or splices.ends_with_opener(before)
+    or punctuation.ends_with_opener(before)
     or dashes.any(dash => before.ends_with(dash))
 }
 
@@ -108,7 +110,7 @@ fn joins_on(before: Str, quote: Str, new: Str) -> Bool {
 // The same, for the other end.
 fn leads_on(quote: Str, new: Str, after: Str) -> Bool {
   if after.is_empty() or after.starts_with(" ") { return takes_space_after(new) }
-  splices.starts_with_closer(after)
+  punctuation.starts_with_closer(after)
     or (wording.ends_with_word(quote) and wording.ends_with_word(new))
 }
 
@@ -117,7 +119,7 @@ fn insertion(change: Change, span: Span, quote: Str) -> Effect? {
   if change.span.start != change.span.end or change.whole is not none { return none }
 
   if span.end == change.span.start {
-    if splices.starts_with_closing_mark(change.insert) or change.insert.starts_with("’") {
+    if punctuation.starts_with_closing_mark(change.insert) or change.insert.starts_with("’") {
       return :insert_after(change.insert)
     }
 
@@ -140,7 +142,7 @@ fn stands_alone(words: Str) -> Bool {
 // A dash with a space on one side takes one on the other.
 fn takes_space_before(words: Str) -> Bool {
   dashes.any(dash => words.starts_with("{dash} "))
-    or not (splices.starts_with_closer(words) or closes_up_before(words))
+    or not (punctuation.starts_with_closer(words) or closes_up_before(words))
 }
 
 fn takes_space_after(words: Str) -> Bool {

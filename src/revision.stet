@@ -3,6 +3,9 @@
 import ./counting { Counter }
 import ./outline { Clause, Id, Line, Outline, lines_of, root }
 import ./splices { Splice }
+import ./strikes
+import ./spacing
+import ./seams
 
 // Where a new clause goes, relative to an old one. `inside` is after its last subclause.
 pub type Side = before | after | inside
@@ -140,7 +143,7 @@ fn fate_of(text: Str, steps: [Step]) -> Fate {
   }
 
   in_order = spliced.map(((_, splice)) => splice)
-  fate.splices = splices.close_up(text, in_order)
+  fate.splices = strikes.close_up(text, in_order)
   prove is_permutation(in_order, splices_of(steps))
 
   fate
@@ -188,10 +191,10 @@ pub fn Revision.space_out(edit self, original: Outline) {
     if fate.splices.is_empty() { continue }
 
     text = original.entries[id].text
-    fate.splices = splices.space_strikes(text, splices.space_out(text, fate.splices))
+    fate.splices = strikes.space_strikes(text, spacing.space_out(text, fate.splices))
 
     // Wording that has run together could be adopted unnoticed, so a bug above has to stop here.
-    if not splices.keeps_words_apart(text, fate.splices) { panic("two words run together") }
+    if not seams.keeps_words_apart(text, fate.splices) { panic("two words run together") }
   }
 }
 
@@ -201,7 +204,7 @@ pub fn Revision.space_strikes(edit self, original: Outline) {
 
   for id, edit fate in @fates {
     if not fate.splices.is_empty() {
-      fate.splices = splices.space_strikes(original.entries[id].text, fate.splices)
+      fate.splices = strikes.space_strikes(original.entries[id].text, fate.splices)
     }
   }
 }
@@ -260,7 +263,7 @@ pub spec fn Revision.keeps_words_apart(self, original: Outline) -> Bool {
   every id, fate in @fates {
     fate.splices.is_empty()
       or (original.entries.get(id) is some(entry)
-        and splices.keeps_words_apart(entry.text, fate.splices))
+        and seams.keeps_words_apart(entry.text, fate.splices))
   }
 }
 
@@ -278,7 +281,7 @@ pub spec fn are_strikes_spaced(original: Outline, closed: [Fate], spaced: [Fate]
     spaced[id] == fate
       or (spaced[id] == Fate { ..fate, splices: spaced[id].splices }
         and original.entries.get(id) is some(entry)
-        and splices.are_strikes_spaced(entry.text, fate.splices, spaced[id].splices))
+        and strikes.are_strikes_spaced(entry.text, fate.splices, spaced[id].splices))
   }
 }
 
@@ -298,7 +301,7 @@ spec fn is_fate_of(text: Str, steps: [Step], fate: Fate) -> Bool {
     and fate.inside == added(steps, :inside)
     and has_number_and_text(steps, fate)
     and any sorted: List<Splice> {
-      is_permutation(sorted, splices_of(steps)) and splices.is_closed_up(text, sorted, fate.splices)
+      is_permutation(sorted, splices_of(steps)) and strikes.is_closed_up(text, sorted, fate.splices)
     }
 }
 

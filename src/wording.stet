@@ -120,6 +120,11 @@ fn is_joiner(before: Str, char: Char, after: Str) -> Bool {
   }
 }
 
+// Whether a word of each text would touch the other's, with nothing to see between them.
+pub fn would_touch(left: Str, right: Str) -> Bool {
+  ends_with_word(left) and starts_with_word(right)
+}
+
 // Whether a mark where two texts meet would hold a word of each together.
 pub fn would_join(left: Str, right: Str) -> Bool {
   (last_seen(left) is some((head, char)) and is_joiner(head, char, right))
