@@ -2,8 +2,8 @@
 
 import diff
 import ./splices { Splice }
-import ./wording { Span }
 import ./strikes
+import ./wording { Span }
 
 // `span` gives way to `insert`, and either may be empty. `asked` is the wider stretch that the edit
 // named. In a clause's list of changes, those stretches are in order with more than a space
@@ -28,18 +28,20 @@ pub fn of_splices(text: Str, asked: [Splice], references: [Span] = []) -> List<C
   if new_text == text { return [] }
 
   effective = asked.filter(splice => splice.span.of(text) != splice.insert)
-  var changes = List<Change>(), growth = 0
-  for stretch in join_neighbors(text, effective.map(splice => splice.span) + references.list()) {
-    made = starting_in(stretch, effective, splice => splice.span.start)
-    start = stretch.start + growth
-    growth += made.sum(splice => splice.insert.size - splice.span.of(text).size)
-    joined = Splice { span: stretch, insert: new_text[start..stretch.end + growth] }
-
+  stretches = join_neighbors(text, effective.map(splice => splice.span) + references.list())
+  new_stretches = splices.moved(effective, stretches)
+  var changes = List<Change>()
+  for i, stretch in stretches {
+    joined = Splice { span: stretch, insert: new_stretches[i].of(new_text) }
     var change = narrowed(text, joined) else continue
     held = starting_in(stretch, references, reference => reference.start)
-    if not held.is_empty() { change.whole = whole_of(text, change.span, made, held) }
+    if not held.is_empty() {
+      made = starting_in(stretch, effective, splice => splice.span.start)
+      change.whole = whole_of(text, change.span, made, held)
+    }
+
     if change.insert.is_empty() {
-      at = start + (change.span.start - stretch.start)
+      at = new_stretches[i].start + (change.span.start - stretch.start)
       change.is_bare_strike = strikes_just(text, change.span, new_text[..at], new_text[at..])
     }
 

@@ -5,10 +5,10 @@ import ./actions { Action, Effect, Part, Places, Run }
 import ./counting
 import ./ordering
 import ./outline { Clause, Id, Outline, OutlineError, Position, root }
+import ./punctuation
 import ./revision { Fate, Revision, Side, Step }
 import ./splices { Splice }
 import ./wording { Span }
-import ./punctuation
 
 // An action is named by its index in the caller's list.
 pub type FollowError =

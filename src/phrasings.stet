@@ -2,10 +2,10 @@
 
 import ./actions { Effect }
 import ./changes { Change }
-import ./splices
-import ./wording { Span, visible }
 import ./punctuation
 import ./spacing
+import ./splices
+import ./wording { Span, visible }
 
 // `span` is the old wording that's quoted.
 pub data Phrasing { span: Span, effect: Effect }

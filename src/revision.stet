@@ -2,10 +2,10 @@
 
 import ./counting { Counter }
 import ./outline { Clause, Id, Line, Outline, lines_of, root }
+import ./seams
+import ./spacing
 import ./splices { Splice }
 import ./strikes
-import ./spacing
-import ./seams
 
 // Where a new clause goes, relative to an old one. `inside` is after its last subclause.
 pub type Side = before | after | inside

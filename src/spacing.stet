@@ -12,18 +12,17 @@ pub fn space_out(text: Str, closed: [Splice]) -> List<Splice> {
   claim result.size == closed.size and every i, splice in closed { is_respaced(splice, result[i]) }
 
   reading = splices.apply(text, closed)
-  var spaced = copy closed, growth = 0, space_added_at: Size? = none
+  places = splices.placed(closed)
+  var spaced = copy closed, space_added_at: Size? = none
   for i, splice in closed {
     // The splices so far have been respaced, and the rest are as they came.
     invariant every done in 0..i { is_respaced(closed[done], spaced[done]) }
     invariant every left in i..closed.size { spaced[left] == closed[left] }
 
     (words, new) = (splice.span.of(text), splice.insert[..])
-    start = splice.span.start + growth
-    end = start + new.size
-    growth += new.size - words.size
     if new.is_empty() { continue }
 
+    (start, end) = (places[i].start, places[i].end)
     if loses_space_before(reading[..start], words, new) {
       // If words are struck just ahead of these, the space is in front of them.
       first = if closed.get(i - 1)?.span.end == splice.span.start { i - 1 } else { i }

@@ -42,16 +42,30 @@ pub fn reach(splices: [Splice], span: Span) -> Bool {
   next.span.start < span.end
 }
 
-// Where some stretches stand once the splices are made. Both are in order and apart, and a splice
-// changes either all of a stretch or none of it.
+// Where each splice's new words stand once all the splices are made.
+pub fn placed(splices: [Splice]) -> List<Span> {
+  growth = growth_by_count(splices)
+  List.filled_by(splices.size, i => {
+    Span { start: splices[i].span.start + growth[i], end: splices[i].span.end + growth[i + 1] }
+  })
+}
+
+// Where some stretches stand once the splices are made. Each splice is either inside a stretch or
+// outside it, and one that only adds words at a stretch's start or end counts as inside.
 pub fn moved(splices: [Splice], spans: [Span]) -> List<Span> {
-  var growths: List<Int> = [0]
+  growth = growth_by_count(splices)
+  spans.map(span => Span {
+    start: span.start + growth[splices.partition_point(splice => splice.span.start < span.start)],
+    end: span.end + growth[splices.partition_point(splice => splice.span.end <= span.end)],
+  })
+}
+
+// How much longer the text is after none of the splices, after the first, after two and so on.
+fn growth_by_count(splices: [Splice]) -> List<Int> {
+  var growth = List.filled(splices.size + 1, 0)
   for i, splice in splices {
-    growths.push(growths[i] + splice.insert.size - (splice.span.end - splice.span.start))
+    growth[i + 1] = growth[i] + splice.insert.size - (splice.span.end - splice.span.start)
   }
 
-  spans.map(span => Span {
-    start: span.start + growths[splices.partition_point(splice => splice.span.end <= span.start)],
-    end: span.end + growths[splices.partition_point(splice => splice.span.end <= span.end)],
-  })
+  growth
 }
