@@ -78,9 +78,8 @@ fn whole_of(text: Str, span: Span, made: [Splice], references: [Span]) -> Span {
 // Whether striking a span's words takes out just its spaces too, if the text is to read as `before`
 // and `after` on each side.
 fn strikes_just(text: Str, span: Span, before: Str, after: Str) -> Bool {
-  closed = strikes.with_spare_space(text, span.without_end_spaces(text))
-  spaced = strikes.spaced_strike(text, closed, before, after)
-  spaced.span.of(text).size - spaced.insert.size == span.of(text).size
+  made = strikes.made_alone(text, span.without_end_spaces(text), before, after)
+  made.span.of(text).size - made.insert.size == span.of(text).size
 }
 
 // Finds the changes by comparing a text with its new version, a word at a time.

@@ -191,7 +191,7 @@ pub fn Revision.space_out(edit self, original: Outline) {
     if fate.splices.is_empty() { continue }
 
     text = original.entries[id].text
-    fate.splices = strikes.space_strikes(text, spacing.space_out(text, fate.splices))
+    fate.splices = strikes.mend(text, spacing.space_out(text, fate.splices))
 
     // Wording that has run together could be adopted unnoticed, so a bug above has to stop here.
     if not seams.keeps_words_apart(text, fate.splices) { panic("two words run together") }
@@ -204,7 +204,7 @@ pub fn Revision.space_strikes(edit self, original: Outline) {
 
   for id, edit fate in @fates {
     if not fate.splices.is_empty() {
-      fate.splices = strikes.space_strikes(original.entries[id].text, fate.splices)
+      fate.splices = strikes.mend(original.entries[id].text, fate.splices)
     }
   }
 }
@@ -281,7 +281,7 @@ pub spec fn are_strikes_spaced(original: Outline, closed: [Fate], spaced: [Fate]
     spaced[id] == fate
       or (spaced[id] == Fate { ..fate, splices: spaced[id].splices }
         and original.entries.get(id) is some(entry)
-        and strikes.are_strikes_spaced(entry.text, fate.splices, spaced[id].splices))
+        and strikes.are_mended(entry.text, fate.splices, spaced[id].splices))
   }
 }
 

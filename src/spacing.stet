@@ -19,9 +19,9 @@ pub fn space_out(text: Str, closed: [Splice]) -> List<Splice> {
     invariant every done in 0..i { is_respaced(closed[done], spaced[done]) }
     invariant every left in i..closed.size { spaced[left] == closed[left] }
 
-    (words, new) = (splice.span.of(text), splice.insert[..])
-    if new.is_empty() { continue }
+    if splice.is_strike() { continue }
 
+    (words, new) = (splice.span.of(text), splice.insert[..])
     (start, end) = (places[i].start, places[i].end)
     if loses_space_before(reading[..start], words, new) {
       // If words are struck just ahead of these, the space is in front of them.

@@ -4,6 +4,8 @@ import ./wording { Span }
 
 pub data Splice { span: Span, insert: Text }
 
+pub fn Splice.is_strike(self) -> Bool { @insert.is_empty() }
+
 // Whether the splices are all in the text, in order and apart.
 pub fn all_fit(text: Str, splices: [Splice]) -> Bool {
   splices.all(splice => splice.span.is_in(text))

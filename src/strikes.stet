@@ -1,37 +1,25 @@
-// Closes up the space where words are struck.
+// Decides what becomes of the spaces beside struck words. That takes two passes, because an edit's
+// new words are spaced in between:
+// 1. `close_up` goes by the original text. It takes out a space that the struck words leave spare,
+//    so that new words are spaced by what will really stand beside them.
+// 2. `mend` goes by the text after all the splices, which is only known once those are spaced. It
+//    takes out a space beside a dash or inside a quotation, and puts one between words that would
+//    run together.
+//
+// Two strikes with a space between them are neighbors. In each pass, the first has the first say
+// over that space, as it would if they were made one after the other.
 
 import ./punctuation
 import ./splices { Splice }
 import ./wording { Span }
 
-// Widens struck words to take in the space that a person would close up along with them.
-pub fn with_spare_space(text: Str, struck: Span) -> Span {
-  claim is_widened_by_spaces(text, struck, result)
-
-  (before, after) = (text[..struck.start], text[struck.end..])
-  if not before.ends_with(" ") { return with_spare_space_after(text, struck, before) }
-
-  is_spare = nothing_touches(after)
-    or punctuation.starts_with_closer(after)
-    or wording.ends_with_word(struck.of(text))
-  if is_spare { Span { start: struck.start - 1, end: struck.end } } else { struck }
+// What both passes make of a strike with no neighbor. `before` and `after` are how the text will
+// read on each side of it.
+pub fn made_alone(text: Str, struck: Span, before: Str, after: Str) -> Splice {
+  mended_alone(text, with_spare_space(text, struck, struck.of(text)), before, after)
 }
 
-// The same, for words that stand straight after `before`, with no space between.
-fn with_spare_space_after(text: Str, struck: Span, before: Str) -> Span {
-  claim is_widened_by_spaces(text, struck, result)
-
-  after = text[struck.end..].strip_prefix(" ") else return struck
-  is_spare = before.is_empty()
-    or punctuation.ends_with_opener(before)
-    or (wording.starts_with_word(struck.of(text)) and not wording.would_join(before, after))
-  if is_spare { Span { start: struck.start, end: struck.end + 1 } } else { struck }
-}
-
-fn nothing_touches(after: Str) -> Bool { after.is_empty() or after.starts_with(" ") }
-
-// Takes splices of whole words, in order, and removes the spare space around those that only
-// strike, as if they were made one after another.
+// The first pass. It takes splices of whole words, in order, and may join several strikes into one.
 pub fn close_up(text: Str, asked: [Splice]) -> List<Splice> {
   require splices.all_fit(text, asked)
 
@@ -42,32 +30,21 @@ pub fn close_up(text: Str, asked: [Splice]) -> List<Splice> {
   for i, splice in joined {
     invariant is_closed_up(text, joined[..i], closed)
 
-    if not splice.insert.is_empty() {
+    if not splice.is_strike() {
       closed.push(splice)
-      continue
+    } else if edit closed.last() is some(last)
+        and last.is_strike()
+        and closed_up_together(text, last.span, splice.span) is some(both) {
+      last.span = both
+    } else {
+      closed.push(strike(with_spare_space(text, splice.span, splice.span.of(text))))
     }
-
-    struck = splice.span
-    if edit closed.last() is some(last) and last.insert.is_empty() {
-      // The last strike took the space between them, so these words now stand where it begins.
-      if last.span.end == struck.start {
-        wider = with_spare_space_after(text, struck, text[..last.span.start])
-        last.span = Span { start: last.span.start, end: wider.end }
-        continue
-      }
-
-      // With a space or nothing behind these words, the one between them is sure to be spare.
-      if text[last.span.end..struck.start] == " " and nothing_touches(text[struck.end..]) {
-        last.span = Span { start: last.span.start, end: struck.end }
-        continue
-      }
-    }
-
-    closed.push(Splice { span: with_spare_space(text, struck), insert: "" })
   }
 
   closed
 }
+
+fn strike(span: Span) -> Splice { Splice { span, insert: "" } }
 
 fn with_touching_strikes_joined(asked: [Splice]) -> List<Splice> {
   claim result.filter(has_new_words) == asked.filter(has_new_words)
@@ -76,8 +53,8 @@ fn with_touching_strikes_joined(asked: [Splice]) -> List<Splice> {
   var joined = List<Splice>()
   for splice in asked {
     if edit joined.last() is some(last)
-        and last.insert.is_empty()
-        and splice.insert.is_empty()
+        and last.is_strike()
+        and splice.is_strike()
         and last.span.end == splice.span.start {
       last.span = Span { start: last.span.start, end: splice.span.end }
     } else {
@@ -87,6 +64,137 @@ fn with_touching_strikes_joined(asked: [Splice]) -> List<Splice> {
 
   joined
 }
+
+// Widens a stretch that's struck to take in a space that a person would close up along with it.
+// `words` are those that were struck last, which are all of it unless it began with a neighbor.
+fn with_spare_space(text: Str, struck: Span, words: Str) -> Span {
+  claim is_widened_by_spaces(text, struck, result)
+
+  (before, after) = (text[..struck.start], text[struck.end..])
+  if before.ends_with(" ") {
+    is_spare = nothing_touches(after)
+      or punctuation.starts_with_closer(after)
+      or wording.ends_with_word(words)
+    if is_spare { return Span { start: struck.start - 1, end: struck.end } }
+  } else if after.strip_prefix(" ") is some(beyond) {
+    is_spare = before.is_empty()
+      or punctuation.ends_with_opener(before)
+      or (wording.starts_with_word(words) and not wording.would_join(before, beyond))
+    if is_spare { return Span { start: struck.start, end: struck.end + 1 } }
+  }
+
+  struck
+}
+
+fn nothing_touches(after: Str) -> Bool { after.is_empty() or after.starts_with(" ") }
+
+// Makes one strike of two neighbors, if the space between them is sure to go. The first is already
+// closed up.
+fn closed_up_together(text: Str, first: Span, second: Span) -> Span? {
+  both = Span { start: first.start, end: second.end }
+
+  // The first took that space, so the second's words now stand where it begins.
+  if first.end == second.start { return with_spare_space(text, both, second.of(text)) }
+
+  // With a space or nothing behind the second, the one between them is spare.
+  if text[first.end..second.start] == " " and nothing_touches(text[second.end..]) { return both }
+  none
+}
+
+// The second pass. It takes splices that are closed up, and returns one for each.
+pub fn mend(text: Str, closed: [Splice]) -> List<Splice> {
+  require splices.all_fit(text, closed)
+
+  claim are_mended(text, closed, result)
+
+  reading = splices.apply(text, closed)
+  places = splices.placed(closed)
+
+  // `before` is built up along the way, since a space that one strike leaves counts for the next.
+  var mended = List<Splice>(), before = ""
+  for i, splice in closed {
+    before.add(text[(closed.get(i - 1)?.span.end else 0)..splice.span.start])
+    after = reading[places[i].end..]
+    mended.push(if splice.is_strike() { mended_at(text, closed, i, before, after) } else { splice })
+    before.add(mended[i].insert)
+  }
+
+  mended
+}
+
+// Mends the strike at `i`. Of two neighbors, the first either takes the space between them, which
+// leaves nothing to mend, or leaves it all to the second.
+fn mended_at(text: Str, closed: [Splice], i: Size, before: Str, after: Str) -> Splice {
+  claim closed.get(i) is some(splice) and is_mended(text, splice.span, result)
+
+  struck = closed[i].span
+  if gap_to_neighbor(text, closed, i) is some(gap) {
+    is_taken = takes_space_after(struck.of(text), before)
+    return strike(if is_taken { struck.along_with(gap) } else { struck })
+  }
+
+  if gap_to_neighbor(text, closed, i - 1) is some(gap)
+      and takes_space_after(closed[i - 1].span.of(text), before.trim_suffix(gap.of(text))) {
+    return strike(struck)
+  }
+
+  // The next splice may have taken the space that follows this one.
+  mended_alone(text[..closed.get(i + 1)?.span.start else text.size], struck, before, after)
+}
+
+// What's left between the splices at `i` and `i + 1`, if they're neighbors. It's empty if the
+// second has already taken the space.
+fn gap_to_neighbor(text: Str, closed: [Splice], i: Int) -> Span? {
+  (first, second) = (try closed.get(i), try closed.get(i + 1))
+  if not (first.is_strike() and second.is_strike()) { return none }
+
+  gap = Span { start: first.span.end, end: second.span.start }
+  if gap.of(text) is "" | " " { gap } else { none }
+}
+
+// `struck` is closed up. `before` and `after` are how the text will read on each side of it.
+fn mended_alone(text: Str, struck: Span, before: Str, after: Str) -> Splice {
+  claim is_mended(text, struck, result)
+
+  words = struck.of(text)
+  if text[..struck.start].ends_with(" ") {
+    is_taken = takes_space_before(words, before, after)
+    strike(if is_taken { Span { start: struck.start - 1, end: struck.end } } else { struck })
+  } else if text[struck.end..].starts_with(" ") {
+    is_taken = takes_space_after(words, before)
+    strike(if is_taken { Span { start: struck.start, end: struck.end + 1 } } else { struck })
+  } else {
+    Splice { span: struck, insert: if leaves_space(words, before, after) { " " } else { "" } }
+  }
+}
+
+// In these four, `words` are what's struck, along with any space that the first pass took.
+fn has_taken_space(words: Str) -> Bool { words.starts_with(" ") or words.ends_with(" ") }
+
+fn takes_space_before(words: Str, before: Str, after: Str) -> Bool {
+  not has_taken_space(words) and is_tight_at(wording.first_seen(after)?.0, before)
+}
+
+fn takes_space_after(words: Str, before: Str) -> Bool {
+  not has_taken_space(words) and is_tight_at(wording.last_seen(before)?.1, before)
+}
+
+// Whether a space has to go where there's none on either side.
+fn leaves_space(words: Str, before: Str, after: Str) -> Bool {
+  if wording.starts_with_decimal_point(after) {
+    return words.starts_with(" ") or wording.ends_with_word(before)
+  }
+
+  wording.would_touch(before, after)
+    or (has_taken_space(words) and wording.would_join(before, after))
+}
+
+// Whether no space belongs between struck words and a mark that they touch.
+fn is_tight_at(mark: Char?, before: Str) -> Bool {
+  mark == '—' or (mark == '"' and punctuation.has_open_quotation(before))
+}
+
+// The claims above are written in these terms.
 
 spec fn is_widened_by_spaces(text: [u8], span: Span, wider: Span) -> Bool {
   wider.start <= span.start
@@ -114,86 +222,17 @@ spec fn is_struck(asked: [Splice], at: Int) -> Bool {
   }
 }
 
-// Takes splices that are closed up, and mends the spacing where they only strike, as it will read
-// once all of them are made.
-pub fn space_strikes(text: Str, asked: [Splice]) -> List<Splice> {
-  require splices.all_fit(text, asked)
-
-  claim are_strikes_spaced(text, asked, result)
-
-  var reading = splices.apply(text, asked), spaced = List<Splice>(), growth = 0, is_settled = false
-  for i, splice in asked {
-    at = splice.span.start + growth
-    growth += splice.insert.size - splice.span.of(text).size
-    (before, after) = (reading[..at], reading[at..])
-
-    // The next splice may have taken the space that follows this one.
-    next = asked.get(i + 1)
-    free = text[..next?.span.start else text.size]
-    if not splice.insert.is_empty() or is_settled {
-      spaced.push(splice)
-      is_settled = false
-    } else if next?.insert == "" and free[splice.span.end..] is "" | " " {
-      // Two strikes share the space between them. Unless the first closes it up, the second
-      // decides.
-      is_settled = not splice.span.of(text).starts_with(" ")
-        and is_tight_at(wording.last_seen(before)?.1, before)
-      end = if is_settled { free.size } else { splice.span.end }
-      spaced.push(Splice { span: Span { start: splice.span.start, end }, insert: "" })
-    } else {
-      mended = spaced_strike(free, splice.span, before, after)
-
-      // A space that's left here keeps the words apart for the next strike too.
-      if not mended.insert.is_empty() { reading.insert(at, mended.insert) }
-      growth += mended.insert.size
-      spaced.push(mended)
-    }
-  }
-
-  spaced
-}
-
-// `struck` is closed up. `before` and `after` are how the text will read on each side of it.
-pub fn spaced_strike(text: Str, struck: Span, before: Str, after: Str) -> Splice {
-  claim is_strike_spaced(text, struck, result)
-
-  words = struck.of(text)
-  has_taken_space = words.starts_with(" ") or words.ends_with(" ")
-  var span = struck, insert = ""
-  if text[..struck.start].ends_with(" ") {
-    if not has_taken_space and is_tight_at(wording.first_seen(after)?.0, before) {
-      span = Span { start: struck.start - 1, end: struck.end }
-    }
-  } else if text[struck.end..].starts_with(" ") {
-    if not has_taken_space and is_tight_at(wording.last_seen(before)?.1, before) {
-      span = Span { start: struck.start, end: struck.end + 1 }
-    }
-  } else if wording.starts_with_decimal_point(after) {
-    if words.starts_with(" ") or wording.ends_with_word(before) { insert = " " }
-  } else if wording.would_touch(before, after)
-      or (has_taken_space and wording.would_join(before, after)) {
-    insert = " "
-  }
-
-  Splice { span, insert }
-}
-
-// Whether no space belongs between struck words and a mark that they touch.
-fn is_tight_at(mark: Char?, before: Str) -> Bool {
-  mark == '—' or (mark == '"' and punctuation.has_open_quotation(before))
-}
-
 // New words stay as they are. A strike may take in more spaces, or leave one.
-pub spec fn are_strikes_spaced(text: Str, closed: [Splice], spaced: [Splice]) -> Bool {
-  spaced.size == closed.size and every i, splice in closed {
+pub spec fn are_mended(text: Str, closed: [Splice], mended: [Splice]) -> Bool {
+  mended.size == closed.size and every i, splice in closed {
     if has_new_words(splice) {
-      spaced[i] == splice
+      mended[i] == splice
     } else {
-      is_strike_spaced(text, splice.span, spaced[i])
+      is_mended(text, splice.span, mended[i])
     }
   }
 }
 
-spec fn is_strike_spaced(text: [u8], struck: Span, spaced: Splice) -> Bool {
-  is_widened_by_spaces(text, struck, spaced.span) and (spaced.insert == "" or spaced.insert == " ")
+spec fn is_mended(text: [u8], struck: Span, mended: Splice) -> Bool {
+  is_widened_by_spaces(text, struck, mended.span) and (mended.insert == "" or mended.insert == " ")
 }
