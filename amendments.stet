@@ -43,7 +43,7 @@ pub data Instruction { number: Size, action: Action, text: Text }
 pub type NearMatch = near_matches.NearMatch
 
 // A citation or a range that a person should look at once cross-references have been updated.
-pub type Doubt = doubts.Doubt
+pub type Doubt = updating.Doubt
 pub type DoubtfulReference = doubts.DoubtfulReference
 
 // The last two lists are in the document's order, and aren't printed. Near matches at one place are

@@ -1,19 +1,11 @@
 // Lists the cross-references that a person should look at once they've been updated.
 
 import ./outline { Clause, Id, Outline }
-import ./references
+import ./references { Citation }
 import ./revision { Fate, Revision }
 import ./splices
-import ./updating { Mention }
+import ./updating { Doubt, Mention }
 import ./wording { Span }
-
-pub type Doubt =
-  | another_document  // These four are of a citation that's left as it was.
-  | partly_read       // It's the only one that was read after a plural noun or “§§”.
-  | no_such_clause
-  | removed
-  | range_changed     // A clause was added or removed between a range's ends, at their level.
-  | loses_its_clause  // It has the right number, but now leads to another clause or document.
 
 // `citation` is the original one of the clause that the words stand in. They're as they were typed.
 pub data DoubtfulReference { citation: Text, words: Text, reason: Doubt }
@@ -33,10 +25,10 @@ pub fn among(
     at = in_clause[0].at
     entry = original.entries[at]
     new_at = amended.find(new_citations[at]) else panic("a clause that stays has its new citation")
-    named = read_afresh(amended, new_at, in_clause, changes.fates[at])
+    targets = read_afresh(amended, new_at, in_clause, changes.fates[at])
     for i, mention in in_clause {
-      doubt = doubt_about(mention, named[i], changes.fates, new_citations)
-      if doubt is some(reason) {
+      named = targets[i].map(id => amended.entries[id].citation[..])
+      if doubt_about(mention, named, new_citations) is some(reason) {
         words = mention.citation.span.of(entry.text)
         listed.push(DoubtfulReference { citation: entry.citation, words, reason })
       }
@@ -52,46 +44,50 @@ pub fn among(
 }
 
 // `named` is the citation of the clause that the mention leads to in the amended document.
-fn doubt_about(mention: Mention, named: Text?, fates: [Fate], new_citations: [Text]) -> Doubt? {
-  if mention.is_to_another_document { return :another_document }
-  if mention.is_partly_read { return :partly_read }
-  target = mention.citation.target else return :no_such_clause
-  if fates[target].is_removed { return :removed }
-  if named == new_citations[target] { none } else { :loses_its_clause }
+fn doubt_about(mention: Mention, named: Str?, new_citations: [Text]) -> Doubt? {
+  match mention.ruling {
+    :stays(reason) => reason
+    :follows(target) => if named == new_citations[target][..] { none } else { :loses_its_clause }
+  }
 }
+
+// A mention in the amended text. `reference` is where its cross-reference was in the original.
+data Updated { reference: Span, span: Span, words: Str }
 
 // Where each of a clause's mentions leads in the amended document, in which the clause is the entry
 // `at`. A short one depends on the clauses around it and on the citation before it, so the right
 // new number may not be enough. One that has come to cite another document leads nowhere.
-fn read_afresh(amended: Outline, at: Id, mentions: [Mention], fate: Fate) -> List<Text?> {
-  found = references.in_clause(amended, at).flat_map(reference => {
-    reference.citations.map(citation => {
-      (citation.span, if reference.is_to_another_document { none } else { citation.target })
-    })
+fn read_afresh(amended: Outline, at: Id, mentions: [Mention], fate: Fate) -> List<Id?> {
+  spans = splices.moved(fate.splices, mentions.map(mention => mention.citation.span))
+  updated = List.filled_by(mentions.size, i => {
+    Updated { reference: mentions[i].reference, span: spans[i], words: mentions[i].new_words }
   })
 
-  spans = splices.moved(fate.splices, mentions.map(mention => mention.citation.span))
   reader = references.Reader(amended, at)
-  var named = List<Text?>()
-  for together in mentions.chunks_by(mention => mention.reference) {
-    // A cross-reference may no longer be found, as when its noun is replaced, but people read it.
-    var targets = references.targets_of(amended, at, together.map(mention => mention.new_words))
-    var is_elsewhere = false
-    for i, span in spans[named.size..named.size + together.size] {
-      next = found.get(found.partition_point(((there, _)) => there.end <= span.start))
-      if next is some((there, target)) and there.start < span.end {
-        targets[i] = target
-      } else if reader.runs_on_to_another_document(span.start) {
-        is_elsewhere = true
+  found = references.in_clause(amended, at).flat_map(reference => reference.citations)
+  updated.chunks_by(each => each.reference).flat_map(together => {
+    // The other edits may have left some outside any cross-reference, as by replacing its noun.
+    // People still read those as a list, and take “of the Act” after any of them to cover it all.
+    strays = together.filter(each => citation_at(found, each.span) is none)
+    if strays.any(stray => reader.runs_on_to_another_document(stray.span.start)) {
+      return List<Id?>.filled(together.size, none)
+    }
+
+    as_list = references.targets_of(amended, at, together.map(each => "{each.words}"))
+    List.filled_by(together.size, i => {
+      if citation_at(found, together[i].span) is some(citation) {
+        citation.target
+      } else {
+        as_list[i]
       }
-    }
+    })
+  })
+}
 
-    for target in targets {
-      named.push(if is_elsewhere { none } else { target.map(id => amended.entries[id].citation) })
-    }
-  }
-
-  named
+// The first of the citations, which are in order, that has some of a stretch.
+fn citation_at(citations: [Citation], span: Span) -> read Citation? {
+  next = try citations.get(citations.partition_point(each => each.span.end <= span.start))
+  if next.span.start < span.end { next } else { none }
 }
 
 // The depth and the position of every clause that's added or removed, in order.
@@ -122,8 +118,6 @@ fn mark_added(edit marks: List<(Int, Int)>, clauses: [Clause], depth: Int, posit
 
 // The words of the range that a mention begins, if a clause at its level comes or goes within it.
 fn Turnover.changed_range(self, mention: Mention) -> Span? {
-  if mention.is_to_another_document { return none }
-
   through = try mention.through
   (one, other) = (try mention.citation.target, try through.target)
   (from, to) = (position_of(min(one, other)), position_of(max(one, other)))

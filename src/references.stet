@@ -5,7 +5,7 @@ import ./outline { Id, Outline, root }
 import ./wording { Span }
 
 // `span` is where it was typed, and `words` are how it reads. `target` is the clause of this
-// document that has that citation, if there is one.
+// document that it names, so it's none if the citation is of another document.
 pub data Citation { span: Span, words: Text, target: Id?, ends_range: Bool }
 
 // `span` runs from its noun, “§” or “§§” to the end of its last citation, as they were typed.
@@ -30,11 +30,12 @@ pub fn in_clause(document: Outline, at: Id) -> List<Reference> {
 
     items = reader.list_at(start, lead.is_plural)
     done = (items.last() else continue).span.end
+    is_to_another_document = reader.names_another_document(done)
     found.push(Reference {
       span: document.entries[at].transcript.source_of(Span { start: lead.span.start, end: done }),
       is_plural: lead.is_plural,
-      citations: reader.looked_up(items),
-      is_to_another_document: reader.names_another_document(done),
+      citations: reader.looked_up(items, is_to_another_document),
+      is_to_another_document,
     })
   }
 
@@ -93,7 +94,9 @@ pub fn Reader.new(document: Outline, at: Id) -> Reader {
 // typed at this offset of the entry's own text, and needs no noun in front.
 pub fn Reader.runs_on_to_another_document(self, typed_at: Size) -> Bool {
   at = @document.entries[@at].transcript.copy_of(typed_at)
-  items = @list_at(@after(at, [" "]) else at, true)
+
+  // With no noun to go by, the list is read as far as any could go, which takes in “2 to 4”.
+  items = @list_at(@after(at, [" "]) else at, is_plural: true)
   items.last() is some(last) and @names_another_document(last.span.end)
 }
 
@@ -197,14 +200,14 @@ fn Reader.end_of_part(self, at: Size) -> Size? {
   if wording.has_word(number) and wording.is_word_boundary(@text, end) { end } else { none }
 }
 
-fn Reader.looked_up(self, items: [Item]) -> List<Citation> {
+fn Reader.looked_up(self, items: [Item], is_to_another_document: Bool) -> List<Citation> {
   // A transcript has its accents apart from their letters, and a clause's number never does.
   words = items.map(item => unicode.nfc(item.span.of(@text)))
   targets = targets_of(@document, @at, words)
   List.filled_by(items.size, i => Citation {
     span: @document.entries[@at].transcript.source_of(items[i].span),
     words: words[i],
-    target: targets[i],
+    target: if is_to_another_document { none } else { targets[i] },
     ends_range: items[i].ends_range,
   })
 }

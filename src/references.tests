@@ -78,6 +78,10 @@ test "in a list or range, it takes the place of the last part of the one before"
   expect named("§§ 3, (b), (c), 4(z) and (b)") == "3 ? ? ? 4(b)"
 }
 
+test "a citation of another document names no clause of this one" {
+  expect named("§§ 3 and 4 of the Act, §§ 3 and 4 of these bylaws") == "? ? 3 4"
+}
+
 test "a citation is in the document's own noun and style" {
   style = Style { noun: :rule, dotted_levels: 2 }
   expect named("Rules 3.b(i) and (ii), rule 3(b), subrule (b), section 3", style)

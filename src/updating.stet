@@ -1,18 +1,30 @@
 // Has cross-references follow the clauses that they name.
 
 import ./outline { Id, Outline }
-import ./references { Citation }
+import ./references { Citation, Reference }
 import ./revision { Fate, Revision }
 import ./splices { Splice }
 import ./wording { Span }
+
+// Why a person should look at a citation. `ruling_on` gives the first four, to one that stays as it
+// was typed. The others can only be seen once all the citations are updated.
+pub type Doubt =
+  | another_document
+  | partly_read  // It's the only one that was read after a plural noun or “§§”.
+  | no_such_clause
+  | removed
+  | range_changed     // A clause was added or removed between a range's ends, at their level.
+  | loses_its_clause  // It has the right number, but now leads to another clause or document.
+
+// A citation either follows a clause of the original to its new number, or stays as typed.
+pub type Ruling = follows(Id) | stays(Doubt)
 
 // A citation that isn't passed over.
 pub data Mention {
   at: Id,           // This is the entry that it stands in.
   reference: Span,  // This is where its whole cross-reference is typed there.
   citation: Citation,
-  is_to_another_document: Bool,
-  is_partly_read: Bool,
+  ruling: Ruling,
   new_words: Text,
   // This is the other end of a range that it begins, unless that's passed over.
   through: Citation?,
@@ -22,7 +34,7 @@ pub data Mention {
 pub fn mentions_in(original: Outline, changes: Revision) -> List<Mention> {
   claim every mention in result { respects(changes.fates, mention) }
   claim every mention in result {
-    mention.new_words == mention.citation.words or is_not_lone_after_plural(original, mention)
+    mention.new_words == mention.citation.words or is_fully_read_here(original, mention)
   }
 
   new_citations = changes.new_citations(original)
@@ -34,12 +46,10 @@ pub fn mentions_in(original: Outline, changes: Revision) -> List<Mention> {
       for i, citation in found.citations {
         if splices.reach(fate.splices, citation.span) { continue }
 
-        var new_words = citation.words
-        if not found.is_to_another_document
-            and not found.is_partly_read()
-            and citation.target is some(target)
-            and not changes.fates[target].is_removed {
-          new_words = as_short_as(citation.words, new_citations[target])
+        ruling = ruling_on(citation, found, changes.fates)
+        new_words = match ruling {
+          :follows(target) => as_short_as(citation.words, new_citations[target])
+          :stays(_) => citation.words
         }
 
         var through: Citation? = none
@@ -49,21 +59,22 @@ pub fn mentions_in(original: Outline, changes: Revision) -> List<Mention> {
           through = next
         }
 
-        is_to_another_document = found.is_to_another_document
-        mentions.push(Mention {
-          at,
-          reference: found.span,
-          citation,
-          is_to_another_document,
-          is_partly_read: found.is_partly_read(),
-          new_words,
-          through,
-        })
+        mentions.push(Mention { at, reference: found.span, citation, ruling, new_words, through })
       }
     }
   }
 
   mentions
+}
+
+// Both the update and the list of doubtful references go by this. The first reason is the one
+// listed.
+fn ruling_on(citation: Citation, reference: Reference, fates: [Fate]) -> Ruling {
+  if reference.is_to_another_document { return :stays(:another_document) }
+  if reference.is_partly_read() { return :stays(:partly_read) }
+
+  target = citation.target else return :stays(:no_such_clause)
+  if fates[target].is_removed { :stays(:removed) } else { :follows(target) }
 }
 
 // If the old words were a short citation, this keeps as many of the new one's last parts.
@@ -115,23 +126,24 @@ pub fn changed_references(original: Outline, mentions: [Mention]) -> List<List<S
 
 // The claims above are written in these terms.
 
-// A mention is in text that stays, and only gets new words if it names a clause here that stays.
+// A mention is in text that stays, and only gets new words if it names a clause that stays.
 spec fn respects(fates: [Fate], mention: Mention) -> Bool {
   fates.get(mention.at) is some(own)
     and not own.is_removed
     and own.restated is none
     and (mention.new_words == mention.citation.words
-      or (not mention.is_to_another_document
-        and mention.citation.target is some(target)
+      or (mention.citation.target is some(target)
         and fates.get(target) is some(cited)
         and not cited.is_removed))
 }
 
-// The mention's cross-reference begins in the singular, or has at least two citations.
-spec fn is_not_lone_after_plural(original: Outline, mention: Mention) -> Bool {
+// The mention's cross-reference is to this document, and it begins in the singular or has at least
+// two citations.
+spec fn is_fully_read_here(original: Outline, mention: Mention) -> Bool {
   any found in references.in_clause(original, mention.at) {
     found.span == mention.reference
       and found.citations.has(mention.citation)
+      and not found.is_to_another_document
       and (not found.is_plural or found.citations.size >= 2)
   }
 }
