@@ -11,9 +11,9 @@ import ./src/following
 import ./src/near_matches
 import ./src/outline
 import ./src/sentences
+import ./src/tidiness
 import ./src/transcript
 import ./src/updating
-import ./src/wording
 
 // The document.
 pub type Clause = outline.Clause
@@ -133,4 +133,4 @@ pub fn follow(original: Outline, instructed: [Action]) -> Outline fails FollowEr
 
 // Makes a text fit for an outline or an edit. Each run of whitespace or control characters becomes
 // one space, and the ends are trimmed.
-pub fn tidy(text: Str) -> Text { wording.tidy(text) }
+pub fn tidy(text: Str) -> Text { tidiness.tidy(text) }

@@ -1,9 +1,10 @@
 // Boils a clause's splices down to the words that really change.
 
 import diff
+import ./boundaries
+import ./spans { Span }
 import ./splices { Splice }
 import ./strikes
-import ./wording { Span }
 
 // `span` gives way to `insert`, and either may be empty. `asked` is the wider stretch that the edit
 // named. In a clause's list of changes, those stretches are in order with more than a space
@@ -138,5 +139,5 @@ fn narrowed(text: Str, splice: Splice) -> Change? {
 }
 
 fn can_cut_both(text: Str, at: Size, insert: Str, insert_at: Size) -> Bool {
-  wording.is_word_boundary(text, at) and wording.is_word_boundary(insert, insert_at)
+  boundaries.is_word_boundary(text, at) and boundaries.is_word_boundary(insert, insert_at)
 }

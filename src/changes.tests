@@ -1,9 +1,10 @@
+import ./searching
 import ./strikes
 
 // The changes that come of replacing the first appearance of each phrase.
 fn changes_of(text: Str, replacements: [(Str, Str)]) -> List<Change> {
   asked = replacements.map(((words, insert)) => {
-    Splice { span: wording.find_words(text, words)[0], insert }
+    Splice { span: searching.find_words(text, words)[0], insert }
   })
 
   of_splices(text, strikes.close_up(text, asked))

@@ -1,8 +1,10 @@
 // Finds the parts of a document in which one change is made to every appearance of a phrase.
 
 import ./actions { Part }
+import ./blurring
 import ./outline { Id, Outline, root }
-import ./wording { Span }
+import ./searching
+import ./spans { Span }
 
 // The whole document is blurred into one text, so that any part of it can be searched at once. The
 // clauses' numbers are in there too, since a reader might take one for an appearance of "(b)".
@@ -11,9 +13,9 @@ pub type Searcher { original: read Outline, blurred: Text, own_texts: List<Span>
 pub fn Searcher.new(original: Outline) -> Searcher {
   var blurred = "", own_texts = List<Span>()
   for entry in original.entries {
-    blurred.add("\n{wording.blur(entry.label)}\n")
+    blurred.add("\n{blurring.blur(entry.label)}\n")
     start = blurred.size
-    blurred.add(wording.blur(entry.text))
+    blurred.add(blurring.blur(entry.text))
     own_texts.push(Span { start, end: blurred.size })
   }
 
@@ -23,11 +25,11 @@ pub fn Searcher.new(original: Outline) -> Searcher {
 // Every appearance or near match of a phrase in the text under an entry, in order. Each is an entry
 // and a stretch of its blurred text. A bare accent has none, since blurring leaves nothing of it.
 pub fn Searcher.find(self, phrase: Str, within: Id) -> List<(Id, Span)> {
-  blurred_phrase = wording.blur(phrase)
+  blurred_phrase = blurring.blur(phrase)
   if blurred_phrase.is_blank() { return [] }
 
   part = @stretch(within, @original.entries[within].end)
-  wording.find_all(part.of(@blurred), blurred_phrase).filter_map(offset => {
+  searching.find_all(part.of(@blurred), blurred_phrase).filter_map(offset => {
     at = @own_texts.partition_point(own => own.end <= part.start + offset)
 
     // This is none in a clause's number.
@@ -43,7 +45,7 @@ pub data Cover { parts: List<Part> = [], covered: List<Size> = [] }
 // largest parts that have no other appearance or near match, each cited as narrowly as it can be.
 pub fn Searcher.cover(self, phrase: Str, places: [Id]) -> Cover {
   var cover = Cover {}
-  blurred_phrase = wording.blur(phrase)
+  blurred_phrase = blurring.blur(phrase)
   if not blurred_phrase.is_empty() and not places.is_empty() {
     @cover_under(edit cover, blurred_phrase, root, places, 0)
   }
@@ -90,7 +92,7 @@ fn Searcher.child_holding(self, parent: Id, descendant: Id) -> Id {
 
 // Counts a blurred phrase in the entries from `first` up to `end`.
 fn Searcher.count(self, phrase: Str, first: Id, end: Id) -> Size {
-  wording.find_all(@stretch(first, end).of(@blurred), phrase).size
+  searching.find_all(@stretch(first, end).of(@blurred), phrase).size
 }
 
 fn Searcher.stretch(self, first: Id, end: Id) -> Span {

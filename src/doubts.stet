@@ -3,9 +3,9 @@
 import ./outline { Clause, Id, Outline }
 import ./references { Citation }
 import ./revision { Fate, Revision }
+import ./spans { Span }
 import ./splices
 import ./updating { Doubt, Mention }
-import ./wording { Span }
 
 // `citation` is the original one of the clause that the words stand in. They're as they were typed.
 pub data DoubtfulReference { citation: Text, words: Text, reason: Doubt }

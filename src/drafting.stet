@@ -5,7 +5,7 @@ import ./outline { Id, Outline, Position, root }
 import ./renumbering
 import ./revision { Fate, Revision }
 import ./rewording
-import ./wording { Span }
+import ./spans { Span }
 
 // `references` has each entry's updated cross-references, which are quoted whole.
 pub fn actions_for(

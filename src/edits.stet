@@ -3,10 +3,11 @@
 import ./outline { Clause, Id, Outline, OutlineError, Position, root }
 import ./revision { Operation, Revision, Step }
 import ./sequences
+import ./spans { Span }
 import ./splices { Splice }
+import ./tidiness
 import ./transcript { sought }
 import ./updating { Mention }
-import ./wording { Span }
 
 // Every citation and phrase refers to the original outline. A replacement looks for whole words
 // with the same capitals, in the cited clause and its subclauses, and an empty `insert` strikes
@@ -144,7 +145,7 @@ fn steps_of(original: Outline, index: Size, asked: Edit) -> List<Step> {
     }
     :replace_throughout(words, insert) => replacements(original, index, root, words, insert)
     :rewrite(at, text) => {
-      if not wording.is_tidy(text) { fail EditError.untidy_words(index) }
+      if not tidiness.is_tidy(text) { fail EditError.untidy_words(index) }
       one_step(original, index, at, :restate(text))
     }
     :add(:before(at), clause) => one_step(original, index, at, :add(:before, clause))
@@ -181,7 +182,9 @@ fn replacements(original: Outline, index: Size, within: Id, words: Str, insert: 
     are_all_matches(original, index, within, sought(words), insert, result)
   }
 
-  if not (wording.is_tidy(words) and wording.is_tidy(insert)) { fail EditError.untidy_words(index) }
+  if not (tidiness.is_tidy(words) and tidiness.is_tidy(insert)) {
+    fail EditError.untidy_words(index)
+  }
 
   phrase = sought(words)
   if phrase.is_empty() { fail EditError.not_found(index) }

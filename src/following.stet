@@ -2,13 +2,16 @@
 // It knows nothing of the edits, or of how the instructions were chosen.
 
 import ./actions { Action, Effect, Part, Places, Run }
+import ./blurring
 import ./counting
 import ./ordering
 import ./outline { Clause, Id, Outline, OutlineError, Position, root }
 import ./punctuation
 import ./revision { Fate, Revision, Side, Step }
+import ./searching
+import ./spans { Span }
 import ./splices { Splice }
-import ./wording { Span }
+import ./tidiness
 
 // An action is named by its index in the caller's list.
 pub type FollowError =
@@ -72,7 +75,7 @@ fn read_all(original: Outline, actions: [Action]) -> List<Step> fails FollowErro
 
   claim if succeeds { are_steps_of(original, actions, result) }
 
-  reader = Reader { original, blurred: original.entries.map(entry => wording.blur(entry.text)) }
+  reader = Reader { original, blurred: original.entries.map(entry => blurring.blur(entry.text)) }
   var steps = List<Step>()
   for index, action in actions {
     invariant every step: Step {
@@ -191,7 +194,7 @@ fn Reader.locate(self, places: Places, quote: Str) -> List<Place>? {
     }
   }
 
-  if not wording.is_tidy(quote) { return none }
+  if not tidiness.is_tidy(quote) { return none }
   match places {
     :only(part) => {
       found = try @places_in(part, quote)
@@ -233,7 +236,7 @@ fn Reader.places_in(self, part: Part, quote: Str) -> List<Place>? {
   }
 
   (first, end) = try entries_of(@original, part)
-  blurred_quote = wording.blur(quote)
+  blurred_quote = blurring.blur(quote)
   var places = List<Place>()
   for at in first..end {
     invariant every done: Id, start: Size {
@@ -247,8 +250,8 @@ fn Reader.places_in(self, part: Part, quote: Str) -> List<Place>? {
     entry = @original.entries[at]
 
     // A reader could take a subclause's number for an appearance of "(b)" or "2".
-    if at > first and wording.blur(entry.label).contains(blurred_quote) { return none }
-    spans = try wording.clear_places(entry.text, @blurred[at], quote)
+    if at > first and blurring.blur(entry.label).contains(blurred_quote) { return none }
+    spans = try searching.clear_places(entry.text, @blurred[at], quote)
     places.append(spans.map(span => Place { at, span }))
   }
 
@@ -373,14 +376,14 @@ spec fn is_meant(original: Outline, places: Places, quote: Str, at: Int, start: 
 spec fn count_ahead(original: Outline, part: Part, quote: Str, at: Int, start: Int) -> Int {
   (first, _) = entries_of(original, part) else return 0
   entry = original.entries.get(at) else return 0
-  count_in(original, quote, first, at) + wording.count_before(entry.text, quote, start)
+  count_in(original, quote, first, at) + searching.count_before(entry.text, quote, start)
 }
 
 spec fn count_in(original: Outline, quote: Str, first: Int, end: Int) -> Int {
   if end <= first { return 0 }
   last = original.entries.get(end - 1) else return 0
   count_in(original, quote, first, end - 1)
-    + wording.count_before(last.text, quote, last.text.size + 1)
+    + searching.count_before(last.text, quote, last.text.size + 1)
 }
 
 spec fn appears_once(original: Outline, part: Part, quote: Str) -> Bool {

@@ -1,12 +1,14 @@
 // Lists the near matches that are left behind by the edits that replace every appearance.
 
+import ./blurring
+import ./boundaries
 import ./combining { Searcher }
 import ./edits { Edit }
 import ./outline { Entry, Id, Outline, root }
 import ./revision { Fate }
+import ./spans { Span }
 import ./splices { Splice }
 import ./transcript
-import ./wording { Span }
 
 // `index` is the edit's, and `citation` is the clause's in the original. `words` are the whole
 // words that hold the match, as they were typed.
@@ -56,14 +58,14 @@ fn sweeps_among(original: Outline, wanted: [Edit]) -> List<Sweep> {
 
 // The hits are in the entry's blurred text, in the order of their edits.
 fn left_in(entry: Entry, hits: [Hit], made: [Splice]) -> List<NearMatch> {
-  unblurred = wording.unblur(entry.text, hits.map(hit => hit.span))
+  unblurred = blurring.unblur(entry.text, hits.map(hit => hit.span))
   var left = List.filled_by(hits.size, i => Hit { ..hits[i], span: unblurred[i] })
 
   // Usually every hit was replaced, which saves finding where the clause's words end.
   left.retain(hit => not splices.reach(made, hit.span))
   if left.is_empty() { return [] }
 
-  cuts = wording.word_boundaries(entry.text)
+  cuts = boundaries.word_boundaries(entry.text)
   for edit hit in left { hit.span = widened(hit.span, cuts) }
 
   left.retain(hit => not splices.reach(made, hit.span))

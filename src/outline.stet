@@ -1,8 +1,8 @@
 // A numbered document, and how its clauses are cited and printed.
 
 import unicode
+import ./tidiness
 import ./transcript { Transcript }
-import ./wording
 
 // The number is the clause's own, with no punctuation around it: "b" for section 3(b). If a clause
 // has children, its text is the opening words that come before them.
@@ -135,7 +135,7 @@ fn Outline.add_children(edit self, parent: Id, clauses: [Clause]) {
 
     citation = @style.citation(@entries[parent].citation, depth, clause.number)
     if not is_number(clause.number) { fail OutlineError.bad_number(citation) }
-    if not wording.is_tidy(clause.text) { fail OutlineError.untidy_text(citation) }
+    if not tidiness.is_tidy(clause.text) { fail OutlineError.untidy_text(citation) }
     if @ids.has(citation) { fail OutlineError.duplicate_number(citation) }
 
     id = @entries.size

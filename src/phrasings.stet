@@ -1,11 +1,15 @@
 // The ways to word one change, each of which gives exactly the new text when it's followed.
 
 import ./actions { Effect }
+import ./boundaries
 import ./changes { Change }
+import ./characters { visible }
 import ./punctuation
 import ./spacing
+import ./spans { Span }
 import ./splices
-import ./wording { Span, visible }
+import ./tidiness
+import ./wording
 
 // `span` is the old wording that's quoted.
 pub data Phrasing { span: Span, effect: Effect }
@@ -20,7 +24,7 @@ pub fn quoting(text: Str, change: Change, stretch: Span) -> Phrasing? {
   quote = visible(span.of(text))
 
   // Punctuation by itself is too easy to miss.
-  if not wording.has_word(quote) or not wording.is_whole_words(text, span) { return none }
+  if not wording.has_word(quote) or not boundaries.is_whole_words(text, span) { return none }
   if quote != quote.trim() { return none }
   if is_plain_strike(text, change, span) { return Phrasing { span, effect: :strike } }
   if span.start > change.least().start or span.end < change.least().end { return none }
@@ -28,7 +32,7 @@ pub fn quoting(text: Str, change: Change, stretch: Span) -> Phrasing? {
   (head, tail) = (text[span.start..change.span.start], text[change.span.end..span.end])
   typed = "{head}{change.insert}{tail}"
   new = visible(typed)
-  if new.is_empty() or new != new.trim() or not wording.is_tidy(typed) { return none }
+  if new.is_empty() or new != new.trim() or not tidiness.is_tidy(typed) { return none }
 
   (before, after) = neighbors(text, span)
   if spacing.loses_space_before(before, quote, new) { return none }
@@ -163,12 +167,12 @@ pub fn within(text: Str, change: Change, room: Span) -> List<Phrasing> {
   var starts: List<Size> = [least.start], ends: List<Size> = [least.end]
   for at in reverse room.start..least.start {
     if starts.size > max_context { break }
-    if text[at] != ' ' and wording.is_word_boundary(text, at) { starts.push(at) }
+    if text[at] != ' ' and boundaries.is_word_boundary(text, at) { starts.push(at) }
   }
 
   for last in least.end..room.end {
     if ends.size > max_context { break }
-    if text[last] != ' ' and wording.is_word_boundary(text, last + 1) { ends.push(last + 1) }
+    if text[last] != ' ' and boundaries.is_word_boundary(text, last + 1) { ends.push(last + 1) }
   }
 
   var ranked = List<((Int, Int, Int), Phrasing)>()

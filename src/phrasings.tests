@@ -1,7 +1,8 @@
+import ./searching
 import ./strikes
 
 fn easiest(text: Str, words: Str, insert: Str) -> Text {
-  asked = splices.Splice { span: wording.find_words(text, words)[0], insert }
+  asked = splices.Splice { span: searching.find_words(text, words)[0], insert }
   change = changes.of_splices(text, strikes.close_up(text, [asked]))[0]
   phrasing = within(text, change, Span { start: 0, end: text.size }).first() else return "none"
   quote = phrasing.span.of(text)

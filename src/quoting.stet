@@ -1,8 +1,10 @@
 // Chooses a quotation for each change in a clause, so that it points to just one place.
 
+import ./blurring
 import ./changes { Change }
 import ./phrasings { Phrasing }
-import ./wording { Span }
+import ./searching
+import ./spans { Span }
 
 // `nth` says which appearance is meant, if the clause's text has more than one.
 pub data Quotation { phrasing: Phrasing, nth: Size? }
@@ -17,7 +19,7 @@ pub fn quote_each(text: Str, changes: [Change], reserved: [Span] = []) -> List<Q
       and every i, change in changes { chosen[i].phrasing.keeps_whole(change) }
   }
 
-  blurred = wording.blur(text)
+  blurred = blurring.blur(text)
   var quotations = List<Quotation>(), free_from = 0
   for i, change in changes {
     next = reserved.partition_point(span => span.end <= change.span.start)
@@ -49,7 +51,7 @@ fn easiest(text: Str, blurred: Str, change: Change, room: Span) -> Quotation? {
   for phrasing in phrasings.within(text, change, room) {
     if phrasing.effort(text) >= least_effort { break }
 
-    places = wording.clear_places(text, blurred, phrasing.span.of(text)) else continue
+    places = searching.clear_places(text, blurred, phrasing.span.of(text)) else continue
     if places.size == 1 { return Quotation { phrasing, nth: none } }
 
     nth = 1 + places.count(place => place.start < phrasing.span.start)

@@ -1,8 +1,9 @@
+import ./searching
 import ./splices
 
 // The quotations for replacing some appearances of a phrase, which are counted from 1.
 fn quotes(text: Str, words: Str, nths: [Int]) -> Text {
-  found = wording.find_words(text, words)
+  found = searching.find_words(text, words)
   asked = nths.map(nth => splices.Splice { span: found[nth - 1], insert: "X" })
   quotations = quote_each(text, changes.of_splices(text, asked)) else return "none"
   quotations

@@ -1,8 +1,12 @@
 // Reads the cross-references in a clause's own text, and finds the clauses that they name.
 
 import unicode
+import ./boundaries
+import ./characters
 import ./outline { Id, Outline, root }
-import ./wording { Span }
+import ./searching
+import ./spans { Span }
+import ./wording
 
 // `span` is where it was typed, and `words` are how it reads. `target` is the clause of this
 // document that it names, so it's none if the citation is of another document.
@@ -107,25 +111,25 @@ data Lead { span: Span, is_plural: Bool }
 
 // What could begin a cross-reference, in order.
 fn Reader.leads(self) -> List<Lead> {
-  signs = wording.find_all(@text, "§").map(at => {
+  signs = searching.find_all(@text, "§").map(at => {
     is_plural = @text[..at].ends_with("§")
     start = if is_plural { at - "§".size } else { at }
     Lead { span: Span { start, end: at + "§".size }, is_plural }
   })
 
-  nouns = wording.find_all(@lower, @document.style.noun.name).filter_map(at => @noun_at(at))
+  nouns = searching.find_all(@lower, @document.style.noun.name).filter_map(at => @noun_at(at))
   (signs + nouns).sorted_by(lead => lead.span.end)
 }
 
 // Returns none if the noun's letters at this offset are just part of another word.
 fn Reader.noun_at(self, at: Size) -> Lead? {
   prefix = try ["", "sub", "sub-"].first_where(prefix => {
-    @lower[..at].ends_with(prefix) and wording.is_word_boundary(@text, at - prefix.size)
+    @lower[..at].ends_with(prefix) and boundaries.is_word_boundary(@text, at - prefix.size)
   })
 
   singular = at + @document.style.noun.name.size
   end = @after(singular, ["s", "(s)"]) else singular
-  if not wording.is_word_boundary(@text, end) { return none }
+  if not boundaries.is_word_boundary(@text, end) { return none }
   Lead { span: Span { start: at - prefix.size, end }, is_plural: @lower[singular..end] == "s" }
 }
 
@@ -167,12 +171,12 @@ fn Reader.range_at(self, start: Size, is_plural: Bool) -> List<Item>? {
 
 // A citation is a word such as “3.1”, parts such as “(b)”, or both.
 fn Reader.citation_at(self, start: Size) -> Span? {
-  if not wording.is_word_boundary(@text, start) { return none }
+  if not boundaries.is_word_boundary(@text, start) { return none }
 
   var end = start
   if wording.starts_with_word(@text[start..]) {
     end += 1
-    while not wording.is_word_boundary(@text, end) { end += 1 }
+    while not boundaries.is_word_boundary(@text, end) { end += 1 }
     if not @begins_with_number(@text[start..end]) { return none }
   }
 
@@ -182,7 +186,7 @@ fn Reader.citation_at(self, start: Size) -> Span? {
 
 // Whether a word begins with a digit or with a top-level clause's number, as “IV.2” does.
 fn Reader.begins_with_number(self, word: Str) -> Bool {
-  if wording.first_seen(word) is some((c, _)) and wording.is_digit(c) { return true }
+  if characters.first_seen(word) is some((c, _)) and characters.is_digit(c) { return true }
 
   var head = word
   while @document.find(unicode.nfc(head)) is none {
@@ -195,9 +199,9 @@ fn Reader.begins_with_number(self, word: Str) -> Bool {
 fn Reader.end_of_part(self, at: Size) -> Size? {
   start = try @after(at, ["("])
   (number, _) =
-    unicode.split_prefix_where(@text[start..], c => wording.is_word_char(c) or c is '.' | '-')
+    unicode.split_prefix_where(@text[start..], c => characters.is_word_char(c) or c is '.' | '-')
   end = try @after(start + number.size, [")"])
-  if wording.has_word(number) and wording.is_word_boundary(@text, end) { end } else { none }
+  if wording.has_word(number) and boundaries.is_word_boundary(@text, end) { end } else { none }
 }
 
 fn Reader.looked_up(self, items: [Item], is_to_another_document: Bool) -> List<Citation> {
@@ -217,5 +221,5 @@ fn Reader.names_another_document(self, end: Size) -> Bool {
 }
 
 fn Reader.has_words(self, at: Size, words: Str) -> Bool {
-  @after(at, [words]) is some(end) and wording.is_word_boundary(@text, end)
+  @after(at, [words]) is some(end) and boundaries.is_word_boundary(@text, end)
 }

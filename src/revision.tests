@@ -1,4 +1,4 @@
-import ./wording { Span }
+import ./spans { Span }
 
 // The ids are 1, 2 and 3.
 fn original() -> Outline {

@@ -8,7 +8,7 @@ import ./outline { Id, Outline }
 import ./phrasings { Phrasing }
 import ./quoting
 import ./revision { Fate }
-import ./wording { Span }
+import ./spans { Span }
 
 // One change, and two ways to word it that stay inside what its edit named.
 data Task { at: Id, change: Change, as_asked: Phrasing?, shortest: Phrasing? }

@@ -1,6 +1,7 @@
 // The check that `amend` makes on its spacing. It works out for itself where each splice ends up,
 // so that a slip in the code that spaces them can't fool it too.
 
+import ./characters
 import ./splices { Splice }
 import ./wording
 
@@ -14,7 +15,7 @@ pub fn keeps_words_apart(text: Str, made: [Splice]) -> Bool {
   for splice in made {
     start = splice.span.start + growth
     growth += splice.insert.size - splice.span.of(text).size
-    if not splice.insert.is_empty() and wording.visible(splice.insert).is_empty() { continue }
+    if not splice.insert.is_empty() and characters.visible(splice.insert).is_empty() { continue }
 
     for seam in [start, start + splice.insert.size] {
       if wording.would_touch(reading[..seam], reading[seam..]) { return false }

@@ -1,7 +1,9 @@
+import ./searching
+
 // Makes the replacements with no spacing mended.
 fn stays_apart(text: Str, replacements: [(Str, Str)]) -> Bool {
   keeps_words_apart(text, replacements.map(((words, insert)) => {
-    Splice { span: wording.find_words(text, words)[0], insert }
+    Splice { span: searching.find_words(text, words)[0], insert }
   }))
 }
 

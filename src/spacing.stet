@@ -1,8 +1,10 @@
 // Spaces a replacement's new words to suit what will stand beside them.
 
+import ./characters
 import ./punctuation
+import ./spans { Span }
 import ./splices { Splice }
-import ./wording { Span }
+import ./wording
 
 // Takes splices that are closed up and have tidy words, and mends the spacing on each side of those
 // words, as it will read once all the splices are made.
@@ -68,7 +70,7 @@ fn needs_space_before(before: Str, words: Str, new: Str) -> Bool {
   if before.is_empty() or before.ends_with(" ") { return false }
   if punctuation.starts_with_closing_mark(words) {
     return wording.starts_with_word(new)
-      or ["(", "[", "“"].any(opener => wording.from_first_seen(new).starts_with(opener))
+      or ["(", "[", "“"].any(opener => characters.from_first_seen(new).starts_with(opener))
   }
 
   wording.ends_with_word(before) and wording.starts_with_word(new)

@@ -1,9 +1,10 @@
+import ./searching
 import ./strikes
 
 // Replaces the first appearance of each phrase.
 fn replaced(text: Str, replacements: [(Str, Str)]) -> Text {
   asked = replacements.map(((words, insert)) => {
-    Splice { span: wording.find_words(text, words)[0], insert }
+    Splice { span: searching.find_words(text, words)[0], insert }
   })
 
   splices.apply(text, space_out(text, strikes.close_up(text, asked)))

@@ -1,6 +1,6 @@
 // Exact changes to one clause's text.
 
-import ./wording { Span }
+import ./spans { Span, are_apart }
 
 pub data Splice { span: Span, insert: Text }
 
@@ -8,8 +8,7 @@ pub fn Splice.is_strike(self) -> Bool { @insert.is_empty() }
 
 // Whether the splices are all in the text, in order and apart.
 pub fn all_fit(text: Str, splices: [Splice]) -> Bool {
-  splices.all(splice => splice.span.is_in(text))
-    and wording.are_apart(splices.map(splice => splice.span))
+  splices.all(splice => splice.span.is_in(text)) and are_apart(splices.map(splice => splice.span))
 }
 
 pub fn apply(text: Str, splices: [Splice]) -> Text {

@@ -9,9 +9,11 @@
 // Two strikes with a space between them are neighbors. In each pass, the first has the first say
 // over that space, as it would if they were made one after the other.
 
+import ./characters
 import ./punctuation
+import ./spans { Span }
 import ./splices { Splice }
-import ./wording { Span }
+import ./wording
 
 // What both passes make of a strike with no neighbor. `before` and `after` are how the text will
 // read on each side of it.
@@ -172,11 +174,11 @@ fn mended_alone(text: Str, struck: Span, before: Str, after: Str) -> Splice {
 fn has_taken_space(words: Str) -> Bool { words.starts_with(" ") or words.ends_with(" ") }
 
 fn takes_space_before(words: Str, before: Str, after: Str) -> Bool {
-  not has_taken_space(words) and is_tight_at(wording.first_seen(after)?.0, before)
+  not has_taken_space(words) and is_tight_at(characters.first_seen(after)?.0, before)
 }
 
 fn takes_space_after(words: Str, before: Str) -> Bool {
-  not has_taken_space(words) and is_tight_at(wording.last_seen(before)?.1, before)
+  not has_taken_space(words) and is_tight_at(characters.last_seen(before)?.1, before)
 }
 
 // Whether a space has to go where there's none on either side.

@@ -1,6 +1,8 @@
+import ./searching
+
 // Strikes the first appearance of each phrase.
 fn struck(text: Str, phrases: [Str]) -> Text {
-  asked = phrases.map(words => Splice { span: wording.find_words(text, words)[0], insert: "" })
+  asked = phrases.map(words => Splice { span: searching.find_words(text, words)[0], insert: "" })
   splices.apply(text, close_up(text, asked))
 }
 

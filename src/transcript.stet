@@ -2,7 +2,9 @@
 // doesn't show whether a word was typed with a ligature or a soft hyphen.
 
 import unicode
-import ./wording { Span }
+import ./characters
+import ./searching
+import ./spans { Span }
 
 // A character of the source, and what stands for it in the transcript, which may be nothing.
 data Swap { source: Span, copied: Span }
@@ -25,8 +27,8 @@ pub fn Transcript.new(source: Str) -> Transcript {
       '\u{2010}' | '\u{2011}' => text.push('-')
       '’' => text.push('\'')
       '\u{fb00}'..='\u{fb06}' => text.add(unicode.nfkd(typed.of(source)))
-      _ if wording.is_invisible(char) => {}
-      _ if char >= 'À' and wording.is_word_char(char) => text.add(unicode.nfd(typed.of(source)))
+      _ if characters.is_invisible(char) => {}
+      _ if char >= 'À' and characters.is_word_char(char) => text.add(unicode.nfd(typed.of(source)))
       else => text.push_char(char)
     }
 
@@ -47,12 +49,12 @@ pub fn Transcript.find(self, phrase: Str) -> List<Span> {
 
   claim every span: Span { result.has(span) == @is_match(phrase, span) }
 
-  wording.find_words(@text, phrase).map(words => @source_of(words))
+  searching.find_words(@text, phrase).map(words => @source_of(words))
 }
 
 pub spec fn Transcript.is_match(self, phrase: Str, span: Span) -> Bool {
   any words: Span {
-    wording.is_match(@text, phrase, words) and @source_of(words) == span
+    searching.is_match(@text, phrase, words) and @source_of(words) == span
   }
 }
 

@@ -1,3 +1,5 @@
+import ./boundaries
+
 // The stretches of a text that a phrase matches, as they were typed.
 fn found(text: Str, phrase: Str) -> List<Text> {
   Transcript(text).find(sought(phrase)).map(span => "{span.of(text)}")
@@ -15,7 +17,7 @@ test found {
   "x≠y", "y"                                  => ["y"]
 }
 
-const characters: List<Text> = [
+const alphabet: List<Text> = [
   "s",
   "é",
   "\u{301}",
@@ -32,8 +34,8 @@ const characters: List<Text> = [
 ]
 
 test "a phrase is found just where whole words of the source have its transcript" {
-  text = List.filled_by(4, _ => each(characters)).join("")
-  cuts = List.filled_by(text.size + 1, at => at).filter(at => wording.is_word_boundary(text, at))
+  text = List.filled_by(4, _ => each(alphabet)).join("")
+  cuts = List.filled_by(text.size + 1, at => at).filter(at => boundaries.is_word_boundary(text, at))
   stretches = cuts
     .flat_map(start => cuts.filter(end => end > start).map(end => Span { start, end }))
     .filter(span => span.of(text) == unicode.trim_where(span.of(text), c => c is ' ' | '\u{ad}'))
@@ -46,6 +48,6 @@ test "a phrase is found just where whole words of the source have its transcript
 }
 
 fn seen_part(text: Str, span: Span) -> Span {
-  start = span.end - wording.from_first_seen(span.of(text)).size
-  Span { start, end: span.start + wording.to_last_seen(span.of(text)).size }
+  start = span.end - characters.from_first_seen(span.of(text)).size
+  Span { start, end: span.start + characters.to_last_seen(span.of(text)).size }
 }

@@ -3,8 +3,8 @@
 import ./outline { Id, Outline }
 import ./references { Citation, Reference }
 import ./revision { Fate, Revision }
+import ./spans { Span }
 import ./splices { Splice }
-import ./wording { Span }
 
 // Why a person should look at a citation. `ruling_on` gives the first four, to one that stays as it
 // was typed. The others can only be seen once all the citations are updated.
