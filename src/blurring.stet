@@ -16,8 +16,8 @@ pub fn blur(text: Str) -> Text {
     blurred.push_char(match char {
       '‘' | '’' | '‚' | '‛' | 'ʼ' | '′' => '\''
       '“' | '”' | '„' | '\u{201f}' => '"'
-      '\u{2010}'..='\u{2015}' | '−' => '-'
-      'ı' => 'i'  // Its capital is the same as that of i.
+      '\u{2010}'..='\u{2015}' | '−' => '-'  // These are the hyphens and dashes, and the minus sign.
+      'ı' => 'i'                            // Its capital is the same as that of i.
       else => char
     })
   }

@@ -16,21 +16,19 @@ pub fn is_word_boundary(text: Str, at: Size) -> Bool {
 
 // Finds word boundaries. A web address may begin anywhere since the last space, and some texts have
 // no spaces, so this remembers the last `run` between two, and where the address in it stands.
-type Cutter { text: Str, run: (Int, Int) = (0, 0), address: (Int, Int)? = none }
+type Cutter { text: Str, run: Span = Span { start: 0, end: 0 }, address: Span? = none }
 
 fn Cutter.can_cut(edit self, at: Size) -> Bool {
   if not is_boundary_by_neighbors(@text, at) { return false }
 
   (head, rest) = (@text[..at], @text[at..])
   if head.ends_with(" ") or rest.starts_with(" ") { return true }
-  if not @run.0 <= at <= @run.1 {
-    (start, end) = ((head.find_last(' ') else -1) + 1, at + rest.find_or_end(' '))
-    @run = (start, end)
-    @address =
-      web_addresses.address_in(@text[start..end]).map(((from, to)) => (start + from, start + to))
+  if not @run.start <= at <= @run.end {
+    @run = Span { start: (head.find_last(' ') else -1) + 1, end: at + rest.find_or_end(' ') }
+    @address = web_addresses.address_in(@text, @run)
   }
 
-  not (@address is some((from, to)) and from < at < to)
+  not (@address is some(address) and address.start < at < address.end)
 }
 
 // Whether the text can be cut here, going by just the nearest characters.

@@ -33,14 +33,26 @@ pub fn is_mark(char: Char) -> Bool {
   unicode.category(char) is :nonspacing_mark | :spacing_mark | :enclosing_mark
 }
 
+// Unicode's digits leave out fractions and raised or lowered digits, but a person reads “2½” or
+// “CO₂” as one word. A clause's own number can't have those, as `outline.is_number` explains.
 pub fn is_digit(char: Char) -> Bool {
-  match char {
-    '¼'..='¾' | '⅐'..='⅟' | '↉' => true
-    '⁰' | '¹' | '²' | '³' | '⁴'..='⁹' | '₀'..='₉' => true
-    else => unicode.is_digit(char)
-  }
+  is_fraction = char is '¼'..='¾' | '⅐'..='⅟' | '↉'
+  is_raised = char is '⁰' | '¹' | '²' | '³' | '⁴'..='⁹'
+  is_lowered = char is '₀'..='₉'
+  is_fraction or is_raised or is_lowered or unicode.is_digit(char)
 }
 
 pub fn is_word_char(char: Char) -> Bool {
   unicode.is_letter(char) or is_digit(char) or is_mark(char)
 }
+
+const typeset_hyphen = '\u{2010}'
+const non_breaking_hyphen = '\u{2011}'
+
+pub fn is_hyphen(char: Char) -> Bool {
+  char == '-' or char == typeset_hyphen or char == non_breaking_hyphen
+}
+
+const fraction_slash = '\u{2044}'
+
+pub fn is_slash(char: Char) -> Bool { char == '/' or char == fraction_slash }

@@ -158,7 +158,9 @@ fn Outline.add_children(edit self, parent: Id, clauses: [Clause]) {
   @entries[parent].end = @entries.size
 }
 
-// A space, a comma or a parenthesis in a number would make a citation read as some other one.
+// A space, a comma or a parenthesis in a number would make a citation read as some other one. So
+// could a raised digit, since “4²” may be section 4 and a footnote. That's why this only takes
+// Unicode's own digits, and not all those of `characters.is_digit`.
 internal fn is_number(number: Str) -> Bool {
   number.split_in(ascii_set(".-")).all(run => {
     not run.is_empty() and run.char_list().all(c => unicode.is_letter(c) or unicode.is_digit(c))

@@ -36,5 +36,5 @@ pub fn has_open_quotation(text: Str) -> Bool {
 
 fn can_open_quotation_after(text: Str) -> Bool {
   (_, last) = characters.last_seen(text) else return true
-  last is ' ' | '—' | '–' | '\'' | ':' | '/' | '\u{2044}' or ends_with_opener(text)
+  last is ' ' | '—' | '–' | '\'' | ':' or characters.is_slash(last) or ends_with_opener(text)
 }

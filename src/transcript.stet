@@ -24,9 +24,10 @@ pub fn Transcript.new(source: Str) -> Transcript {
     typed = Span { start: at, end: at + char.utf8_size() }
     start = text.size
     match char {
-      '\u{2010}' | '\u{2011}' => text.push('-')
       '’' => text.push('\'')
+      // These are the ligatures.
       '\u{fb00}'..='\u{fb06}' => text.add(unicode.nfkd(typed.of(source)))
+      _ if characters.is_hyphen(char) => text.push('-')
       _ if characters.is_invisible(char) => {}
       _ if char >= 'À' and characters.is_word_char(char) => text.add(unicode.nfd(typed.of(source)))
       else => text.push_char(char)

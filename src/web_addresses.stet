@@ -2,12 +2,25 @@
 
 import unicode
 import ./characters { first_seen, is_invisible, is_word_char, last_seen }
+import ./spans { Span }
 import ./wording
 
 const address_marks = ascii_set(":.")
 
-// Where the web address begins and ends in a text that has no spaces.
-pub fn address_in(run: Str) -> (Size, Size)? {
+// Where the web address stands in a stretch of the text that has no spaces.
+pub fn address_in(text: Str, stretch: Span) -> Span? {
+  run = stretch.of(text)
+  start = try start_of_address(run)
+
+  // It ends with its last letter or digit, since a mark after that belongs to the sentence.
+  (address, _) =
+    unicode.split_suffix_where(run[start..], c => is_invisible(c) or not is_word_char(c))
+  Span { start: stretch.start + start, end: stretch.start + start + address.size }
+}
+
+fn start_of_address(run: Str) -> Size? {
+  claim if result is some(start) { run.is_boundary(start) }
+
   var from = 0
   while run.bytes[from..].find_in(address_marks) is some(offset) {
     decreases run.size - from
@@ -15,8 +28,7 @@ pub fn address_in(run: Str) -> (Size, Size)? {
     mark = from + offset
     if ahead_of_address(run[..mark], run[mark..]) is some(ahead)
         and not wording.ends_with_word(ahead) {
-      (worded, _) = unicode.split_suffix_where(run, c => is_invisible(c) or not is_word_char(c))
-      return (ahead.size, worded.size)
+      return ahead.size
     }
 
     from = mark + 1
@@ -37,8 +49,12 @@ fn ahead_of_address(head: Str, rest: Str) -> Str? {
 
 // The suffix is in small ASCII letters, and may be typed with any capitals.
 fn without_seen_suffix(text: Str, suffix: [u8]) -> Str? {
+  claim if result is some(ahead) { text.is_boundary(ahead.size) }
+
   var head = text
   for letter in reverse suffix {
+    invariant text.is_boundary(head.size) and head == text[..head.size]
+
     (ahead, char) = try last_seen(head)
     if char.lower_ascii() != Char(letter) { return none }
     head = ahead

@@ -1,7 +1,7 @@
 // Whether there's a word at either end of a text, and when two words would read as one.
 
 import unicode
-import ./characters { first_seen, is_digit, is_word_char, last_seen }
+import ./characters { first_seen, is_digit, is_hyphen, is_slash, is_word_char, last_seen }
 
 pub fn has_word(text: Str) -> Bool {
   for char in text.chars {
@@ -31,12 +31,12 @@ pub fn is_joiner(before: Str, char: Char, after: Str) -> Bool {
   (_, left) = last_seen(before) else return false
   (right, rest) = first_seen(after) else return false
   if not (is_word_char(left) and is_word_char(right)) { return false }
-  match char {
-    '-' | '\u{2010}' | '\u{2011}' | '.' | '@' | '_' => true
-    '\'' | '’' => not (right is 's' | 'S' and not starts_with_word(rest))
-    ',' | ':' | '/' | '\u{2044}' => is_digit(left) and is_digit(right)
-    else => false
+  if char is '\'' | '’' {
+    return not (right is 's' | 'S' and not starts_with_word(rest))
   }
+
+  if char is ',' | ':' or is_slash(char) { return is_digit(left) and is_digit(right) }
+  char is '.' | '@' | '_' or is_hyphen(char)
 }
 
 // Whether a word of each text would touch the other's, with nothing to see between them.
