@@ -101,9 +101,9 @@ pub fn amend(original: Outline, wanted: [Edit]) -> Amendment fails EditError {
     }
   }
 
-  (revision, amended, mentions) = edits.resolve(original, wanted)
-  references = updating.changed_references(original, mentions)
-  drafted = drafting.actions_for(original, revision, references)
+  edits.Resolution { revision, amended, mentions } = edits.resolve(original, wanted)
+  quoted_whole = updating.spans_to_quote_whole(original, mentions)
+  drafted = drafting.actions_for(original, revision, quoted_whole)
 
   // People will adopt these instructions, so a bug in the drafting has to stop here.
   if not following.confirms(original, drafted, amended) {

@@ -21,21 +21,21 @@ pub data Change {
 // The least that has to be quoted to put new words in.
 pub fn Change.least(self) -> Span { @whole else @span }
 
-// `references` are the cross-references that the splices update, in order. Each is in one change.
-pub fn of_splices(text: Str, asked: [Splice], references: [Span] = []) -> List<Change> {
+// `quoted_whole` has the cross-references that the splices update, in order. Each is in one change.
+pub fn of_splices(text: Str, asked: [Splice], quoted_whole: [Span] = []) -> List<Change> {
   require splices.all_fit(text, asked)
 
   new_text = splices.apply(text, asked)
   if new_text == text { return [] }
 
   effective = asked.filter(splice => splice.span.of(text) != splice.insert)
-  stretches = join_neighbors(text, effective.map(splice => splice.span) + references.list())
+  stretches = join_neighbors(text, effective.map(splice => splice.span) + quoted_whole.list())
   new_stretches = splices.moved(effective, stretches)
   var changes = List<Change>()
   for i, stretch in stretches {
     joined = Splice { span: stretch, insert: new_stretches[i].of(new_text) }
     var change = narrowed(text, joined) else continue
-    held = starting_in(stretch, references, reference => reference.start)
+    held = starting_in(stretch, quoted_whole, reference => reference.start)
     if not held.is_empty() {
       made = starting_in(stretch, effective, splice => splice.span.start)
       change.whole = whole_of(text, change.span, made, held)
@@ -62,8 +62,8 @@ fn starting_in<T>(stretch: Span, items: [T], start_of: fn(T) -> Size) -> [T] {
 // inserted whole. Its span isn't enough: if “section 2 and section 4” becomes “section 5”, that
 // leaves out the first noun, which the new one needs. So a splice that runs into them is all
 // quoted.
-fn whole_of(text: Str, span: Span, made: [Splice], references: [Span]) -> Span {
-  cited = references[0].along_with(references[references.size - 1])
+fn whole_of(text: Str, span: Span, made: [Splice], quoted_whole: [Span]) -> Span {
+  cited = quoted_whole[0].along_with(quoted_whole[quoted_whole.size - 1])
   var whole = cited
   for splice in made {
     if splice.span.start < cited.end and cited.start < splice.span.end {

@@ -50,7 +50,7 @@ pub fn Counting.next(self, number: Str) -> Text? {
 }
 
 // The numbers from `first` to `last`, if some way of counting has just that many. No two ways have.
-pub fn span(first: Str, last: Str, count: Size) -> List<Text>? {
+pub fn numbers_through(first: Str, last: Str, count: Size) -> List<Text>? {
   claim if result is some(numbers) {
     numbers.size == count and numbers.first() == first and numbers.last() == last
   }

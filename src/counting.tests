@@ -49,7 +49,7 @@ test "Roman numerals count as numbers do" {
   }
 }
 
-test span {
+test numbers_through {
   "08", "10", 3 => ["08", "09", "10"]
   "i", "k", 3   => ["i", "j", "k"]
   "i", "iii", 3 => ["i", "ii", "iii"]

@@ -13,19 +13,19 @@ pub data DoubtfulReference { citation: Text, words: Text, reason: Doubt }
 pub fn among(
   mentions: [Mention],
   original: Outline,
-  changes: Revision,
+  revision: Revision,
   amended: Outline,
 ) -> List<DoubtfulReference> {
   if mentions.is_empty() { return [] }
 
-  turnover = Turnover(original, changes.fates)
-  new_citations = changes.new_citations(original)
+  turnover = Turnover(original, revision.fates)
+  new_citations = revision.new_citations(original)
   var listed = List<DoubtfulReference>()
   for in_clause in mentions.chunks_by(mention => mention.at) {
     at = in_clause[0].at
     entry = original.entries[at]
     new_at = amended.find(new_citations[at]) else panic("a clause that stays has its new citation")
-    targets = read_afresh(amended, new_at, in_clause, changes.fates[at])
+    targets = read_afresh(amended, new_at, in_clause, revision.fates[at])
     for i, mention in in_clause {
       named = targets[i].map(id => amended.entries[id].citation[..])
       if doubt_about(mention, named, new_citations) is some(reason) {

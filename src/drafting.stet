@@ -7,13 +7,13 @@ import ./revision { Fate, Revision }
 import ./rewording
 import ./spans { Span }
 
-// `references` has each entry's updated cross-references, which are quoted whole.
+// `quoted_whole` has the spans of each entry's updated cross-references.
 pub fn actions_for(
   original: Outline,
   revision: Revision,
-  references: [List<Span>],
+  quoted_whole: [List<Span>],
 ) -> List<Action> {
-  wording_actions = rewording.actions_by_entry(original, revision.fates, references)
+  wording_actions = rewording.actions_by_entry(original, revision.fates, quoted_whole)
   var out = List<Action>()
   add_actions_under(edit out, original, revision.fates, wording_actions, root)
   out

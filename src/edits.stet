@@ -1,7 +1,7 @@
 // The edits that a caller supplies, and what they mean.
 
 import ./outline { Clause, Id, Outline, OutlineError, Position, root }
-import ./revision { Operation, Revision, Step }
+import ./revision { Operation, Revision, Step, revised_lines }
 import ./sequences
 import ./spans { Span }
 import ./splices { Splice }
@@ -49,18 +49,24 @@ pub EditError is Shown {
   }
 }
 
-// Returns the changes that the edits ask for, the outline that they make, and the citations that
-// were considered for updating.
-pub fn resolve(original: Outline, edits: [Edit]) -> (Revision, Outline, List<Mention>)
-    fails EditError {
-  // The new outline has the changes in it, and none of those runs new words into a neighbor.
+// What the edits ask for, the outline that it makes, and the citations that were considered for
+// updating.
+pub data Resolution { revision: Revision, amended: Outline, mentions: List<Mention> }
+
+pub fn resolve(original: Outline, edits: [Edit]) -> Resolution fails EditError {
+  // The new outline has the revision in it, and that runs no new words into a neighbor.
   claim if succeeds {
-    result.1.lines() == revision.revised_lines(original, result.0.fates, root)
+    result.amended.lines() == revised_lines(original, result.revision.fates, root)
   }
 
-  claim if succeeds { result.0.keeps_words_apart(original) }
+  claim if succeeds { result.revision.keeps_words_apart(original) }
   claim if succeeds {
-    sequences.are_unbroken(sequences.asked_by(original, edits), original, result.0, result.1)
+    sequences.are_unbroken(
+      sequences.asked_by(original, edits),
+      original,
+      result.revision,
+      result.amended,
+    )
   }
 
   claim if succeeds {
@@ -78,36 +84,36 @@ pub fn resolve(original: Outline, edits: [Edit]) -> (Revision, Outline, List<Men
   steps = without_passed_over(original, edits, steps)
   for found in steps.chunks_by(step => step.source) { check_apart(found) }
 
-  var changes = Revision(original, without_repeats(steps)) catch e {
+  var revision = Revision(original, without_repeats(steps)) catch e {
     fail EditError.clash(e.first, e.second)
   }
 
-  for list in sequences.without_clashes(original, lists, steps, changes.fates) {
-    changes.number_in_sequence(original, list.parent, list.counter)
+  for list in sequences.without_clashes(original, lists, steps, revision.fates) {
+    revision.number_in_sequence(original, list.parent, list.counter)
   }
 
   var mentions = List<Mention>()
   if edits.has(:update_cross_references) {
     // A bad number has to be refused before it's written into the clauses that cite it.
-    _ = finished(original, changes)
-    mentions = updating.mentions_in(original, changes)
-    updating.update(edit changes, mentions)
+    _ = finished(original, revision)
+    mentions = updating.mentions_in(original, revision)
+    updating.update(edit revision, mentions)
   }
 
-  (spaced, amended) = finished(original, changes)
+  (spaced, amended) = finished(original, revision)
 
   // A gap in the numbers could be adopted unnoticed, so a bug above has to stop here.
   if not sequences.are_unbroken(lists, original, spaced, amended) {
     panic("a list is out of sequence")
   }
 
-  (spaced, amended, mentions)
+  Resolution { revision: spaced, amended, mentions }
 }
 
-fn finished(original: Outline, take changes: Revision) -> (Revision, Outline) fails EditError {
+fn finished(original: Outline, take revision: Revision) -> (Revision, Outline) fails EditError {
   // Only an edit's new words are respaced. An instruction's are put in just as it gives them.
-  var spaced = changes
-  spaced.space_out(original)
+  var spaced = revision
+  spaced.mend_spacing(original)
   amended = spaced.apply(original) catch e { fail EditError.bad_result(e) }
   (spaced, amended)
 }

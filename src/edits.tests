@@ -8,7 +8,7 @@ fn original() -> Outline {
   ])
 }
 
-fn amended(edits: [Edit]) -> Outline { resolve(original(), edits).1 }
+fn amended(edits: [Edit]) -> Outline { resolve(original(), edits).amended }
 
 fn texts(edits: [Edit]) -> Text {
   amended(edits).entries[1..].map(entry => entry.text).join(" | ")

@@ -63,9 +63,9 @@ pub fn confirms(original: Outline, actions: [Action], intended: Outline) -> Bool
 }
 
 fn carry_out(original: Outline, steps: [Step]) -> Outline fails FollowError {
-  var changes = Revision(original, steps) catch e { fail FollowError.clash(e.first, e.second) }
-  changes.space_strikes(original)
-  changes.apply(original) catch e { fail FollowError.bad_result(e) }
+  var revision = Revision(original, steps) catch e { fail FollowError.clash(e.first, e.second) }
+  revision.mend_strikes(original)
+  revision.apply(original) catch e { fail FollowError.bad_result(e) }
 }
 
 fn read_all(original: Outline, actions: [Action]) -> List<Step> fails FollowError {
@@ -147,9 +147,9 @@ fn numbers_in(original: Outline, run: Run) -> List<(Id, Text)>? {
   (first, last) = (try original.find(run.first), try original.find(run.last))
   neighbors = try original.neighbors(first, last)
   was = neighbors.map(id => original.entries[id].number)
-  if counting.span(was[0], was[was.size - 1], was.size) != was { return none }
+  if counting.numbers_through(was[0], was[was.size - 1], was.size) != was { return none }
 
-  new = try counting.span(run.new_first, run.new_last, neighbors.size)
+  new = try counting.numbers_through(run.new_first, run.new_last, neighbors.size)
   List.filled_by(neighbors.size, n => (neighbors[n], new[n]))
 }
 
@@ -280,7 +280,7 @@ pub spec fn is_outcome(original: Outline, actions: [Action], outcome: Outline) -
   any steps: List<Step>, fates: List<Fate>, spaced: List<Fate> {
     are_steps_of(original, actions, steps)
       and revision.are_fates_of(original, steps, fates)
-      and revision.are_strikes_spaced(original, fates, spaced)
+      and revision.are_strikes_mended(original, fates, spaced)
       and outcome.lines() == revision.revised_lines(original, spaced, root)
   }
 }

@@ -184,14 +184,14 @@ pub fn Revision.add_splices(edit self, more: [(Id, Splice)]) {
 }
 
 // Mends the spacing around each splice's new words, and then where words are struck.
-pub fn Revision.space_out(edit self, original: Outline) {
+pub fn Revision.mend_spacing(edit self, original: Outline) {
   claim @keeps_words_apart(original)
 
   for id, edit fate in @fates {
     if fate.splices.is_empty() { continue }
 
     text = original.entries[id].text
-    fate.splices = strikes.mend(text, spacing.space_out(text, fate.splices))
+    fate.splices = strikes.mend(text, spacing.space_new_words(text, fate.splices))
 
     // Wording that has run together could be adopted unnoticed, so a bug above has to stop here.
     if not seams.keeps_words_apart(text, fate.splices) { panic("two words run together") }
@@ -199,8 +199,8 @@ pub fn Revision.space_out(edit self, original: Outline) {
 }
 
 // Mends the spacing just where words are struck.
-pub fn Revision.space_strikes(edit self, original: Outline) {
-  claim are_strikes_spaced(original, old @fates, @fates)
+pub fn Revision.mend_strikes(edit self, original: Outline) {
+  claim are_strikes_mended(original, old @fates, @fates)
 
   for id, edit fate in @fates {
     if not fate.splices.is_empty() {
@@ -276,7 +276,7 @@ pub spec fn have_splices_added(before: [Fate], more: [(Id, Splice)], after: [Fat
 }
 
 // The fates are the same, but for the spaces where words are struck.
-pub spec fn are_strikes_spaced(original: Outline, closed: [Fate], spaced: [Fate]) -> Bool {
+pub spec fn are_strikes_mended(original: Outline, closed: [Fate], spaced: [Fate]) -> Bool {
   spaced.size == closed.size and every id, fate in closed {
     spaced[id] == fate
       or (spaced[id] == Fate { ..fate, splices: spaced[id].splices }

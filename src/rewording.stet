@@ -16,14 +16,14 @@ data Task { at: Id, change: Change, as_asked: Phrasing?, shortest: Phrasing? }
 // A combined action is kept with the first of its tasks, and the rest have none.
 type Telling = undecided | restated | alone(Phrasing, nth: Size?) | combined(rank: Size, Action?)
 
-// Returns the actions that begin in each entry's own text, in order. `references` has each entry's
-// updated cross-references.
+// Returns the actions that begin in each entry's own text, in order. `quoted_whole` has the spans
+// of each entry's updated cross-references.
 pub fn actions_by_entry(
   original: Outline,
   fates: [Fate],
-  references: [List<Span>],
+  quoted_whole: [List<Span>],
 ) -> List<List<Action>> {
-  var plan = Plan(original, fates, references)
+  var plan = Plan(original, fates, quoted_whole)
   passes = plan.passes()
 
   // A restated clause drops out of the combined actions, which can leave other changes on their
@@ -36,10 +36,10 @@ pub fn actions_by_entry(
   plan.actions()
 }
 
-fn all_tasks(original: Outline, fates: [Fate], references: [List<Span>]) -> List<Task> {
+fn all_tasks(original: Outline, fates: [Fate], quoted_whole: [List<Span>]) -> List<Task> {
   var tasks = List<Task>()
   for at, entry in original.entries {
-    for change in changes_in(entry.text, fates[at], references[at]) {
+    for change in changes_in(entry.text, fates[at], quoted_whole[at]) {
       as_asked = phrasings.quoting(entry.text, change, change.asked)
       shortest: Phrasing? = phrasings.within(entry.text, change, change.asked).first()
       tasks.push(Task { at, change, as_asked, shortest })
@@ -50,9 +50,9 @@ fn all_tasks(original: Outline, fates: [Fate], references: [List<Span>]) -> List
 }
 
 // A text that the caller rewrote may still be best amended piecemeal.
-fn changes_in(text: Str, fate: Fate, references: [Span]) -> List<Change> {
+fn changes_in(text: Str, fate: Fate, quoted_whole: [Span]) -> List<Change> {
   if fate.restated is some(new_text) { return changes.between(text, new_text) }
-  changes.of_splices(text, fate.splices, references)
+  changes.of_splices(text, fate.splices, quoted_whole)
 }
 
 // A position in a plan's tasks.
@@ -67,8 +67,8 @@ type Plan {
   tellings: List<Telling>,
 }
 
-fn Plan.new(original: Outline, fates: [Fate], references: [List<Span>]) -> Plan {
-  tasks = all_tasks(original, fates, references)
+fn Plan.new(original: Outline, fates: [Fate], quoted_whole: [List<Span>]) -> Plan {
+  tasks = all_tasks(original, fates, quoted_whole)
   tellings = List.filled(tasks.size, Telling.undecided)
   Plan { original, fates, searcher: Searcher(original), tasks, tellings }
 }

@@ -2,11 +2,11 @@ import random
 import ./edits { Edit }
 import ./outline { Clause }
 
-fn no_references(fates: [Fate]) -> List<List<Span>> { List.filled(fates.size, List<Span>()) }
+fn none_quoted_whole(fates: [Fate]) -> List<List<Span>> { List.filled(fates.size, List<Span>()) }
 
 // The plain way, which forgets all but the restatements and starts again in each round.
 fn replanned(original: Outline, fates: [Fate]) -> (List<List<Action>>, Size) {
-  var plan = Plan(original, fates, no_references(fates)), rounds = 1
+  var plan = Plan(original, fates, none_quoted_whole(fates)), rounds = 1
   passes = plan.passes()
   while not plan.settle(passes, plan.every_task()).is_empty() {
     for edit telling in plan.tellings {
@@ -42,9 +42,9 @@ fn checked_rounds(seed: i128) -> Size {
     }
   }
 
-  fates = edits.resolve(original, wanted).0.fates
+  fates = edits.resolve(original, wanted).revision.fates
   (plain, rounds) = replanned(original, fates)
-  expect actions_by_entry(original, fates, no_references(fates)) == plain
+  expect actions_by_entry(original, fates, none_quoted_whole(fates)) == plain
   rounds
 }
 
@@ -62,8 +62,8 @@ test "each restatement can force the next" {
     Edit.replace_throughout(word, "new")
   })
 
-  fates = edits.resolve(original, sweeps).0.fates
+  fates = edits.resolve(original, sweeps).revision.fates
   expect replanned(original, fates).1 == 5
-  expect actions_by_entry(original, fates, no_references(fates))[1..]
+  expect actions_by_entry(original, fates, none_quoted_whole(fates))[1..]
     .all(told => told is [:restate(_, _)])
 }

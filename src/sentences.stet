@@ -7,8 +7,8 @@ import ./revision { Revision }
 // A new number is shown as it will be printed, and one like 4.2 depends on its parent's new number.
 pub type Writer { original: read Outline, new_citations: List<Text> }
 
-pub fn Writer.new(original: Outline, changes: Revision) -> Writer {
-  Writer { original, new_citations: changes.new_citations(original) }
+pub fn Writer.new(original: Outline, revision: Revision) -> Writer {
+  Writer { original, new_citations: revision.new_citations(original) }
 }
 
 // Says how to read the instructions.

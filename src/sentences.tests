@@ -4,8 +4,8 @@ import ./revision { Step }
 fn said(action: Action, style: Style = Style {}) -> Text {
   original =
     Outline([Clause("1", "", [Clause("a", "")]), Clause("2", "Dues:", [Clause("1", "")])], style)
-  changes = Revision(original, [Step { source: 0, at: 3, operation: :renumber("3") }])
-  Writer(original, changes).sentence(action)
+  revision = Revision(original, [Step { source: 0, at: 3, operation: :renumber("3") }])
+  Writer(original, revision).sentence(action)
 }
 
 test "changes of wording" {

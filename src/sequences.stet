@@ -62,16 +62,16 @@ fn remover_of(original: Outline, steps: [Step], removed: Id) -> Size {
   removal?.source else panic("a step removes each clause that's removed")
 }
 
-// Reads each list where it ends up, in the outline that the changes make.
+// Reads each list where it ends up, in the outline that the revision makes.
 pub fn are_unbroken(
   asked: [Sequence],
   original: Outline,
-  changes: Revision,
+  revision: Revision,
   amended: Outline,
 ) -> Bool {
   if asked.is_empty() { return true }
 
-  new_citations = changes.new_citations(original)
+  new_citations = revision.new_citations(original)
   asked.all(sequence => {
     parent = if sequence.parent == root {
       root

@@ -8,7 +8,7 @@ import ./wording
 
 // Takes splices that are closed up and have tidy words, and mends the spacing on each side of those
 // words, as it will read once all the splices are made.
-pub fn space_out(text: Str, closed: [Splice]) -> List<Splice> {
+pub fn space_new_words(text: Str, closed: [Splice]) -> List<Splice> {
   require splices.all_fit(text, closed)
 
   claim result.size == closed.size and every i, splice in closed { is_respaced(splice, result[i]) }

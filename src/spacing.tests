@@ -7,7 +7,7 @@ fn replaced(text: Str, replacements: [(Str, Str)]) -> Text {
     Splice { span: searching.find_words(text, words)[0], insert }
   })
 
-  splices.apply(text, space_out(text, strikes.close_up(text, asked)))
+  splices.apply(text, space_new_words(text, strikes.close_up(text, asked)))
 }
 
 test "new words are spaced by what stands beside them after all the splices" {

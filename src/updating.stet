@@ -30,23 +30,23 @@ pub data Mention {
   through: Citation?,
 }
 
-// Takes the changes of all the other edits. The mentions are in the document's order.
-pub fn mentions_in(original: Outline, changes: Revision) -> List<Mention> {
-  claim every mention in result { respects(changes.fates, mention) }
+// Takes the revision that all the other edits make. The mentions are in the document's order.
+pub fn mentions_in(original: Outline, revision: Revision) -> List<Mention> {
+  claim every mention in result { respects(revision.fates, mention) }
   claim every mention in result {
     mention.new_words == mention.citation.words or is_fully_read_here(original, mention)
   }
 
-  new_citations = changes.new_citations(original)
+  new_citations = revision.new_citations(original)
   var mentions = List<Mention>()
-  for at, fate in changes.fates {
+  for at, fate in revision.fates {
     if fate.is_removed or fate.restated is not none { continue }
 
     for found in references.in_clause(original, at) {
       for i, citation in found.citations {
         if splices.reach(fate.splices, citation.span) { continue }
 
-        ruling = ruling_on(citation, found, changes.fates)
+        ruling = ruling_on(citation, found, revision.fates)
         new_words = match ruling {
           :follows(target) => as_short_as(citation.words, new_citations[target])
           :stays(_) => citation.words
@@ -86,13 +86,13 @@ fn as_short_as(words: Str, citation: Str) -> Text {
 }
 
 // A citation whose words don't change stays just as it was typed.
-pub fn update(edit changes: Revision, mentions: [Mention]) {
+pub fn update(edit revision: Revision, mentions: [Mention]) {
   // The other edits' changes all stay, and the only ones that are added give mentions their new
   // words.
-  claim changes.fates.size == (old changes.fates).size and every at, was in old changes.fates {
-    changes.fates[at] == Fate { ..was, splices: changes.fates[at].splices }
+  claim revision.fates.size == (old revision.fates).size and every at, was in old revision.fates {
+    revision.fates[at] == Fate { ..was, splices: revision.fates[at].splices }
       and every splice: Splice {
-        changes.fates[at].splices.has(splice)
+        revision.fates[at].splices.has(splice)
           == (was.splices.has(splice) or any mention in mentions { calls_for(mention, at, splice) })
       }
   }
@@ -108,11 +108,11 @@ pub fn update(edit changes: Revision, mentions: [Mention]) {
     }
   }
 
-  changes.add_splices(updates)
+  revision.add_splices(updates)
 }
 
 // Where the cross-references that updating changes are typed in each entry's text, in order.
-pub fn changed_references(original: Outline, mentions: [Mention]) -> List<List<Span>> {
+pub fn spans_to_quote_whole(original: Outline, mentions: [Mention]) -> List<List<Span>> {
   var by_entry = List.filled(original.entries.size, List<Span>())
   for mention in mentions {
     edit spans = by_entry[mention.at]
