@@ -13,8 +13,16 @@ import ./spans { Span }
 // One change, and two ways to word it that stay inside what its edit named.
 data Task { at: Id, change: Change, as_asked: Phrasing?, shortest: Phrasing? }
 
+// The tries at combining tasks, best first. Each only gets the tasks that the earlier ones leave.
+// The shortest quotation is best if it needs only one part named. Otherwise the caller's own
+// phrase, such as "ten days", may be clear in more places than "ten" is. Last of all, changes that
+// had to be quoted with the words around them may have come out the same.
+type Rank = shortest_in_one_part | as_asked | shortest | as_quoted_alone
+
+fn Rank.is_ahead_of(self, other: Rank) -> Bool { Int(self) < Int(other) }
+
 // A combined action is kept with the first of its tasks, and the rest have none.
-type Telling = undecided | restated | alone(Phrasing, nth: Size?) | combined(rank: Size, Action?)
+type Telling = undecided | restated | alone(Phrasing, nth: Size?) | combined(Rank, Action?)
 
 // Returns the actions that begin in each entry's own text, in order. `quoted_whole` has the spans
 // of each entry's updated cross-references.
@@ -32,7 +40,7 @@ pub fn actions_by_entry(
   var disturbed = plan.every_task()
   while not disturbed.is_empty() { disturbed = plan.settle(passes, disturbed) }
 
-  plan.combine_quotations(passes.size)
+  plan.combine_quotations()
   plan.actions()
 }
 
@@ -83,22 +91,21 @@ fn Plan.tasks_in(self, at: Id) -> List<TaskId> {
 // Two or more tasks that can be worded in the same way.
 data Group { quote: Text, effect: Effect, members: List<TaskId> }
 
-// One try at combining, which only gets the tasks that the passes of a lower rank leave.
-data Pass { rank: Size, in_one_part: Bool, groups: List<Group>, group_of: List<Size?> }
+// One try at combining. `group_of` has each task's position in `groups`, if it's in one.
+data Pass { rank: Rank, groups: List<Group>, group_of: List<Size?> }
 
-// The shortest quotation is best if it needs only one part named. Otherwise the caller's own
-// phrase, such as "ten days", may be clear in more places than "ten" is.
+// The passes that come ahead of quoting each change by itself, in order.
 fn Plan.passes(self) -> List<Pass> {
-  shortest = @pass(2, @tasks.map(task => task.shortest))
+  shortest = @pass(:shortest, @tasks.map(task => task.shortest))
   [
-    Pass { ..shortest, rank: 0, in_one_part: true },
-    @pass(1, @tasks.map(task => task.as_asked)),
+    Pass { ..shortest, rank: :shortest_in_one_part },
+    @pass(:as_asked, @tasks.map(task => task.as_asked)),
     shortest,
   ]
 }
 
 // Groups the tasks whose offered phrasings are the same.
-fn Plan.pass(self, rank: Size, offers: [Phrasing?]) -> Pass {
+fn Plan.pass(self, rank: Rank, offers: [Phrasing?]) -> Pass {
   var alike = Map<(Text, Effect), List<TaskId>>()
   for i, offer in offers {
     phrasing = offer else continue
@@ -113,7 +120,7 @@ fn Plan.pass(self, rank: Size, offers: [Phrasing?]) -> Pass {
     groups.push(Group { quote, effect, members })
   }
 
-  Pass { rank, in_one_part: false, groups, group_of }
+  Pass { rank, groups, group_of }
 }
 
 // Decides again how the disturbed tasks are told, and any others that this affects. Returns the
@@ -134,10 +141,10 @@ fn Plan.settle(edit self, passes: [Pass], take disturbed: Set<TaskId>) -> Set<Ta
   restated
 }
 
-// Changes that had to be quoted with the words around them may have come out the same.
-fn Plan.combine_quotations(edit self, rank: Size) {
+// The last pass, which waits until it's settled how each change would be quoted by itself.
+fn Plan.combine_quotations(edit self) {
   offers = @tellings.map(telling => if telling is :alone(phrasing, _) { phrasing } else { none })
-  pass = @pass(rank, offers)
+  pass = @pass(:as_quoted_alone, offers)
   for group in pass.groups { _ = @combine(pass, group) }
 }
 
@@ -146,7 +153,7 @@ fn Plan.combine_quotations(edit self, rank: Size) {
 fn Plan.combine(edit self, pass: Pass, group: Group) -> List<TaskId> {
   members = group.members.filter(i => match @tellings[i] {
     :undecided | :alone(_, _) => true
-    :combined(rank, _) => rank >= pass.rank
+    :combined(rank, _) => not rank.is_ahead_of(pass.rank)
     :restated => false
   })
 
@@ -179,7 +186,8 @@ fn Plan.cover(self, pass: Pass, quote: Str, members: [TaskId]) -> Cover? {
 
   cover = @searcher.cover(quote, members.map(i => @tasks[i].at))
   is_one_part = cover.parts.size == 1 and cover.covered.size == members.size
-  if cover.covered.size >= 2 and (is_one_part or not pass.in_one_part) { cover } else { none }
+  if pass.rank is :shortest_in_one_part and not is_one_part { return none }
+  if cover.covered.size >= 2 { cover } else { none }
 }
 
 // Quotes each change in a clause that's still on its own. Returns false if the clause should be

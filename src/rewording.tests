@@ -16,7 +16,7 @@ fn replanned(original: Outline, fates: [Fate]) -> (List<List<Action>>, Size) {
     rounds += 1
   }
 
-  plan.combine_quotations(passes.size)
+  plan.combine_quotations()
   (plan.actions(), rounds)
 }
 
