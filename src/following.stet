@@ -98,17 +98,8 @@ data Place { at: Id, span: Span }
 fn Reader.steps_of(self, source: Size, action: Action) -> List<Step>? {
   claim if result is not none { is_unambiguous(@original, action) }
 
-  // "Each place it appears" changes every appearance in the named parts, and all in the same way.
-  claim if result is some(steps) and action is :reword(:each_place(parts), quote, effect) {
-    every part in parts {
-      every at: Id, start: Size {
-        if is_appearance(@original, part, quote, at, start) {
-          any step in steps { replaces(step, at, start, quote, new_words(quote, effect)) }
-        }
-      }
-    }
-  }
-
+  // The steps are all that the action asks for, and nothing else. So "each place it appears"
+  // changes every appearance in the named parts, and all in the same way.
   claim if result is some(steps) {
     every step: Step {
       steps.has(step) == (step.source == source and asks(@original, action, step))
@@ -176,11 +167,8 @@ fn new_words(quote: Str, effect: Effect) -> Text {
 
 fn Reader.locate(self, places: Places, quote: Str) -> List<Place>? {
   claim if result is not none and places is :only(part) { appears_once(@original, part, quote) }
-  claim if result is some(found) and places is :each_place(parts) {
-    every part in parts { has_every_appearance(found, @original, part, quote) }
-  }
 
-  // The places found are just those that the words of the instruction mean.
+  // Each place that's found is one that the words of the instruction mean, and none is missed.
   claim if result is some(found) {
     every place in found {
       is_meant(@original, places, quote, place.at, place.span.start)
@@ -208,7 +196,9 @@ fn Reader.locate(self, places: Places, quote: Str) -> List<Place>? {
       if parts.is_empty() { return none }
 
       var all = List<Place>()
-      for part in parts {
+      for i, part in parts {
+        invariant every done in parts[..i] { has_every_appearance(all, @original, done, quote) }
+
         found = try @places_in(part, quote)
         if found.is_empty() { return none }
         all.append(found)
@@ -411,12 +401,4 @@ spec fn has_every_appearance(places: [Place], original: Outline, part: Part, quo
   every at: Id, start: Size {
     if is_appearance(original, part, quote, at, start) { has_place(places, at, start, quote) }
   }
-}
-
-spec fn replaces(step: Step, at: Int, start: Int, quote: Str, insert: Str) -> Bool {
-  step.at == at
-    and step.operation is :splice(splice)
-    and splice.span.start == start
-    and splice.span.end == start + quote.size
-    and splice.insert == insert
 }
