@@ -1,23 +1,11 @@
 // Updating cross-references.
 
 import amendments { Amendment, Clause, Edit, EditError, Style }
+import ./answers { doubts_of, instructions_of }
 import ./followed { amendment_of }
-
-const sequence = Edit.number_top_level("1")
-const update = Edit.update_cross_references
-
-// Sections from 1 up to `count`, the first few of which have these texts.
-fn sections(count: Size, texts: [Text]) -> List<Clause> {
-  List.filled_by(count, n => Clause("{n + 1}", texts.get(n) else "Text."))
-}
+import ./samples { sections, sequence, shift, update }
 
 fn first_text(amendment: Amendment) -> Text { amendment.amended.clauses()[0].text }
-
-fn said(amendment: Amendment) -> List<Text> { amendment.instructions.map(each => each.text) }
-
-fn listed(amendment: Amendment) -> List<Text> {
-  amendment.doubtful_references.map(each => "{each.citation}: {each.words}, {each.reason.name}")
-}
 
 test "citations follow their clauses, but only if an edit asks for that" {
   clauses = [
@@ -57,7 +45,7 @@ test "citations follow their clauses, but only if an edit asks for that" {
     3  Sections 1, 3(a) and (b) bind all 3 officers.
     """
 
-  expect listed(updated) == [] and listed(left) == []
+  expect doubts_of(updated) == [] and doubts_of(left) == []
 }
 
 test "a citation stays and is listed if it cites another document, no clause or a removed one" {
@@ -66,9 +54,9 @@ test "a citation stays and is listed if it cites another document, no clause or 
   expect first_text(amendment)
     == "See section 2, section 9, section 3 of the Act and § 2 of these bylaws."
 
-  expect listed(amendment) == ["1: 2, removed", "1: 9, no_such_clause", "1: 3, another_document"]
+  expect doubts_of(amendment) == ["1: 2, removed", "1: 9, no_such_clause", "1: 3, another_document"]
   expect not "{amendment}".contains("9")
-  expect listed(amendment_of(sections(3, [text]), [:remove("2"), sequence])) == []
+  expect doubts_of(amendment_of(sections(3, [text]), [:remove("2"), sequence])) == []
 }
 
 test "citations follow numbers that are changed by hand, and other numbers stay" {
@@ -77,7 +65,7 @@ test "citations follow numbers that are changed by hand, and other numbers stay"
   expect first_text(amendment)
     == "Under section 3, 3 members may call a vote under section 2, and 2 may adjourn it."
 
-  expect listed(amendment) == []
+  expect doubts_of(amendment) == []
 }
 
 test "the ends of a range follow their clauses, and so does each citation in a list" {
@@ -87,14 +75,14 @@ test "the ends of a range follow their clauses, and so does each citation in a l
   expect first_text(amendment)
     == "Sections 2 through 5 bind guests, and sections 1, 4, or 5 may be waived."
 
-  expect listed(amendment) == ["1: 2 through 4, range_changed"]
+  expect doubts_of(amendment) == ["1: 2 through 4, range_changed"]
 }
 
 test "“to” makes a range after a plural, and not otherwise" {
   text = "See §§ 2 to 4, and raise the fee in section 2 to 4 dollars."
   amendment = amendment_of(sections(4, [text]), [:remove("3"), sequence, update])
   expect first_text(amendment) == "See §§ 2 to 3, and raise the fee in section 2 to 4 dollars."
-  expect listed(amendment) == ["1: 2 to 4, range_changed"]
+  expect doubts_of(amendment) == ["1: 2 to 4, range_changed"]
 }
 
 test "a rewritten clause, and a citation that another edit replaces, are passed over" {
@@ -109,7 +97,7 @@ test "a rewritten clause, and a citation that another edit replaces, are passed 
   expect "{amendment.amended}"
     == "1  See the Act and section 3.\n2  Read section 3 first.\n3  Text."
 
-  expect listed(amendment) == []
+  expect doubts_of(amendment) == []
 }
 
 test "a citation follows each of its parts, in the document's own noun and style" {
@@ -125,7 +113,7 @@ test "a citation follows each of its parts, in the document's own noun and style
   ]
   amendment = amendment_of(clauses, edits, Style { noun: :clause, dotted_levels: 2 })
   expect first_text(amendment) == "See clause 2.1(iii)."
-  expect said(amendment)[1..] == [
+  expect instructions_of(amendment)[1..] == [
     "Strike clause 2.",
     "Renumber clause 3 as 2, and its subclauses to match.",
     "Strike clause 3.1(i).",
@@ -135,7 +123,7 @@ test "a citation follows each of its parts, in the document's own noun and style
 
 test "the changes are combined like any replacement" {
   clauses = sections(3, ["Dues are set under section 3.", "Fines are set under section 3 too."])
-  expect said(amendment_of(clauses, [:renumber("3", "4"), update])) == [
+  expect instructions_of(amendment_of(clauses, [:renumber("3", "4"), update])) == [
     "Throughout the document, strike “section 3” each place it appears and insert “section 4”.",
     "Renumber section 3 as 4.",
   ]
@@ -174,7 +162,7 @@ test "a bad number is blamed on its own clause, and not on one that cites it" {
 
 test "an entry has its clause's original citation, the words as typed and the first reason" {
   clauses = sections(2, ["Text.", "See §§ 1 and 9 of the Act, and § 9\u{200b}(z)."])
-  expect listed(amendment_of(clauses, [:remove("1"), sequence, update]))
+  expect doubts_of(amendment_of(clauses, [:remove("1"), sequence, update]))
     == ["2: 1, another_document", "2: 9, another_document", "2: 9\u{200b}(z), no_such_clause"]
 }
 
@@ -185,7 +173,7 @@ fn listed_for(text: Str, edits: [Edit]) -> List<Text> {
     clause.children = [Clause("a", "Text."), Clause("b", "Text.")]
   }
 
-  listed(amendment_of(clauses, edits.list() + [update]))
+  doubts_of(amendment_of(clauses, edits.list() + [update]))
 }
 
 fn add(position: amendments.Position) -> Edit { :add(position, Clause("x", "Text.")) }
@@ -232,11 +220,11 @@ test "a range is listed between its ends, unless one is passed over or isn't in 
 
 // Returns what becomes of the text of 1(a), and then the list.
 fn outcome_in_1a(text: Str, edits: [Edit]) -> List<Text> {
-  var clauses = sections(3, [])
+  var clauses = sections(3)
   clauses[0].children = [Clause("a", text, [Clause("i", "Text.")]), Clause("b", "Text.")]
   clauses[2].children = [Clause("a", "Text."), Clause("b", "Text.")]
   amendment = amendment_of(clauses, edits.list() + [update])
-  [amendment.amended.clauses()[0].children[0].text] + listed(amendment)
+  [amendment.amended.clauses()[0].children[0].text] + doubts_of(amendment)
 }
 
 test "a short citation is listed if a nearer clause comes to have its number" {
@@ -289,7 +277,7 @@ test "a short citation goes by the one before it, even if they no longer read as
     Clause("I", "Text.", [Clause("a", "Text."), Clause("b", "See sections I(a) and (b).")]),
   ]
 
-  expect listed(amendment_of(clauses, [:remove("I(a)"), sequence, update]))
+  expect doubts_of(amendment_of(clauses, [:remove("I(a)"), sequence, update]))
     == ["I(b): I(a), removed", "I(b): (b), loses_its_clause"]
 
   edits: List<Edit> = [:renumber("3", "4"), :replace("1", "sections", "items")]
@@ -306,64 +294,63 @@ test "a citation that would be misread can be kept by replacing it with itself" 
   expect first_text(amendment_of(clauses, edits)) == "See Civil Code section 2, and section 3."
 }
 
-// Adds a section after 1, of six, and has the numbers and the citations follow.
+// Shifts six sections, the first of which has this text.
 fn shifted(text: Str, others: [Edit] = []) -> Amendment {
-  shift: List<Edit> = [:add(:after("1"), Clause("2", "Text.")), sequence, update]
   amendment_of(sections(6, [text]), shift + others.list())
 }
 
 test "a lone citation after a plural stays, and is listed whether or not its clause moves" {
   text = "See sections 4, 5, 6. See sections 1 & 3, §§ 3 – 5, and sections 4 (Dues) and 5 (Fees)."
   expect first_text(shifted(text)) == text
-  expect listed(shifted(text)) == ["4", "1", "3", "4"].map(words => "1: {words}, partly_read")
+  expect doubts_of(shifted(text)) == ["4", "1", "3", "4"].map(words => "1: {words}, partly_read")
 }
 
 test "it isn't listed if it's passed over, and a list isn't lone because the rest of it is" {
   text = "See sections 4, 5, 6, and see sections 2 and 3."
   amendment = shifted(text, [:replace("1", "4, 5, 6", "5, 6, 7")])
   expect first_text(amendment) == "See sections 5, 6, 7, and see sections 3 and 4."
-  expect listed(amendment) == []
+  expect doubts_of(amendment) == []
 
   halved = shifted("See sections 2 and 3.", [:replace("1", "3", "9")])
   expect first_text(halved) == "See sections 3 and 9."
-  expect listed(halved) == []
+  expect doubts_of(halved) == []
 }
 
 test "only citing another document comes ahead of being partly read" {
   amendment = shifted("See §§ 2 of the Act, §§ 9, §§ 4-6, §§ 3 and section(s) 2.", [:remove("3")])
   expect first_text(amendment) == "See §§ 2 of the Act, §§ 9, §§ 4-6, §§ 3 and section(s) 3."
-  expect listed(amendment)
+  expect doubts_of(amendment)
     == ["1: 2, another_document", "1: 9, partly_read", "1: 4-6, partly_read", "1: 3, partly_read"]
 }
 
 test "a citation with a footnote's number names no clause" {
   amendment = shifted("See section 4², subsections (a) et seq., and section 5.")
   expect first_text(amendment) == "See section 4², subsections (a) et seq., and section 6."
-  expect listed(amendment) == ["1: 4², no_such_clause", "1: (a), partly_read"]
+  expect doubts_of(amendment) == ["1: 4², no_such_clause", "1: (a), partly_read"]
 }
 
 test "a citation that my edit points at another document is updated, and listed" {
   text = "A member may appeal under section 2 of these bylaws."
   pointed = shifted(text, [:replace("1", "these bylaws", "the Companies Act")])
   expect first_text(pointed) == "A member may appeal under section 3 of the Companies Act."
-  expect listed(pointed) == ["1: 2, loses_its_clause"]
+  expect doubts_of(pointed) == ["1: 2, loses_its_clause"]
 
   renamed = shifted(text, [:replace("1", "these bylaws", "this agreement")])
   expect first_text(renamed) == "A member may appeal under section 3 of this agreement."
-  expect listed(renamed) == []
+  expect doubts_of(renamed) == []
 }
 
 test "it's listed even if its number stays, or the edits change how its cross-reference reads" {
-  expect listed(shifted("See section 1 now.", [:replace("1", "now", "of the Act")]))
+  expect doubts_of(shifted("See section 1 now.", [:replace("1", "now", "of the Act")]))
     == ["1: 1, loses_its_clause"]
 
   text = "See sections 2 and 3 of these bylaws."
   pointing = Edit.replace("1", "these bylaws", "the Act")
   reshaping = each(Edit.replace("1", "sections", "items"), Edit.replace("1", "and", "&"))
-  expect listed(shifted(text, [pointing, reshaping]))
+  expect doubts_of(shifted(text, [pointing, reshaping]))
     == ["1: 2, loses_its_clause", "1: 3, loses_its_clause"]
 
-  expect listed(shifted(text, [reshaping])) == []
+  expect doubts_of(shifted(text, [reshaping])) == []
 }
 
 // A list, the word or mark after its first citation, and its citations.
@@ -396,6 +383,6 @@ test "whatever else is edited, citations are listed just if they come to be of a
   text = "The ﬁne’s in sections {list} {was}."
   amendment = shifted(text, reshaping + [:replace("1", was, now)])
   kept = citations.first_items(citations.size - reshaping.count(asked => asked == last))
-  expect listed(amendment)
+  expect doubts_of(amendment)
     == if elsewhere.has(now) { kept.map(words => "1: {words}, loses_its_clause") } else { [] }
 }

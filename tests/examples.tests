@@ -1,4 +1,7 @@
 import amendments { Clause, Edit, EditError, Outline, Style }
+import ./answers { instructions_of }
+import ./followed { instructions_for }
+import ./samples { sections }
 
 fn bylaws() -> Outline {
   Outline([
@@ -9,10 +12,6 @@ fn bylaws() -> Outline {
     ]),
     Clause("3", "The annual fee is $10, and the fee for a guest is $2 for each visit."),
   ])
-}
-
-fn said(original: Outline, edits: [Edit]) -> List<Text> {
-  amendments.amend(original, edits).instructions.map(instruction => instruction.text)
 }
 
 test "instructions are numbered in the document's order, and refer to the original" {
@@ -53,7 +52,7 @@ test "instructions are numbered in the document's order, and refer to the origin
 }
 
 test "from ten instructions on, their numbers line up, and so do the clauses under them" {
-  original = Outline(List.filled_by(10, n => Clause("{n + 1}", "Text.")))
+  original = Outline(sections(10))
   removals = List.filled_by(9, n => Edit.remove("{n + 1}"))
   addition = Edit.add(:after("10"), Clause("11", "Guests may:", [Clause("a", "attend.")]))
   expect "{amendments.amend(original, removals + [addition])}".lines().last_items(4) == [
@@ -65,14 +64,17 @@ test "from ten instructions on, their numbers line up, and so do the clauses und
 }
 
 test "two edits may remove one clause, but may not both renumber it" {
-  original = Outline([Clause("1", "Text."), Clause("2", "Text.")])
-  expect said(original, [:remove("2"), :remove("2")]) == ["Strike section 2."]
-  expect said(original, [:renumber("2", "3"), :renumber("2", "3")]) fails EditError.clash(0, 1)
+  original = Outline(sections(2))
+  expect instructions_for(original, [:remove("2"), :remove("2")]) == ["Strike section 2."]
+  expect instructions_for(original, [
+    :renumber("2", "3"),
+    :renumber("2", "3"),
+  ]) fails EditError.clash(0, 1)
 }
 
 test "an occurrence is named where the wording around it repeats" {
   notice = "Members who are present at the meeting in person may vote on the motion as it stands. "
-  expect said(Outline([Clause("1", notice.repeat(2).trim())]), [
+  expect instructions_for(Outline([Clause("1", notice.repeat(2).trim())]), [
     :replace_nth("1", 2, "person", "body"),
   ]) == ["In section 1, strike “person” the second place it appears and insert “body”."]
 }
@@ -83,7 +85,7 @@ test "clauses for one gap are inserted together" {
     :add(:after("2(b)"), Clause("c", "speak.")),
   ]
 
-  expect said(bylaws(), edits)
+  expect instructions_for(bylaws(), edits)
     == ["In section 2, after subsection (b), insert:\n  (c)  speak.\n  (d)  resign."]
 }
 
@@ -99,16 +101,16 @@ test "clauses added at one position keep the order of their edits" {
 
 test "clauses added after one come ahead of those added before the next" {
   edits: List<Edit> = [:add(:before("2"), Clause("1B", "")), :add(:after("1"), Clause("1A", ""))]
-  expect said(bylaws(), edits) == ["After section 1, insert:\n  1A\n  1B"]
+  expect instructions_for(bylaws(), edits) == ["After section 1, insert:\n  1A\n  1B"]
 }
 
 test "an empty document can be added to" {
-  expect said(Outline([]), [:add(:end_of_document, Clause("1", "Name."))])
+  expect instructions_for(Outline([]), [:add(:end_of_document, Clause("1", "Name."))])
     == ["At the end of the document, insert:\n  1  Name."]
 }
 
 test "a clause is restated if a change can't be quoted" {
-  expect said(Outline([Clause("1", "* * *")]), [:replace_nth("1", 2, "*", "†")])
+  expect instructions_for(Outline([Clause("1", "* * *")]), [:replace_nth("1", 2, "*", "†")])
     == ["Restate section 1 to read:\n  * † *"]
 }
 
@@ -119,24 +121,24 @@ test "a clause is restated once its changes are more to read than the clause" {
     :replace("3", "annual", "yearly"),
   ]
 
-  expect said(bylaws(), edits[..2]) == [
+  expect instructions_for(bylaws(), edits[..2]) == [
     "In section 3, strike “$10” and insert “$15”.",
     "In section 3, strike “$2” and insert “$3”.",
   ]
 
-  expect said(bylaws(), edits) == [
+  expect instructions_for(bylaws(), edits) == [
     "Restate section 3 to read:\n  The yearly fee is $15, and the fee for a guest is $3 for each visit.",
   ]
 }
 
 test "restating a clause's opening words leaves its subclauses" {
-  expect said(bylaws(), [:replace("2", "in good standing, and no other person,", "")])
+  expect instructions_for(bylaws(), [:replace("2", "in good standing, and no other person,", "")])
     == ["Restate the opening words of section 2 to read:\n  A member may:"]
 }
 
 test "a rewritten clause is amended piecemeal if little has changed" {
   text = "The Chairman calls each general meeting of the club on ten days' notice."
-  expect said(bylaws(), [:rewrite("1", text)])
+  expect instructions_for(bylaws(), [:rewrite("1", text)])
     == ["In section 1, insert “general” before “meeting”.", "In section 1, strike “written”."]
 }
 
@@ -146,13 +148,13 @@ test "edits that change nothing need no instructions" {
   expect amendment.amended == bylaws()
 }
 
-expect said(bylaws(), [:replace("3", "fee", "charge")]) fails EditError.ambiguous(0, 2)
+expect instructions_for(bylaws(), [:replace("3", "fee", "charge")]) fails EditError.ambiguous(0, 2)
 
 test "a repeated replacement is one instruction, however the caller put it" {
   throughout =
     "Throughout the document, strike “Chairman” each place it appears and insert “Chair”."
-  expect said(bylaws(), [:replace_throughout("Chairman", "Chair")]) == [throughout]
-  expect said(bylaws(), [
+  expect instructions_for(bylaws(), [:replace_throughout("Chairman", "Chair")]) == [throughout]
+  expect instructions_for(bylaws(), [
     :replace("2(b)", "ask the Chairman", "ask the Chair"),
     :replace("1", "Chairman calls", "Chair calls"),
     :rewrite("2(a)", "vote at any meeting that the Chair has called; and"),
@@ -160,20 +162,25 @@ test "a repeated replacement is one instruction, however the caller put it" {
 }
 
 test "“each place it appears” leaves out the parts where some appearance stays" {
-  expect said(bylaws(), [:replace_all("2", "Chairman", "Chair")])
+  expect instructions_for(bylaws(), [:replace_all("2", "Chairman", "Chair")])
     == ["In section 2, strike “Chairman” each place it appears and insert “Chair”."]
 
-  expect said(bylaws(), [:replace_throughout("Chairman", "Chair"), :remove("2(a)")]) == [
-    "In sections 1 and 2(b), strike “Chairman” each place it appears and insert “Chair”.",
-    "Strike section 2(a).",
-  ]
+  expect instructions_for(bylaws(), [:replace_throughout("Chairman", "Chair"), :remove("2(a)")])
+    == [
+      "In sections 1 and 2(b), strike “Chairman” each place it appears and insert “Chair”.",
+      "Strike section 2(a).",
+    ]
 }
 
 test "the same words with different replacements aren't combined" {
-  expect said(bylaws(), [:replace("1", "club", "society"), :replace("2", "club", "board")]) == [
-    "In section 1, strike “club” and insert “society”.",
-    "In section 2(b), strike “club” and insert “board”.",
-  ]
+  expect instructions_for(bylaws(), [
+    :replace("1", "club", "society"),
+    :replace("2", "club", "board"),
+  ])
+    == [
+      "In section 1, strike “club” and insert “society”.",
+      "In section 2(b), strike “club” and insert “board”.",
+    ]
 }
 
 test "a combined quotation grows past near matches too" {
@@ -184,8 +191,8 @@ test "a combined quotation grows past near matches too" {
 
   expected =
     "Throughout the document, strike “ten days” each place it appears and insert “six days”."
-  expect said(original, [:replace_throughout("ten days", "six days")]) == [expected]
-  expect said(original, [:replace_throughout("ten", "six")]) == [expected]
+  expect instructions_for(original, [:replace_throughout("ten days", "six days")]) == [expected]
+  expect instructions_for(original, [:replace_throughout("ten", "six")]) == [expected]
 }
 
 test "a restated clause is left out of a combined instruction" {
@@ -194,7 +201,7 @@ test "a restated clause is left out of a combined instruction" {
     :replace("2(b)", "call a special meeting of the club", "resign"),
   ]
 
-  expect said(bylaws(), edits) == [
+  expect instructions_for(bylaws(), edits) == [
     "In sections 1 and 2(a), strike “Chairman” each place it appears and insert “Chair”.",
     "Restate section 2(b) to read:\n  ask the Chair to resign.",
   ]
@@ -209,11 +216,11 @@ test "a replacement reaches a possessive in capitals" {
   expect "{amendment.amended}"
     == "1  THE VENDOR'S DUTY, AND THAT OF THE VENDOR’S AGENT O'SHEA, BINDS THE VENDOR."
 
-  expect amendment.instructions.map(instruction => instruction.text)
+  expect instructions_of(amendment)
     == ["In section 1, strike “SELLER” each place it appears and insert “VENDOR”."]
 
   expect amendments.follow(original, amendment.actions()) == amendment.amended
-  expect said(original, [:replace("1", "O", "MC")]) fails EditError.not_found(0)
+  expect instructions_for(original, [:replace("1", "O", "MC")]) fails EditError.not_found(0)
 }
 
 fn contract() -> Outline {
@@ -225,7 +232,11 @@ fn contract() -> Outline {
 }
 
 test "a renumbering speaks of subclauses wherever they repeat the number" {
-  expect said(contract(), [:renumber("3", "5"), :renumber("3.2", "4"), :renumber("3.2.1", "2")])
+  expect instructions_for(contract(), [
+    :renumber("3", "5"),
+    :renumber("3.2", "4"),
+    :renumber("3.2.1", "2"),
+  ])
     == [
       "Renumber clause 3 as 5, and its subclauses to match.",
       "Renumber clause 3.2 as 5.4, and its subclauses to match.",
@@ -234,6 +245,8 @@ test "a renumbering speaks of subclauses wherever they repeat the number" {
 }
 
 test "a list of parts uses the document's own noun" {
-  expect said(contract(), [:replace("3.1", "Seller", "Vendor"), :replace("4", "Seller", "Vendor")])
-    == ["In clauses 3.1 and 4, strike “Seller” each place it appears and insert “Vendor”."]
+  expect instructions_for(contract(), [
+    :replace("3.1", "Seller", "Vendor"),
+    :replace("4", "Seller", "Vendor"),
+  ]) == ["In clauses 3.1 and 4, strike “Seller” each place it appears and insert “Vendor”."]
 }

@@ -3,6 +3,8 @@
 
 import amendments { Clause, Edit, Noun, Outline, Position, Style }
 import random { Rng }
+import ./answers { instructions_of }
+import ./chance { one_in }
 import ./clerk
 
 // There are few words, and some are near matches, so that phrases repeat and mislead.
@@ -29,8 +31,6 @@ type Author {
   has_swept: Bool = false,
   edits: List<Edit> = [],
 }
-
-fn Author.one_in(edit self, n: Int) -> Bool { @rng.below(n) == 0 }
 
 fn Author.word(edit self) -> Word {
   bare = vocabulary[@rng.below(@variety)]
@@ -80,13 +80,13 @@ fn Author.replace_words(edit self, at: Str, words: [Word]) -> List<Word> {
     if @sweeps(word) {
       kept.push(Word { ..word, bare: @swept_to })
       done += 1
-    } else if word.bare == "dues" and not @one_in(6) {
+    } else if word.bare == "dues" and not one_in(edit @rng, 6) {
       // This is nearly always replaced, so it's nearly right to say "each place it appears".
       nth = nth_at(written(words), "dues", offset + word.prefix.size)
       @edits.push(:replace_nth(at, nth, "dues", "levies"))
       kept.push(Word { ..word, bare: "levies" })
       done += 1
-    } else if @one_in(rarity) and run.all(each => each.bare != @swept) {
+    } else if one_in(edit @rng, rarity) and run.all(each => each.bare != @swept) {
       new = match @rng.below(4) {
         0 => run.list() + @words(2)
         1 => @words(2) + run.list()
@@ -110,7 +110,7 @@ fn Author.replace_words(edit self, at: Str, words: [Word]) -> List<Word> {
 fn Author.new_text(edit self, at: Str, words: [Word]) -> Text {
   edit_count = @edits.size
   text = written(@replace_words(at, words))
-  if @one_in(6) {
+  if one_in(edit @rng, 6) {
     @edits.truncate(edit_count)
     @edits.push(:rewrite(at, text))
   }
@@ -119,7 +119,7 @@ fn Author.new_text(edit self, at: Str, words: [Word]) -> Text {
 }
 
 fn Author.new_clause(edit self, number: Str) -> Clause {
-  children: List<Clause> = if @one_in(4) { [Clause("1", written(@words(4)))] } else { [] }
+  children: List<Clause> = if one_in(edit @rng, 4) { [Clause("1", written(@words(4)))] } else { [] }
   Clause(number, written(@words(4)), children)
 }
 
@@ -130,7 +130,7 @@ fn Author.citation(self, parent: Str, depth: Size, number: Int) -> Text {
 
 // Now and then adds some clauses at a position, and returns them in order.
 fn Author.additions(edit self, position: Position, stem: Str) -> List<Clause> {
-  if not @one_in(12) { return [] }
+  if not one_in(edit @rng, 12) { return [] }
 
   added = List.filled_by(1 + @rng.below(3), n => @new_clause("{stem}{n}"))
   for clause in added { @edits.push(:add(position, clause)) }
@@ -148,7 +148,7 @@ fn Author.clauses(
   var original = List<Clause>(), intended = List<Clause>()
   count = if depth == 0 {
     @rng.below(6)
-  } else if depth < 3 and @one_in(2) {
+  } else if depth < 3 and one_in(edit @rng, 2) {
     @rng.below(4)
   } else {
     0
@@ -158,14 +158,14 @@ fn Author.clauses(
     at = @citation(parent, depth, n)
     if not is_removed { intended.append(@additions(:before(at), "{n}A")) }
 
-    words = @words(if @one_in(4) { 120 } else { 30 })
-    goes = is_removed or @one_in(15)
+    words = @words(if one_in(edit @rng, 4) { 120 } else { 30 })
+    goes = is_removed or one_in(edit @rng, 15)
     (children, new_children) = @clauses(at, depth + 1, goes)
     original.push(Clause("{n}", written(words), children))
     if goes {
       if not is_removed { @edits.push(:remove(at)) }
     } else {
-      number = if @one_in(8) { "{n + 10}" } else { "{n}" }
+      number = if one_in(edit @rng, 8) { "{n + 10}" } else { "{n}" }
       if number != "{n}" { @edits.push(:renumber(at, number)) }
       intended.push(Clause(number, @new_text(at, words), new_children))
     }
@@ -203,7 +203,7 @@ fn made_up_job(seed: i128) -> Job {
   }
 
   var author = Author { rng, style, variety, plainness }
-  if author.one_in(2) {
+  if one_in(edit author.rng, 2) {
     author.swept = author.word().bare
     author.swept_to = ["charge", "late {author.swept}", "{author.swept} due"][author.rng.below(3)]
   }
@@ -224,7 +224,7 @@ fn made_up_job(seed: i128) -> Job {
 fn checked_instructions(seed: i128) -> List<Text> {
   job = made_up_job(seed)
   amendment = amendments.amend(job.original, job.edits)
-  instructions = amendment.instructions.map(instruction => instruction.text)
+  instructions = instructions_of(amendment)
   expect amendment.amended == job.intended
   expect clerk.follow("{job.original}", instructions, job.original.style.noun.name)
     == "{job.intended}"

@@ -1,10 +1,11 @@
 // The list of near matches that a replacement of every appearance leaves behind.
 
 import amendments { Clause, Edit }
+import ./answers { near_matches_of }
 import ./followed { amendment_of }
 
 fn listed(clauses: [Clause], edits: [Edit]) -> List<Text> {
-  amendment_of(clauses, edits).near_matches.map(near => "{near.index} {near.citation} {near.words}")
+  near_matches_of(amendment_of(clauses, edits))
 }
 
 fn bylaws() -> List<Clause> {

@@ -1,15 +1,9 @@
 // How the instructions quote a cross-reference that updating changes.
 
 import amendments { Amendment, Clause, Edit, Style }
+import ./answers { doubts_of }
 import ./followed { amendment_of }
-
-const update = Edit.update_cross_references
-const shift: List<Edit> = [:add(:after("1"), Clause("2", "Text.")), :number_top_level("1"), update]
-
-// Sections 1 to 6, the first few of which have these texts.
-fn sections(texts: [Text]) -> List<Clause> {
-  List.filled_by(6, n => Clause("{n + 1}", texts.get(n) else "Text."))
-}
+import ./samples { sections, sequence, shift, update }
 
 // Leaves out the instructions that add, strike or renumber clauses.
 fn rewordings(amendment: Amendment) -> List<Text> {
@@ -18,13 +12,9 @@ fn rewordings(amendment: Amendment) -> List<Text> {
     .map(each => each.text)
 }
 
-fn listed(amendment: Amendment) -> List<Text> {
-  amendment.doubtful_references.map(each => "{each.citation}: {each.words}, {each.reason.name}")
-}
-
 test "a citation is quoted with its noun" {
   text = "A member who is behind in dues under section 6 may not vote for 60 days."
-  expect rewordings(amendment_of(sections([text]), shift))
+  expect rewordings(amendment_of(sections(6, [text]), shift))
     == ["In section 1, strike “section 6” and insert “section 7”."]
 }
 
@@ -32,7 +22,7 @@ test "a list gets one instruction, which stops at its last citation" {
   text = "The Association indemnifies each director for all acts done in good faith "
     + "under Sections 4 and 5 of these bylaws."
 
-  expect rewordings(amendment_of(sections([text]), shift))
+  expect rewordings(amendment_of(sections(6, [text]), shift))
     == ["In section 1, strike “Sections 4 and 5” and insert “Sections 5 and 6”."]
 }
 
@@ -40,11 +30,11 @@ test "citations that stay are given again, and a cross-reference that stays isn'
   text = "Nothing lets the Board waive any duty that a member has under §§ 1, 3 through 5, and 9, "
     + "or under section 2 of the Act."
 
-  amendment = amendment_of(sections([text]), shift)
+  amendment = amendment_of(sections(6, [text]), shift)
   expect rewordings(amendment)
     == ["In section 1, strike “§§ 1, 3 through 5, and 9” and insert “§§ 1, 4 through 6, and 9”."]
 
-  expect listed(amendment) == ["1: 9, no_such_clause", "1: 2, another_document"]
+  expect doubts_of(amendment) == ["1: 9, no_such_clause", "1: 2, another_document"]
 }
 
 test "a short citation is quoted with its noun too" {
@@ -61,7 +51,7 @@ test "a short citation is quoted with its noun too" {
 }
 
 test "repeated cross-references are combined" {
-  clauses = sections([
+  clauses = sections(6, [
     "Dues are paid yearly under section 6.",
     "Text.",
     "The Treasurer keeps the accounts under section 6.",
@@ -72,7 +62,7 @@ test "repeated cross-references are combined" {
 }
 
 test "a short clause is restated" {
-  expect rewordings(amendment_of(sections(["See sections 4 and 5."]), shift))
+  expect rewordings(amendment_of(sections(6, ["See sections 4 and 5."]), shift))
     == ["Restate section 1 to read:\n  See sections 5 and 6."]
 }
 
@@ -80,12 +70,12 @@ fn contract_after(edits: [Edit]) -> Amendment {
   text = "The duties in clauses 3 to 5 survive the end of this agreement, "
     + "and the Board may raise the fee in clause 2 to 4 dollars."
 
-  amendment_of(sections([text]), edits, Style { noun: :clause })
+  amendment_of(sections(6, [text]), edits, Style { noun: :clause })
 }
 
 test "a range with “to” is quoted whole, and an amount after “to” isn't quoted" {
   amendment = contract_after(shift)
-  expect listed(amendment) == []
+  expect doubts_of(amendment) == []
   expect rewordings(amendment) == [
     "In clause 1, strike “clauses 3 to 5” and insert “clauses 4 to 6”.",
     "In clause 1, strike “clause 2” and insert “clause 3”.",
@@ -93,8 +83,8 @@ test "a range with “to” is quoted whole, and an amount after “to” isn't 
 }
 
 test "so is a range that loses a clause, which is listed" {
-  amendment = contract_after([:remove("4"), :number_top_level("1"), update])
-  expect listed(amendment) == ["1: 3 to 5, range_changed"]
+  amendment = contract_after([:remove("4"), sequence, update])
+  expect doubts_of(amendment) == ["1: 3 to 5, range_changed"]
   expect rewordings(amendment)
     == ["In clause 1, strike “clauses 3 to 5” and insert “clauses 3 to 4”."]
 }
@@ -102,7 +92,7 @@ test "so is a range that loses a clause, which is listed" {
 // What's said of some words in a clause that's too long to restate, after a shift and other edits.
 fn told(words: Str, others: [Edit] = []) -> Text {
   text = "Pay {words} {"and so on, ".repeat(9)}to the end."
-  rewordings(amendment_of(sections([text]), shift + others.list()))
+  rewordings(amendment_of(sections(6, [text]), shift + others.list()))
     .map(sentence => sentence.trim_prefix("In section 1, strike ").replace(" and insert ", " > "))
     .join(" ")
 }

@@ -3,6 +3,8 @@
 
 import amendments { Clause, Edit, EditError, NearMatch, Outline }
 import random { Rng }
+import ./answers { instructions_of }
+import ./chance { pick }
 import ./clerk
 
 // The document always has these clauses, and only their words vary.
@@ -12,8 +14,6 @@ const citations: List<Text> = ["1", "1(1)", "1(1)(1)", "1(2)", "2", "3"]
 const vocabulary: List<Text> = ["so", "so", "so", "we", "we", "do", "go", "So", "also", "so-so"]
 
 data Job { words: Map<Text, List<Text>>, edits: List<Edit> }
-
-fn pick(edit rng: Rng, choices: [Text]) -> Text { choices[rng.below(choices.size)] }
 
 fn careless_edit(edit rng: Rng) -> Edit {
   at = if rng.below(30) == 0 { "4" } else { pick(edit rng, citations) }
@@ -284,7 +284,7 @@ fn checked_outcome(seed: i128) -> Text {
     return "{e}"
   }
 
-  instructions = amendment.instructions.map(instruction => instruction.text)
+  instructions = instructions_of(amendment)
   expect verdict == :made(amendment.amended.clauses())
   expect clerk.follow("{original}", instructions) == "{amendment.amended}"
   expect amendment.near_matches == job.left_behind()

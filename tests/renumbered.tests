@@ -4,6 +4,7 @@
 
 import amendments { Clause, Doubt, DoubtfulReference, Edit, Noun, Outline, Style }
 import random { Rng }
+import ./chance { one_in, pick }
 import ./followed
 import ./numerals
 
@@ -21,10 +22,6 @@ type Author {
   listed: List<DoubtfulReference> = [],
 }
 
-fn Author.one_in(edit self, n: Int) -> Bool { @rng.below(n) == 0 }
-
-fn Author.pick(edit self, choices: [Text]) -> Text { choices[@rng.below(choices.size)] }
-
 fn in_parentheses(parts: [Text]) -> Text { parts.map(part => "({part})").join("") }
 
 fn Author.written(self, path: [Text]) -> Text {
@@ -39,17 +36,17 @@ fn Author.add_list(edit self, was: Path, now: Path?) {
   (depth, parent) = (was.size, @written(was))
   count = if depth == 0 {
     2 + @rng.below(6)
-  } else if depth < 3 and @one_in(2) {
+  } else if depth < 3 and one_in(edit @rng, 2) {
     @rng.below(5)
   } else {
     0
   }
 
-  old_numbers = counted_from(@pick(["1", "1", "a", "i", "I"]))[..count].list()
+  old_numbers = counted_from(pick(edit @rng, ["1", "1", "a", "i", "I"]))[..count].list()
 
   // A list is numbered in sequence, or by hand from further on, or it's left alone.
-  (in_sequence, by_hand) = (now is not none and not @one_in(3), @one_in(2))
-  first = if in_sequence { @pick(["1", "1", "08", "a", "A", "i", "I"]) } else { "20" }
+  (in_sequence, by_hand) = (now is not none and not one_in(edit @rng, 3), one_in(edit @rng, 2))
+  first = if in_sequence { pick(edit @rng, ["1", "1", "08", "a", "A", "i", "I"]) } else { "20" }
   if in_sequence {
     @edits.push(
       if depth == 0 { :number_top_level(first) } else { :number_subclauses(parent, first) }
@@ -60,13 +57,13 @@ fn Author.add_list(edit self, was: Path, now: Path?) {
   for old_number in old_numbers {
     path = was + [old_number]
     at = @written(path)
-    if now is some(above) and @one_in(8) {
+    if now is some(above) and one_in(edit @rng, 8) {
       @add_clause(:before(at), above, unused.remove(0), in_sequence)
     }
 
     var new_path: Path? = none
     if now is some(above) {
-      if @one_in(8) {
+      if one_in(edit @rng, 8) {
         @edits.push(:remove(at))
       } else {
         number = if in_sequence or by_hand { unused.remove(0) } else { old_number }
@@ -77,12 +74,12 @@ fn Author.add_list(edit self, was: Path, now: Path?) {
 
     @rows.push(Row { depth, was: path, now: new_path })
     @add_list(path, new_path)
-    if now is some(above) and @one_in(8) {
+    if now is some(above) and one_in(edit @rng, 8) {
       @add_clause(:after(at), above, unused.remove(0), in_sequence)
     }
   }
 
-  if now is some(above) and @one_in(8) {
+  if now is some(above) and one_in(edit @rng, 8) {
     @add_clause(
       if depth == 0 { :end_of_document } else { :end_of(parent) },
       above,
@@ -100,7 +97,7 @@ fn Author.add_clause(
   in_sequence: Bool,
 ) {
   text = "See § 2."
-  children: List<Clause> = if @one_in(3) { [Clause("a", text)] } else { [] }
+  children: List<Clause> = if one_in(edit @rng, 3) { [Clause("a", text)] } else { [] }
   @edits.push(:add(position, Clause(if in_sequence { "1" } else { number }, text, children)))
   path = above + [number]
   @rows.push(Row { depth: above.size, was: none, now: path, new_text: text })
@@ -118,7 +115,7 @@ fn Author.typed(self, cited: Cited) -> Text {
 
 // Most citations are of a clause that's close to the given row.
 fn Author.cited_near(edit self, row: Size) -> Cited {
-  at = if @one_in(3) { @rng.below(@rows.size) } else { row + @rng.below(7) - 3 }
+  at = if one_in(edit @rng, 3) { @rng.below(@rows.size) } else { row + @rng.below(7) - 3 }
   parts = @rows.get(at)?.was else ["77"]
   short_size = 1 + @rng.below(3)
   if parts.size - short_size < @style.dotted_levels { return Cited { parts, is_short: false } }
@@ -187,19 +184,28 @@ fn Author.reference(edit self, row: Size) -> (Text, Text, List<DoubtfulReference
   noun = @style.noun.name
 
   // One cross-reference comes up again and again, so that there are changes to combine.
-  is_usual = @one_in(6)
+  is_usual = one_in(edit @rng, 6)
   leads: List<Text> = ["{noun} ", "§", "§ ", "§§ ", "Sub{noun} ", "{noun.upper_ascii()}S "]
-  lead = if is_usual { leads[0] } else { @pick(leads) }
+  lead = if is_usual { leads[0] } else { pick(edit @rng, leads) }
   is_plural = lead == "§§ " or lead.ends_with("S ")
   joints = shapes[if is_usual { 0 } else { @rng.below(shapes.size) }].map(joint => {
-    if joint == " through " and is_plural { @pick([joint, " to "]) } else { joint }
+    if joint == " through " and is_plural { pick(edit @rng, [joint, " to "]) } else { joint }
   })
 
   amount = if is_plural { " to us" } else { " to 2 dollars" }
-  tail = if is_plural and @one_in(4) {
-    @pick(unread)
+  tail = if is_plural and one_in(edit @rng, 4) {
+    pick(edit @rng, unread)
   } else {
-    @pick(["", "", "", ", 2 times", amount, " of the Act", " of this {noun}", " of these"])
+    pick(edit @rng, [
+      "",
+      "",
+      "",
+      ", 2 times",
+      amount,
+      " of the Act",
+      " of this {noun}",
+      " of these",
+    ])
   }
 
   usual = Cited { parts: @rows.filter_map(each => each.was).last() else [], is_short: false }
@@ -255,23 +261,25 @@ fn Author.reference(edit self, row: Size) -> (Text, Text, List<DoubtfulReference
 // Each sentence begins with a word that's nowhere else, so that an edit can point to it.
 fn Author.write_text(edit self, row: Size) {
   at = @written(@rows[row].was else return)
-  is_rewritten = @one_in(12)
+  is_rewritten = one_in(edit @rng, 12)
   is_passed_over = is_rewritten or @rows[row].now is none
   var sentences = List<Text>(), new_sentences = List<Text>()
   for n in 0..@rng.below(3) {
     (text, new_text, entries) = @reference(row)
-    (word, rest) =
-      ("Note{row}n{n}x", @pick([".", "; all 3 of us have to sign our names to it each year."]))
+    (word, rest) = (
+      "Note{row}n{n}x",
+      pick(edit @rng, [".", "; all 3 of us have to sign our names to it each year."]),
+    )
     sentences.push("{word} {text}{rest}")
     if is_passed_over { continue }
 
-    if @one_in(10) {
+    if one_in(edit @rng, 10) {
       @edits.push(:replace(at, "{word} {text}", "See § 1"))
       new_sentences.push("See § 1{rest}")
       continue
     }
 
-    new_word = if @one_in(5) { @pick(["", "Take good note of"]) } else { word }
+    new_word = if one_in(edit @rng, 5) { pick(edit @rng, ["", "Take good note of"]) } else { word }
     if new_word != word { @edits.push(:replace(at, word, new_word)) }
     new_sentences.push("{new_word} {new_text}{rest}".trim())
     @listed.extend(entries)

@@ -1,7 +1,7 @@
 // Numbering a list in sequence, and the instruction that renumbers a run of neighbors.
 
-import amendments { Clause, Edit, EditError, Style }
-import ./followed { amendment_of }
+import amendments { Clause, Edit, EditError, Outline, Style }
+import ./followed { amendment_of, instructions_for }
 
 // Takes numbers with spaces between them.
 fn numbered(numbers: Str) -> List<Clause> { numbers.words().map(number => Clause(number, "Text.")) }
@@ -75,10 +75,6 @@ test "a list that's already in sequence, or is empty, needs no instructions" {
   expect "{amendment_of(long_list(), edits)}" == "No changes."
 }
 
-fn said(clauses: [Clause], edits: [Edit], style: Style = Style {}) -> List<Text> {
-  amendment_of(clauses, edits, style).instructions.map(instruction => instruction.text)
-}
-
 test "three neighbors are renumbered by one instruction, even if it was done by hand" {
   in_sequence: List<Edit> = [
     :add(:after("2"), Clause("1", "Guests may attend.")),
@@ -92,48 +88,49 @@ test "three neighbors are renumbered by one instruction, even if it was done by 
   ]
 
   insertion = "After section 2, insert:\n  3  Guests may attend."
-  expect said(numbered("1 2 3 4 5"), each(in_sequence, by_hand))
+  expect instructions_for(Outline(numbered("1 2 3 4 5")), each(in_sequence, by_hand))
     == [insertion, "Renumber sections 3 through 5 as 4 through 6."]
 
-  expect said(numbered("1 2 3 4"), in_sequence)
+  expect instructions_for(Outline(numbered("1 2 3 4")), in_sequence)
     == [insertion, "Renumber section 3 as 4.", "Renumber section 4 as 5."]
 }
 
 test "a run may change from one way of counting to another" {
-  expect said(long_list(), [:number_subclauses("1", "a")])
+  expect instructions_for(Outline(long_list()), [:number_subclauses("1", "a")])
     == ["Renumber sections 1(1) through 1(28) as (a) through (bb)."]
 
-  expect said(numbered("h i ii iii"), [:number_top_level("1")])
+  expect instructions_for(Outline(numbered("h i ii iii")), [:number_top_level("1")])
     == ["Renumber section h as 1.", "Renumber sections i through iii as 2 through 4."]
 }
 
 test "a run ends at a gap, a removed clause or a number that stays" {
-  expect said(numbered("2 3 5 6 7"), [:number_top_level("1")]) == [
+  expect instructions_for(Outline(numbered("2 3 5 6 7")), [:number_top_level("1")]) == [
     "Renumber section 2 as 1.",
     "Renumber section 3 as 2.",
     "Renumber sections 5 through 7 as 3 through 5.",
   ]
 
-  expect said(numbered("2 3 3A 4"), [:remove("3A"), :number_top_level("1")]) == [
-    "Renumber section 2 as 1.",
-    "Renumber section 3 as 2.",
-    "Strike section 3A.",
-    "Renumber section 4 as 3.",
-  ]
+  expect instructions_for(Outline(numbered("2 3 3A 4")), [:remove("3A"), :number_top_level("1")])
+    == [
+      "Renumber section 2 as 1.",
+      "Renumber section 3 as 2.",
+      "Strike section 3A.",
+      "Renumber section 4 as 3.",
+    ]
 
-  expect said(long_list(), [:number_subclauses("1", "01")])
+  expect instructions_for(Outline(long_list()), [:number_subclauses("1", "01")])
     == ["Renumber sections 1(1) through 1(9) as (01) through (09)."]
 }
 
 test "a run speaks of subclauses if any of them prints its parent's number" {
   clauses = numbered("2") + [Clause("3", "Text.", numbered("2 3 4"))] + numbered("4")
   edits: List<Edit> = [:number_top_level("1"), :number_subclauses("3", "1")]
-  expect said(clauses, edits, Style { dotted_levels: 2 }) == [
+  expect instructions_for(Outline(clauses, Style { dotted_levels: 2 }), edits) == [
     "Renumber sections 2 through 4 as 1 through 3, and their subsections to match.",
     "Renumber sections 3.2 through 3.4 as 2.1 through 2.3.",
   ]
 
-  expect said(clauses, edits) == [
+  expect instructions_for(Outline(clauses), edits) == [
     "Renumber sections 2 through 4 as 1 through 3.",
     "Renumber sections 3(2) through 3(4) as (1) through (3).",
   ]

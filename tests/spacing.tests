@@ -4,6 +4,7 @@ import amendments { Clause, Edit, Outline }
 import random { Rng }
 import unicode
 import ./followed { amended }
+import ./samples { instruction_in_long_clause, too_long_to_restate }
 import ./typist { Piece }
 
 fn replaced(text: Str, replacements: [(Str, Str)]) -> Text {
@@ -131,35 +132,37 @@ test "an action that a caller wrote is spaced in the same way, if it only strike
 }
 
 test "a rewritten text can still join two words, or have a space by a dash" {
-  rest = "So it was agreed by us all on the day shown below."
-  supplied = each("The color (net)—is red. {rest}", "The colo(u)r —is red. {rest}")
-  expect amended("The colo(u)r (net)—is red. {rest}", [:rewrite("1", supplied)]) == supplied
+  supplied = too_long_to_restate(each("The color (net)—is red.", "The colo(u)r —is red."))
+  text = too_long_to_restate("The colo(u)r (net)—is red.")
+  expect amended(text, [:rewrite("1", supplied)]) == supplied
 }
 
-// Returns the instruction for one replacement, in a clause that's too long to be restated.
-fn said(text: Str, words: Str, insert: Str) -> Text {
-  original = Outline([Clause("1", "{text} So it was agreed by us all on the day shown below.")])
-  amendments.amend(original, [:replace("1", words, insert)]).instructions[0].text
+fn instruction(text: Str, words: Str, insert: Str) -> Text {
+  instruction_in_long_clause(text, :replace("1", words, insert))
 }
 
 test "spacing that a person wouldn't guess is shown in the instruction" {
-  expect said("See rule 3(b).", "3", "") == "In section 1, strike “rule 3(b)” and insert “rule(b)”."
-  expect said("Pay $5 each.", "5", "") == "In section 1, strike “$5 each” and insert “$each”."
-  expect said("Use form A now.", "A", "A.5") == "In section 1, strike “A now” and insert “A.5 now”."
-  expect said("Tax is .5 now.", "is .5", "is .(5)")
+  expect instruction("See rule 3(b).", "3", "")
+    == "In section 1, strike “rule 3(b)” and insert “rule(b)”."
+  expect instruction("Pay $5 each.", "5", "")
+    == "In section 1, strike “$5 each” and insert “$each”."
+  expect instruction("Use form A now.", "A", "A.5")
+    == "In section 1, strike “A now” and insert “A.5 now”."
+  expect instruction("Tax is .5 now.", "is .5", "is .(5)")
     == "In section 1, strike “is .5” and insert “is .(5)”."
-  expect said("Titre : Nom.", ":", "bis :")
+  expect instruction("Titre : Nom.", ":", "bis :")
     == "In section 1, strike “: Nom” and insert “bis : Nom”."
-  expect said("Pay ( , or", "(", "( now") == "In section 1, strike “Pay (” and insert “Pay ( now”."
+  expect instruction("Pay ( , or", "(", "( now")
+    == "In section 1, strike “Pay (” and insert “Pay ( now”."
 }
 
 test "a strike is told plainly where anyone would close it up in the same way" {
-  expect said("Pay the \"annual fee\".", "annual", "") == "In section 1, strike “annual”."
-  expect said("Pay the \"annual fee\".", "fee", "") == "In section 1, strike “fee”."
-  expect said("Pay ten dollars—in cash.", "dollars", "") == "In section 1, strike “dollars”."
-  expect said("Pay (net)—in cash.", "(net)", "") == "In section 1, strike “(net)”."
-  expect said("Pay the \"$5 fee\".", "$5", "") == "In section 1, strike “$5”."
-  expect said("Pay at US$.50 each.", "US$", "") == "In section 1, strike “US$”."
+  expect instruction("Pay the \"annual fee\".", "annual", "") == "In section 1, strike “annual”."
+  expect instruction("Pay the \"annual fee\".", "fee", "") == "In section 1, strike “fee”."
+  expect instruction("Pay ten dollars—in cash.", "dollars", "") == "In section 1, strike “dollars”."
+  expect instruction("Pay (net)—in cash.", "(net)", "") == "In section 1, strike “(net)”."
+  expect instruction("Pay the \"$5 fee\".", "$5", "") == "In section 1, strike “$5”."
+  expect instruction("Pay at US$.50 each.", "US$", "") == "In section 1, strike “US$”."
 }
 
 test "a strike closes up inside single quotation marks" {
@@ -169,29 +172,31 @@ test "a strike closes up inside single quotation marks" {
   expect replaced("Pay the ‘fee (net)’ in May of each year.", [("(net)", "")])
     == "Pay the ‘fee’ in May of each year."
 
-  expect said("Pay the ‘annual fee’.", "annual", "") == "In section 1, strike “annual”."
-  expect said("Pay the 'annual fee'.", "fee", "") == "In section 1, strike “fee”."
-  expect said("Count a Board member's vote.", "member", "") == "In section 1, strike “member”."
+  expect instruction("Pay the ‘annual fee’.", "annual", "") == "In section 1, strike “annual”."
+  expect instruction("Pay the 'annual fee'.", "fee", "") == "In section 1, strike “fee”."
+  expect instruction("Count a Board member's vote.", "member", "")
+    == "In section 1, strike “member”."
 }
 
 test "spacing at a dash or a straight quotation mark is shown if a person wouldn't guess it" {
-  expect said("Pay (net)–in cash.", "(net)", "")
+  expect instruction("Pay (net)–in cash.", "(net)", "")
     == "In section 1, strike “Pay (net)–in” and insert “Pay –in”."
 
-  expect said("Pay the '$5 fee'.", "$5", "")
+  expect instruction("Pay the '$5 fee'.", "$5", "")
     == "In section 1, strike “'$5 fee'” and insert “' fee'”."
-  expect said("Ask the \"Board\"s clerk.", "s", "")
+  expect instruction("Ask the \"Board\"s clerk.", "s", "")
     == "In section 1, strike “s clerk” and insert “clerk”."
-  expect said("Pay in cash.", "Pay", "Pay —now")
+  expect instruction("Pay in cash.", "Pay", "Pay —now")
     == "In section 1, strike “Pay” and insert “Pay —now”."
-  expect said("Pay in cash.", "cash", "full— cash")
+  expect instruction("Pay in cash.", "cash", "full— cash")
     == "In section 1, strike “cash” and insert “full— cash”."
 }
 
 test "an insertion is told plainly where its quotation marks and dashes are spaced as usual" {
-  expect said("Pay in cash.", "Pay", "Pay \"dues\"")
+  expect instruction("Pay in cash.", "Pay", "Pay \"dues\"")
     == "In section 1, insert “\"dues\"” after “Pay”."
-  expect said("Pay in cash.", "Pay", "Pay — now —") == "In section 1, insert “— now —” after “Pay”."
+  expect instruction("Pay in cash.", "Pay", "Pay — now —")
+    == "In section 1, insert “— now —” after “Pay”."
 }
 
 // Each word is one character, and the old and new ones differ, so it's plain when they run

@@ -3,6 +3,7 @@
 
 import amendments { Clause, Edit, Outline }
 import random { Rng }
+import ./chance { pick }
 import ./followed { amended }
 
 const marks: List<Text> = [
@@ -13,8 +14,6 @@ const marks: List<Text> = [
 const firsts: List<Text> = ["]", "[x]", "x]", "[x", "x"]
 const seconds: List<Text> = ["\{", "\{y}", "y}", "\{y", "y"]
 const thirds: List<Text> = ["<", "<z>", "z>", "<z", "z"]
-
-fn pick(edit rng: Rng, choices: [Text]) -> Text { choices[rng.below(choices.size)] }
 
 fn some_marks(edit rng: Rng) -> Text {
   List.filled_by(rng.below(3), _ => pick(edit rng, marks)).join("")

@@ -3,7 +3,9 @@
 
 import amendments { Action, Clause, Edit, Part }
 import random { Rng }
+import ./chance { pick }
 import ./followed
+import ./samples { sections, shift }
 
 // A word or a mark. `cites` is its number, if it's a citation.
 data Token { start: Size, end: Size, cites: Int?, is_edited: Bool = false }
@@ -14,9 +16,7 @@ data Reference { first: Size, last: Size, updated: Text }
 
 type Draft { text: Text = "", tokens: List<Token> = [], references: List<Reference> = [] }
 
-fn pick(edit rng: Rng, choices: [Text]) -> Text { choices[rng.below(choices.size)] }
-
-// Each job puts a new section after 1, of four.
+// What the shift makes of a number, in a document of four sections.
 fn shifted(number: Int) -> Int {
   if 2 <= number <= 4 { number + 1 } else { number }
 }
@@ -109,15 +109,9 @@ fn quotations(action: Action, at: Str, text: Str) -> List<(Size, Size, Text)> {
 fn checked_tellings(seed: i128) -> List<Text> {
   var rng = random.new(seed)
   var drafts = List.filled_by(4, _ => drafted(edit rng))
-  var edits: List<Edit> = [
-    :add(:after("1"), Clause("2", "Text.")),
-    :number_top_level("1"),
-    :update_cross_references,
-  ]
-
+  var edits = copy shift
   for n, edit draft in drafts { edits.append(draft.edits(edit rng, "{n + 1}")) }
-  amendment =
-    followed.amendment_of(List.filled_by(4, n => Clause("{n + 1}", drafts[n].text)), edits)
+  amendment = followed.amendment_of(sections(4, drafts.map(draft => draft.text)), edits)
 
   var tellings = List<Text>()
   for n, draft in drafts {

@@ -1,13 +1,11 @@
 // Text from a word processor or a PDF, which has characters that can't be told apart on paper.
 
-import amendments { Clause, Edit, EditError, Outline }
+import amendments { Amendment, Clause, Edit, EditError, Outline }
 import random { Rng }
+import ./answers { instructions_of, near_matches_of }
 import ./clerk
-import ./followed
-
-fn amended(text: Str, edits: [Edit]) -> Text {
-  amendments.amend(Outline([Clause("1", text)]), edits).amended.clauses()[0].text
-}
+import ./followed { amended }
+import ./samples { instruction_in_long_clause }
 
 test "a typeset hyphen holds a word together" {
   hyphen = each("\u{2010}", "\u{2011}")
@@ -29,22 +27,20 @@ test "an invisible character isn't a word that could run into another" {
   expect amended("Send e/mail.", [:replace("1", "/", "\u{ad}")]) == "Send e\u{ad}mail."
 }
 
-// Returns the instruction for one edit, in a clause that's too long to be restated.
-fn said(text: Str, asked: Edit) -> Text {
-  original = Outline([Clause("1", "{text} So it was agreed by us all on the day shown below.")])
-  amendments.amend(original, [asked]).instructions[0].text
-}
-
 test "a quotation isn't one that a person also finds with a ligature in it" {
-  expect said("A fine is due, and the \u{fb01}ne is $5.", :replace_nth("1", 1, "fine", "fee"))
-    == "In section 1, strike “A fine” and insert “A fee”."
+  expect instruction_in_long_clause(
+    "A fine is due, and the \u{fb01}ne is $5.",
+    :replace_nth("1", 1, "fine", "fee"),
+  ) == "In section 1, strike “A fine” and insert “A fee”."
 }
 
 test "nor with other capitals or another dash" {
-  expect said("Die Straße und eine STRASSE.", :replace("1", "Straße", "Gasse"))
-    == "In section 1, strike “Straße und” and insert “Gasse und”."
+  expect instruction_in_long_clause(
+    "Die Straße und eine STRASSE.",
+    :replace("1", "Straße", "Gasse"),
+  ) == "In section 1, strike “Straße und” and insert “Gasse und”."
 
-  expect said("Set -5 in May or −5 in June.", :replace("1", "-5", "5"))
+  expect instruction_in_long_clause("Set -5 in May or −5 in June.", :replace("1", "-5", "5"))
     == "In section 1, strike “Set -5” and insert “Set 5”."
 }
 
@@ -60,9 +56,8 @@ test "a replacement reaches words that look just the same on paper" {
 }
 
 test "a replacement reaches a word that ends with a ligature" {
-  expect followed.amended("The sta\u{fb00} and the staff vote.", [
-    :replace_throughout("staff", "employees"),
-  ]) == "The employees and the employees vote."
+  expect amended("The sta\u{fb00} and the staff vote.", [:replace_throughout("staff", "employees")])
+    == "The employees and the employees vote."
 }
 
 // Every Latin ligature that a typesetter uses, and its letters.
@@ -101,14 +96,22 @@ test "the shape of an apostrophe doesn't hide a word" {
 }
 
 test "an instruction quotes the original's apostrophe, and inserts the edit's" {
-  expect said("The Chair can’t vote.", :replace("1", "can't", "won't"))
+  expect instruction_in_long_clause("The Chair can’t vote.", :replace("1", "can't", "won't"))
     == "In section 1, strike “can’t” and insert “won't”."
 }
 
+// The clerk knows nothing of invisible characters, so here it only gets what's on paper.
+fn follow_on_paper(original: Outline, amendment: Amendment) {
+  instructions = instructions_of(amendment).map(text => on_paper(text))
+  expect clerk.follow(on_paper("{original}"), instructions) == on_paper("{amendment.amended}")
+}
+
 test "an invisible character at the end of a word doesn't hide a space" {
-  text = "Pay the \u{200b}fee\u{200e}, and go."
-  expect amended(text, [:replace("1", "fee", "")]) == "Pay the\u{200e}, and go."
-  expect amended(text, [:replace("1", "fee", ", or levy")]) == "Pay the, or levy\u{200e}, and go."
+  original = Outline([Clause("1", "Pay the \u{200b}fee\u{200e}, and go.")])
+  insert = each("", ", or levy")
+  amendment = amendments.amend(original, [:replace("1", "fee", insert)])
+  expect "{amendment.amended}" == "1  Pay the{insert}\u{200e}, and go."
+  follow_on_paper(original, amendment)
 }
 
 // Each way of typing something, and how it prints.
@@ -183,15 +186,12 @@ fn edit_pair(edit rng: Rng) -> (Edit, Edit) {
   }
 }
 
-// Returns the amended outline and its near matches as they print, or the refusal. The clerk only
-// sees what's on paper.
+// Returns the amended outline and its near matches as they print, or the refusal.
 fn outcome(texts: [Text], edits: [Edit]) -> Text {
   original = Outline([Clause("1", texts[0]), Clause("2", texts[1])])
   amendment = amendments.amend(original, edits) catch e { return "{e}" }
-  instructions = amendment.instructions.map(instruction => on_paper(instruction.text))
-  expect clerk.follow(on_paper("{original}"), instructions) == on_paper("{amendment.amended}")
-  left = amendment.near_matches.map(near => "{near.index} {near.citation} {near.words}")
-  on_paper("{amendment.amended}\n{left.join("\n")}")
+  follow_on_paper(original, amendment)
+  on_paper("{amendment.amended}\n{near_matches_of(amendment).join("\n")}")
 }
 
 test "typesetting never changes what edits do, or what a person makes of the instructions" (
@@ -222,12 +222,12 @@ test "old words match whatever the shape of their apostrophes, and the rest stay
   shapes = ["'", "’"].map(mark => words[0].replace("’", "'").replace("'", mark))
   (text, asked) = (words.join(" or "), shapes[rng.below(2)])
   insert = with_apostrophes(edit rng, 1)[0].upper_ascii()
-  expect followed.amended(text, [:replace_throughout(asked, insert)])
+  expect amended(text, [:replace_throughout(asked, insert)])
     == words.map(word => if shapes.has(word) { insert } else { word }).join(" or ")
 
   places = List.filled_by(words.size, at => at).filter(at => shapes.has(words[at]))
   nth = 1 + rng.below(places.size)
   var intended = copy words
   intended[places[nth - 1]] = insert
-  expect followed.amended(text, [:replace_nth("1", nth, asked, insert)]) == intended.join(" or ")
+  expect amended(text, [:replace_nth("1", nth, asked, insert)]) == intended.join(" or ")
 }

@@ -2,6 +2,7 @@
 
 import amendments { Clause, Edit, NearMatch }
 import random { Rng }
+import ./chance { pick }
 import ./followed { amended, amendment_of }
 
 test "replacing a number leaves the times and dates that have its digits" {
@@ -100,8 +101,6 @@ const name_links: List<Text> = [".", "@", "-", "_"]
 
 const address_starts: List<Text> = ["http://", "https://", "www.", "HTTPS://", "Www."]
 const address_links: List<Text> = ["/", "/", "?", "=", "&", "#", "/~", ":", "%", "_(", ")/", "--"]
-
-fn pick(edit rng: Rng, choices: [Text]) -> Text { choices[rng.below(choices.size)] }
 
 // Makes up something that a person reads as one word, out of parts that are words by themselves.
 fn made_up_word(edit rng: Rng) -> Text {
