@@ -178,9 +178,18 @@ const shapes: List<List<Text>> = [
 // Ways for a list to go on that a person reads, and the package doesn't.
 const unread: List<Text> = [", 2, 3", " & 2", " – 3", " and/or 2", " (Dues) and 2", "; 3"]
 
-// Makes up a cross-reference for a row. Returns it as it is and as it should become, and its
-// entries.
-fn Author.reference(edit self, row: Size) -> (Text, Text, List<DoubtfulReference>) {
+// A cross-reference. Each citation is followed by its joint, and the last by the `tail`.
+data Reference {
+  lead: Text,
+  is_plural: Bool,
+  citations: List<Cited>,
+  joints: List<Text>,
+  tail: Text,
+}
+
+fn Reference.is_elsewhere(self) -> Bool { @tail == " of the Act" }
+
+fn Author.made_up_reference(edit self, row: Size) -> Reference {
   noun = @style.noun.name
 
   // One cross-reference comes up again and again, so that there are changes to combine.
@@ -210,52 +219,72 @@ fn Author.reference(edit self, row: Size) -> (Text, Text, List<DoubtfulReference
 
   usual = Cited { parts: @rows.filter_map(each => each.was).last() else [], is_short: false }
   citations = List.filled_by(joints.size + 1, _ => if is_usual { usual } else { @cited_near(row) })
+  Reference { lead, is_plural, citations, joints, tail }
+}
 
-  here = @rows[row].was else []
-  targets = @named(@rows.map(each => each.was), here, citations)
-  var updated = copy citations, reasons = List<Doubt?>()
-  for i, target in targets {
-    if tail == " of the Act" {
-      reasons.push(:another_document)
-    } else if is_plural and citations.size == 1 {
-      reasons.push(:partly_read)
-    } else if target is some(at) and @rows[at].now is some(path) {
-      updated[i].parts = path.last_items(citations[i].parts.size).list()
-      reasons.push(none)
-    } else {
-      reasons.push(if target is none { :no_such_clause } else { :removed })
+fn Author.text_of(self, reference: Reference) -> Text {
+  var text = reference.lead
+  for i, cited in reference.citations {
+    text.add(@typed(cited) + (reference.joints.get(i) else reference.tail))
+  }
+
+  text
+}
+
+// The rows that a row's cross-reference names in the original.
+fn Author.targets_of(self, row: Size, reference: Reference) -> List<Size?> {
+  @named(@rows.map(each => each.was), @rows[row].was else [], reference.citations)
+}
+
+fn Author.reason_to_stay(self, reference: Reference, target: Size?) -> Doubt? {
+  if reference.is_elsewhere() { return :another_document }
+  if reference.is_plural and reference.citations.size == 1 { return :partly_read }
+  at = target else return :no_such_clause
+  if @rows[at].now is none { :removed } else { none }
+}
+
+// What a row's cross-reference should become.
+fn Author.updated(self, row: Size, reference: Reference) -> Reference {
+  var citations = copy reference.citations
+  for i, target in @targets_of(row, reference) {
+    if @reason_to_stay(reference, target) is none
+        and target is some(at)
+        and @rows[at].now is some(path) {
+      citations[i].parts = path.last_items(citations[i].parts.size).list()
     }
   }
 
-  new_targets = @named(@rows.map(each => each.now), @rows[row].now else [], updated)
-  var text = lead, new_text = lead, entries = List<DoubtfulReference>()
-  for i, cited in citations {
-    (words, joint) = (@typed(cited), joints.get(i) else tail)
-    text.add(words + joint)
-    new_text.add(@typed(updated[i]) + joint)
+  Reference { ..reference, citations }
+}
+
+// What should be listed for a row's cross-reference.
+fn Author.entries_for(self, row: Size, reference: Reference) -> List<DoubtfulReference> {
+  citation = @written(@rows[row].was else [])
+  targets = @targets_of(row, reference)
+  new_targets =
+    @named(@rows.map(each => each.now), @rows[row].now else [], @updated(row, reference).citations)
+
+  var entries = List<DoubtfulReference>()
+  for i, cited in reference.citations {
+    words = @typed(cited)
 
     // Whatever the other rules say, a citation that has come to name another clause is listed.
-    doubt: Doubt? = reasons[i]
+    doubt: Doubt? = @reason_to_stay(reference, targets[i])
       else if new_targets[i] != targets[i] { :loses_its_clause } else { none }
-    if doubt is some(reason) {
-      entries.push(DoubtfulReference { citation: @written(here), words, reason })
-    }
+    if doubt is some(reason) { entries.push(DoubtfulReference { citation, words, reason }) }
 
-    if joint is " through " | " to "
-        and tail != " of the Act"
+    if reference.joints.get(i) is some(joint)
+        and joint is " through " | " to "
+        and not reference.is_elsewhere()
         and targets[i] is some(one)
         and targets[i + 1] is some(other)
         and @is_range_changed(one, other) {
-      range = "{words}{joint}{@typed(citations[i + 1])}"
-      entries.push(DoubtfulReference {
-        citation: @written(here),
-        words: range,
-        reason: :range_changed,
-      })
+      range = "{words}{joint}{@typed(reference.citations[i + 1])}"
+      entries.push(DoubtfulReference { citation, words: range, reason: :range_changed })
     }
   }
 
-  (text, new_text, entries)
+  entries
 }
 
 // Each sentence begins with a word that's nowhere else, so that an edit can point to it.
@@ -265,7 +294,8 @@ fn Author.write_text(edit self, row: Size) {
   is_passed_over = is_rewritten or @rows[row].now is none
   var sentences = List<Text>(), new_sentences = List<Text>()
   for n in 0..@rng.below(3) {
-    (text, new_text, entries) = @reference(row)
+    reference = @made_up_reference(row)
+    text = @text_of(reference)
     (word, rest) = (
       "Note{row}n{n}x",
       pick(edit @rng, [".", "; all 3 of us have to sign our names to it each year."]),
@@ -281,8 +311,8 @@ fn Author.write_text(edit self, row: Size) {
 
     new_word = if one_in(edit @rng, 5) { pick(edit @rng, ["", "Take good note of"]) } else { word }
     if new_word != word { @edits.push(:replace(at, word, new_word)) }
-    new_sentences.push("{new_word} {new_text}{rest}".trim())
-    @listed.extend(entries)
+    new_sentences.push("{new_word} {@text_of(@updated(row, reference))}{rest}".trim())
+    @listed.append(@entries_for(row, reference))
   }
 
   text = sentences.join(" ")
