@@ -17,7 +17,7 @@ test "no character can be told from its capital, or from what Unicode says it st
   }
 }
 
-test "nor can one dash from another, or one quotation mark from another of its kind" {
+test "all dashes blur alike, and so do all quotation marks of one kind" {
   for marks in ["-‐‑‒–—―−", "'‘’‚‛ʼ′", "\"“”„\u{201f}"] {
     expect blur(marks) == marks[..1].repeat(marks.char_count())
   }

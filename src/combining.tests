@@ -22,7 +22,7 @@ test "a part isn't named if some appearance in it is left unchanged" {
   expect cover_of("dues", [1, 2]) == Cover { parts: [:clause("1(a)")], covered: [1] }
 }
 
-test "nor if it has a near match, or a subclause with that number" {
+test "a part isn't named if it has a near match, or a subclause whose number is the phrase" {
   expect cover_of("dues", [1, 1, 2, 4]).parts == [:clause("1"), :opening_words("2")]
   expect cover_of("(a)", [3, 5]).parts == [:clause("1(b)"), :clause("2(a)")]
 }

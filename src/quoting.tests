@@ -19,12 +19,12 @@ test "a quotation grows until it's found in only one place" {
   expect quotes("pay the fee now or the fee later", "fee", [2]) == "[fee later]"
 }
 
-test "it also grows past near matches" {
+test "a quotation grows past near matches" {
   expect quotes("give written notice ten days before", "ten", [1]) == "[ten days]"
   expect quotes("Members elect members yearly", "members", [1]) == "[elect members]"
 }
 
-test "an occurrence is named when the words around it repeat too" {
+test "a quotation names its occurrence when the words around it repeat" {
   expect quotes("we agree to pay the fee in full on demand; ".repeat(3) + "end", "fee", [2])
     == "[fee]#2"
 }

@@ -71,7 +71,7 @@ test "a short citation is sought in its own clause, and then on up" {
   expect named("§ (b)(ii), § (a)(ii)") == "3(b)(ii) ?"
 }
 
-test "in a list or range, it takes the place of the last part of the one before" {
+test "in a list or range, a short citation takes the place of the last part of the one before" {
   expect named("§§ 4(a) and (b); §§ 3(b)(i) through (ii)") == "? 4(b) 3(b)(i) 3(b)(ii)"
   expect named("§§ (b) and (c); §§ (i) and (b); §§ (z) and (b)") == "3(b) 3(c) 3(a)(i) ? ? 3(b)"
   expect named("§§ 3(a), (b)(i) and (ii)") == "3(a) 3(b)(i) 3(b)(ii)"

@@ -8,7 +8,7 @@ fn said(action: Action, style: Style = Style {}) -> Text {
   Writer(original, revision).sentence(action)
 }
 
-test "changes of wording" {
+test "a change of wording says where to look, and what to strike or insert" {
   expect said(:reword(:only(:clause("1(a)")), "ten", :replace("six")))
     == "In section 1(a), strike “ten” and insert “six”."
 
@@ -24,7 +24,7 @@ test "changes of wording" {
       + "insert “due” after “fee” each place it appears."
 }
 
-test "restatements" {
+test "a restatement says whether it's of a whole clause or just its opening words" {
   expect said(:restate("1(a)", "New.")) == "Restate section 1(a) to read:\n  New."
   expect said(:restate("1(a)", "")) == "Strike all the words of section 1(a), and keep its number."
   expect said(:restate("2", "Fees:")) == "Restate the opening words of section 2 to read:\n  Fees:"
@@ -32,7 +32,7 @@ test "restatements" {
   expect said(:restate("1", "Fees:")) == "Give section 1 these opening words:\n  Fees:"
 }
 
-test "whole clauses" {
+test "an instruction inserts, strikes or renumbers a whole clause by its citation" {
   new = [Clause("b", "New:", [Clause("i", "one.")])]
   expect said(:insert(:after("1(a)"), new))
     == "In section 1, after subsection (a), insert:\n  (b)  New:\n    (i)  one."

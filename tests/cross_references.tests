@@ -121,7 +121,7 @@ test "a citation follows each of its parts, in the document's own noun and style
   ]
 }
 
-test "the changes are combined like any replacement" {
+test "updated citations are combined like any replacement" {
   clauses = sections(3, ["Dues are set under section 3.", "Fines are set under section 3 too."])
   expect instructions_of(amendment_of(clauses, [:renumber("3", "4"), update])) == [
     "Throughout the document, strike “section 3” each place it appears and insert “section 4”.",
@@ -160,7 +160,7 @@ test "a bad number is blamed on its own clause, and not on one that cites it" {
   )
 }
 
-test "an entry has its clause's original citation, the words as typed and the first reason" {
+test "a doubtful reference has its clause's original citation, its typed words and one reason" {
   clauses = sections(2, ["Text.", "See §§ 1 and 9 of the Act, and § 9\u{200b}(z)."])
   expect doubts_of(amendment_of(clauses, [:remove("1"), sequence, update]))
     == ["2: 1, another_document", "2: 9, another_document", "2: 9\u{200b}(z), no_such_clause"]
@@ -235,7 +235,7 @@ test "a short citation is listed if a nearer clause comes to have its number" {
     == ["See subsection (i).", "1(a): (b), loses_its_clause"]
 }
 
-test "it's listed if the citation before it comes to lead elsewhere" {
+test "a short citation is listed if the one before it comes to lead elsewhere" {
   text = "See sections 3(a) and (b)."
   edits: List<Edit> = [:remove("3(a)"), :number_subclauses("3", "a")]
   expect outcome_in_1a(text, edits) == ["See sections 3(a) and (a).", "1(a): 3(a), removed"]
@@ -249,7 +249,7 @@ test "it's listed if the citation before it comes to lead elsewhere" {
     == ["See the Act and (b).", "1(a): (b), loses_its_clause"]
 }
 
-test "it isn't listed if other edits leave it leading to its clause" {
+test "a short citation isn't listed if other edits leave it leading to its clause" {
   expect outcome_in_1a("See sections 3(a) and (b).", [
     :renumber("3", "40"),
     :replace("1", "3", "40"),
@@ -305,7 +305,7 @@ test "a lone citation after a plural stays, and is listed whether or not its cla
   expect doubts_of(shifted(text)) == ["4", "1", "3", "4"].map(words => "1: {words}, partly_read")
 }
 
-test "it isn't listed if it's passed over, and a list isn't lone because the rest of it is" {
+test "a citation that's passed over isn't listed as partly read, and still counts in its list" {
   text = "See sections 4, 5, 6, and see sections 2 and 3."
   amendment = shifted(text, [:replace("1", "4, 5, 6", "5, 6, 7")])
   expect first_text(amendment) == "See sections 5, 6, 7, and see sections 3 and 4."
@@ -316,7 +316,7 @@ test "it isn't listed if it's passed over, and a list isn't lone because the res
   expect doubts_of(halved) == []
 }
 
-test "only citing another document comes ahead of being partly read" {
+test "of the reasons for listing, only citing another document comes ahead of being partly read" {
   amendment = shifted("See §§ 2 of the Act, §§ 9, §§ 4-6, §§ 3 and section(s) 2.", [:remove("3")])
   expect first_text(amendment) == "See §§ 2 of the Act, §§ 9, §§ 4-6, §§ 3 and section(s) 3."
   expect doubts_of(amendment)
@@ -340,7 +340,7 @@ test "a citation that my edit points at another document is updated, and listed"
   expect doubts_of(renamed) == []
 }
 
-test "it's listed even if its number stays, or the edits change how its cross-reference reads" {
+test "a citation pointed at another document is listed, even if its number stays or its list changes" {
   expect doubts_of(shifted("See section 1 now.", [:replace("1", "now", "of the Act")]))
     == ["1: 1, loses_its_clause"]
 

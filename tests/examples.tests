@@ -183,7 +183,7 @@ test "the same words with different replacements aren't combined" {
     ]
 }
 
-test "a combined quotation grows past near matches too" {
+test "a combined quotation grows past near matches" {
   original = Outline([
     Clause("1", "Give written word within ten days."),
     Clause("2", "Fines are often paid after ten days."),

@@ -37,7 +37,7 @@ test "citations that stay are given again, and a cross-reference that stays isn'
   expect doubts_of(amendment) == ["1: 9, no_such_clause", "1: 2, another_document"]
 }
 
-test "a short citation is quoted with its noun too" {
+test "a short citation is quoted with its noun" {
   text = "The Board may waive a late fee under subsection (a) for hardship."
   clauses = [Clause("1", "Text.", [Clause("a", "Text."), Clause("b", text)])]
   edits: List<Edit> = [
@@ -61,7 +61,7 @@ test "repeated cross-references are combined" {
     == ["Throughout the document, strike “section 6” each place it appears and insert “section 7”."]
 }
 
-test "a short clause is restated" {
+test "a short clause is restated when its cross-reference changes" {
   expect rewordings(amendment_of(sections(6, ["See sections 4 and 5."]), shift))
     == ["Restate section 1 to read:\n  See sections 5 and 6."]
 }
@@ -82,7 +82,7 @@ test "a range with “to” is quoted whole, and an amount after “to” isn't 
   ]
 }
 
-test "so is a range that loses a clause, which is listed" {
+test "a range that loses a clause is quoted whole, and listed" {
   amendment = contract_after([:remove("4"), sequence, update])
   expect doubts_of(amendment) == ["1: 3 to 5, range_changed"]
   expect rewordings(amendment)
@@ -106,12 +106,12 @@ test "the quotation is just the cross-reference, however it's typed and whatever
     == "“sub\u{ad}section 4\u{200b}” > “sub\u{ad}section 5”."
 }
 
-test "it takes in more, or says which is meant, if it isn't clear by itself" {
+test "a cross-reference that isn't clear by itself is quoted with the words around it" {
   expect told("section 4, not section 40") == "“section 4,” > “section 5,”."
   expect told("§ 4 or else §§ 4 and 5") == "“§ 4 or” > “§ 5 or”. “§§ 4 and 5” > “§§ 5 and 6”."
 }
 
-test "another edit's change to the cross-reference is in the same instruction" {
+test "one instruction updates a cross-reference and makes another edit's change to it" {
   words = "under sections 3, 4 and 5 hereof"
   expect told(words, [:replace("1", "sections", "articles")])
     == "“sections 3, 4 and 5” > “articles 4, 5 and 6”."
@@ -122,7 +122,7 @@ test "another edit's change to the cross-reference is in the same instruction" {
   expect told(words, [:replace("1", "4", "4")]) == "“sections 3, 4 and 5” > “sections 4, 4 and 6”."
 }
 
-test "so is a change right beside it" {
+test "one instruction updates a cross-reference and makes a change right beside it" {
   words = "dues under section 4 hereof"
   expect told(words, [:replace("1", "dues under", "dues per")])
     == "“under section 4” > “per section 5”."
@@ -133,13 +133,13 @@ test "so is a change right beside it" {
     == "“dues” > “fees”. “section 4” > “section 5”."
 }
 
-test "the whole new one is inserted, even if struck words began the same way" {
+test "the whole new cross-reference is inserted, even if struck words began the same way" {
   other: Edit =
     each(:replace("1", "section 2 and", ""), :replace("1", "section 2 and section", "section"))
   expect told("section 2 and section 4", [other]) == "“section 2 and section 4” > “section 5”."
 }
 
-test "it's struck and inserted even if the edits come to just adding or striking words" {
+test "a cross-reference is struck and inserted even if the edits just add or strike words" {
   expect told("section 4", [:replace("1", "section", "section 4 and")])
     == "“section 4” > “section 4 and 5”."
 

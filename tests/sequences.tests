@@ -26,7 +26,7 @@ test "a list is numbered in letters, digits or Roman numerals" {
   expect subclauses_from("I").ends_with(" XXIV XXV XXVI XXVII XXVIII")
 }
 
-test "any other first number is refused, and the error names the edit" {
+test "a first number that a list can't start from is refused, and the error names the edit" {
   edits: List<Edit> = [:remove("2"), each(:number_subclauses("1", "b"), :number_top_level(""))]
   expect amendment_of(long_list(), edits) fails EditError.bad_first_number(1)
 }

@@ -95,7 +95,7 @@ test "two strikes leave the space between them" {
     == "The rate: .50 for now—or—later."
 }
 
-test "they close it up where one of them would" {
+test "two strikes close up the space between them where one of them would" {
   text = "The terms “Club,” “Board,” and “Member” apply (for now) (in part), as defined."
   expect amended(text, [
     :replace_throughout("“", ""),

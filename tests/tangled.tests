@@ -153,7 +153,7 @@ test "a cross-reference that updating changes is quoted whole, or its clause is 
   _ = checked_tellings(seed)
 }
 
-test "the made-up jobs have each way of telling one" {
+test "the made-up jobs have each way of telling a changed cross-reference" {
   tellings = List.filled_by(300, seed => seed).flat_map(seed => checked_tellings(seed))
   expect ["restated", "edited", "exact", "wider"].filter(
     way => tellings.count(each => each == way) < 50

@@ -34,7 +34,7 @@ test "a quotation isn't one that a person also finds with a ligature in it" {
   ) == "In section 1, strike “A fine” and insert “A fee”."
 }
 
-test "nor with other capitals or another dash" {
+test "a quotation isn't one that a person also finds with other capitals or another dash" {
   expect instruction_in_long_clause(
     "Die Straße und eine STRASSE.",
     :replace("1", "Straße", "Gasse"),

@@ -88,7 +88,7 @@ test "a web address can be replaced whole, and is then left off the list" {
   ]) == ["Read https://new.org/bylaws, www.old.org/fees and new.org.", "www.old.org/fees"]
 }
 
-test "updating doesn't change part of an address either" {
+test "updating cross-references doesn't change part of a web address" {
   clauses = [Clause("1", "See www.example.org/§2 and §2."), Clause("2", "Text.")]
   amendment = amendment_of(clauses, [:renumber("2", "3"), :update_cross_references])
   expect amendment.amended.clauses()[0].text == "See www.example.org/§2 and §3."
