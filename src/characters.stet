@@ -36,10 +36,13 @@ pub fn is_mark(char: Char) -> Bool {
 // Unicode's digits leave out fractions and raised or lowered digits, but a person reads “2½” or
 // “CO₂” as one word. A clause's own number can't have those, as `outline.is_number` explains.
 pub fn is_digit(char: Char) -> Bool {
-  is_fraction = char is '¼'..='¾' | '⅐'..='⅟' | '↉'
-  is_raised = char is '⁰' | '¹' | '²' | '³' | '⁴'..='⁹'
-  is_lowered = char is '₀'..='₉'
-  is_fraction or is_raised or is_lowered or unicode.is_digit(char)
+  match char {
+    // Fractions.
+    '¼'..='¾' | '⅐'..='⅟' | '↉' => true
+    // Raised digits, of which Unicode keeps 1 to 3 apart from the rest, and then lowered ones.
+    '⁰' | '¹' | '²' | '³' | '⁴'..='⁹' | '₀'..='₉' => true
+    else => unicode.is_digit(char)
+  }
 }
 
 pub fn is_word_char(char: Char) -> Bool {

@@ -109,6 +109,8 @@ pub fn mend(text: Str, closed: [Splice]) -> List<Splice> {
 
   claim are_mended(text, closed, result)
 
+  if not closed.any(splice => splice.is_strike()) { return copy closed }
+
   reading = splices.apply(text, closed)
   places = splices.placed(closed)
 

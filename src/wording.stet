@@ -31,12 +31,12 @@ pub fn is_joiner(before: Str, char: Char, after: Str) -> Bool {
   (_, left) = last_seen(before) else return false
   (right, rest) = first_seen(after) else return false
   if not (is_word_char(left) and is_word_char(right)) { return false }
-  if char is '\'' | '’' {
-    return not (right is 's' | 'S' and not starts_with_word(rest))
+  match char {
+    '.' | '@' | '_' => true
+    '\'' | '’' => not (right is 's' | 'S' and not starts_with_word(rest))
+    _ if char is ',' | ':' or is_slash(char) => is_digit(left) and is_digit(right)
+    else => is_hyphen(char)
   }
-
-  if char is ',' | ':' or is_slash(char) { return is_digit(left) and is_digit(right) }
-  char is '.' | '@' | '_' or is_hyphen(char)
 }
 
 // Whether a word of each text would touch the other's, with nothing to see between them.
