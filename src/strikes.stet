@@ -6,8 +6,8 @@
 //    takes out a space beside a dash or inside a quotation, and puts one between words that would
 //    run together.
 //
-// Two strikes with a space between them are neighbors. In each pass, the first has the first say
-// over that space, as it would if they were made one after the other.
+// Two strikes with a space between them are neighbors. Each pass lets the earlier one take that
+// space first, as it would if they were made one after the other.
 
 import ./characters
 import ./punctuation
@@ -220,8 +220,8 @@ pub spec fn is_closed_up(text: Str, asked: [Splice], closed: [Splice]) -> Bool {
 
 spec fn has_new_words(splice: Splice) -> Bool { splice.insert.size > 0 }
 
-spec fn is_struck(asked: [Splice], at: Int) -> Bool {
-  any splice in asked {
+spec fn is_struck(made: [Splice], at: Int) -> Bool {
+  any splice in made {
     not has_new_words(splice) and splice.span.start <= at < splice.span.end
   }
 }
